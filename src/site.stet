@@ -1,0 +1,80 @@
+// The origin's index of what is published at each address, and the changes that are made to it.
+import json { Json }
+
+// A path on the site with its escapes decoded, such as "/cy/tŷ".
+pub type Address = Text
+
+// A page, a form or any other file that readers are served.
+pub data Page {
+  draft: Text,  // the SHA-256 of its bytes, in hex
+  revision: Int,
+  links: List<Address> = [],
+  // The pages that must have this one's revision. An original lists its required translations, and
+  // each of those lists the original.
+  partners: List<Address> = [],
+}
+
+pub data Redirect { to: Address }
+pub type Content = page(Page) | redirect(Redirect)
+pub Content is Json { tag = :member("type") }
+
+// What one release put at an address.
+pub data Edition { release: Text, content: Content }
+
+// An address's history. Readers get the last edition, and a rollback uncovers the one before it.
+pub data Record {
+  editions: List<Edition>,
+  since: Int,  // the version of the site that last changed this record
+}
+
+// Each change adds one to `version`.
+pub data Site { version: Size = 0, records: Map<Address, Record> = Map() }
+pub Site is Json
+
+// New records for some addresses, which take effect together.
+pub type Change = Map<Address, Record>
+
+// The addresses that a reader can be sent on to.
+pub fn Content.targets(self) -> List<Address> {
+  match self {
+    :page(page) => page.links
+    :redirect(redirect) => [redirect.to]
+  }
+}
+
+pub fn Content.partners(self) -> List<Address> {
+  if self is :page(page) { page.partners } else { [] }
+}
+
+// A redirect has no revision.
+pub fn Content.revision(self) -> Int? {
+  if self is :page(page) { page.revision } else { none }
+}
+
+pub fn Record.content(self) -> read Content? { (try @editions.last()).content }
+
+pub fn Site.content(self, address: Str) -> read Content? { (try @records.get(address)).content() }
+
+pub fn Site.editions(self, address: Str) -> List<Edition> {
+  if @records.get(address) is some(record) { record.editions } else { [] }
+}
+
+// Returns the address's record once `release` has put `content` there, or with none, once it has
+// been rolled back. A release that's published again replaces its own edition, so that one rollback
+// always undoes all of it.
+pub fn Site.rewritten(self, address: Str, release: Str, content: Content?) -> Record {
+  var editions = @editions(address)
+  if editions.last() is some(newest) and newest.release == release { _ = editions.pop() }
+  if content is some(new) { editions.push(Edition { release, content: new }) }
+  Record { editions, since: @version + 1 }
+}
+
+pub fn Site.apply(edit self, change: Change) {
+  claim @version == old @version + 1
+  claim every address: Address {
+    @records.get(address) == (change.get(address) else (old @records).get(address))
+  }
+
+  for address, record in change { @records[address] = record }
+  @version += 1
+}
