@@ -1,0 +1,90 @@
+// What one run has learned about the origin and the delivery servers, which lag behind it.
+import ./site { Address, Change, Site }
+
+// What one delivery server has been seen to do.
+pub data View {
+  version: Int = 0,                   // the latest version of the site that it has reported
+  served: Map<Address, Int> = Map(),  // for each address, the `since` of the record that it served
+}
+
+// The links of a page that the origin has replaced. A server that's below version `until` still
+// serves it.
+pub data Replaced { targets: List<Address>, until: Int }
+
+pub type Knowledge {
+  pub readonly site: Site,
+  // The version at which the index was read. Nothing is known of the pages replaced before then.
+  pub readonly read_at: Int,
+  pub readonly replaced: List<Replaced>,
+  pub readonly views: List<View>,
+}
+
+pub fn Knowledge.new(take site: Site, server_count: Size) -> Knowledge {
+  claim result.read_at == result.site.version and result.views.size == server_count
+
+  Knowledge { read_at: site.version, site, replaced: [], views: List.filled(server_count, View {}) }
+}
+
+// Takes up an index that was read again. What the servers were seen to serve is kept, and counts
+// wherever the record hasn't changed.
+pub fn Knowledge.refresh(edit self, take site: Site) {
+  claim @read_at == @site.version and identical(@views, old @views)
+
+  @read_at = site.version
+  @site = site
+  @replaced.clear()
+}
+
+// Notes a change that the origin has accepted.
+pub fn Knowledge.apply(edit self, change: Change) {
+  // No link is forgotten while a server may still be serving it.
+  claim every address, _ in change {
+    if (old @site).content(address) is some(content) {
+      @replaced.has(Replaced { targets: content.targets(), until: @site.version })
+    }
+  }
+
+  claim @replaced.starts_with(old @replaced) and @read_at == old @read_at
+
+  for address, _ in change {
+    if @site.content(address) is some(content) {
+      @replaced.push(Replaced { targets: content.targets(), until: @site.version + 1 })
+    }
+  }
+
+  @site.apply(change)
+}
+
+pub fn Knowledge.saw_version(edit self, server: Size, version: Int) {
+  edit view = @views[server]
+  view.version = max(view.version, version)
+}
+
+pub fn Knowledge.saw_served(edit self, server: Size, address: Str, since: Int) {
+  @views[server].served[address] = since
+}
+
+// Whether every server has been seen to serve the origin's current record of the address.
+pub fn Knowledge.is_confirmed(self, address: Str) -> Bool {
+  record = @site.records.get(address) else return false
+  @views.all(view => view.served.get(address) == record.since)
+}
+
+pub fn Knowledge.have_all_reached(self, version: Int) -> Bool {
+  @views.all(view => view.version >= version)
+}
+
+// The version from which a server serves no replaced page that links to the address.
+pub fn Knowledge.unlinked_at(self, address: Address) -> Int {
+  claim result >= @read_at
+  claim every page in @replaced {
+    if page.targets.has(address) { result >= page.until }
+  }
+
+  var version = @read_at
+  for page in @replaced {
+    if page.targets.has(address) { version = max(version, page.until) }
+  }
+
+  version
+}
