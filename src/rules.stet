@@ -1,0 +1,164 @@
+// Decides whether a change may be made. The planner only proposes an order, so a mistake there can
+// hold a page back but can't break a link.
+part proofs/rules
+
+import ./knowledge { Knowledge }
+import ./site { Address, Change, Content, Site }
+
+pub type Objection =
+  | missing_target(source: Address, target: Address)
+  | revisions_differ(page: Address, partner: Address)
+  | still_linked(target: Address, source: Address)
+  | endless_redirect(Address)
+  // The last two pass with time, once the delivery servers have caught up.
+  | unconfirmed(List<Address>)
+  | servers_below(version: Int)
+
+// A change that the rules allow, on the site as it is at version `after`. Only `approve` makes one,
+// and the origin is sent no other kind.
+pub type Approved { pub readonly after: Size, pub readonly change: Change }
+
+pub fn approve(known: Knowledge, change: Change) -> Approved {
+  claim if succeeds {
+    result.after == known.site.version and identical(result.change, change)
+  }
+
+  claim if succeeds {
+    links_are_live(known, change)
+      and keeps_revisions_together(known.site, change)
+      and removes_nothing_linked(known, change)
+  }
+
+  // A wait can't cure these, so they come first.
+  if missing_target(known.site, change) is some(objection) { fail objection }
+  if unmatched_new_page(known.site, change) is some(objection) { fail objection }
+  if unmatched_remaining_page(known.site, change) is some(objection) { fail objection }
+  if linked_removal(known.site, change) is some(objection) { fail objection }
+  if endless_redirect(known.site, change) is some(objection) { fail objection }
+
+  unconfirmed = unconfirmed_targets(known, change)
+  if not unconfirmed.is_empty() { fail Objection.unconfirmed(unconfirmed) }
+  if version_to_wait_for(known, change) is some(version) { fail Objection.servers_below(version) }
+
+  Approved { after: known.site.version, change }
+}
+
+fn content_after(site: Site, change: Change, address: Str) -> read Content? {
+  if change.get(address) is some(record) { record.content() } else { site.content(address) }
+}
+
+fn missing_target(site: Site, change: Change) -> Objection? {
+  claim (result is none) == targets_exist(site, change)
+
+  for source, record in change {
+    content = record.content() else continue
+    for target in content.targets() {
+      if content_after(site, change, target) is none { return :missing_target(source, target) }
+    }
+  }
+
+  none
+}
+
+fn unconfirmed_targets(known: Knowledge, change: Change) -> List<Address> {
+  claim if result.is_empty() { targets_are_confirmed(known, change) }
+
+  var unconfirmed = Set<Address>()
+  for _, record in change {
+    invariant if unconfirmed.is_empty() {
+      every source, done in change {
+        if not _rest.has(source) and done.content() is some(content) {
+          content.targets().all(target => change.has(target) or known.is_confirmed(target))
+        }
+      }
+    }
+
+    content = record.content() else continue
+    unconfirmed.extend(
+      content.targets().filter(target => not change.has(target) and not known.is_confirmed(target))
+    )
+  }
+
+  unconfirmed.keys()
+}
+
+fn unmatched_new_page(site: Site, change: Change) -> Objection? {
+  claim (result is none) == new_pages_match(site, change)
+
+  for address, record in change {
+    some(:page(page)) = record.content() else continue
+    for partner in page.partners {
+      if not has_revision(content_after(site, change, partner), page.revision) {
+        return :revisions_differ(address, partner)
+      }
+    }
+  }
+
+  none
+}
+
+// A page that stays as it is mustn't lose its partner either.
+fn unmatched_remaining_page(site: Site, change: Change) -> Objection? {
+  claim (result is none) == remaining_pages_match(site, change)
+
+  for address, record in site.records {
+    if change.has(address) { continue }
+    some(:page(page)) = record.content() else continue
+    for partner in page.partners {
+      if change.get(partner) is some(new) and not has_revision(new.content(), page.revision) {
+        return :revisions_differ(address, partner)
+      }
+    }
+  }
+
+  none
+}
+
+fn has_revision(content: read Content?, revision: Int) -> Bool {
+  content is some(:page(page)) and page.revision == revision
+}
+
+fn linked_removal(site: Site, change: Change) -> Objection? {
+  claim (result is none) == spares_linked_pages(site, change)
+
+  for source, record in site.records {
+    if change.has(source) { continue }
+    content = record.content() else continue
+    for target in content.targets() {
+      if change.get(target) is some(new) and new.content() is none {
+        return :still_linked(target, source)
+      }
+    }
+  }
+
+  none
+}
+
+// Returns a version that some server has yet to reach, before which it may link to a removed page.
+fn version_to_wait_for(known: Knowledge, change: Change) -> Int? {
+  claim if result is none { servers_have_dropped_links(known, change) }
+
+  for address, record in change {
+    if record.content() is not none { continue }
+    version = known.unlinked_at(address)
+    if not known.have_all_reached(version) { return version }
+  }
+
+  none
+}
+
+fn endless_redirect(site: Site, change: Change) -> Objection? {
+  for start, record in change {
+    if record.content() is not some(:redirect(_)) { continue }
+
+    var at = copy start, visited = Set<Address>()
+    while content_after(site, change, at) is some(:redirect(redirect)) {
+      if not visited.add(at) { return :endless_redirect(start) }
+      at = redirect.to
+    }
+
+    if content_after(site, change, at) is none { return :missing_target(start, at) }
+  }
+
+  none
+}
