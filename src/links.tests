@@ -1,0 +1,52 @@
+const hosts: Hosts = ["guidance.example", "www.guidance.example"]
+
+fn found(page: Str) -> List<Address> { find(page, "/grant/tŷ", hosts) }
+
+fn target(link: Str) -> Address? { copy found("<a href=\"{link}\">").first() }
+
+test "a link is resolved against the page's address" {
+  expect target("apply") == "/grant/apply"
+  expect target("../contact?from=grant#phone") == "/contact"
+  expect target("./") == "/grant/"
+  expect target(each("", "#top", "?print", "t%C5%B7", "t&#375;")) == "/grant/tŷ"
+  expect target(" \\forms\\a\n b.pdf ") == "/forms/a b.pdf"
+}
+
+test "a full address counts if it names one of the site's hosts" {
+  expect target(each("HTTP://Guidance.Example./a", "//www.guidance.example:443/a")) == "/a"
+  expect target("https://guidance.example") == "/"
+  expect target(each("https://other.example/a", "//münchen.example/100%")) is none
+  expect target(each("mailto:a@guidance.example", "tel:+44 20", "data:,%")) is none
+}
+
+test "a link that can't be resolved isn't passed over" {
+  link = each("/100%", "/a%2Fb", "https:///a", "/%ff")
+  expect target(link) fails UnreadableLink { .. }
+}
+
+test "forms, pictures, styles and refreshes are links too" {
+  expect found(`<form action=/a><button formaction=/b><link href=/c><script src=/d></script>`)
+    == ["/a", "/b", "/c", "/d"]
+  expect found(`<img srcset="/a,1.png 1x,/b 2x, /c, /d"><object data=/e><video poster=/f>`)
+    == ["/a,1.png", "/b", "/c", "/d", "/e", "/f"]
+  content = each("0; URL='/a'", "5,/a", "0 url = /a")
+  expect found("<meta http-equiv=Refresh content=\"{content}\">") == ["/a"]
+}
+
+test "text that only looks like a link isn't one, and repeats count once" {
+  expect found(`<!-- <a href=/x> --><script>"<a href=/y>"</script><a href=/a><A HREF=/a>`) == ["/a"]
+  expect found(`<meta http-equiv=refresh content=30><meta name=x content="0; url=/a">`) == []
+}
+
+test "the first base element applies to the whole page" {
+  expect found(`<a href=a><base href="/forms/"><base href="/no/">`) == ["/forms/a"]
+  expect found(`<base href="https://other.example/"><a href=/a>`) == []
+}
+
+test "no attribute can crash the reader" (value: Text) {
+  _ = found(
+    "<meta http-equiv=refresh content='{value}' srcset='{value}'><a href='{value}'>"
+  ) catch _ {
+    []
+  }
+}
