@@ -3,8 +3,12 @@ import html
 import url
 import ./site { Address }
 
-// The names that the site is served under, in lower case.
-pub type Hosts = List<Text> where it.size > 0, "must name a host"
+// The names that the site is served under. A wrong one would make every link look external.
+type Host = Text
+  where Url.host_kind(it) is not none and not it.ends_with("."),
+    "must be a host's name alone, such as guidance.example"
+
+pub type Hosts = List<Host> where it.size > 0, "must name a host"
 
 pub data UnreadableLink { link: Text }
 
@@ -88,7 +92,7 @@ fn address_of(link: Str, base: Str, hosts: Hosts) -> Address? {
   absolute = resolve(base, link)
   parts = Url.raw_parts(absolute) else fail UnreadableLink { link }
   host = try parts.host
-  if not hosts.has(host.lower_ascii().trim_suffix(".")) { return none }
+  if not hosts.any(own => own.equals_no_case_ascii(host.trim_suffix("."))) { return none }
   if parts.path.is_empty() { return "/" }
 
   // An escaped slash isn't a slash, and no address has one.
