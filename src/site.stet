@@ -8,6 +8,7 @@ pub type Address = Text
 pub data Page {
   draft: Text,  // the SHA-256 of its bytes, in hex
   revision: Int,
+  media_type: Text = "text/html; charset=utf-8",
   links: List<Address> = [],
   // The pages that must have this one's revision. An original lists its required translations, and
   // each of those lists the original.

@@ -1,0 +1,111 @@
+// Turns a manifest and its files into what each address should hold.
+import codec
+import io
+import media_type
+import sha256
+import ./links
+import ./manifest { Manifest, Original }
+import ./site { Address, Content, Page, Redirect }
+
+// A fault in one page. It holds back that page's group, and not the whole release.
+pub type Defect =
+  | unreadable_file(Text)
+  | not_utf8(file: Text)
+  | unreadable_link(Text)
+  | missing_translation(language: Text)
+  | translation_differs(language: Text, revision: Int, original_revision: Int)
+
+pub data Release {
+  name: Text,
+  contents: Map<Address, Content> = Map(),
+  drafts: Map<Text, List<u8>> = Map(),  // by their hashes
+  defects: Map<Address, Defect> = Map(),
+}
+
+pub fn draft_id(bytes: [u8]) -> Text { codec.hex(sha256.sha256(bytes)) }
+
+// Each file is read once, so the bytes that are uploaded are the ones whose links were read.
+pub fn assemble(listed: Manifest, read_file: fn(Str) -> List<u8> fails io.Error) -> Release {
+  var release = Release { name: listed.name }
+  for original in listed.pages {
+    required = original.required_languages else listed.required_languages
+    if translation_defect(original, required) is some(defect) {
+      release.defects[original.address] = defect
+    }
+
+    for source in sources(original, required) { release.add(source, listed.hosts, read_file) }
+  }
+
+  for retirement in listed.redirects {
+    release.contents[retirement.from] = :redirect(Redirect { to: retirement.to })
+  }
+
+  release
+}
+
+fn translation_defect(original: Original, required: [Text]) -> Defect? {
+  claim (result is none) == required.all(language => {
+    original.translations.get(language)?.revision == original.revision
+  })
+
+  for language in required {
+    translation = original.translations.get(language) else return :missing_translation(language)
+    if translation.revision != original.revision {
+      return :translation_differs(language, translation.revision, original.revision)
+    }
+  }
+
+  none
+}
+
+data Source { address: Address, file: Text, revision: Int, partners: List<Address> = [] }
+
+// The original comes first.
+fn sources(original: Original, required: [Text]) -> List<Source> {
+  var all: List<Source> = [
+    Source { address: original.address, file: original.file, revision: original.revision },
+  ]
+  for language, page in original.translations {
+    var source = Source { address: page.address, file: page.file, revision: page.revision }
+    if required.has(language) {
+      source.partners.push(original.address)
+      all[0].partners.push(page.address)
+    }
+
+    all.push(source)
+  }
+
+  all
+}
+
+fn Release.add(
+  edit self,
+  source: Source,
+  hosts: links.Hosts,
+  read_file: fn(Str) -> List<u8> fails io.Error,
+) {
+  // A page with a defect still takes its place, so that whatever needs it is held back too.
+  var page = Page {
+    draft: "",
+    revision: source.revision,
+    media_type: media_type.content_type(source.file) else "application/octet-stream",
+    partners: source.partners,
+  }
+
+  {
+    bytes = read_file(source.file) catch e { fail Defect.unreadable_file(e.unquoted()) }
+    if page.media_type.cut(';').0 is "text/html" | "application/xhtml+xml" {
+      text = bytes.utf8() else fail Defect.not_utf8(source.file)
+      page.links = links.find(text, source.address, hosts) catch e {
+        fail Defect.unreadable_link(e.link)
+      }
+    }
+
+    page.draft = draft_id(bytes)
+    @drafts[page.draft] = bytes
+  } catch defect {
+    @defects[source.address] = defect
+  }
+
+  @contents[source.address] = :page(page)
+}

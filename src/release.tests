@@ -1,0 +1,58 @@
+fn read_sample(file: Str) -> List<u8> {
+  match file {
+    "en.html" | "form.pdf" => copy `<a href="/contact">`.bytes
+    "cy.htm" => copy `<a href="cyswllt">`.bytes
+    "latin1.html" => [0xe9]
+    "bad-link.html" => copy `<a href="/100%">`.bytes
+    else => fail io.error("./{file}", :missing)
+  }
+}
+
+// A release that requires Welsh, with one original at /en that has these fields.
+fn release_with(file: Str, fields: Str) -> Release {
+  start = `{"name":"r","hosts":["g.example"],"required_languages":["cy"],"pages":[{"address":"/en",`
+  source = start + "\"revision\":2,\"file\":\"{file}\",{fields}}]}"
+  assemble(manifest.parse(source), read_sample)
+}
+
+fn translated(welsh_revision: Int) -> Text {
+  `"translations":{"fr":{"address":"/fr","file":"en.html","revision":1},`
+    + `"cy":{"address":"/cy/grant","file":"cy.htm","revision":`
+    + "{welsh_revision}}}"
+}
+
+fn Release.page(self, address: Str) -> Page {
+  some(:page(page)) = @contents.get(address) else panic("there's no such page")
+  page
+}
+
+test "only a required translation is tied to its original" {
+  release = release_with("en.html", translated(2))
+  expect release.defects.is_empty() and release.drafts.size == 2
+  expect release.page("/en").partners == ["/cy/grant"]
+  expect release.page("/cy/grant").partners == ["/en"]
+  expect release.page("/cy/grant").links == ["/cy/cyswllt"]
+  expect release.page("/fr").partners == []
+}
+
+test "a required translation can't be missing, behind or ahead" {
+  expect release_with("en.html", `"translations":{}`).defects.get("/en")
+    == :missing_translation("cy")
+
+  revision = each(1, 3)
+  expect release_with("en.html", translated(revision)).defects.get("/en")
+    == :translation_differs("cy", revision, 2)
+}
+
+test "a file that isn't HTML has no links, and can do without translations" {
+  release = release_with("form.pdf", `"required_languages":[]`)
+  expect release.defects.is_empty()
+  expect release.page("/en").links == [] and release.page("/en").media_type == "application/pdf"
+}
+
+test "a page whose links can't be read has a defect" {
+  expect release_with("gone.html", translated(2)).defects.get("/en") is some(:unreadable_file(_))
+  expect release_with("latin1.html", translated(2)).defects.get("/en") == :not_utf8("latin1.html")
+  expect release_with("bad-link.html", translated(2)).defects.get("/en")
+    == :unreadable_link("/100%")
+}
