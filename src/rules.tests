@@ -1,22 +1,9 @@
-import ./site { Page, Redirect }
-
-fn page(links: List<Address> = [], revision: Int = 1, partners: List<Address> = []) -> Content? {
-  :page(Page { draft: "d", revision, links, partners })
-}
-
-fn redirect(to: Address) -> Content? { :redirect(Redirect { to }) }
-
-fn change_of(known: Knowledge, contents: [(Str, Content?)]) -> Change {
-  Map.of(
-    contents,
-    ((address, content)) => (copy address, known.site.rewritten(address, "r", content)),
-  )
-}
+import ./samples { change_of, page, redirect }
 
 // A site on which both servers have been seen to serve all of `contents`.
 fn settled(contents: [(Str, Content?)]) -> Knowledge {
   var known = Knowledge(Site {}, 2)
-  known.apply(change_of(known, contents))
+  known.apply(change_of(known.site, contents))
   for server in 0..2 {
     known.saw_version(server, 1)
     for (address, _) in contents { known.saw_served(server, address, 1) }
@@ -26,7 +13,7 @@ fn settled(contents: [(Str, Content?)]) -> Knowledge {
 }
 
 fn objection(known: Knowledge, contents: [(Str, Content?)]) -> Objection? {
-  _ = approve(known, change_of(known, contents)) catch e { return e }
+  _ = approve(known, change_of(known.site, contents)) catch e { return e }
   none
 }
 
@@ -36,7 +23,7 @@ test "a page needs its links to be confirmed, or in its own group" {
   expect objection(known, [("/a", page(["/a", "/c"])), ("/c", page(["/a"]))]) is none
   expect objection(known, [("/a", page(["/b", "/c"]))]) == :missing_target("/a", "/c")
 
-  known.apply(change_of(known, [("/c", page())]))
+  known.apply(change_of(known.site, [("/c", page())]))
   known.saw_served(0, "/c", 2)
   expect objection(known, [("/a", page(["/b", "/c"]))]) == :unconfirmed(["/c"])
 }
@@ -58,7 +45,7 @@ test "a page stays while a page or a redirect leads to it" {
 
 test "a page stays until every server has dropped the last link to it" {
   var known = settled([("/a", page(["/b"])), ("/b", page())])
-  known.apply(change_of(known, [("/a", page())]))
+  known.apply(change_of(known.site, [("/a", page())]))
   known.saw_version(0, 2)
   expect objection(known, [("/b", none)]) == :servers_below(2)
   known.saw_version(1, 2)
