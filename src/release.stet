@@ -5,7 +5,7 @@ import media_type
 import sha256
 import ./links
 import ./manifest { Manifest, Original }
-import ./site { Address, Content, Page, Redirect }
+import ./site { Address, Change, Content, Page, Redirect, Site }
 
 // A fault in one page. It holds back that page's group, and not the whole release.
 pub type Defect =
@@ -15,11 +15,29 @@ pub type Defect =
   | missing_translation(language: Text)
   | translation_differs(language: Text, revision: Int, original_revision: Int)
 
+pub Defect is Shown {
+  fn text(self) -> Text {
+    match self {
+      :unreadable_file(why) => "can't be read: {why}"
+      :not_utf8(file) => "is in {file}, which isn't UTF-8"
+      :unreadable_link(link) => "has a link that can't be resolved: {link}"
+      :missing_translation(language) => "has no {language} translation, which is required"
+      :translation_differs(language, revision, original_revision) =>
+        "is at revision {original_revision}, but its {language} translation is at {revision}"
+    }
+  }
+}
+
 pub data Release {
   name: Text,
   contents: Map<Address, Content> = Map(),
   drafts: Map<Text, List<u8>> = Map(),  // by their hashes
   defects: Map<Address, Defect> = Map(),
+}
+
+// The whole release, as one change to this site.
+pub fn Release.change_to(self, site: Site) -> Change {
+  Map.of(@contents.keys(), address => (address, site.rewritten(address, @name, @contents[address])))
 }
 
 pub fn draft_id(bytes: [u8]) -> Text { codec.hex(sha256.sha256(bytes)) }
