@@ -6,7 +6,7 @@ fn Knowledge.put(edit self, address: Str, links: List<Address>) {
 }
 
 test "a page is confirmed by every server, and only until it changes" {
-  var known = Knowledge(Site {}, 2)
+  var known = Knowledge(Site.empty(), 2)
   known.put("/a", [])
   known.saw_served(0, "/a", 1)
   expect not known.is_confirmed("/a")
@@ -20,7 +20,7 @@ test "a page is confirmed by every server, and only until it changes" {
 }
 
 test "a dropped link counts until the version that dropped it" {
-  var known = Knowledge(Site { version: 4 }, 1)
+  var known = Knowledge(Site { version: 4, records: Map() }, 1)
   known.put("/a", ["/b"])
   known.put("/a", [])
   known.put("/c", [])

@@ -33,7 +33,7 @@ fn read_release(path: Path) -> Release {
 }
 
 fn show_plan(wanted: Release) -> Ending {
-  groups = plan.with_redirects_last(Site {}, wanted.change_to(Site {}))
+  groups = plan.with_redirects_last(Site.empty(), wanted.change_to(Site.empty()))
   Ending { report: report.of_plan(wanted, groups), is_complete: wanted.defects.is_empty() }
 }
 

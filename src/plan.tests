@@ -13,7 +13,7 @@ fn order(site: Site, contents: [(Str, Content?)]) -> List<Text> {
 }
 
 test "a page follows what it links to, and a circle is one group" {
-  expect order(Site {}, [
+  expect order(Site.empty(), [
     ("/a", page(["/b", "/elsewhere"])),
     ("/b", page(["/c"])),
     ("/c", page(["/b", "/c", "/d"])),
@@ -22,7 +22,7 @@ test "a page follows what it links to, and a circle is one group" {
 }
 
 test "a required translation is in its original's group, even with no links" {
-  expect order(Site {}, [("/en", page(partners: ["/cy"])), ("/cy", page(partners: ["/en"]))])
+  expect order(Site.empty(), [("/en", page(partners: ["/cy"])), ("/cy", page(partners: ["/en"]))])
     == ["/cy /en"]
 }
 
@@ -33,7 +33,7 @@ test "a redirect goes last, even if a new page links to its address" {
 }
 
 test "a redirect from a new address isn't last if a page links to it" {
-  expect order(Site {}, [("/a", page(["/short"])), ("/short", redirect("/b")), ("/b", page())])
+  expect order(Site.empty(), [("/a", page(["/short"])), ("/short", redirect("/b")), ("/b", page())])
     == ["/b", "/short <0", "/a <1"]
 }
 
@@ -79,7 +79,7 @@ test "two pages share a group just when each leads to the other" (edges: List<(N
     (names[from][..], page(edges.filter(edge => edge.0 == from).map(edge => names[edge.1])))
   })
 
-  groups = with_redirects_last(Site {}, change_of(Site {}, contents))
+  groups = with_redirects_last(Site.empty(), change_of(Site.empty(), contents))
   at = names.map(name => groups.find_where(group => group.addresses.has(name)) else panic("lost"))
 
   expect groups.sum(group => group.addresses.size) == 6

@@ -2,7 +2,7 @@ import ./samples { change_of, page, redirect }
 
 // A site on which both servers have been seen to serve all of `contents`.
 fn settled(contents: [(Str, Content?)]) -> Knowledge {
-  var known = Knowledge(Site {}, 2)
+  var known = Knowledge(Site.empty(), 2)
   known.apply(change_of(known.site, contents))
   for server in 0..2 {
     known.saw_version(server, 1)

@@ -17,7 +17,7 @@ pub fn change_of(site: Site, contents: [(Str, Content?)]) -> Change {
 }
 
 pub fn site_of(contents: [(Str, Content?)]) -> Site {
-  var site = Site {}
+  var site = Site.empty()
   site.apply(change_of(site, contents))
   site
 }

@@ -29,11 +29,13 @@ pub data Record {
 }
 
 // Each change adds one to `version`.
-pub data Site { version: Size = 0, records: Map<Address, Record> = Map() }
+pub data Site { version: Size, records: Map<Address, Record> }
 pub Site is Json
 
 // New records for some addresses, which take effect together.
 pub type Change = Map<Address, Record>
+
+pub fn Site.empty() -> Site { Site { version: 0, records: Map() } }
 
 // The addresses that a reader can be sent on to.
 pub fn Content.targets(self) -> List<Address> {

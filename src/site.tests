@@ -5,7 +5,7 @@ fn Site.write(edit self, release: Str, content: Content?) {
 fn page(revision: Int) -> Content { :page(Page { draft: "d", revision }) }
 
 test "a rollback uncovers what the release replaced, however often it was published" {
-  var site = Site {}
+  var site = Site.empty()
   site.write("first", page(1))
   site.write("second", page(2))
   site.write("second", page(3))
@@ -18,7 +18,7 @@ test "a rollback uncovers what the release replaced, however often it was publis
 }
 
 test "a rollback leaves another release's edition alone" {
-  var site = Site {}
+  var site = Site.empty()
   site.write("first", page(1))
   site.write("second", none)
   expect site.content("/a") == page(1)

@@ -1,0 +1,27 @@
+import ./knowledge { Knowledge }
+
+fn commit_answered(replies: List<web.SendResult>) -> Answer {
+  var http = web.FakeHttp { replies }
+  approved = rules.approve(Knowledge(Site.empty(), 1), Map())
+  with Http = edit http { at("https://origin.example", none).commit(approved) }
+}
+
+fn index_answered(body: Str) -> Site {
+  var http = web.FakeHttp { replies: [web.reply(200, body)] }
+  with Http = edit http { at("https://origin.example", none).read_index() }
+}
+
+test "a change is in doubt if any attempt may have made it" {
+  expect commit_answered([web.reply(500), web.reply(200)]) is :accepted
+  expect commit_answered([web.reply(409)]) is :overtaken
+  expect commit_answered([web.reply(403)]) is :refused(_)
+  expect commit_answered([each(web.reply(500), :timed_out), web.reply(each(403, 409))])
+    is :in_doubt(_)
+}
+
+test "a damaged index isn't taken for an empty site" {
+  expect index_answered(`{"version":0,"records":{}}`) == Site.empty()
+  expect index_answered(
+    each("", "\{}", `{"version":1}`, `{"version":-1,"records":{}}`)
+  ) fails Error { .. }
+}
