@@ -1,0 +1,42 @@
+import ./site { Page, Redirect }
+
+fn reply(status: u16, body: Str = "", version: Str = "3", location: Str = "") -> web.SendResult {
+  web.reply(status, body, headers: [("site-version", version), ("location", location)])
+}
+
+// Returns why the server's answer doesn't confirm `content` at version 3.
+fn lag_of(answer: web.SendResult, content: Content?) -> Text? {
+  var http = web.FakeHttp { replies: [answer] }
+  server = at("https://one.example")
+  with Http = edit http {
+    _ = server.check_served("/a", content, 3) catch lag { return lag.reason }
+  }
+
+  none
+}
+
+test "a page is confirmed by its bytes and the server's version" {
+  page = Content.page(Page { draft: draft_id("new"), revision: 1 })
+  expect lag_of(reply(200, "new", each("3", "4")), page) is none
+  expect lag_of(reply(200, "old"), page) == "it serves other bytes"
+  expect lag_of(reply(404, "new"), page) == "it responds 404"
+  expect lag_of(reply(200, "new", "2"), page) == "it's at version 2, and needs 3"
+  expect lag_of(reply(200, "new", ""), page) == "it responds 200, with no site-version"
+}
+
+test "a redirect is confirmed by where it leads" {
+  redirect = Content.redirect(Redirect { to: "/tŷ" })
+  expect lag_of(reply(301, location: "/t%C5%B7"), redirect) is none
+  expect lag_of(reply(301, location: "/b"), redirect) == "it redirects somewhere else"
+  expect lag_of(reply(200), redirect) == "it responds 200"
+}
+
+test "a server that's broken doesn't confirm a removal" {
+  expect lag_of(reply(404), none) is none
+  expect lag_of(each(reply(200), reply(500), :timed_out), none) is not none
+}
+
+test "an address keeps its slashes" {
+  (address, path) = each(("/", "/"), ("/a/b/", "/a/b/"), ("/cy/tŷ a", "/cy/t%C5%B7%20a"))
+  expect path_to(address) is some(url) and Str(url) == path
+}
