@@ -14,6 +14,19 @@ pub type Objection =
   | unconfirmed(List<Address>)
   | servers_below(version: Int)
 
+pub Objection is Shown {
+  fn text(self) -> Text {
+    match self {
+      :missing_target(source, target) => "{source} leads to {target}, which isn't on the site"
+      :revisions_differ(page, partner) => "{page} and {partner} wouldn't have the same revision"
+      :still_linked(target, source) => "{source} is live and still links to {target}"
+      :endless_redirect(start) => "the redirect from {start} would go round in a circle"
+      :unconfirmed(targets) => "not confirmed live: {targets.join(", ")}"
+      :servers_below(version) => "not every server has reached version {version}"
+    }
+  }
+}
+
 // A change that the rules allow, on the site as it is at version `after`. Only `approve` makes one,
 // and the origin is sent no other kind.
 pub type Approved { pub readonly after: Size, pub readonly change: Change }

@@ -1,0 +1,84 @@
+// The state that a run's tasks share: what's known of the site, and how each group has ended.
+import tasks
+import ./knowledge { Knowledge }
+import ./outcome { Outcome }
+import ./rules { Approved, Objection }
+import ./site { Address, Content, Record, Site }
+
+pub shared port Board = State {
+  decide,
+  accept,
+  refresh,
+  version,
+  record,
+  has_served,
+  saw_served,
+  saw_version,
+  finish,
+  outcome,
+}
+
+pub type State { known: Knowledge, outcomes: Map<Size, Outcome> = Map() }
+
+pub fn State.new(take site: Site, server_count: Size) -> State {
+  State { known: Knowledge(site, server_count) }
+}
+
+// What a release wants at each of a group's addresses. None rolls its edition back.
+pub type Intents = Map<Address, Content?>
+
+pub type Decision = already_made | approved(Approved) | refused(Objection)
+
+// The change is worked out afresh each time, since another run may have changed the site.
+fn State.decide(self, release: Str, intents: Intents) -> Decision {
+  site = @known.site
+  change = Map.of(intents.keys(), address => {
+    (address, site.rewritten(address, release, intents[address]))
+  })
+
+  if change.all((address, record) => record.editions == site.editions(address)) {
+    return :already_made
+  }
+
+  :approved(rules.approve(@known, change) catch objection { return :refused(objection) })
+}
+
+fn State.accept(edit self, approved: Approved) {
+  require approved.after == @known.site.version
+
+  @known.apply(approved.change)
+}
+
+fn State.refresh(edit self, take site: Site) { @known.refresh(site) }
+
+fn State.version(self) -> Size { @known.site.version }
+
+// An address that has never been used has been empty since version 0.
+fn State.record(self, address: Str) -> Record {
+  @known.site.records.get(address) else Record { editions: [], since: 0 }
+}
+
+fn State.has_served(self, server: Size, address: Str) -> Bool {
+  @known.views[server].served.get(address) == @record(address).since
+}
+
+fn State.saw_served(edit self, server: Size, address: Str, since: Int) {
+  @known.saw_served(server, address, since)
+}
+
+fn State.saw_version(edit self, server: Size, version: Int) { @known.saw_version(server, version) }
+
+const finished = tasks.Notify.new()
+
+fn State.finish(edit self, group: Size, take ending: Outcome) {
+  @outcomes[group] = ending
+  finished.derive(group).wake_all()
+}
+
+fn State.outcome(self, group: Size) -> Outcome? { @outcomes.get(group) }
+
+// Returns none if the task is canceled first.
+pub fn wait_for(group: Size) -> Outcome? {
+  _ = finished.derive(group).wait_until(forever, () => Board.outcome(group) is not none)
+  Board.outcome(group)
+}

@@ -1,0 +1,31 @@
+import ./samples { page, site_of }
+
+with Board = State(site_of([("/b", page())]), 2)
+
+fn linking_to_b() -> Decision { Board.decide("new", Map.of_pairs([("/a", page(["/b"]))])) }
+
+test "a change is approved once its link is confirmed, and is made only once" {
+  Board.saw_served(0, "/b", 1)
+  expect Board.has_served(0, "/b") and not Board.has_served(1, "/b")
+  expect linking_to_b() is :refused(:unconfirmed(_))
+
+  Board.saw_served(1, "/b", 1)
+  :approved(approved) = linking_to_b() else panic("its link is confirmed")
+  Board.accept(approved)
+  expect linking_to_b() is :already_made and Board.version() == 2
+}
+
+test "every task that waits for a group hears how it ended" {
+  (heard, _) = simulate(
+    only: [],
+    () => tasks.all(
+      () => tasks.map_index(3, _ => wait_for(1)),
+      () => {
+        Board.finish(0, :done)
+        _ = tasks.sleep(1s)
+        Board.finish(1, :held(:interrupted))
+      },
+    ),
+  )
+  expect heard.all(ending => ending == :held(:interrupted))
+}

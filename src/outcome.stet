@@ -1,0 +1,55 @@
+// How a group ended, and why.
+import ./delivery { Lag }
+import ./origin
+import ./release { Defect }
+import ./rules { Objection }
+import ./site { Address }
+
+pub type Failure =
+  | defect(Address, Defect)
+  | objection(Objection)
+  | not_uploaded(Address, origin.Error)
+  | draft_not_delivered(Address, Lag)
+  | not_served(Address, Lag)
+  | server_behind(Lag)
+  | change_not_made(origin.Error)
+  | change_in_doubt(origin.Error)
+  | changed_meanwhile
+  | interrupted
+
+pub Failure is Shown {
+  fn text(self) -> Text {
+    match self {
+      :defect(address, defect) => "{address} {defect}"
+      :objection(objection) => "{objection}"
+      :not_uploaded(address, e) => "the draft of {address} wasn't uploaded: {e.message}"
+      :draft_not_delivered(address, lag) => "the draft of {address} didn't appear on {lag}"
+      :not_served(address, lag) => "{address} isn't confirmed on {lag}"
+      :server_behind(lag) => "old pages may still be live on {lag}"
+      :change_not_made(e) => "the origin didn't make the change: {e.message}"
+      :change_in_doubt(e) => "the origin didn't say whether it made the change: {e.message}"
+      :changed_meanwhile => "another run changed it meanwhile"
+      :interrupted => "the run was interrupted"
+    }
+  }
+}
+
+pub type Outcome =
+  | done                  // every delivery server was seen to have it
+  | unconfirmed(Failure)  // some readers may have it
+  | held(Failure)         // this run didn't change it
+  | blocked(Cause)        // nor this, because of another group
+
+// A failure, and the position of the group that had it.
+pub data Cause { group: Size, failure: Failure }
+
+// What holds back the groups that wait for this one, which is at position `group`.
+pub fn Outcome.cause(self, group: Size) -> Cause? {
+  claim (result is none) == (self is :done)
+
+  match self {
+    :done => none
+    :unconfirmed(failure) | :held(failure) => Cause { group, failure }
+    :blocked(cause) => cause
+  }
+}
