@@ -1,0 +1,77 @@
+// Polls the delivery servers until all of them show something, and notes it on the board.
+import backoff
+import semaphore
+import tasks
+import ./board { Board }
+import ./delivery { Lag, Server }
+import ./outcome { Failure }
+import ./site { Address }
+
+// Limits the uploads and checks that are under way. A task holds no permit between polls, so a slow
+// group doesn't keep the others waiting.
+pub shared port Jobs = semaphore.Semaphore
+
+pub data Watch {
+  servers: List<Server>,
+  patience: Duration,  // how long a server has to show each thing
+}
+
+pub fn Watch.for_draft(self, address: Address, draft: Str) {
+  tasks.each_index(@servers.size, server => {
+    @poll(() => @servers[server].check_draft(draft)) catch Lag(lag) {
+      fail Failure.draft_not_delivered(address, lag)
+    }
+  })
+}
+
+// Waits until every server has what the origin has at each of these addresses.
+pub fn Watch.for_addresses(self, addresses: [Address]) {
+  tasks.each_index(addresses.size, at => tasks.each_index(@servers.size, server => {
+    @poll(() => @check_address(server, addresses[at])) catch Lag(lag) {
+      fail Failure.not_served(addresses[at], lag)
+    }
+  }))
+}
+
+// The record is read at each poll, since another group may change it during the wait.
+fn Watch.check_address(self, server: Size, address: Address) {
+  if Board.has_served(server, address) { return }
+
+  record = Board.record(address)
+  version = @servers[server].check_served(address, record.content(), record.since)
+  Board.saw_version(server, version)
+  Board.saw_served(server, address, record.since)
+}
+
+pub fn Watch.for_version(self, version: Int) {
+  tasks.each_index(@servers.size, server => {
+    @poll(() => Board.saw_version(server, @servers[server].check_version(version))) catch Lag(lag) {
+      fail Failure.server_behind(lag)
+    }
+  })
+}
+
+// Patience runs from the first answer, so that a long queue for a permit doesn't use it up.
+fn Watch.poll(self, check: fn() fails Lag) {
+  var first_lag: MonotonicTime? = none, failures = 0
+  loop {
+    lag = {
+      semaphore.with_permit(Jobs, check)
+      return
+    } catch e {
+      match e {
+        Lag(lag) => lag
+        tasks.CancelReason(_) => fail Failure.interrupted
+      }
+    }
+
+    now = Clock.monotonic()
+    since = first_lag else now
+    first_lag = since
+    failures += 1
+    time_left = @patience - (now - since)
+    if tasks.is_canceled() { fail Failure.interrupted }
+    if time_left <= 0s { fail lag }
+    _ = tasks.sleep(min(backoff.delay_after(failures, 50ms, 2s), time_left))
+  }
+}
