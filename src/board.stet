@@ -9,7 +9,6 @@ pub shared port Board = State {
   decide,
   accept,
   refresh,
-  version,
   record,
   has_served,
   saw_served,
@@ -50,8 +49,6 @@ fn State.accept(edit self, approved: Approved) {
 }
 
 fn State.refresh(edit self, take site: Site) { @known.refresh(site) }
-
-fn State.version(self) -> Size { @known.site.version }
 
 // An address that has never been used has been empty since version 0.
 fn State.record(self, address: Str) -> Record {

@@ -12,7 +12,7 @@ test "a change is approved once its link is confirmed, and is made only once" {
   Board.saw_served(1, "/b", 1)
   :approved(approved) = linking_to_b() else panic("its link is confirmed")
   Board.accept(approved)
-  expect linking_to_b() is :already_made and Board.version() == 2
+  expect linking_to_b() is :already_made
 }
 
 test "every task that waits for a group hears how it ended" {

@@ -1,21 +1,41 @@
 // The command line. The exit code is 0 if all is done, 1 if some group isn't, and 2 if the work
 // couldn't begin.
 import cli
+import client
+import error
 import io
+import settings
 import system
+import web
+import ./delivery
 import ./manifest { Manifest }
+import ./origin { Origin }
 import ./plan
 import ./release { Release }
 import ./report
+import ./rollout { Rollout }
 import ./site { Site }
+import ./watch { Watch }
 
 // Publishes interlinked pages in an order that never sends a reader to a missing page.
 data Options { command: Command }
 
 type Command =
   | plan(folder: cli.File)  // show a release's groups and their order, without calling any server
+  | publish(folder: cli.File, Target)  // publish a release, or carry on with one
+
+data Target {
+  origin: cli.Setting,  // where drafts and changes are sent, with the token in PUBLISH_TOKEN
+  servers: ServerUrls,  // a delivery server. Name every one
+  wait: Duration = 1m,  // how long a server has to show each draft or change
+  jobs: JobCount = 8,   // how many uploads and checks to make at once
+}
+
+type ServerUrls = List<cli.Setting> where it.size > 0, "is required"
+type JobCount = Size where it >= 1
 
 Options is cli.Cli { command as "COMMAND" }
+Target is cli.Cli { origin as "--origin URL", servers as "--server URL" }
 
 data CannotBegin { message: Text }
 data Ending { report: Text, is_complete: Bool }
@@ -37,9 +57,47 @@ fn show_plan(wanted: Release) -> Ending {
   Ending { report: report.of_plan(wanted, groups), is_complete: wanted.defects.is_empty() }
 }
 
+fn url_of(option: cli.Setting) -> Url {
+  settings.parse_url(option.setting())
+    else fail CannotBegin { message: "{option.text()} isn't an http or https URL" }
+}
+
+fn connect(target: Target) -> (Origin, Watch) {
+  {
+    url = url_of(target.origin)
+    servers = target.servers.map(server => delivery.at(url_of(server)))
+    service = origin.at(url, web.bearer_from_env("PUBLISH_TOKEN", url))
+    (service, Watch { servers, patience: target.wait })
+  } catch error.Error(e) {
+    fail CannotBegin { message: e.operator_message() }
+  }
+}
+
+fn read_index(service: Origin) -> Site {
+  service.read_index() catch e {
+    fail CannotBegin { message: "can't read the origin: {e.message}" }
+  }
+}
+
+fn publish(take wanted: Release, target: Target) -> Ending {
+  (service, watcher) = connect(target)
+  index = read_index(service)
+  groups = plan.with_redirects_last(index, wanted.change_to(index))
+  outcomes =
+    Rollout { origin: service, watch: watcher, release: wanted, groups }.run(index, target.jobs)
+  Ending {
+    report: report.of_rollout("Live", groups, outcomes),
+    is_complete: outcomes.all(ending => ending is :done),
+  }
+}
+
 fn run(command: Command) -> Ending {
-  match command {
-    :plan(folder) => show_plan(read_release(folder.path()))
+  // The report names each failure that matters, so the client needn't log every attempt.
+  with Http = client.new_pool(quiet: true) {
+    match command {
+      :plan(folder) => show_plan(read_release(folder.path()))
+      :publish(folder, target) => publish(read_release(folder.path()), target)
+    }
   }
 }
 

@@ -1,10 +1,36 @@
-// These tests run the real main on a simulated machine.
-import server/scenarios { CommandResult, remove_file, run_command, write_file }
+// These tests run the real main on a simulated machine. The stand-ins check the spec's rules at
+// every change, in every test.
+import server/scenarios {
+  CommandResult, Peers, checkpoint, peer_address, remove_file, run_command, write_file,
+}
 import ./releases { Draft, write_release }
+import ./stand_ins { StandIns, servers }
 
 with scenarios
+with Peers = StandIns {}
 
-fn with_tool(story: fn()) { scenarios.run(main, autostart: false, story) }
+fn with_tool(story: fn()) {
+  scenarios.run(main, autostart: false, settings: ["PUBLISH_TOKEN=placeholder"], story)
+}
+
+fn with_target(command: Str) -> Text {
+  "{command} --wait 5s --origin {peer_address("origin")}"
+    + servers.map(server => " --server {peer_address(server)}").join("")
+}
+
+fn tool(command: Str) -> CommandResult { run_command(with_target(command)) }
+
+fn expect_done(command: Str) {
+  run = tool(command)
+  expect run == CommandResult { stdout: run.stdout }
+}
+
+// Publishes the site as it was before the grant, and writes the grant's release.
+fn prepare_grant() {
+  write_release("base", [Draft { address: "/contact" }, Draft { address: "/old" }])
+  expect_done("publish base")
+  write_grant()
+}
 
 // A bilingual start page, a circle of two, a form, a page that stands alone and a retired address.
 fn write_grant() {
@@ -80,5 +106,39 @@ test "nothing begins without a sound manifest" {
     write_release("r", [Draft { address: "/a" }], [("/a", "/b")])
     expect run_command("plan r")
       == CommandResult { exit_code: 2, stderr: "publisher: release.json: /a is listed twice\n" }
+  })
+}
+
+// ## Publishing
+
+const grant_is_live = """
+  Live: 5 of 5 groups
+    /form
+    /apply, /check
+    /cy/grant, /grant
+    /news
+    /old
+
+  """
+
+test "a release goes live on every server, and publishing it again sends nothing" {
+  with_tool(() => {
+    prepare_grant()
+    expect tool("publish grant") == CommandResult { stdout: grant_is_live }
+    for server in servers { expect Peers.version_on(server, Clock.now()) == 2 + 5 }
+    expect Peers.text_at("/form") == "1 from grant/3.html " and Peers.text_at("/old") == "-> /grant"
+
+    since = checkpoint()
+    expect tool("publish grant") == CommandResult { stdout: grant_is_live }
+    expect since.outgoing_calls("PUT").is_empty() and since.outgoing_calls("POST").is_empty()
+  })
+}
+
+test "a redirect waits until every server has every page" {
+  with_tool(() => {
+    prepare_grant()
+    expect_done("publish grant")
+    last = Peers.history[Peers.version()]
+    expect last.changed == ["/old"] and last.slowest == Peers.version() - 1
   })
 }

@@ -1,5 +1,6 @@
 // The text that each command prints.
 import printf
+import ./outcome { Outcome }
 import ./plan { Group }
 import ./release { Release }
 import ./site { Address }
@@ -29,6 +30,33 @@ fn waits(group: Group) -> Text {
   if group.is_last { return " (last)" }
   if group.needs.is_empty() { return "" }
   " (after {group.needs.map(at => "{at + 1}").join(", ")})"
+}
+
+// `done` says what became of a group that finished, such as "Live".
+pub fn of_rollout(done: Str, groups: [Group], outcomes: [Outcome]) -> Text {
+  var finished = List<Text>(), unconfirmed = List<Text>(), held = List<Text>()
+  for at, group in groups {
+    line = "  {group.addresses.join(", ")}"
+    match outcomes[at] {
+      :done => finished.push(line)
+      :unconfirmed(failure) => unconfirmed.append([line, "    {failure}"])
+      :held(failure) => held.append([line, "    {failure}"])
+      :blocked(cause) =>
+        held.append([line, "    waits for {groups[cause.group].addresses[0]}: {cause.failure}"])
+    }
+  }
+
+  count = "{done}: {finished.size} of {groups.size.with_noun("group", "groups")}"
+  printable(
+    [count]
+      + finished
+      + section("Sent, but not confirmed:", unconfirmed)
+      + section("Held back:", held)
+  )
+}
+
+fn section(title: Str, lines: [Text]) -> List<Text> {
+  if lines.is_empty() { [] } else { [copy title] + lines }
 }
 
 // Links and servers' messages are other people's text.

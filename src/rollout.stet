@@ -1,0 +1,130 @@
+// Takes every group as far as it can go, with a task for each.
+import semaphore
+import tasks
+import ./board { Board, Intents }
+import ./origin { Origin }
+import ./outcome { Cause, Failure, Outcome }
+import ./plan { Group }
+import ./release { Release }
+import ./rules { Objection }
+import ./site { Address, Site }
+import ./watch { Jobs, Watch }
+
+// Held from a change's approval until the origin has answered, so that this run's changes don't
+// overtake each other.
+shared port Turn = semaphore.Semaphore
+
+pub data Rollout { origin: Origin, watch: Watch, release: Release, groups: List<Group> }
+
+// Returns each group's outcome. `site` is the origin's index, and `jobs` limits the uploads and
+// checks that are under way at once.
+pub fn Rollout.run(self, site: Site, jobs: Size) -> List<Outcome> {
+  with Board = board.State(site, @watch.servers.size),
+      Jobs = semaphore.Semaphore.new(jobs),
+      Turn = semaphore.Semaphore.new(1) {
+    tasks.map_index(@groups.size, at => {
+      ending = @advance(@groups[at])
+      Board.finish(at, ending)
+      ending
+    })
+  }
+}
+
+fn Rollout.advance(self, group: Group) -> Outcome {
+  for address in group.addresses {
+    if @release.defects.get(address) is some(defect) { return :held(:defect(address, defect)) }
+  }
+
+  // A group that an earlier run sent only has to be confirmed.
+  intents = Map.of(group.addresses, address => (address, copy @release.contents.get(address)))
+  if Board.decide(@release.name, intents) is not :already_made {
+    {
+      @deliver_drafts(group.addresses)
+      if @wait_for_earlier(group) is some(cause) { return :blocked(cause) }
+      @make_change(intents)
+    } catch failure {
+      return if failure is :change_in_doubt(_) { :unconfirmed(failure) } else { :held(failure) }
+    }
+  }
+
+  @watch.for_addresses(group.addresses) catch failure { return :unconfirmed(failure) }
+  if Board.decide(@release.name, intents) is :already_made {
+    :done
+  } else {
+    :unconfirmed(:changed_meanwhile)
+  }
+}
+
+// No reader can reach a draft, so these don't wait for other groups.
+fn Rollout.deliver_drafts(self, addresses: [Address]) {
+  tasks.each_index(addresses.size, at => {
+    address = addresses[at]
+    some(:page(page)) = @release.contents.get(address) else return
+
+    semaphore.with_permit(
+      Jobs,
+      () => @origin.upload(page.draft, @release.drafts[page.draft]),
+    ) catch e {
+      fail match e {
+        origin.Error(why) if not tasks.is_canceled() => Failure.not_uploaded(address, why)
+        else => Failure.interrupted
+      }
+    }
+
+    @watch.for_draft(address, page.draft)
+  })
+}
+
+fn Rollout.wait_for_earlier(self, group: Group) -> Cause? {
+  for at, other in @groups {
+    if not (group.needs.has(at) or (group.is_last and not other.is_last)) { continue }
+
+    ending = board.wait_for(at) else fail Failure.interrupted
+    if ending.cause(at) is some(cause) { return cause }
+  }
+
+  none
+}
+
+// Each wait is outside the turn, so that other groups can go ahead meanwhile.
+fn Rollout.make_change(self, intents: Intents) {
+  loop {
+    objection = semaphore.with_permit(Turn, () => @commit(intents)) catch tasks.CancelReason(_) {
+      fail Failure.interrupted
+    }
+
+    match objection {
+      none => return
+      some(:unconfirmed(targets)) => @watch.for_addresses(targets)
+      some(:servers_below(version)) => @watch.for_version(version)
+      some(lasting) => fail Failure.objection(lasting)
+    }
+  }
+}
+
+// Returns none once the origin has the change.
+fn Rollout.commit(self, intents: Intents) -> Objection? {
+  loop {
+    approved = match Board.decide(@release.name, intents) {
+      :already_made => return none
+      :refused(objection) => return objection
+      :approved(approved) => approved
+    }
+
+    failure: Failure = match @origin.commit(approved) {
+      :accepted => {
+        Board.accept(approved)
+        return none
+      }
+      :refused(e) => fail Failure.change_not_made(e)
+      :overtaken => :change_not_made(origin.Error { message: "it said that the site had changed" })
+      :in_doubt(e) => :change_in_doubt(e)
+    }
+
+    // Once the site has moved on, that request can no longer take effect, and the index shows
+    // whether it did. Until then, a doubt remains.
+    site = @origin.read_index() catch _ { fail failure }
+    if site.version <= approved.after { fail failure }
+    Board.refresh(site)
+  }
+}

@@ -1,0 +1,154 @@
+// An origin and three delivery servers that lag behind it. The origin takes any change that names
+// its version, and checks the spec's rules from the drafts' own text, with none of the tool's code.
+import codec
+import json { Json }
+import sha256
+import server/scenarios { FakeResponse, PeerRequest, Peers }
+import ./site { Change, Site }
+
+pub const servers: List<Text> = ["one", "two", "three"]
+
+// One version of the site.
+pub data Snapshot {
+  records: Change = Map(),
+  changed: List<Text> = [],
+  at: Moment = Moment.epoch(),
+  slowest: Int = 0,  // the version that the slowest server was at when this one was made
+}
+
+pub shared type StandIns {
+  pub history: List<Snapshot> = [Snapshot {}],
+  pub drafts: Map<Text, (Text, Moment)> = Map(),
+  pub lags: Map<Text, Duration> = Map.of_pairs([("one", 0s), ("two", 100ms), ("three", 300ms)]),
+  // Server three doesn't get drafts with this text, or doesn't serve this address, or stops here.
+  pub withheld_text: Text? = none,
+  pub broken_address: Text? = none,
+  pub stuck_at: Int? = none,
+}
+
+pub StandIns is Peers {
+  fn respond(edit self, request: PeerRequest) -> FakeResponse {
+    if request.peer != "origin" {
+      expect request.header("authorization") is none and request.route[0] == "GET"
+      return @deliver(request)
+    }
+
+    if request.header("authorization") != "Bearer placeholder" {
+      return FakeResponse { status: 401 }
+    }
+
+    match request.route {
+      ["GET", "site"] => FakeResponse {
+        body: json.encode(Site { version: @version(), records: @newest() }),
+      }
+      ["PUT", "drafts", id] => {
+        expect id == codec.hex(sha256.sha256(request.body))
+        if not @drafts.has(id) { @drafts[id] = (request.body, request.at) }
+        FakeResponse {}
+      }
+      ["POST", "changes"] => @commit(request)
+      else => FakeResponse { status: 404 }
+    }
+  }
+}
+
+pub fn StandIns.version(self) -> Size { @history.size - 1 }
+
+fn StandIns.newest(self) -> Change { @history[@version()].records }
+
+// What the origin has at an address: a page's text, "-> " and an address, or "".
+pub fn StandIns.text_at(self, address: Str) -> Text { @text_in(@newest(), address) }
+
+fn StandIns.text_in(self, records: Change, address: Str) -> Text {
+  match records.get(address)?.editions.last()?.content {
+    some(:page(page)) => @drafts[page.draft].0
+    some(:redirect(redirect)) => "-> {redirect.to}"
+    none => ""
+  }
+}
+
+pub fn StandIns.version_on(self, server: Str, now: Moment) -> Size {
+  arrived = @history.count(snapshot => snapshot.at + @lags[server] <= now) - 1
+  if server == "three" and @stuck_at is some(limit) { min(arrived, limit) } else { arrived }
+}
+
+fn StandIns.has_draft(self, server: Str, id: Str, now: Moment) -> Bool {
+  (text, at) = @drafts.get(id) else return false
+  is_withheld = server == "three" and @withheld_text is some(part) and text.contains(part)
+  at + @lags[server] <= now and not is_withheld
+}
+
+// What a reader gets from this server, in the form of `text_at`.
+pub fn StandIns.text_on(self, server: Str, address: Str, now: Moment) -> Text {
+  if server == "three" and @broken_address == address { return "" }
+  @text_in(@history[@version_on(server, now)].records, address)
+}
+
+fn StandIns.deliver(self, request: PeerRequest) -> FakeResponse {
+  if request.route is [_, "_drafts", id] {
+    if not @has_draft(request.peer, id, request.at) { return FakeResponse { status: 404 } }
+    return FakeResponse { body: @drafts[id].0 }
+  }
+
+  var headers: List<(Text, Text)> = [("site-version", "{@version_on(request.peer, request.at)}")]
+  body = @text_on(request.peer, "/{request.route[1..].join("/")}", request.at)
+  if body.strip_prefix("-> ") is some(target) {
+    headers.push(("location", target))
+    return FakeResponse { status: 301, headers }
+  }
+
+  FakeResponse { status: if body.is_empty() { 404 } else { 200 }, headers, body }
+}
+
+data Proposal is Json { after: Int, records: Change }
+
+fn StandIns.commit(edit self, request: PeerRequest) -> FakeResponse {
+  proposal = json.decode<Proposal>(request.body) catch e { panic("the change is malformed: {e}") }
+  if proposal.after != @version() { return FakeResponse { status: 409 } }
+
+  var records = @newest()
+  for address, record in proposal.records { records[address] = record }
+  slowest = servers.map(server => @version_on(server, request.at)).min() else panic("no servers")
+  @history.push(Snapshot { records, changed: proposal.records.keys(), at: request.at, slowest })
+  @check_rules()
+  FakeResponse {}
+}
+
+fn links_in(text: Str) -> List<Text> {
+  if text.strip_prefix("-> ") is some(target) { return [target] }
+  text.split_text("href=\"").list()[1..].map(rest => copy rest.cut('"').0)
+}
+
+fn revision_in(text: Str) -> Int? { text.cut(' ').0.to_int() }
+
+fn StandIns.check_rules(self) {
+  Snapshot { records, changed, at, slowest } = @history[@version()]
+  for address in changed {
+    if records[address].editions.last()?.content is some(:page(page)) {
+      expect servers.all(server => @has_draft(server, page.draft, at))
+    }
+
+    // Everything that it links to is live on every server, or in its own group.
+    for link in links_in(@text_at(address)) {
+      expect @text_at(link) != ""
+      expect changed.has(link)
+        or servers.all(server => @text_on(server, link, at) == @text_at(link))
+    }
+
+    // Nothing is removed that a page links to, in any version that a server may yet serve.
+    if @text_at(address) != "" { continue }
+    for snapshot in @history[slowest..] {
+      for source in snapshot.records.keys() {
+        expect changed.has(source) or not links_in(@text_in(snapshot.records, source)).has(address)
+      }
+    }
+  }
+
+  // A Welsh page has its original's revision.
+  for address in records.keys() {
+    original = address.strip_prefix("/cy") else continue
+    if revision_in(@text_at(address)) is some(revision) {
+      expect revision_in(@text_at(original)) == revision
+    }
+  }
+}
