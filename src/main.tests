@@ -1,7 +1,8 @@
 // These tests run the real main on a simulated machine. The stand-ins check the spec's rules at
 // every change, in every test.
 import server/scenarios {
-  CommandResult, Peers, checkpoint, peer_address, remove_file, run_command, write_file,
+  Behavior, CommandResult, Peers, checkpoint, peer_address, remove_file, run_command, set_peer,
+  set_peer_behavior, write_file,
 }
 import ./releases { Draft, write_release }
 import ./stand_ins { StandIns, servers }
@@ -10,6 +11,7 @@ with scenarios
 with Peers = StandIns {}
 
 fn with_tool(story: fn()) {
+  for peer in servers + ["origin"] { _ = peer_address(peer) }
   scenarios.run(main, autostart: false, settings: ["PUBLISH_TOKEN=placeholder"], story)
 }
 
@@ -140,5 +142,148 @@ test "a redirect waits until every server has every page" {
     expect_done("publish grant")
     last = Peers.history[Peers.version()]
     expect last.changed == ["/old"] and last.slowest == Peers.version() - 1
+  })
+}
+
+test "drafts go up at the same time, as far as --jobs allows" {
+  with_tool(() => {
+    write_release("r", List.filled_by(8, at => Draft { address: "/{at}" }))
+    set_peer("origin", :slow(1s))
+    (jobs, rounds) = each((8, 1), (4, 2), (1, 8))
+    expect_done("publish r --jobs {jobs}")
+
+    times = Peers.drafts.values().map(draft => draft.1).sorted()
+    expect 1s * (rounds - 1) <= times[7] - times[0] < 1s * rounds
+  })
+}
+
+// ## What holds a group back
+
+test "a draft that one server lacks holds back only what depends on it, until it appears" {
+  with_tool(() => {
+    prepare_grant()
+    Peers.withheld_text = "grant/2.html"
+    failure = "the draft of /check didn't appear on {peer_address("three")}: it responds 404"
+    expect tool("publish grant") == CommandResult {
+      exit_code: 1,
+      stdout: """
+        Live: 2 of 5 groups
+          /form
+          /news
+        Held back:
+          /apply, /check
+            {failure}
+          /cy/grant, /grant
+            waits for /apply: {failure}
+          /old
+            waits for /apply: {failure}
+
+        """,
+    }
+
+    expect Peers.text_at("/apply") == "" and Peers.text_at("/old") == "1 from base/1.html "
+
+    Peers.withheld_text = none
+    expect tool("publish grant") == CommandResult { stdout: grant_is_live }
+  })
+}
+
+test "a page that one server doesn't serve isn't called live, and nothing links to it" {
+  with_tool(() => {
+    write_release("r", [Draft { address: "/a", links: ["/b"] }, Draft { address: "/b" }])
+    Peers.broken_address = "/b"
+    failure = "/b isn't confirmed on {peer_address("three")}: it responds 404"
+    for _ in 0..2 {
+      expect tool("publish r") == CommandResult {
+        exit_code: 1,
+        stdout: """
+          Live: 0 of 2 groups
+          Sent, but not confirmed:
+            /b
+              {failure}
+          Held back:
+            /a
+              waits for /b: {failure}
+
+          """,
+      }
+    }
+  })
+}
+
+// Publishes a release that has just this page, and expects the failure that holds its group back.
+fn expect_held(draft: Draft, failure: Str) {
+  before = Peers.version()
+  write_release("r", [draft])
+  run = tool("publish r")
+  expect run.exit_code == 1 and run.stdout.starts_with("Live: 0 of 1 group\nHeld back:\n")
+  expect run.stdout.lines()[3] == "    {failure}" and Peers.version() == before
+}
+
+test "a link outside the release has to be live on every server" {
+  with_tool(() => {
+    prepare_grant()
+    expect_held(
+      Draft { address: "/a", links: ["/typo"] },
+      "/a leads to /typo, which isn't on the site",
+    )
+
+    Peers.broken_address = "/contact"
+    expect_held(
+      Draft { address: "/a", links: ["/contact"] },
+      "/contact isn't confirmed on {peer_address("three")}: it responds 404",
+    )
+  })
+}
+
+test "an original can't leave its translation behind, even one from an earlier release" {
+  with_tool(() => {
+    write_release("base", [Draft { address: "/a", welsh_revision: 1 }])
+    expect_done("publish base")
+    expect_held(
+      Draft { address: "/a", revision: 2, welsh_revision: 1 },
+      "/a is at revision 2, but its cy translation is at 1",
+    )
+    expect_held(
+      Draft { address: "/a", revision: 2 },
+      "/cy/a and /a wouldn't have the same revision",
+    )
+  })
+}
+
+test "a page that's unrelated to a redirect still holds it back" {
+  with_tool(() => {
+    prepare_grant()
+    remove_file("grant/4.html")
+    expect tool("publish grant").stdout.ends_with(
+      "  /old\n    waits for /news: /news can't be read: grant/4.html: no such file or folder\n"
+    )
+  })
+}
+
+test "a server that's down, or an origin that refuses, is named" {
+  with_tool(() => {
+    set_peer("two", :down)
+    write_release("r", [Draft { address: "/a" }])
+    run = tool("publish r")
+    expect run.exit_code == 1 and run.stdout.contains("didn't appear on {peer_address("two")}: ")
+
+    set_peer("two", :ok)
+    set_peer_behavior("origin", Behavior { path: "/changes", response: :status(403) })
+    expect_held(Draft { address: "/a" }, "the origin didn't make the change: answered 403")
+    set_peer_behavior("origin", Behavior { path: "/drafts", response: :status(413) })
+    expect_held(Draft { address: "/a" }, "the draft of /a wasn't uploaded: answered 413")
+  })
+}
+
+test "publishing can't begin without the origin, the token or a server" {
+  with_tool(() => {
+    write_grant()
+    origin = peer_address("origin")
+    expect run_command("publish grant --origin {origin}").exit_code == 2
+    expect run_command("publish grant --origin {origin} --server nowhere")
+      == CommandResult { exit_code: 2, stderr: "publisher: nowhere isn't an http or https URL\n" }
+    expect tool("PUBLISH_TOKEN=wrong publish grant")
+      == CommandResult { exit_code: 2, stderr: "publisher: can't read the origin: answered 401\n" }
   })
 }
