@@ -31,6 +31,12 @@ pub type Decision = already_made | approved(Approved) | refused(Objection)
 // The change is worked out afresh each time, since another run may have changed the site.
 fn State.decide(self, release: Str, intents: Intents) -> Decision {
   site = @known.site
+  for address, content in intents {
+    if rules.overwrites_newer(site, release, address, content) is some(objection) {
+      return :refused(objection)
+    }
+  }
+
   change = Map.of(intents.keys(), address => {
     (address, site.rewritten(address, release, intents[address]))
   })

@@ -251,6 +251,20 @@ test "an original can't leave its translation behind, even one from an earlier r
   })
 }
 
+test "an old release can't replace newer guidance" {
+  with_tool(() => {
+    write_release("r", [Draft { address: "/a", revision: 2 }])
+    write_release("later", [
+      Draft { address: "/a", revision: 2 },
+      Draft { address: "/b", revision: 2 },
+    ])
+    expect_done("publish r")
+    expect_done("publish later")
+    expect_held(Draft { address: "/a", revision: 2 }, "the later release later has replaced /a")
+    expect_held(Draft { address: "/b" }, "/b would go back from revision 2 to 1")
+  })
+}
+
 test "a page that's unrelated to a redirect still holds it back" {
   with_tool(() => {
     prepare_grant()

@@ -10,6 +10,8 @@ pub type Objection =
   | revisions_differ(page: Address, partner: Address)
   | still_linked(target: Address, source: Address)
   | endless_redirect(Address)
+  | superseded(Address, release: Text)
+  | older_revision(Address, revision: Int, live_revision: Int)
   // The last two pass with time, once the delivery servers have caught up.
   | unconfirmed(List<Address>)
   | servers_below(version: Int)
@@ -21,6 +23,9 @@ pub Objection is Shown {
       :revisions_differ(page, partner) => "{page} and {partner} wouldn't have the same revision"
       :still_linked(target, source) => "{source} is live and still links to {target}"
       :endless_redirect(start) => "the redirect from {start} would go round in a circle"
+      :superseded(address, release) => "the later release {release} has replaced {address}"
+      :older_revision(address, revision, live_revision) =>
+        "{address} would go back from revision {live_revision} to {revision}"
       :unconfirmed(targets) => "not confirmed live: {targets.join(", ")}"
       :servers_below(version) => "not every server has reached version {version}"
     }
@@ -54,6 +59,25 @@ pub fn approve(known: Knowledge, change: Change) -> Approved {
   if version_to_wait_for(known, change) is some(version) { fail Objection.servers_below(version) }
 
   Approved { after: known.site.version, change }
+}
+
+// Keeps an old release from undoing a newer one's work, when it's run again or rolled back.
+pub fn overwrites_newer(
+  site: Site,
+  release: Str,
+  address: Address,
+  content: Content?,
+) -> Objection? {
+  editions = site.editions(address)
+  live = try editions.last()
+  if live.release == release { return none }
+  if editions.any(edition => edition.release == release) {
+    return :superseded(address, live.release)
+  }
+
+  revision = try content?.revision()
+  live_revision = try live.content.revision()
+  if revision < live_revision { :older_revision(address, revision, live_revision) } else { none }
 }
 
 fn content_after(site: Site, change: Change, address: Str) -> read Content? {
