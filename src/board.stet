@@ -58,7 +58,7 @@ fn State.refresh(edit self, take site: Site) { @known.refresh(site) }
 
 // An address that has never been used has been empty since version 0.
 fn State.record(self, address: Str) -> Record {
-  @known.site.records.get(address) else Record { editions: [], since: 0 }
+  @known.site.records.get(address) else Record { editions: [], since: 0, changed_by: "" }
 }
 
 fn State.has_served(self, server: Size, address: Str) -> Bool {

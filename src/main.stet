@@ -8,12 +8,15 @@ import settings
 import system
 import web
 import ./delivery
+import ./knowledge { Knowledge }
 import ./manifest { Manifest }
 import ./origin { Origin }
-import ./plan
+import ./outcome { Outcome }
+import ./plan { Group }
 import ./release { Release }
 import ./report
 import ./rollout { Rollout }
+import ./rules
 import ./site { Site }
 import ./watch { Watch }
 
@@ -23,6 +26,8 @@ data Options { command: Command }
 type Command =
   | plan(folder: cli.File)  // show a release's groups and their order, without calling any server
   | publish(folder: cli.File, Target)  // publish a release, or carry on with one
+  // put back what a release replaced, and remove what it added
+  | rollback(folder: cli.File, Target)
 
 data Target {
   origin: cli.Setting,  // where drafts and changes are sent, with the token in PUBLISH_TOKEN
@@ -83,10 +88,36 @@ fn publish(take wanted: Release, target: Target) -> Ending {
   (service, watcher) = connect(target)
   index = read_index(service)
   groups = plan.with_redirects_last(index, wanted.change_to(index))
-  outcomes =
-    Rollout { origin: service, watch: watcher, release: wanted, groups }.run(index, target.jobs)
+  work = Rollout { origin: service, watch: watcher, release: wanted, groups }
+  ending_of("Live", work.groups, work.run(index, target.jobs))
+}
+
+fn roll_back(name: Str, target: Target) -> Ending {
+  (service, watcher) = connect(target)
+  index = fenced_index(service)
+  groups = plan.for_rollback(index, index.rollback_of(name))
+  work = Rollout { origin: service, watch: watcher, release: Release { name }, groups }
+  ending_of("Rolled back", work.groups, work.run(index, target.jobs))
+}
+
+// A publish that was killed may have a change still on its way. Moving the site to its next version
+// makes the origin refuse that, so it can't put a page up after the rollback has finished.
+fn fenced_index(service: Origin) -> Site {
+  before = read_index(service)
+  empty = rules.approve(Knowledge(before, 0), Map()) catch _ { panic("it changes nothing") }
+  answer = service.commit(empty)
+  index = read_index(service)
+  if index.version <= before.version {
+    why = if answer is :refused(e) | :in_doubt(e) { e.message } else { "its version didn't change" }
+    fail CannotBegin { message: "the origin isn't taking changes: {why}" }
+  }
+
+  index
+}
+
+fn ending_of(done: Str, groups: [Group], outcomes: [Outcome]) -> Ending {
   Ending {
-    report: report.of_rollout("Live", groups, outcomes),
+    report: report.of_rollout(done, groups, outcomes),
     is_complete: outcomes.all(ending => ending is :done),
   }
 }
@@ -97,6 +128,7 @@ fn run(command: Command) -> Ending {
     match command {
       :plan(folder) => show_plan(read_release(folder.path()))
       :publish(folder, target) => publish(read_release(folder.path()), target)
+      :rollback(folder, target) => roll_back(open_release(folder.path()).1.name, target)
     }
   }
 }

@@ -2,7 +2,7 @@
 // every change, in every test.
 import server/scenarios {
   Behavior, CommandResult, Peers, checkpoint, peer_address, remove_file, run_command, set_peer,
-  set_peer_behavior, write_file,
+  set_peer_behavior, wait, write_file,
 }
 import ./releases { Draft, write_release }
 import ./stand_ins { StandIns, servers }
@@ -299,5 +299,132 @@ test "publishing can't begin without the origin, the token or a server" {
       == CommandResult { exit_code: 2, stderr: "publisher: nowhere isn't an http or https URL\n" }
     expect tool("PUBLISH_TOKEN=wrong publish grant")
       == CommandResult { exit_code: 2, stderr: "publisher: can't read the origin: answered 401\n" }
+  })
+}
+
+// ## Rolling back
+
+// What the origin has, leaving out the addresses that are empty.
+fn site_texts() -> Map<Text, Text> {
+  addresses = Peers.history[Peers.version()].records.keys()
+  var texts = Map.of(addresses, address => (address, Peers.text_at(address)))
+  texts.retain((_, text) => text != "")
+  texts
+}
+
+test "a rollback restores the site, and the release can then be published again" {
+  with_tool(() => {
+    prepare_grant()
+    before = site_texts()
+    expect_done("publish grant")
+    expect tool("rollback grant") == CommandResult {
+      stdout: """
+        Rolled back: 5 of 5 groups
+          /old
+          /news
+          /cy/grant, /grant
+          /apply, /check
+          /form
+
+        """,
+    }
+
+    expect site_texts() == before
+
+    expect_done("rollback grant")
+    expect site_texts() == before
+    expect tool("publish grant") == CommandResult { stdout: grant_is_live }
+  })
+}
+
+test "a rollback keeps what another release links to, and all that that links to" {
+  with_tool(() => {
+    prepare_grant()
+    write_release("advice", [Draft { address: "/advice", links: ["/check"] }])
+    expect_done("publish grant")
+    expect_done("publish advice")
+    expect tool("rollback grant") == CommandResult {
+      exit_code: 1,
+      stdout: """
+        Rolled back: 3 of 5 groups
+          /old
+          /news
+          /cy/grant, /grant
+        Held back:
+          /apply, /check
+            /advice is live and still links to /check
+          /form
+            waits for /apply: /advice is live and still links to /check
+
+        """,
+    }
+
+    expect_done("rollback advice")
+    expect_done("rollback grant")
+    expect site_texts().keys().sorted() == ["/contact", "/old"]
+  })
+}
+
+test "a page stays while a server that's behind still links to it" {
+  with_tool(() => {
+    write_release("r", [Draft { address: "/b" }])
+    write_release("other", [Draft { address: "/a", links: ["/b"] }])
+    expect_done("publish r")
+    expect_done("publish other")
+    Peers.stuck_at = Peers.version() + 1  // It gets the empty change that begins a rollback.
+    for _ in 0..2 { expect tool("rollback other").exit_code == 1 }
+
+    run = tool("rollback r")
+    expect run.exit_code == 1 and Peers.text_at("/b") != ""
+    expect run.stdout.contains("old pages may still be live on {peer_address("three")}: ")
+
+    Peers.stuck_at = none
+    expect_done("rollback r")
+    expect_done("rollback other")
+    expect site_texts().is_empty()
+  })
+}
+
+test "a rollback that a server never showed isn't called done the next time either" {
+  with_tool(() => {
+    write_release("r", [Draft { address: "/a" }])
+    expect_done("publish r")
+    Peers.stuck_at = Peers.version() + 1  // It gets the empty change that begins a rollback.
+    for _ in 0..2 {
+      expect tool("rollback r").stdout.starts_with("Rolled back: 0 of 1 group\nSent, but not")
+    }
+  })
+}
+
+test "an original and its translation go back together, and a later release's pages stay" {
+  with_tool(() => {
+    for revision in 1..=3 {
+      shared = Draft { address: "/a", revision, welsh_revision: revision }
+      write_release("r{revision}", [shared, Draft { address: "/{revision}", links: ["/a"] }])
+      expect_done("publish r{revision}")
+    }
+
+    run = tool("rollback r2")
+    expect run.exit_code == 1 and run.stdout.contains("the later release r3 has replaced /a")
+    expect Peers.text_at("/2") == "" and Peers.text_at("/a").starts_with("3 ")
+
+    expect_done("rollback r3")
+    expect_done("rollback r2")
+    expect Peers.text_at("/a").starts_with("1 ") and Peers.text_at("/cy/a").starts_with("1 ")
+  })
+}
+
+test "a change that arrives after the rollback isn't made" {
+  with_tool(() => {
+    write_release("r", [Draft { address: "/a" }])
+    set_peer_behavior("origin", Behavior { path: "/changes", response: :late(20s) })
+    run = tool("publish r")
+    expect run.exit_code == 1 and run.stdout.contains("Sent, but not confirmed:\n  /a\n")
+    expect tool("rollback r").exit_code == 2
+
+    set_peer_behavior("origin", Behavior { path: "/changes" })
+    expect_done("rollback r")
+    wait(1m)
+    expect site_texts().is_empty()
   })
 }

@@ -16,8 +16,13 @@ pub fn with_redirects_last(site: Site, change: Change) -> List<Group> {
   grouped(needs, address => not early.has(address))
 }
 
-pub fn in_link_order(site: Site, change: Change) -> List<Group> {
+// An address that the rollback leaves as it is gets a group of its own, and holds no other back.
+pub fn for_rollback(site: Site, take change: Change) -> List<Group> {
+  unchanged = change.keys().filter(address => change[address].editions == site.editions(address))
+  for address in unchanged { _ = change.swap_remove(address) }
+
   grouped(dependencies(site, change), _ => false)
+    + unchanged.sorted().map(address => Group { addresses: [address] })
 }
 
 // For each changed address, the others that have to change before it or with it.

@@ -58,7 +58,7 @@ test "a moved translation's redirect goes early only if its old page would be le
 test "a page is removed after the pages that link to it" {
   site = site_of([("/c", page()), ("/b", page(["/c"])), ("/a", page(["/b"]))])
   change = change_of(site, [("/c", none), ("/b", none), ("/a", none)])
-  expect outline(in_link_order(site, change)) == ["/a", "/b <0", "/c <1"]
+  expect outline(for_rollback(site, change)) == ["/a", "/b <0", "/c <1"]
 }
 
 type Node = Int where 0 <= it < 6

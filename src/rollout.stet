@@ -14,6 +14,7 @@ import ./watch { Jobs, Watch }
 // overtake each other.
 shared port Turn = semaphore.Semaphore
 
+// An address that's in a group but not in `release.contents` is rolled back.
 pub data Rollout { origin: Origin, watch: Watch, release: Release, groups: List<Group> }
 
 // Returns each group's outcome. `site` is the origin's index, and `jobs` limits the uploads and

@@ -25,7 +25,8 @@ pub data Edition { release: Text, content: Content }
 // An address's history. Readers get the last edition, and a rollback uncovers the one before it.
 pub data Record {
   editions: List<Edition>,
-  since: Int,  // the version of the site that last changed this record
+  since: Int,        // the version of the site that last changed this record
+  changed_by: Text,  // the release that was published or rolled back then
 }
 
 // Each change adds one to `version`.
@@ -69,7 +70,17 @@ pub fn Site.rewritten(self, address: Str, release: Str, content: Content?) -> Re
   var editions = @editions(address)
   if editions.last() is some(newest) and newest.release == release { _ = editions.pop() }
   if content is some(new) { editions.push(Edition { release, content: new }) }
-  Record { editions, since: @version + 1 }
+  Record { editions, since: @version + 1, changed_by: release }
+}
+
+// Undoes a release. It also covers what an earlier rollback undid, which may not be confirmed yet.
+pub fn Site.rollback_of(self, release: Str) -> Change {
+  addresses = @records.keys().filter(address => {
+    record = @records[address]
+    record.changed_by == release or record.editions.any(edition => edition.release == release)
+  })
+
+  Map.of(addresses, address => (address, @rewritten(address, release, none)))
 }
 
 pub fn Site.apply(edit self, change: Change) {

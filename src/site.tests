@@ -26,7 +26,8 @@ test "a rollback leaves another release's edition alone" {
 
 test "the index is read from the origin's JSON" {
   edition = `{"release":"r","content":{"type":"redirect","to":"/b"}}`
-  site =
-    json.decode<Site>(`{"version":1,"records":{"/a":{"since":1,"editions":[` + edition + "]}}}")
+  site = json.decode<Site>(
+    `{"version":1,"records":{"/a":{"since":1,"changed_by":"r","editions":[` + edition + "]}}}"
+  )
   expect site.content("/a") == :redirect(Redirect { to: "/b" })
 }
