@@ -1,6 +1,7 @@
 // The state that a run's tasks share: what's known of the site, and how each group has ended.
 import tasks
 import ./knowledge { Knowledge }
+import ./origin
 import ./outcome { Outcome }
 import ./rules { Approved, Objection }
 import ./site { Address, Content, Record, Site }
@@ -9,6 +10,8 @@ pub shared port Board = State {
   decide,
   accept,
   refresh,
+  outage,
+  note_outage,
   record,
   has_served,
   saw_served,
@@ -17,7 +20,13 @@ pub shared port Board = State {
   outcome,
 }
 
-pub type State { known: Knowledge, outcomes: Map<Size, Outcome> = Map() }
+pub type State {
+  known: Knowledge,
+  outcomes: Map<Size, Outcome> = Map(),
+  // Set once a change has failed and the index can't be read either. Changes take turns, so
+  // otherwise each remaining group would sit through the same timeouts, one after another.
+  origin_error: origin.Error? = none,
+}
 
 pub fn State.new(take site: Site, server_count: Size) -> State {
   State { known: Knowledge(site, server_count) }
@@ -55,6 +64,10 @@ fn State.accept(edit self, approved: Approved) {
 }
 
 fn State.refresh(edit self, take site: Site) { @known.refresh(site) }
+
+fn State.outage(self) -> origin.Error? { @origin_error }
+
+fn State.note_outage(edit self, take e: origin.Error) { @origin_error = e }
 
 // An address that has never been used has been empty since version 0.
 fn State.record(self, address: Str) -> Record {

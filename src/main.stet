@@ -5,6 +5,7 @@ import client
 import error
 import io
 import settings
+import sockets
 import system
 import web
 import ./delivery
@@ -133,15 +134,24 @@ fn run(command: Command) -> Ending {
   }
 }
 
-fn main() -> u8 {
-  options = cli.read<Options>("publisher") catch e { return cli.report(e) }
-  ending = run(options.command) catch e {
+fn run_and_report(command: Command) -> u8 {
+  ending = run(command) catch e {
     return io.report(2, "publisher: {system.unquoted_line(e.message)}")
   }
 
-  io.write_stdout(ending.report) catch e {
+  as_cleanup(() => io.write_stdout(ending.report)) catch e {
     return io.report(3, "publisher: the report was lost: {e}")
   }
 
   if ending.is_complete { 0 } else { 1 }
+}
+
+fn main() -> u8 {
+  options = cli.read<Options>("publisher") catch e { return cli.report(e) }
+
+  // A signal stops the waits, so the report still says how far each group got.
+  (exit_code, received) =
+    sockets.until_signal([:int, :term], 5s, () => run_and_report(options.command))
+  if received is some(signal) { Signals.exit_with_signal(signal) }
+  exit_code
 }

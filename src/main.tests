@@ -2,7 +2,7 @@
 // every change, in every test.
 import server/scenarios {
   Behavior, CommandResult, Peers, checkpoint, peer_address, remove_file, run_command, set_peer,
-  set_peer_behavior, wait, write_file,
+  set_peer_behavior, start_command, wait, write_file,
 }
 import ./releases { Draft, write_release }
 import ./stand_ins { StandIns, servers }
@@ -426,5 +426,41 @@ test "a change that arrives after the rollback isn't made" {
     expect_done("rollback r")
     wait(1m)
     expect site_texts().is_empty()
+  })
+}
+
+// ## Stopping early
+
+test "an interrupted run says how far it got" {
+  with_tool(() => {
+    write_release("r", [Draft { address: "/a" }, Draft { address: "/b" }], [("/old", "/a")])
+    Peers.withheld_text = "r/1.html"
+    process = start_command(with_target("publish r"))
+    wait(3s)
+    process.signal(:int)
+    expect process.wait_for_exit(1s) == 130
+    expect process.stdout() == """
+      Live: 1 of 3 groups
+        /a
+      Held back:
+        /b
+          the run was interrupted
+        /old
+          the run was interrupted
+
+      """
+  })
+}
+
+test "an origin that hangs is given up on once, and not once for each group" {
+  with_tool(() => {
+    write_release("r", List.filled_by(10, at => Draft { address: "/{at}" }))
+    Peers.lags["three"] = 3s
+    process = start_command(with_target("publish r"))
+    wait(1s)
+    set_peer("origin", :stall)
+    expect process.wait_for_exit(2m) == 1
+    expect process.stdout().count("the origin didn't say whether it made the change") == 1
+    expect process.stdout().count("the origin didn't make the change") == 9
   })
 }

@@ -112,11 +112,13 @@ fn Rollout.commit(self, intents: Intents) -> Objection? {
       :approved(approved) => approved
     }
 
+    if Board.outage() is some(e) { fail Failure.change_not_made(e) }
     failure: Failure = match @origin.commit(approved) {
       :accepted => {
         Board.accept(approved)
         return none
       }
+      :refused(_) if tasks.is_canceled() => fail Failure.interrupted
       :refused(e) => fail Failure.change_not_made(e)
       :overtaken => :change_not_made(origin.Error { message: "it said that the site had changed" })
       :in_doubt(e) => :change_in_doubt(e)
@@ -124,7 +126,11 @@ fn Rollout.commit(self, intents: Intents) -> Objection? {
 
     // Once the site has moved on, that request can no longer take effect, and the index shows
     // whether it did. Until then, a doubt remains.
-    site = @origin.read_index() catch _ { fail failure }
+    site = @origin.read_index() catch e {
+      Board.note_outage(e)
+      fail failure
+    }
+
     if site.version <= approved.after { fail failure }
     Board.refresh(site)
   }
