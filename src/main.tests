@@ -1,5 +1,6 @@
 // These tests run the real main on a simulated machine. The stand-ins check the spec's rules at
 // every change, in every test.
+import tasks
 import server/scenarios {
   Behavior, CommandResult, Peers, checkpoint, peer_address, remove_file, run_command, set_peer,
   set_peer_behavior, start_command, wait, write_file,
@@ -127,7 +128,7 @@ test "a release goes live on every server, and publishing it again sends nothing
   with_tool(() => {
     prepare_grant()
     expect tool("publish grant") == CommandResult { stdout: grant_is_live }
-    for server in servers { expect Peers.version_on(server, Clock.now()) == 2 + 5 }
+    for server in servers { expect Peers.version_on(server) == 2 + 5 }
     expect Peers.text_at("/form") == "1 from grant/3.html " and Peers.text_at("/old") == "-> /grant"
 
     since = checkpoint()
@@ -462,5 +463,164 @@ test "an origin that hangs is given up on once, and not once for each group" {
     expect process.wait_for_exit(2m) == 1
     expect process.stdout().count("the origin didn't say whether it made the change") == 1
     expect process.stdout().count("the origin didn't make the change") == 9
+  })
+}
+
+// ## Faults and races
+
+// The addresses in a report's first section.
+fn finished_in(report: Str) -> List<Text> {
+  report
+    .cut_text("\nSent, but").0
+    .cut_text("\nHeld back").0
+    .words()
+    .filter(word => word.starts_with("/"))
+    .map(word => copy word.trim_suffix(","))
+}
+
+fn expect_truthful(run: CommandResult) {
+  for address in finished_in(run.stdout) {
+    for server in servers {
+      expect Peers.text_on(server, address) == Peers.text_at(address)
+    }
+  }
+}
+
+// A smaller release than the grant, with one group of each kind.
+fn prepare_small() {
+  write_release("base", [Draft { address: "/old" }])
+  expect_done("publish base")
+  write_release(
+    "small",
+    [Draft { address: "/a", links: ["/b"], welsh_revision: 1 }, Draft { address: "/b" }],
+    [("/old", "/a")],
+  )
+}
+
+fn expect_small_is_live() {
+  expect Peers.text_at("/old") == "-> /a" and site_texts().size == 4
+  redirected = Peers.history.find_last_where(snapshot => snapshot.changed.has("/old"))
+  expect redirected is some(at) and Peers.history[at].slowest == at - 1
+}
+
+test "whatever fails in a publish, the rules hold and the next run finishes it" {
+  set_time_limit(120s)
+  with_tool(() => {
+    prepare_small()
+    simulate(() => {
+      run = tool("publish small")
+      expect_truthful(run)
+      expect finished_in(run.stdout).all(address => Peers.text_at(address) != "")
+    })
+
+    expect_done("publish small")
+    expect_small_is_live()
+    expect Peers.version() == 1 + 3  // No group was sent twice.
+  })
+}
+
+test "whatever fails in a rollback, the rules hold and the next run finishes it" {
+  set_time_limit(120s)
+  with_tool(() => {
+    prepare_small()
+    before = site_texts()
+    expect_done("publish small")
+    simulate(() => expect_truthful(tool("rollback small")))
+
+    expect_done("rollback small")
+    expect site_texts() == before
+  })
+}
+
+test "two people can publish the same release at once, through a flaky origin" {
+  set_time_limit(120s)
+  with_tool(() => {
+    prepare_small()
+    set_peer("origin", :flaky(30))
+    simulate(only: [], () => tasks.each_index(2, _ => expect_truthful(tool("publish small"))))
+
+    set_peer("origin", :ok)
+    expect_done("publish small")
+    expect_small_is_live()
+    expect Peers.version() == 1 + 3
+  })
+}
+
+test "if a page is rolled back while a link to it is published, just one of them happens" {
+  set_time_limit(120s)
+  with_tool(() => {
+    write_release("target", [Draft { address: "/b" }])
+    write_release("linker", [Draft { address: "/a", links: ["/b"] }])
+    expect_done("publish target")
+
+    head_start = 100ms * each(-3..=3)
+    (published, rolled_back) = simulate(
+      only: [],
+      () => tasks.all(
+        () => {
+          wait(max(0s, head_start))
+          tool("publish linker")
+        },
+        () => {
+          wait(max(0s, 0s - head_start))
+          tool("rollback target")
+        },
+      ),
+    )
+
+    expect published.exit_code + rolled_back.exit_code == 1
+    expect site_texts().size == if published.exit_code == 0 { 2 } else { 0 }
+  })
+}
+
+// ## Generated sites
+
+type Node = Int where 0 <= it < 5
+type Links = List<(Node, Node)> where it.size <= 10
+
+fn drafts_of(links: Links, nodes: [Int], revision: Int, is_bilingual: [Bool; 5]) -> List<Draft> {
+  nodes.map(node => Draft {
+    address: "/{node}",
+    links: links.filter(link => link.0 == node).map(link => "/{link.1}"),
+    revision,
+    welsh_revision: if is_bilingual[node] { revision } else { none },
+  })
+}
+
+test "just the pages that don't lead to a failure go live, and a rollback undoes them" (
+  old_links: Links,
+  new_links: Links,
+  old_count: Node,
+  is_bilingual: [Bool; 5],
+  withheld: Node?,
+) {
+  set_time_limit(120s)
+  with_tool(() => {
+    nodes = List.filled_by(5, node => node)
+    write_release(
+      "old",
+      drafts_of(old_links.filter(link => link.1 < old_count), nodes[..old_count], 1, is_bilingual),
+    )
+    write_release("new", drafts_of(new_links, nodes, 2, is_bilingual))
+    expect_done("publish old")
+    before = site_texts()
+
+    var is_held = nodes.map(node => withheld == node)
+    for _ in nodes {
+      for (from, to) in new_links {
+        if is_held[to] { is_held[from] = true }
+      }
+    }
+
+    Peers.withheld_text = withheld.map(node => "new/{node}.html")
+    run = tool("publish new")
+    expect run.exit_code == if withheld is none { 0 } else { 1 }
+    for node in nodes {
+      expect Peers.text_at("/{node}").starts_with("2 ") == not is_held[node]
+      expect finished_in(run.stdout).has("/{node}") == not is_held[node]
+    }
+
+    expect_done("rollback new")
+    expect site_texts() == before
   })
 }

@@ -12,13 +12,13 @@ pub const servers: List<Text> = ["one", "two", "three"]
 pub data Snapshot {
   records: Change = Map(),
   changed: List<Text> = [],
-  at: Moment = Moment.epoch(),
-  slowest: Int = 0,  // the version that the slowest server was at when this one was made
+  at: MonotonicTime? = none,  // none for the empty site that every server starts with
+  slowest: Int = 0,           // the version that the slowest server was at when this one was made
 }
 
 pub shared type StandIns {
   pub history: List<Snapshot> = [Snapshot {}],
-  pub drafts: Map<Text, (Text, Moment)> = Map(),
+  pub drafts: Map<Text, (Text, MonotonicTime)> = Map(),
   pub lags: Map<Text, Duration> = Map.of_pairs([("one", 0s), ("two", 100ms), ("three", 300ms)]),
   // Server three doesn't get drafts with this text, or doesn't serve this address, or stops here.
   pub withheld_text: Text? = none,
@@ -43,7 +43,7 @@ pub StandIns is Peers {
       }
       ["PUT", "drafts", id] => {
         expect id == codec.hex(sha256.sha256(request.body))
-        if not @drafts.has(id) { @drafts[id] = (request.body, request.at) }
+        if not @drafts.has(id) { @drafts[id] = (request.body, Clock.monotonic()) }
         FakeResponse {}
       }
       ["POST", "changes"] => @commit(request)
@@ -67,31 +67,32 @@ fn StandIns.text_in(self, records: Change, address: Str) -> Text {
   }
 }
 
-pub fn StandIns.version_on(self, server: Str, now: Moment) -> Size {
-  arrived = @history.count(snapshot => snapshot.at + @lags[server] <= now) - 1
+pub fn StandIns.version_on(self, server: Str) -> Size {
+  arrived =
+    @history.count(snapshot => snapshot.at is some(at) and at + @lags[server] <= Clock.monotonic())
   if server == "three" and @stuck_at is some(limit) { min(arrived, limit) } else { arrived }
 }
 
-fn StandIns.has_draft(self, server: Str, id: Str, now: Moment) -> Bool {
+fn StandIns.has_draft(self, server: Str, id: Str) -> Bool {
   (text, at) = @drafts.get(id) else return false
   is_withheld = server == "three" and @withheld_text is some(part) and text.contains(part)
-  at + @lags[server] <= now and not is_withheld
+  at + @lags[server] <= Clock.monotonic() and not is_withheld
 }
 
 // What a reader gets from this server, in the form of `text_at`.
-pub fn StandIns.text_on(self, server: Str, address: Str, now: Moment) -> Text {
+pub fn StandIns.text_on(self, server: Str, address: Str) -> Text {
   if server == "three" and @broken_address == address { return "" }
-  @text_in(@history[@version_on(server, now)].records, address)
+  @text_in(@history[@version_on(server)].records, address)
 }
 
 fn StandIns.deliver(self, request: PeerRequest) -> FakeResponse {
   if request.route is [_, "_drafts", id] {
-    if not @has_draft(request.peer, id, request.at) { return FakeResponse { status: 404 } }
+    if not @has_draft(request.peer, id) { return FakeResponse { status: 404 } }
     return FakeResponse { body: @drafts[id].0 }
   }
 
-  var headers: List<(Text, Text)> = [("site-version", "{@version_on(request.peer, request.at)}")]
-  body = @text_on(request.peer, "/{request.route[1..].join("/")}", request.at)
+  var headers: List<(Text, Text)> = [("site-version", "{@version_on(request.peer)}")]
+  body = @text_on(request.peer, "/{request.route[1..].join("/")}")
   if body.strip_prefix("-> ") is some(target) {
     headers.push(("location", target))
     return FakeResponse { status: 301, headers }
@@ -108,8 +109,14 @@ fn StandIns.commit(edit self, request: PeerRequest) -> FakeResponse {
 
   var records = @newest()
   for address, record in proposal.records { records[address] = record }
-  slowest = servers.map(server => @version_on(server, request.at)).min() else panic("no servers")
-  @history.push(Snapshot { records, changed: proposal.records.keys(), at: request.at, slowest })
+  slowest = servers.map(server => @version_on(server)).min() else panic("no servers")
+  @history.push(Snapshot {
+    records,
+    changed: proposal.records.keys(),
+    at: Clock.monotonic(),
+    slowest,
+  })
+
   @check_rules()
   FakeResponse {}
 }
@@ -122,17 +129,16 @@ fn links_in(text: Str) -> List<Text> {
 fn revision_in(text: Str) -> Int? { text.cut(' ').0.to_int() }
 
 fn StandIns.check_rules(self) {
-  Snapshot { records, changed, at, slowest } = @history[@version()]
+  Snapshot { records, changed, slowest, .. } = @history[@version()]
   for address in changed {
     if records[address].editions.last()?.content is some(:page(page)) {
-      expect servers.all(server => @has_draft(server, page.draft, at))
+      expect servers.all(server => @has_draft(server, page.draft))
     }
 
     // Everything that it links to is live on every server, or in its own group.
     for link in links_in(@text_at(address)) {
       expect @text_at(link) != ""
-      expect changed.has(link)
-        or servers.all(server => @text_on(server, link, at) == @text_at(link))
+      expect changed.has(link) or servers.all(server => @text_on(server, link) == @text_at(link))
     }
 
     // Nothing is removed that a page links to, in any version that a server may yet serve.
