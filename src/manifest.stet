@@ -18,11 +18,12 @@ pub data Original {
   address: Address,
   file: Text,
   revision: Revision,
+  links: List<Address> = [],        // any that can't be read from the file, such as a PDF's
   required_languages: List<Text>?,  // in place of the release's, such as none for a style sheet
   translations: Map<Text, Translation> = Map(),
 }
 
-pub data Translation { address: Address, file: Text, revision: Revision }
+pub data Translation { address: Address, file: Text, revision: Revision, links: List<Address> = [] }
 pub data Retirement { from: Address, to: Address }
 
 pub data RepeatedAddress { address: Text }

@@ -76,15 +76,32 @@ fn translation_defect(original: Original, required: [Text]) -> Defect? {
   none
 }
 
-data Source { address: Address, file: Text, revision: Int, partners: List<Address> = [] }
+data Source {
+  address: Address,
+  file: Text,
+  revision: Int,
+  links: List<Address>,
+  partners: List<Address> = [],
+}
 
 // The original comes first.
 fn sources(original: Original, required: [Text]) -> List<Source> {
   var all: List<Source> = [
-    Source { address: original.address, file: original.file, revision: original.revision },
+    Source {
+      address: original.address,
+      file: original.file,
+      revision: original.revision,
+      links: original.links,
+    },
   ]
   for language, page in original.translations {
-    var source = Source { address: page.address, file: page.file, revision: page.revision }
+    var source = Source {
+      address: page.address,
+      file: page.file,
+      revision: page.revision,
+      links: page.links,
+    }
+
     if required.has(language) {
       source.partners.push(original.address)
       all[0].partners.push(page.address)
@@ -107,6 +124,7 @@ fn Release.add(
     draft: "",
     revision: source.revision,
     media_type: media_type.content_type(source.file) else "application/octet-stream",
+    links: source.links,
     partners: source.partners,
   }
 
@@ -114,7 +132,7 @@ fn Release.add(
     bytes = read_file(source.file) catch e { fail Defect.unreadable_file(e.unquoted()) }
     if page.media_type.cut(';').0 is "text/html" | "application/xhtml+xml" {
       text = bytes.utf8() else fail Defect.not_utf8(source.file)
-      page.links = links.find(text, source.address, hosts) catch e {
+      page.links += links.find(text, source.address, hosts) catch e {
         fail Defect.unreadable_link(e.link)
       }
     }

@@ -50,6 +50,11 @@ test "a file that isn't HTML has no links, and can do without translations" {
   expect release.page("/en").links == [] and release.page("/en").media_type == "application/pdf"
 }
 
+test "the manifest can add links to those that were found" {
+  expect release_with("form.pdf", `"links":["/a"]`).page("/en").links == ["/a"]
+  expect release_with("en.html", `"links":["/a"]`).page("/en").links == ["/a", "/contact"]
+}
+
 test "a page whose links can't be read has a defect" {
   expect release_with("gone.html", translated(2)).defects.get("/en") is some(:unreadable_file(_))
   expect release_with("latin1.html", translated(2)).defects.get("/en") == :not_utf8("latin1.html")
