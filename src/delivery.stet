@@ -14,8 +14,8 @@ pub Lag is Shown {
 }
 
 // Calls aren't retried here, since the caller polls.
-pub fn at(url: Url) -> Server {
-  Server { name: Str(url), api: web.Client { site: web.site(url) } }
+pub fn at(url: Url, timeout: Duration) -> Server {
+  Server { name: Str(url), api: web.Client { site: web.site(url), timeout } }
 }
 
 // Fails unless the server has an intact copy of the draft.

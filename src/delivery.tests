@@ -7,7 +7,7 @@ fn reply(status: u16, body: Str = "", version: Str = "3", location: Str = "") ->
 // Returns why the server's answer doesn't confirm `content` at version 3.
 fn lag_of(answer: web.SendResult, content: Content?) -> Text? {
   var http = web.FakeHttp { replies: [answer] }
-  server = at("https://one.example")
+  server = at("https://one.example", 10s)
   with Http = edit http {
     _ = server.check_served("/a", content, 3) catch lag { return lag.reason }
   }

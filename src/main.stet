@@ -31,10 +31,11 @@ type Command =
   | rollback(folder: cli.File, Target)
 
 data Target {
-  origin: cli.Setting,  // where drafts and changes are sent, with the token in PUBLISH_TOKEN
-  servers: ServerUrls,  // a delivery server. Name every one
-  wait: Duration = 1m,  // how long a server has to show each draft or change
-  jobs: JobCount = 8,   // how many uploads and checks to make at once
+  origin: cli.Setting,      // where drafts and changes are sent, with the token in PUBLISH_TOKEN
+  servers: ServerUrls,      // a delivery server. Name every one
+  wait: Duration = 1m,      // how long a server has to show each draft or change
+  timeout: Duration = 10s,  // how long one call may take
+  jobs: JobCount = 8,       // how many uploads and checks to make at once
 }
 
 type ServerUrls = List<cli.Setting> where it.size > 0, "is required"
@@ -71,8 +72,8 @@ fn url_of(option: cli.Setting) -> Url {
 fn connect(target: Target) -> (Origin, Watch) {
   {
     url = url_of(target.origin)
-    servers = target.servers.map(server => delivery.at(url_of(server)))
-    service = origin.at(url, web.bearer_from_env("PUBLISH_TOKEN", url))
+    servers = target.servers.map(server => delivery.at(url_of(server), target.timeout))
+    service = origin.at(url, web.bearer_from_env("PUBLISH_TOKEN", url), target.timeout)
     (service, Watch { servers, patience: target.wait })
   } catch error.Error(e) {
     fail CannotBegin { message: e.operator_message() }

@@ -158,6 +158,15 @@ test "drafts go up at the same time, as far as --jobs allows" {
   })
 }
 
+test "a slow server can be given longer for each call" {
+  with_tool(() => {
+    write_release("r", [Draft { address: "/a" }])
+    set_peer(each("origin", "two"), :slow(15s))
+    expect tool("publish r").exit_code != 0
+    expect_done("publish r --timeout 20s")
+  })
+}
+
 // ## What holds a group back
 
 test "a draft that one server lacks holds back only what depends on it, until it appears" {

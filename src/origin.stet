@@ -11,9 +11,9 @@ pub data Error { message: Text }
 
 // Every call is safe to repeat. A draft's name is its hash, and a change names the one version that
 // it may follow.
-pub fn at(url: Url, auth: web.Auth?) -> Origin {
+pub fn at(url: Url, auth: web.Auth?, timeout: Duration) -> Origin {
   retry = web.Retry { statuses: [429, 500, 502, 503, 504], budget: false }
-  Origin { api: web.Client { site: web.site(url), auth, retry } }
+  Origin { api: web.Client { site: web.site(url), auth, timeout, retry } }
 }
 
 pub fn Origin.read_index(self) -> Site {

@@ -3,12 +3,12 @@ import ./knowledge { Knowledge }
 fn commit_answered(replies: List<web.SendResult>) -> Answer {
   var http = web.FakeHttp { replies }
   approved = rules.approve(Knowledge(Site.empty(), 1), Map())
-  with Http = edit http { at("https://origin.example", none).commit(approved) }
+  with Http = edit http { at("https://origin.example", none, 10s).commit(approved) }
 }
 
 fn index_answered(body: Str) -> Site {
   var http = web.FakeHttp { replies: [web.reply(200, body)] }
-  with Http = edit http { at("https://origin.example", none).read_index() }
+  with Http = edit http { at("https://origin.example", none, 10s).read_index() }
 }
 
 test "a change is in doubt if any attempt may have made it" {
