@@ -46,7 +46,7 @@ pub fn of_rollout(done: Str, groups: [Group], outcomes: [Outcome]) -> Text {
     }
   }
 
-  count = "{done}: {finished.size} of {groups.size.with_noun("group", "groups")}"
+  count = "{done}: {finished.size.with_commas()} of {groups.size.with_noun("group", "groups")}"
   printable(
     [count]
       + finished

@@ -1,0 +1,4 @@
+HG1
+
+Name / Enw:
+Address / Cyfeiriad:
