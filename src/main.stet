@@ -39,7 +39,7 @@ data Target {
 }
 
 type ServerUrls = List<cli.Setting> where it.size > 0, "is required"
-type JobCount = Size where it >= 1
+type JobCount = u32 where it >= 1
 
 Options is cli.Cli { command as "COMMAND" }
 Target is cli.Cli { origin as "--origin URL", servers as "--server URL" }
