@@ -1,7 +1,6 @@
 // Turns a manifest and its files into what each address should hold.
 import codec
 import io
-import media_type
 import sha256
 import ./links
 import ./manifest { Manifest, Original }
@@ -123,14 +122,14 @@ fn Release.add(
   var page = Page {
     draft: "",
     revision: source.revision,
-    media_type: media_type.content_type(source.file) else "application/octet-stream",
+    media_type: media_type_for(source.file.cut_last('.').1?.lower_ascii() else ""),
     links: source.links,
     partners: source.partners,
   }
 
   {
     bytes = read_file(source.file) catch e { fail Defect.unreadable_file(e.unquoted()) }
-    if page.media_type.cut(';').0 is "text/html" | "application/xhtml+xml" {
+    if page.media_type == html_type {
       text = bytes.utf8() else fail Defect.not_utf8(source.file)
       page.links += links.find(text, source.address, hosts) catch e {
         fail Defect.unreadable_link(e.link)
@@ -144,4 +143,22 @@ fn Release.add(
   }
 
   @contents[source.address] = :page(page)
+}
+
+const html_type = "text/html; charset=utf-8"
+
+table media_type_for(extension: Str) -> Str {
+  "html" or "htm" => html_type
+  "css"           => "text/css; charset=utf-8"
+  "js"            => "text/javascript; charset=utf-8"
+  "txt"           => "text/plain; charset=utf-8"
+  "csv"           => "text/csv; charset=utf-8"
+  "json"          => "application/json"
+  "pdf"           => "application/pdf"
+  "svg"           => "image/svg+xml"
+  "png"           => "image/png"
+  "jpg" or "jpeg" => "image/jpeg"
+  "gif"           => "image/gif"
+  "webp"          => "image/webp"
+  else            => "application/octet-stream"
 }

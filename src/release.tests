@@ -1,7 +1,7 @@
 fn read_sample(file: Str) -> List<u8> {
   match file {
     "en.html" | "form.pdf" => copy `<a href="/contact">`.bytes
-    "cy.htm" => copy `<a href="cyswllt">`.bytes
+    "cy.HTM" => copy `<a href="cyswllt">`.bytes
     "latin1.html" => [0xe9]
     "bad-link.html" => copy `<a href="/100%">`.bytes
     else => fail io.error("./{file}", :missing)
@@ -17,7 +17,7 @@ fn release_with(file: Str, fields: Str) -> Release {
 
 fn translated(welsh_revision: Int) -> Text {
   `"translations":{"fr":{"address":"/fr","file":"en.html","revision":1},`
-    + `"cy":{"address":"/cy/grant","file":"cy.htm","revision":`
+    + `"cy":{"address":"/cy/grant","file":"cy.HTM","revision":`
     + "{welsh_revision}}}"
 }
 
