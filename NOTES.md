@@ -1,14 +1,33 @@
 # Notes
 
 ## Open questions about the spec
-- **What do the servers look like?** The spec names none. We assume one origin that takes drafts and changes, and delivery servers that copy each change whole and in order, some time later.
-- **May a reader move between servers while a group goes up?** Each server switches a whole group at once, but not at the same instant as the others. Until the last has, a link inside the group can be missing on *another* server. No order of publishing avoids that for a circle, so readers should stay on one server. Links that leave a group are safe on every server.
+- **What do the servers look like?** The spec names none. We assume one origin that takes drafts and changes, and delivery servers that copy each change whole and in order, some time later. README.md has the API.
+- **May a reader move between servers while a group goes up?** Each server switches a whole group at once, but not at the same instant as the others. Until the last has, a link inside the group can be missing on *another* server, and the same goes for a group's rollback. No order of publishing avoids that for a circle, so readers should stay on one server. Links that leave a group are safe on every server.
+- **Which gives way, "redirects last" or "always the same revision"?** They clash when just one of an original and its translation moves, and the revision changes too: the page at the old address would be left stale. We keep the revisions together, and that one redirect goes up with their group.
 - **Does "everything it links to" include other sites?** We take it to mean this site, and never call another host.
 
 ## Rules that must always hold
 1. No link sends me to a missing page: a page goes live only when everything it links to is confirmed live on every delivery server, or goes live with it.
 2. A required translation always has the same revision as its original.
 3. A rollback never removes a page that a live page still links to, on any server.
-4. An old address keeps its page until the new pages are all live, and its redirect then leads to a page.
+4. An old address keeps its page until the new pages are all live, unless that would break rule 2, and its redirect then leads to a page.
 5. What the report calls live is live on every server, and it names the failure behind all that isn't.
 6. These hold even if a run is killed, a reply is lost, or two people run it at once.
+
+## Other rules
+- A group goes live only once every server has an intact copy of each of its drafts.
+- A page waits for the new version of a page that it links to, even if an old version is live.
+- A link to an address that the release retires is allowed. A redirect from an address that was empty isn't kept for last if a page in the release links to it.
+- A missing file, an unresolvable link, or a missing or mismatched translation holds back that page's group and whatever waits for it. A mistake in release.json, such as an unknown field or an address that's listed twice, stops the whole run.
+- The report gives one failure for each group. Mending it may uncover another.
+- A translation that isn't required is an ordinary page, with any revision.
+- A required translation stays tied to its original in later releases, so they're revised or retired together.
+- An address is written without escapes, and /a and /a/ are different. A link's query and fragment are ignored. Nothing can be published under /_drafts/.
+- A file's extension gives its media type, and an unknown one is served as a download. Only .html and .htm files are HTML, and they have to be UTF-8.
+- Revisions are the editor's word. A page's text may change while its revision stays the same.
+- A release can't lower the revision of another's page, nor publish or roll back an address where a later release has replaced it. Roll the later one back first.
+- Publishing a changed release under the same name replaces its pages, and one rollback undoes all that was published under that name. Dropping a page from release.json doesn't remove it.
+- A rollback begins with an empty change, which makes the origin refuse any change that a killed run left on its way. It removes nothing until every server has caught up with that.
+- A rollback follows rules 1 and 2 too, so it doesn't restore a page whose links are no longer live.
+- If a change fails and the origin's index can't be read either, the run sends no more changes.
+- `plan` takes the site to be empty, so pages that are already live can make the real groups differ.

@@ -1,3 +1,68 @@
 # Linked Guidance Publisher
 
-Publishes a set of interlinked guidance pages and translations in an order that never sends a reader to a missing page. It's being built.
+Publishes a set of interlinked guidance pages, forms and translations in an order that never sends a reader to a missing page. It reads their links, uploads the drafts concurrently and waits for each to appear on every delivery server. Pages that link in a circle go up as one group, as do an original and its required translations, and retired addresses become redirects last. It then reports what's live, and which failure holds back each remaining group.
+
+## Try it
+Build tmp/main with `stet build`. The demo's stand-in servers need Python 3.10.
+
+```sh
+python3 demo/stand_ins.py 8400 0 0.5 1 &    # an origin, and three servers that lag by up to 1 s
+sleep 1
+export PUBLISH_TOKEN=demo
+at="--origin http://127.0.0.1:8400 --server http://127.0.0.1:8401 --server http://127.0.0.1:8402 --server http://127.0.0.1:8403"
+
+tmp/main plan demo/grant            # shows the groups, and calls no server
+tmp/main publish demo/grant $at     # mostly held back, as below
+tmp/main publish demo/before $at    # puts up the pages that the grant links to
+tmp/main publish demo/grant $at     # carries on. See http://127.0.0.1:8401/boiler-scheme
+tmp/main rollback demo/grant $at    # puts back what it replaced, and removes what it added
+kill $!
+```
+```text
+Live: 1 of 4 groups
+  /forms/hg1.txt
+Held back:
+  /cy/gwresogi/cais, /cy/gwresogi/gwirio, /heating/apply, /heating/check
+    /cy/gwresogi/cais leads to /style.css, which isn't on the site
+  /cy/gwresogi, /heating
+    waits for /cy/gwresogi/cais: /cy/gwresogi/cais leads to /style.css, which isn't on the site
+  /boiler-scheme
+    waits for /cy/gwresogi/cais: /cy/gwresogi/cais leads to /style.css, which isn't on the site
+```
+A group under "Sent, but not confirmed" may be on some servers. The tool keeps no state of its own, so after any failure, or Ctrl-C, run the same command again. `publish --help` lists the options for waits and concurrency.
+
+The exit code is 0 if every group is done, 1 if some aren't (for `plan`, if a page has a defect), 2 if the work couldn't begin, and 3 if the report couldn't be written.
+
+## A release
+A release is a folder of files with a release.json, such as [the demo's](demo/grant/release.json).
+
+| Field | Meaning |
+|-|-|
+| `name` | Identifies the release, to carry on with it or roll it back. Give each release its own. |
+| `hosts` | The site's host names. A link to any other host isn't checked. |
+| `required_languages` | Every page needs a translation into each of these, at its own revision. |
+| `pages` | Each has an `address`, a `file` and a `revision`. It may have `translations`, by language, with those three fields, and its own `required_languages`. |
+| `redirects` | Each retires the address `from`, in favor of `to`. |
+
+Links are read from HTML files: anchors, forms, pictures, scripts, style sheets and refreshes. For any others, such as those in a PDF, in CSS or in a script, give the page or translation a list of `links`.
+
+## The servers
+The **origin** takes a bearer token. [src/site.stet](src/site.stet) defines its records.
+
+| Call | Meaning |
+|-|-|
+| `PUT /drafts/SHA256` | Keeps a draft, for good. |
+| `GET /site` | Returns `{"version": N, "records": {ADDRESS: RECORD}}`. |
+| `POST /changes` | Takes `{"after": N, "records": {…}}`. If the site is at version N, it sets those records together and moves to N + 1. Otherwise it responds 409. |
+
+A **delivery server** copies each change whole and in order. It serves drafts at `/_drafts/SHA256`, and each address's last edition with 200 or 301, or else 404. Every response has its version in a `Site-Version` header.
+
+## What's proved, and what's tested
+Each change is checked just before it's sent, and the types allow no other to be sent. It's proved that a change passes that check only if:
+- Everything that its pages and redirects lead to is in the same change, or is on the site and was noted as served by every delivery server.
+- It leaves each required translation that it touches, or whose original it touches, at the same revision as that original.
+- It removes nothing that a remaining page or redirect leads to, and every server was noted as past the versions that did.
+
+It's also proved that such a change keeps the origin's index free of broken links and mismatched revisions, if it was before.
+
+The facts that the check is given are only tested: finding a page's links, pairing translations, and reading what a server serves. So are the grouping, that good changes get through, that redirects go last and end at a page, the guard on newer releases, and the report. The tests run the whole command against lagging stand-ins, with lost and late replies, kills, generated sites and two runs at once. test/publish.py runs the built program over real sockets. With 10,000 pages and three local servers, it published in 22 s and 400 MB. A release's files are all held in memory.
