@@ -22,6 +22,15 @@ test "an address has one use" {
   ) fails RepeatedAddress { address: "/a" }
 }
 
+test "a translation can't share an address, or be listed twice for one language" {
+  start = `"pages":[{"address":"/a","file":"a.html","revision":1,"translations":{`
+  welsh = `"cy":{"address":"/cy","file":"cy.html","revision":1}`
+  address = each("/a", "/cy")
+  gaelic = `"gd":{"file":"gd.html","revision":1,"address":` + json.quote(address) + "}"
+  expect with_fields("{start}{welsh},{gaelic}}}]") fails RepeatedAddress { .. }
+  expect with_fields("{start}{welsh},{welsh.replace("/cy", "/b")}}}]") fails json.Error { .. }
+}
+
 test "a misspelled field can't turn a requirement off" {
   expect with_fields(`"required_language":["cy"]`) fails json.Error { .. }
 }

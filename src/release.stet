@@ -1,4 +1,6 @@
 // Turns a manifest and its files into what each address should hold.
+part proofs/release
+
 import codec
 import io
 import sha256
@@ -43,14 +45,39 @@ pub fn draft_id(bytes: [u8]) -> Text { codec.hex(sha256.sha256(bytes)) }
 
 // Each file is read once, so the bytes that are uploaded are the ones whose links were read.
 pub fn assemble(listed: Manifest, read_file: fn(Str) -> List<u8> fails io.Error) -> Release {
+  // Every page and translation in the manifest is in the release.
+  claim every original in listed.pages { result.has_pages_of(original) }
+
+  // Each has the revision, the links and the required translations that the manifest gives it.
+  claim result.pages_are_as_listed(listed)
+
+  // A page that lacks a required translation at its own revision has a defect.
+  claim every original in listed.pages {
+    is_fully_translated(original, required_of(listed, original))
+      or result.defects.has(original.address)
+  }
+
   var release = Release { name: listed.name }
-  for original in listed.pages {
+  for at, original in listed.pages {
+    invariant release.pages_are_as_listed(listed)
+    invariant every done in listed.pages[..at] { release.has_pages_of(done) }
+    invariant every done in listed.pages[..at] {
+      is_fully_translated(done, required_of(listed, done)) or release.defects.has(done.address)
+    }
+
     required = original.required_languages else listed.required_languages
     if translation_defect(original, required) is some(defect) {
       release.defects[original.address] = defect
     }
 
-    for source in sources(original, required) { release.add(source, listed.hosts, read_file) }
+    spec before = release
+    pages = sources(original, required)
+    for added, source in pages {
+      invariant every address, _ in before.contents { release.contents.has(address) }
+      invariant every done in pages[..added] { release.contents.has(done.address) }
+
+      release.add(source, listed.hosts, read_file)
+    }
   }
 
   for retirement in listed.redirects {
@@ -61,9 +88,7 @@ pub fn assemble(listed: Manifest, read_file: fn(Str) -> List<u8> fails io.Error)
 }
 
 fn translation_defect(original: Original, required: [Text]) -> Defect? {
-  claim (result is none) == required.all(language => {
-    original.translations.get(language)?.revision == original.revision
-  })
+  claim (result is none) == is_fully_translated(original, required)
 
   for language in required {
     translation = original.translations.get(language) else return :missing_translation(language)
@@ -85,6 +110,13 @@ data Source {
 
 // The original comes first.
 fn sources(original: Original, required: [Text]) -> List<Source> {
+  claim result.size > 0 and result[0].address == original.address
+  claim every _, translation in original.translations {
+    any source in result { source.address == translation.address }
+  }
+
+  claim every source in result { is_listed_under(original, required, source) }
+
   var all: List<Source> = [
     Source {
       address: original.address,
@@ -94,6 +126,13 @@ fn sources(original: Original, required: [Text]) -> List<Source> {
     },
   ]
   for language, page in original.translations {
+    invariant all.size > 0 and all[0].address == original.address
+    invariant all[0].revision == original.revision and all[0].links == original.links
+    invariant every at in 1..all.size { is_a_translation(original, required, all[at]) }
+    invariant every done, translation in original.translations {
+      if not _rest.has(done) and required.has(done) { all[0].partners.has(translation.address) }
+    }
+
     var source = Source {
       address: page.address,
       file: page.file,
@@ -118,6 +157,16 @@ fn Release.add(
   hosts: links.Hosts,
   read_file: fn(Str) -> List<u8> fails io.Error,
 ) {
+  claim @contents.get(source.address) is some(:page(page))
+    and page.revision == source.revision
+    and page.partners == source.partners
+    and page.links.starts_with(source.links)
+  claim every other: Address {
+    other == source.address or @contents.get(other) == (old @contents).get(other)
+  }
+
+  claim every address, _ in old @defects { @defects.has(address) }
+
   // A page with a defect still takes its place, so that whatever needs it is held back too.
   var page = Page {
     draft: "",

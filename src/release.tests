@@ -35,6 +35,30 @@ test "only a required translation is tied to its original" {
   expect release.page("/fr").partners == []
 }
 
+// Requires Welsh, Gaelic and Polish. Each translation is a PDF with a link to its own contact page.
+fn in_three_languages(polish_revision: Int) -> Text {
+  translations = [("cy", 2), ("gd", 2), ("pl", polish_revision)].map(((language, revision)) => {
+    "\"{language}\":\{\"address\":\"/{language}\",\"file\":\"form.pdf\","
+      + "\"revision\":{revision},\"links\":[\"/{language}/contact\"]}"
+  })
+
+  `"required_languages":["cy","gd","pl"],"translations":{` + translations.join(",") + "}"
+}
+
+test "every required translation is tied to its original, and keeps its own listed links" {
+  release = release_with("en.html", in_three_languages(2))
+  expect release.defects.is_empty() and release.page("/en").partners == ["/cy", "/gd", "/pl"]
+
+  translation = each("/cy", "/gd", "/pl")
+  expect release.page(translation).partners == ["/en"]
+  expect release.page(translation).links == ["{translation}/contact"]
+}
+
+test "the last required language counts as much as the first" {
+  expect release_with("en.html", in_three_languages(1)).defects.get("/en")
+    == :translation_differs("pl", 1, 2)
+}
+
 test "a required translation can't be missing, behind or ahead" {
   expect release_with("en.html", `"translations":{}`).defects.get("/en")
     == :missing_translation("cy")
