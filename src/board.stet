@@ -75,7 +75,7 @@ fn State.record(self, address: Str) -> Record {
 }
 
 fn State.has_served(self, server: Size, address: Str) -> Bool {
-  @known.views[server].served.get(address) == @record(address).since
+  @known.views[server].served.get(address) == (@known.site.records.get(address)?.since else 0)
 }
 
 fn State.saw_served(edit self, server: Size, address: Str, since: Int) {

@@ -20,21 +20,56 @@ pub fn at(url: Url, timeout: Duration) -> Server {
 
 // Fails unless the server has an intact copy of the draft.
 pub fn Server.check_draft(self, draft: Str) {
+  claim if succeeds {
+    any Server.get(server, _) returned response {
+      server.name == @name and response.status == 200 and draft_id(response.body) == draft
+    }
+  }
+
   response = @get("/_drafts/{draft}")
   if response.status != 200 { fail @lag("it responds {response.status}") }
   if draft_id(response.body) != draft { fail @lag("its copy is damaged") }
 }
 
 // Fails unless the server has reached `version`, and returns the one that it's at.
-pub fn Server.check_version(self, version: Int) -> Int { @reached(@get("/"), version) }
+pub fn Server.check_version(self, version: Int) -> Int {
+  claim if succeeds {
+    result >= version
+      and any Server.get(server, _) returned response {
+        server.name == @name and is_at_version(response, result)
+      }
+  }
+
+  @reached(@get("/"), version)
+}
 
 // Fails unless the server has reached `version` and serves `content` at the address. The content
 // alone wouldn't do: a server that's behind could have the same page, and be about to remove it.
 pub fn Server.check_served(self, address: Address, content: Content?, version: Int) -> Int {
+  claim if succeeds {
+    result >= version
+      and any Server.get(server, _) returned response {
+        server.name == @name and is_at_version(response, result) and shows(response, content)
+      }
+  }
+
   response = @get(path_to(address) else fail @lag("it can't be asked for that address"))
   reached = @reached(response, version)
   if mismatch(response, content) is some(reason) { fail @lag(reason) }
   reached
+}
+
+spec fn is_at_version(response: web.Response, version: Int) -> Bool {
+  response.header("site-version") is some(header) and header.to_int() == version
+}
+
+spec fn shows(response: web.Response, content: Content?) -> Bool {
+  match content {
+    none => response.status is 404 | 410
+    some(:page(page)) => response.status == 200 and draft_id(response.body) == page.draft
+    some(:redirect(redirect)) =>
+      response.status is 301 | 308 and response.header("location")?.percent_decode() == redirect.to
+  }
 }
 
 fn mismatch(response: web.Response, content: Content?) -> Text? {

@@ -15,6 +15,22 @@ fn lag_of(answer: web.SendResult, content: Content?) -> Text? {
   none
 }
 
+fn draft_lag_of(answer: web.SendResult) -> Text? {
+  var http = web.FakeHttp { replies: [answer] }
+  server = at("https://one.example", 10s)
+  with Http = edit http {
+    server.check_draft(draft_id("whole")) catch lag { return lag.reason }
+  }
+
+  none
+}
+
+test "a draft is confirmed only by an intact copy" {
+  expect draft_lag_of(reply(200, "whole")) is none
+  expect draft_lag_of(reply(200, each("", "whol", "whale", "whole\n"))) == "its copy is damaged"
+  expect draft_lag_of(reply(404, "whole")) == "it responds 404"
+}
+
 test "a page is confirmed by its bytes and the server's version" {
   page = Content.page(Page { draft: draft_id("new"), revision: 1 })
   expect lag_of(reply(200, "new", each("3", "4")), page) is none

@@ -21,6 +21,7 @@ pub type Knowledge {
 
 pub fn Knowledge.new(take site: Site, server_count: Size) -> Knowledge {
   claim result.read_at == result.site.version and result.views.size == server_count
+  claim every view in result.views { view.version == 0 and view.served.is_empty() }
 
   Knowledge { read_at: site.version, site, replaced: [], views: List.filled(server_count, View {}) }
 }
@@ -45,6 +46,7 @@ pub fn Knowledge.apply(edit self, change: Change) {
   }
 
   claim @replaced.starts_with(old @replaced) and @read_at == old @read_at
+  claim identical(@views, old @views)
 
   for address, _ in change {
     if @site.content(address) is some(content) {
@@ -56,11 +58,23 @@ pub fn Knowledge.apply(edit self, change: Change) {
 }
 
 pub fn Knowledge.saw_version(edit self, server: Size, version: Int) {
+  claim @views.size == old @views.size and every at, view in @views {
+    view.version == (old @views)[at].version or (at == server and view.version == version)
+  }
+
   edit view = @views[server]
   view.version = max(view.version, version)
 }
 
 pub fn Knowledge.saw_served(edit self, server: Size, address: Str, since: Int) {
+  // What one server showed at one address says nothing about any other.
+  claim @views.size == old @views.size and every at, view in @views {
+    every other: Address {
+      view.served.get(other) == (old @views)[at].served.get(other)
+        or (at == server and other == address and view.served.get(other) == since)
+    }
+  }
+
   @views[server].served[address] = since
 }
 

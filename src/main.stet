@@ -8,6 +8,7 @@ import settings
 import sockets
 import system
 import web
+import ./board
 import ./delivery
 import ./knowledge { Knowledge }
 import ./manifest { Manifest }
@@ -20,6 +21,14 @@ import ./rollout { Rollout }
 import ./rules
 import ./site { Site }
 import ./watch { Watch }
+
+// Only a check of a server can add to what's known of it.
+claim never uses board.Board.saw_served except [watch.Watch.check_address]
+
+claim never uses board.Board.saw_version except [
+  watch.Watch.check_address,
+  watch.Watch.check_version,
+]
 
 // Publishes interlinked pages in an order that never sends a reader to a missing page.
 data Options { command: Command }

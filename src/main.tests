@@ -246,6 +246,19 @@ test "a link outside the release has to be live on every server" {
   })
 }
 
+test "a damaged copy of a translation's draft holds back its group, until it's mended" {
+  with_tool(() => {
+    Peers.damaged_text = "r/0.cy.html"
+    expect_held(
+      Draft { address: "/a", welsh_revision: 1 },
+      "the draft of /cy/a didn't appear on {peer_address("three")}: its copy is damaged",
+    )
+
+    Peers.damaged_text = none
+    expect_done("publish r")
+  })
+}
+
 test "an original can't leave its translation behind, even one from an earlier release" {
   with_tool(() => {
     write_release("base", [Draft { address: "/a", welsh_revision: 1 }])

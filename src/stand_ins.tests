@@ -20,8 +20,10 @@ pub shared type StandIns {
   pub history: List<Snapshot> = [Snapshot {}],
   pub drafts: Map<Text, (Text, MonotonicTime)> = Map(),
   pub lags: Map<Text, Duration> = Map.of_pairs([("one", 0s), ("two", 100ms), ("three", 300ms)]),
-  // Server three doesn't get drafts with this text, or doesn't serve this address, or stops here.
+  // Server three doesn't get drafts with this text, or cuts them short, or doesn't serve this
+  // address, or stops here.
   pub withheld_text: Text? = none,
+  pub damaged_text: Text? = none,
   pub broken_address: Text? = none,
   pub stuck_at: Int? = none,
 }
@@ -79,6 +81,10 @@ fn StandIns.has_draft(self, server: Str, id: Str) -> Bool {
   at + @lags[server] <= Clock.monotonic() and not is_withheld
 }
 
+fn StandIns.is_damaged(self, server: Str, id: Str) -> Bool {
+  server == "three" and @damaged_text is some(part) and @drafts[id].0.contains(part)
+}
+
 // What a reader gets from this server, in the form of `text_at`.
 pub fn StandIns.text_on(self, server: Str, address: Str) -> Text {
   if server == "three" and @broken_address == address { return "" }
@@ -88,7 +94,8 @@ pub fn StandIns.text_on(self, server: Str, address: Str) -> Text {
 fn StandIns.deliver(self, request: PeerRequest) -> FakeResponse {
   if request.route is [_, "_drafts", id] {
     if not @has_draft(request.peer, id) { return FakeResponse { status: 404 } }
-    return FakeResponse { body: @drafts[id].0 }
+    text = @drafts[id].0
+    return FakeResponse { body: if @is_damaged(request.peer, id) { text[..1] } else { text } }
   }
 
   var headers: List<(Text, Text)> = [("site-version", "{@version_on(request.peer)}")]
@@ -132,7 +139,9 @@ fn StandIns.check_rules(self) {
   Snapshot { records, changed, slowest, .. } = @history[@version()]
   for address in changed {
     if records[address].editions.last()?.content is some(:page(page)) {
-      expect servers.all(server => @has_draft(server, page.draft))
+      expect servers.all(
+        server => @has_draft(server, page.draft) and not @is_damaged(server, page.draft)
+      )
     }
 
     // Everything that it links to is live on every server, or in its own group.

@@ -17,6 +17,10 @@ pub data Watch {
 }
 
 pub fn Watch.for_draft(self, address: Address, draft: Str) {
+  claim if succeeds {
+    every server in @servers { Server.check_draft(server, draft) returned _ }
+  }
+
   tasks.each_index(@servers.size, server => {
     @poll(() => @servers[server].check_draft(draft)) catch Lag(lag) {
       fail Failure.draft_not_delivered(address, lag)
@@ -35,6 +39,19 @@ pub fn Watch.for_addresses(self, addresses: [Address]) {
 
 // The record is read at each poll, since another group may change it during the wait.
 fn Watch.check_address(self, server: Size, address: Address) {
+  // A record is noted as served only once that server has shown it.
+  claim before Board.saw_served(noted_on, noted, since) {
+    noted_on == server
+      and noted == address
+      and last Board.record(address) returned record
+      and since == record.since
+      and Server.check_served(@servers[server], address, record.content(), since) returned _
+  }
+
+  claim before Board.saw_version(noted_on, version) {
+    noted_on == server and Server.check_served(self: @servers[server]) returned version
+  }
+
   if Board.has_served(server, address) { return }
 
   record = Board.record(address)
@@ -45,10 +62,16 @@ fn Watch.check_address(self, server: Size, address: Address) {
 
 pub fn Watch.for_version(self, version: Int) {
   tasks.each_index(@servers.size, server => {
-    @poll(() => Board.saw_version(server, @servers[server].check_version(version))) catch Lag(lag) {
-      fail Failure.server_behind(lag)
-    }
+    @poll(() => @check_version(server, version)) catch Lag(lag) { fail Failure.server_behind(lag) }
   })
+}
+
+fn Watch.check_version(self, server: Size, version: Int) {
+  claim before Board.saw_version(noted_on, noted) {
+    noted_on == server and Server.check_version(self: @servers[server]) returned noted
+  }
+
+  Board.saw_version(server, @servers[server].check_version(version))
 }
 
 // Patience runs from the first answer, so that a long queue for a permit doesn't use it up.
