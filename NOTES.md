@@ -19,6 +19,7 @@
 - A page waits for the new version of a page that it links to, even if an old version is live.
 - A link to an address that the release retires is allowed. A redirect from an address that was empty isn't kept for last if a page in the release links to it.
 - A missing file, an unresolvable link, or a missing or mismatched translation holds back that page's group and whatever waits for it. A mistake in release.json, such as an unknown field or an address that's listed twice, stops the whole run.
+- A group that another run turns out to have changed is reported as not confirmed. A run learns of others only when one of its own changes is overtaken, so the report can miss what they did after that.
 - The report gives one failure for each group. Mending it may uncover another.
 - A translation that isn't required is an ordinary page, with any revision.
 - A required translation stays tied to its original in later releases, so they're revised or retired together.

@@ -1,8 +1,12 @@
 // The state that a run's tasks share: what's known of the site, and how each group has ended.
+part proofs/board
+
 import tasks
 import ./knowledge { Knowledge }
 import ./origin
 import ./outcome { Outcome }
+import ./plan { Group }
+import ./release { Release }
 import ./rules { Approved, Objection }
 import ./site { Address, Content, Record, Site }
 
@@ -16,8 +20,10 @@ pub shared port Board = State {
   has_served,
   saw_served,
   saw_version,
+  is_done,
   finish,
   outcome,
+  rechecked,
 }
 
 pub type State {
@@ -84,6 +90,12 @@ fn State.saw_served(edit self, server: Size, address: Str, since: Int) {
 
 fn State.saw_version(edit self, server: Size, version: Int) { @known.saw_version(server, version) }
 
+fn State.is_done(self, release: Release, addresses: [Address]) -> Bool {
+  claim result == every address in addresses { is_on_every_server(@known, release, address) }
+
+  addresses.all(address => @known.is_done(release.name, address, release.contents.get(address)))
+}
+
 const finished = tasks.Notify.new()
 
 fn State.finish(edit self, group: Size, take ending: Outcome) {
@@ -92,6 +104,20 @@ fn State.finish(edit self, group: Size, take ending: Outcome) {
 }
 
 fn State.outcome(self, group: Size) -> Outcome? { @outcomes.get(group) }
+
+// Another run may turn out to have changed a group after it finished.
+fn State.rechecked(self, release: Release, groups: [Group], endings: [Outcome]) -> List<Outcome> {
+  claim result.size == groups.size and every at, group in groups {
+    (result[at] is :done)
+      == (endings.get(at) is some(:done)
+        and every address in group.addresses { is_on_every_server(@known, release, address) })
+  }
+
+  List.filled_by(groups.size, at => {
+    is_undone = endings[at] is :done and not @is_done(release, groups[at].addresses)
+    if is_undone { :unconfirmed(:changed_meanwhile) } else { copy endings[at] }
+  })
+}
 
 // Returns none if the task is canceled first.
 pub fn wait_for(group: Size) -> Outcome? {

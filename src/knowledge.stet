@@ -1,5 +1,5 @@
 // What one run has learned about the origin and the delivery servers, which lag behind it.
-import ./site { Address, Change, Site }
+import ./site { Address, Change, Content, Site }
 
 // What one delivery server has been seen to do.
 pub data View {
@@ -82,6 +82,19 @@ pub fn Knowledge.saw_served(edit self, server: Size, address: Str, since: Int) {
 pub fn Knowledge.is_confirmed(self, address: Str) -> Bool {
   record = @site.records.get(address) else return false
   @views.all(view => view.served.get(address) == record.since)
+}
+
+// Whether every server has been seen to serve what `release` wants at the address. With none,
+// that's anything from which its edition is gone.
+pub fn Knowledge.is_done(self, release: Str, address: Str, wanted: read Content?) -> Bool {
+  record = @site.records.get(address) else return false
+  is_made = match wanted {
+    some(content) =>
+      record.editions.last() is some(live) and live.release == release and live.content == content
+    none => record.editions.all(edition => edition.release != release)
+  }
+
+  is_made and @is_confirmed(address)
 }
 
 pub fn Knowledge.have_all_reached(self, version: Int) -> Bool {

@@ -127,6 +127,8 @@ fn fenced_index(service: Origin) -> Site {
 }
 
 fn ending_of(done: Str, groups: [Group], outcomes: [Outcome]) -> Ending {
+  claim result.is_complete == every ending in outcomes { ending is :done }
+
   Ending {
     report: report.of_rollout(done, groups, outcomes),
     is_complete: outcomes.all(ending => ending is :done),

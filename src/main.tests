@@ -16,8 +16,8 @@ fn with_tool(story: fn()) {
   scenarios.run(main, autostart: false, settings: ["PUBLISH_TOKEN=placeholder"], story)
 }
 
-fn with_target(command: Str) -> Text {
-  "{command} --wait 5s --origin {peer_address("origin")}"
+fn with_target(command: Str, patience: Duration = 5s) -> Text {
+  "{command} --wait {patience} --origin {peer_address("origin")}"
     + servers.map(server => " --server {peer_address(server)}").join("")
 }
 
@@ -592,6 +592,73 @@ test "if a page is rolled back while a link to it is published, just one of them
 
     expect published.exit_code + rolled_back.exit_code == 1
     expect site_texts().size == if published.exit_code == 0 { 2 } else { 0 }
+  })
+}
+
+// Publishes r, whose second page is held up until `meanwhile` has run, and returns the report. That
+// page's change is then overtaken, which is how the run learns of the others.
+fn publish_around(meanwhile: fn()) -> Text {
+  Peers.withheld_text = "r/1.html"
+  process = start_command(with_target("publish r", 50s))
+  wait(3s)
+  meanwhile()
+  Peers.withheld_text = none
+  wait(5s)
+  Peers.stuck_at = none
+  expect process.wait_for_exit(1m) == 1
+  process.stdout()
+}
+
+test "a page that another run replaces before it's confirmed isn't called live, or linked to" {
+  with_tool(() => {
+    write_release("r", [
+      Draft { address: "/a" },
+      Draft { address: "/slow" },
+      Draft { address: "/linker", links: ["/a"] },
+    ])
+    write_release("later", [Draft { address: "/a", revision: 2 }])
+    Peers.stuck_at = 0
+    expect publish_around(() => { _ = tool("publish later") }) == """
+      Live: 1 of 3 groups
+        /slow
+      Sent, but not confirmed:
+        /a
+          another run changed it meanwhile
+      Held back:
+        /linker
+          waits for /a: another run changed it meanwhile
+
+      """
+    expect Peers.text_at("/a").starts_with("2 ") and Peers.text_at("/linker") == ""
+  })
+}
+
+test "a page that another run is found to have changed since it was confirmed isn't called live" {
+  with_tool(() => {
+    write_release("r", [Draft { address: "/a" }, Draft { address: "/slow" }])
+    write_release("later", [Draft { address: "/a", revision: 2 }])
+    other = each("rollback r", "publish later")
+    expect publish_around(() => expect_done(other)) == """
+      Live: 1 of 2 groups
+        /slow
+      Sent, but not confirmed:
+        /a
+          another run changed it meanwhile
+
+      """
+  })
+}
+
+test "a page that another run removes and puts back isn't called live while a server lacks it" {
+  with_tool(() => {
+    write_release("r", [Draft { address: "/a" }, Draft { address: "/slow" }])
+    report = publish_around(() => {
+      expect_done("rollback r")
+      Peers.broken_address = "/a"
+      _ = tool("publish r")
+    })
+
+    expect Peers.text_at("/a") != "" and finished_in(report) == ["/slow"]
   })
 }
 

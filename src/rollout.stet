@@ -20,18 +20,26 @@ pub data Rollout { origin: Origin, watch: Watch, release: Release, groups: List<
 // Returns each group's outcome. `site` is the origin's index, and `jobs` limits the uploads and
 // checks that are under way at once.
 pub fn Rollout.run(self, site: Site, jobs: Size) -> List<Outcome> {
+  claim any board.State.rechecked(_, release, groups, _) returned outcomes {
+    identical(release, @release) and groups == @groups and result == outcomes
+  }
+
   with Board = board.State(site, @watch.servers.size),
       Jobs = semaphore.Semaphore.new(jobs),
       Turn = semaphore.Semaphore.new(1) {
-    tasks.map_index(@groups.size, at => {
+    endings = tasks.map_index(@groups.size, at => {
       ending = @advance(@groups[at])
       Board.finish(at, ending)
       ending
     })
+
+    Board.rechecked(@release, @groups, endings)
   }
 }
 
 fn Rollout.advance(self, group: Group) -> Outcome {
+  claim if result is :done { last Board.is_done(@release, group.addresses) returned true }
+
   for address in group.addresses {
     if @release.defects.get(address) is some(defect) { return :held(:defect(address, defect)) }
   }
@@ -49,11 +57,7 @@ fn Rollout.advance(self, group: Group) -> Outcome {
   }
 
   @watch.for_addresses(group.addresses) catch failure { return :unconfirmed(failure) }
-  if Board.decide(@release.name, intents) is :already_made {
-    :done
-  } else {
-    :unconfirmed(:changed_meanwhile)
-  }
+  if Board.is_done(@release, group.addresses) { :done } else { :unconfirmed(:changed_meanwhile) }
 }
 
 // No reader can reach a draft, so these don't wait for other groups.
