@@ -8,7 +8,7 @@ import ./outcome { Outcome }
 import ./plan { Group }
 import ./release { Release }
 import ./rules { Approved, Objection }
-import ./site { Address, Content, Record, Site }
+import ./site { Address, Record, Site }
 
 pub shared port Board = State {
   decide,
@@ -38,29 +38,49 @@ pub fn State.new(take site: Site, server_count: Size) -> State {
   State { known: Knowledge(site, server_count) }
 }
 
-// What a release wants at each of a group's addresses. None rolls its edition back.
-pub type Intents = Map<Address, Content?>
-
 pub type Decision = already_made | approved(Approved) | refused(Objection)
 
-// The change is worked out afresh each time, since another run may have changed the site.
-fn State.decide(self, release: Str, intents: Intents) -> Decision {
+// The change is worked out afresh each time, since another run may have changed the site. An
+// address that's in the group but not in `release.contents` is rolled back.
+fn State.decide(self, release: Release, group: Group) -> Decision {
+  // A group that goes last is approved only while every page of the release is live.
+  claim if result is :approved(approved) and group.is_last {
+    approved.after == @known.site.version and every address, content in release.contents {
+      if content is :page(_) { is_on_every_server(@known, release, address) }
+    }
+  }
+
   site = @known.site
-  for address, content in intents {
-    if rules.overwrites_newer(site, release, address, content) is some(objection) {
+  for address in group.addresses {
+    wanted = release.contents.get(address)
+    if rules.overwrites_newer(site, release.name, address, wanted) is some(objection) {
       return :refused(objection)
     }
   }
 
-  change = Map.of(intents.keys(), address => {
-    (address, site.rewritten(address, release, intents[address]))
+  change = Map.of(group.addresses, address => {
+    (address, site.rewritten(address, release.name, release.contents.get(address)))
   })
 
   if change.all((address, record) => record.editions == site.editions(address)) {
     return :already_made
   }
 
+  if group.is_last and @undone_page(release) is some(page) { return :refused(:page_undone(page)) }
+
   :approved(rules.approve(@known, change) catch objection { return :refused(objection) })
+}
+
+fn State.undone_page(self, release: Release) -> Address? {
+  claim (result is none) == every address, content in release.contents {
+    if content is :page(_) { is_on_every_server(@known, release, address) }
+  }
+
+  for address, content in release.contents {
+    if content is :page(_) and not @known.is_done(release.name, address, content) { return address }
+  }
+
+  none
 }
 
 fn State.accept(edit self, approved: Approved) {

@@ -2,7 +2,10 @@ import ./samples { page, site_of }
 
 with Board = State(site_of([("/b", page())]), 2)
 
-fn linking_to_b() -> Decision { Board.decide("new", Map.of_pairs([("/a", page(["/b"]))])) }
+fn linking_to_b() -> Decision {
+  contents = Map.of_pairs([(copy "/a", page(["/b"]) else panic("it's a page"))])
+  Board.decide(Release { name: "new", contents }, Group { addresses: ["/a"] })
+}
 
 test "a change is approved once its link is confirmed, and is made only once" {
   Board.saw_served(0, "/b", 1)

@@ -662,6 +662,20 @@ test "a page that another run removes and puts back isn't called live while a se
   })
 }
 
+test "an old address keeps its page if another run has taken a new page down again" {
+  with_tool(() => {
+    write_release("base", [Draft { address: "/old" }])
+    expect_done("publish base")
+    write_release("r", [Draft { address: "/a" }, Draft { address: "/slow" }], [("/old", "/slow")])
+    expect publish_around(() => expect_done("rollback r")).ends_with(
+      "Held back:\n  /old\n    /a has to be live first, and another run changed it meanwhile\n"
+    )
+    expect Peers.text_at("/old") == "1 from base/0.html "
+
+    expect_done("publish r")
+  })
+}
+
 // ## Generated sites
 
 type Node = Int where 0 <= it < 5

@@ -1,7 +1,7 @@
 // Takes every group as far as it can go, with a task for each.
 import semaphore
 import tasks
-import ./board { Board, Intents }
+import ./board { Board }
 import ./origin { Origin }
 import ./outcome { Cause, Failure, Outcome }
 import ./plan { Group }
@@ -45,12 +45,11 @@ fn Rollout.advance(self, group: Group) -> Outcome {
   }
 
   // A group that an earlier run sent only has to be confirmed.
-  intents = Map.of(group.addresses, address => (address, copy @release.contents.get(address)))
-  if Board.decide(@release.name, intents) is not :already_made {
+  if Board.decide(@release, group) is not :already_made {
     {
       @deliver_drafts(group.addresses)
       if @wait_for_earlier(group) is some(cause) { return :blocked(cause) }
-      @make_change(intents)
+      @make_change(group)
     } catch failure {
       return if failure is :change_in_doubt(_) { :unconfirmed(failure) } else { :held(failure) }
     }
@@ -92,9 +91,9 @@ fn Rollout.wait_for_earlier(self, group: Group) -> Cause? {
 }
 
 // Each wait is outside the turn, so that other groups can go ahead meanwhile.
-fn Rollout.make_change(self, intents: Intents) {
+fn Rollout.make_change(self, group: Group) {
   loop {
-    objection = semaphore.with_permit(Turn, () => @commit(intents)) catch tasks.CancelReason(_) {
+    objection = semaphore.with_permit(Turn, () => @commit(group)) catch tasks.CancelReason(_) {
       fail Failure.interrupted
     }
 
@@ -108,9 +107,9 @@ fn Rollout.make_change(self, intents: Intents) {
 }
 
 // Returns none once the origin has the change.
-fn Rollout.commit(self, intents: Intents) -> Objection? {
+fn Rollout.commit(self, group: Group) -> Objection? {
   loop {
-    approved = match Board.decide(@release.name, intents) {
+    approved = match Board.decide(@release, group) {
       :already_made => return none
       :refused(objection) => return objection
       :approved(approved) => approved

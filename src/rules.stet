@@ -12,6 +12,7 @@ pub type Objection =
   | endless_redirect(Address)
   | superseded(Address, release: Text)
   | older_revision(Address, revision: Int, live_revision: Int)
+  | page_undone(Address)
   // The last two pass with time, once the delivery servers have caught up.
   | unconfirmed(List<Address>)
   | servers_below(version: Int)
@@ -26,6 +27,7 @@ pub Objection is Shown {
       :superseded(address, release) => "the later release {release} has replaced {address}"
       :older_revision(address, revision, live_revision) =>
         "{address} would go back from revision {live_revision} to {revision}"
+      :page_undone(page) => "{page} has to be live first, and another run changed it meanwhile"
       :unconfirmed(targets) => "not confirmed live: {targets.join(", ")}"
       :servers_below(version) => "not every server has reached version {version}"
     }
