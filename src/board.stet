@@ -43,6 +43,37 @@ pub type Decision = already_made | approved(Approved) | refused(Objection)
 // The change is worked out afresh each time, since another run may have changed the site. An
 // address that's in the group but not in `release.contents` is rolled back.
 fn State.decide(self, release: Release, group: Group) -> Decision {
+  // What's approved is the whole group, as the release has it, and has passed the spec's rules.
+  claim if result is :approved(approved) {
+    any rules.approve(known, _) returned checked {
+      identical(known, @known) and identical(checked, approved)
+    }
+  }
+
+  claim if result is :approved(approved) {
+    every address: Address {
+      approved.change.get(address)
+        == if group.addresses.has(address) {
+          @known.site.rewritten(address, release.name, release.contents.get(address))
+        } else {
+          none
+        }
+    }
+  }
+
+  // It undoes no newer release's work.
+  claim if result is :approved(_) {
+    every address in group.addresses {
+      not rules.is_replaced(@known.site, release.name, address)
+        and not rules.lowers_revision(
+          @known.site,
+          release.name,
+          address,
+          release.contents.get(address),
+        )
+    }
+  }
+
   // A group that goes last is approved only while every page of the release is live.
   claim if result is :approved(approved) and group.is_last {
     approved.after == @known.site.version and every address, content in release.contents {

@@ -22,6 +22,11 @@ import ./rules
 import ./site { Site }
 import ./watch { Watch }
 
+// A change is sent only for a group that has come through `advance`, or to begin a rollback.
+claim never uses Origin.commit except [Rollout.commit, fenced_index]
+claim never uses Rollout.commit except [Rollout.make_change]
+claim never uses Rollout.make_change except [Rollout.advance]
+
 // Only a check of a server can add to what's known of it.
 claim never uses board.Board.saw_served except [watch.Watch.check_address]
 
@@ -114,6 +119,8 @@ fn roll_back(name: Str, target: Target) -> Ending {
 // A publish that was killed may have a change still on its way. Moving the site to its next version
 // makes the origin refuse that, so it can't put a page up after the rollback has finished.
 fn fenced_index(service: Origin) -> Site {
+  claim before Origin.commit(_, sent) { sent.change.is_empty() }
+
   before = read_index(service)
   empty = rules.approve(Knowledge(before, 0), Map()) catch _ { panic("it changes nothing") }
   answer = service.commit(empty)

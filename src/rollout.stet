@@ -38,6 +38,14 @@ pub fn Rollout.run(self, site: Site, jobs: Size) -> List<Outcome> {
 }
 
 fn Rollout.advance(self, group: Group) -> Outcome {
+  // A group is sent only if it has no defect, its drafts have arrived and those it needs are done.
+  claim before Rollout.make_change(_, sent) {
+    sent == group
+      and (every address in group.addresses { not @release.defects.has(address) })
+      and Rollout.deliver_drafts(addresses: group.addresses) returned _
+      and Rollout.wait_for_earlier(group: group) returned none
+  }
+
   claim if result is :done { last Board.is_done(@release, group.addresses) returned true }
 
   for address in group.addresses {
@@ -61,6 +69,14 @@ fn Rollout.advance(self, group: Group) -> Outcome {
 
 // No reader can reach a draft, so these don't wait for other groups.
 fn Rollout.deliver_drafts(self, addresses: [Address]) {
+  claim if succeeds {
+    every address in addresses {
+      if @release.contents.get(address) is some(:page(page)) {
+        Watch.for_draft(@watch, address, page.draft) returned _
+      }
+    }
+  }
+
   tasks.each_index(addresses.size, at => {
     address = addresses[at]
     some(:page(page)) = @release.contents.get(address) else return
@@ -80,6 +96,14 @@ fn Rollout.deliver_drafts(self, addresses: [Address]) {
 }
 
 fn Rollout.wait_for_earlier(self, group: Group) -> Cause? {
+  claim if succeeds and result is none {
+    every at, other in @groups {
+      if group.needs.has(at) or (group.is_last and not other.is_last) {
+        board.wait_for(at) returned some(:done)
+      }
+    }
+  }
+
   for at, other in @groups {
     if not (group.needs.has(at) or (group.is_last and not other.is_last)) { continue }
 
@@ -108,6 +132,15 @@ fn Rollout.make_change(self, group: Group) {
 
 // Returns none once the origin has the change.
 fn Rollout.commit(self, group: Group) -> Objection? {
+  claim before Origin.commit(_, sent) {
+    last Board.decide(@release, group) returned :approved(approved) and identical(sent, approved)
+  }
+
+  // The run's own copy of the index takes a change only once the origin has.
+  claim before Board.accept(noted) {
+    last Origin.commit(_, sent) returned :accepted and identical(sent, noted)
+  }
+
   loop {
     approved = match Board.decide(@release, group) {
       :already_made => return none

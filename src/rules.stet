@@ -70,6 +70,9 @@ pub fn overwrites_newer(
   address: Address,
   content: Content?,
 ) -> Objection? {
+  claim (result is not none)
+    == (is_replaced(site, release, address) or lowers_revision(site, release, address, content))
+
   editions = site.editions(address)
   live = try editions.last()
   if live.release == release { return none }

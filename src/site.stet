@@ -67,10 +67,29 @@ pub fn Site.editions(self, address: Str) -> List<Edition> {
 // been rolled back. A release that's published again replaces its own edition, so that one rollback
 // always undoes all of it.
 pub fn Site.rewritten(self, address: Str, release: Str, content: Content?) -> Record {
+  claim result.since == @version + 1 and result.changed_by == release
+
+  // The other releases' editions are all kept, in their order, for a rollback to uncover.
+  claim result.editions
+    == @editions_below(address, release) + match content {
+      some(new) => [Edition { release, content: new }]
+      none => []
+    }
+
   var editions = @editions(address)
   if editions.last() is some(newest) and newest.release == release { _ = editions.pop() }
   if content is some(new) { editions.push(Edition { release, content: new }) }
   Record { editions, since: @version + 1, changed_by: release }
+}
+
+spec fn Site.editions_below(self, address: Str, release: Str) -> [Edition] {
+  record = @records.get(address) else return []
+  count = record.editions.size
+  if record.editions.last()?.release == release {
+    record.editions[..count - 1]
+  } else {
+    record.editions
+  }
 }
 
 // Undoes a release. It also covers what an earlier rollback undid, which may not be confirmed yet.

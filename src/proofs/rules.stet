@@ -133,3 +133,19 @@ pub fn site_after_approval(known: Knowledge, change: Change) -> Site {
 
   site
 }
+
+// ## An old release doesn't undo a newer one's work.
+
+pub spec fn is_replaced(site: Site, release: Str, address: Address) -> Bool {
+  site.records.get(address) is some(record)
+    and record.editions.last()?.release != release
+    and any edition in record.editions { edition.release == release }
+}
+
+pub spec fn lowers_revision(site: Site, release: Str, address: Address, content: Content?) -> Bool {
+  site.records.get(address)?.editions.last() is some(live)
+    and live.release != release
+    and live.content is :page(live_page)
+    and content is some(:page(page))
+    and page.revision < live_page.revision
+}
