@@ -104,6 +104,8 @@ pub fn Knowledge.have_all_reached(self, version: Int) -> Bool {
 // The version from which a server serves no replaced page that links to the address.
 pub fn Knowledge.unlinked_at(self, address: Address) -> Int {
   claim result >= @read_at
+  claim result == @read_at
+    or any page in @replaced { page.targets.has(address) and result == page.until }
   claim every page in @replaced {
     if page.targets.has(address) { result >= page.until }
   }

@@ -1,6 +1,6 @@
 // Decides whether a change may be made. The planner only proposes an order, so a mistake there can
 // hold a page back but can't break a link.
-part proofs/rules
+part proofs/redirects, proofs/rules
 
 import ./knowledge { Knowledge }
 import ./site { Address, Change, Content, Site }
@@ -47,6 +47,15 @@ pub fn approve(known: Knowledge, change: Change) -> Approved {
     links_are_live(known, change)
       and keeps_revisions_together(known.site, change)
       and removes_nothing_linked(known, change)
+      and redirects_end_at_pages(known.site, change)
+  }
+
+  // Nothing else is asked of a change that has no redirect.
+  claim if has_no_redirect(change)
+      and links_are_live(known, change)
+      and keeps_revisions_together(known.site, change)
+      and removes_nothing_linked(known, change) {
+    succeeds
   }
 
   // A wait can't cure these, so they come first.
@@ -103,10 +112,11 @@ fn missing_target(site: Site, change: Change) -> Objection? {
 }
 
 fn unconfirmed_targets(known: Knowledge, change: Change) -> List<Address> {
-  claim if result.is_empty() { targets_are_confirmed(known, change) }
+  claim result.is_empty() == targets_are_confirmed(known, change)
 
   var unconfirmed = Set<Address>()
   for _, record in change {
+    invariant if targets_are_confirmed(known, change) { unconfirmed.is_empty() }
     invariant if unconfirmed.is_empty() {
       every source, done in change {
         if not _rest.has(source) and done.content() is some(content) {
@@ -178,7 +188,7 @@ fn linked_removal(site: Site, change: Change) -> Objection? {
 
 // Returns a version that some server has yet to reach, before which it may link to a removed page.
 fn version_to_wait_for(known: Knowledge, change: Change) -> Int? {
-  claim if result is none { servers_have_dropped_links(known, change) }
+  claim (result is none) == servers_have_dropped_links(known, change)
 
   for address, record in change {
     if record.content() is not none { continue }
@@ -190,16 +200,29 @@ fn version_to_wait_for(known: Knowledge, change: Change) -> Int? {
 }
 
 fn endless_redirect(site: Site, change: Change) -> Objection? {
+  claim if result is none { redirects_end_at_pages(site, change) }
+  claim if has_no_redirect(change) { result is none }
+
   for start, record in change {
     if record.content() is not some(:redirect(_)) { continue }
 
     var at = copy start, visited = Set<Address>()
+    spec var hops = Hops { count: 0 }
     while content_after(site, change, at) is some(:redirect(redirect)) {
+      invariant hops.count >= 0 and every more: Hops {
+        if reaches_page(site, change, at, more.count) {
+          reaches_page(site, change, start, more.count + hops.count)
+        }
+      }
+
+      spec hops = Hops { count: hops.count + 1 }
       if not visited.add(at) { return :endless_redirect(start) }
       at = redirect.to
     }
 
     if content_after(site, change, at) is none { return :missing_target(start, at) }
+    prove reaches_page(site, change, at, Hops { count: 0 }.count)
+    prove reaches_page(site, change, start, hops.count)
   }
 
   none

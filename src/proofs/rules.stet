@@ -123,12 +123,19 @@ pub fn site_after_approval(known: Knowledge, change: Change) -> Site {
   }
 
   claim if succeeds and has_no_stale_translation(known.site) { has_no_stale_translation(result) }
+  claim if succeeds and has_no_dead_redirect(known.site) { has_no_dead_redirect(result) }
 
   approved = approve(known, change)
   var site = copy known.site
   site.apply(approved.change)
-  prove every address: Address {
-    site.content(address) == outcome(known.site, change, address)
+  prove is_changed_by(known.site, change, site)
+  prove every address: Address, hops: Hops {
+    if site.content(address) is not none
+        and (change.has(address) or gets_page(known.site, address, hops.count)) {
+      has_page_behind(site, address)
+    }
+  } by {
+    route_survives(known.site, change, site, address, hops.count)
   }
 
   site

@@ -1,0 +1,15 @@
+// What it means for a release's work at an address to be done.
+part of board
+
+// The index has the release's content there, or for a rollback none of its editions, and every
+// server has shown that very record.
+spec fn is_on_every_server(known: Knowledge, release: Release, address: Address) -> Bool {
+  record = known.site.records.get(address) else return false
+  is_in_index = if release.contents.get(address) is some(content) {
+    known.site.content(address) == content and record.editions.last()?.release == release.name
+  } else {
+    every edition in record.editions { edition.release != release.name }
+  }
+
+  is_in_index and every view in known.views { view.served.get(address) == record.since }
+}
