@@ -5,7 +5,7 @@ import server/scenarios {
   Behavior, CommandResult, Peers, checkpoint, peer_address, remove_file, run_command, set_peer,
   set_peer_behavior, start_command, wait, write_file,
 }
-import ./releases { Draft, write_release }
+import ./releases { Draft, Pdf, write_release }
 import ./stand_ins { StandIns, servers }
 
 with scenarios
@@ -270,6 +270,28 @@ test "an original can't leave its translation behind, even one from an earlier r
     expect_held(
       Draft { address: "/a", revision: 2 },
       "/cy/a and /a wouldn't have the same revision",
+    )
+  })
+}
+
+test "an original can't leave its second required translation behind" {
+  with_tool(() => {
+    gaelic = Pdf { language: "gd", address: "/gd/a" }
+    write_release("base", [Draft { address: "/a", welsh_revision: 1, pdfs: [gaelic] }])
+    expect tool("publish base").stdout == "Live: 1 of 1 group\n  /a, /cy/a, /gd/a\n"
+    expect_held(
+      Draft { address: "/a", revision: 2, welsh_revision: 2 },
+      "/gd/a and /a wouldn't have the same revision",
+    )
+  })
+}
+
+test "a translated PDF waits for the page that release.json says it links to" {
+  with_tool(() => {
+    welsh = Pdf { language: "cy", address: "/cy/form", links: ["/cy/help"] }
+    expect_held(
+      Draft { address: "/form", pdfs: [welsh] },
+      "/cy/form leads to /cy/help, which isn't on the site",
     )
   })
 }

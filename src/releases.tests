@@ -7,21 +7,46 @@ pub data Draft {
   links: List<Text> = [],
   revision: Int = 1,
   welsh_revision: Int? = none,  // if it's set, there's a required translation at /cy + address
+  pdfs: List<Pdf> = [],
 }
 
-// The release is in the folder `name`. Each page's first word is its revision, and each Welsh page
-// links to its original.
+// A required translation at its original's revision, whose links only release.json tells the tool.
+pub data Pdf { language: Text, address: Text, links: List<Text> = [] }
+
+// The release is in the folder `name`, and each Welsh page links to its original.
 pub fn write_release(name: Str, drafts: [Draft], redirects: [(Str, Str)] = []) {
-  var pages = List<Text>()
+  _ = written_release(name, drafts, redirects)
+}
+
+// Also returns what each address should hold, in the form of the stand-ins' `text_at`.
+pub fn written_release(name: Str, drafts: [Draft], redirects: [(Str, Str)]) -> Map<Text, Text> {
+  var pages = List<Text>(), texts = Map<Text, Text>()
   for at, draft in drafts {
-    write_page(name, "{at}.html", draft.revision, draft.links)
-    var rest = `"required_languages":[]`
+    var translations = json.object(), languages = List<Text>(), partners = List<Text>()
     if draft.welsh_revision is some(revision) {
-      write_page(name, "{at}.cy.html", revision, [draft.address])
-      rest = "\"translations\":\{\"cy\":\{{entry("/cy{draft.address}", "{at}.cy.html", revision)}}}"
+      (address, file) = ("/cy{draft.address}", "{at}.cy.html")
+      texts[address] = write_page(name, file, revision, [draft.address], [draft.address])
+      translations = translations.raw("cy", entry(address, file, revision).finish())
+      languages.push("cy")
+      partners.push(address)
     }
 
-    pages.push("\{{entry(draft.address, "{at}.html", draft.revision)},{rest}}")
+    for pdf in draft.pdfs {
+      file = "{at}.{pdf.language}.pdf"
+      texts[pdf.address] = write_page(name, file, draft.revision, pdf.links, [draft.address])
+      listed = entry(pdf.address, file, draft.revision).raw_list("links", quoted(pdf.links))
+      translations = translations.raw(pdf.language, listed.finish())
+      languages.push(pdf.language)
+      partners.push(pdf.address)
+    }
+
+    texts[draft.address] = write_page(name, "{at}.html", draft.revision, draft.links, partners)
+    var page = entry(draft.address, "{at}.html", draft.revision)
+    if languages != ["cy"] {
+      page = page.raw_list("required_languages", quoted(languages))
+    }
+
+    pages.push(page.raw("translations", translations.finish()).finish())
   }
 
   source = json.object()
@@ -34,13 +59,22 @@ pub fn write_release(name: Str, drafts: [Draft], redirects: [(Str, Str)] = []) {
     }))
     .finish()
   write_file("{name}/release.json", source)
+
+  for (from, to) in redirects { texts[from] = "-> {to}" }
+  texts
 }
 
-fn entry(address: Str, file: Str, revision: Int) -> Text {
-  "\"address\":\"{address}\",\"file\":\"{file}\",\"revision\":{revision}"
+fn quoted(words: [Text]) -> List<Text> { words.map(word => json.quote(word)) }
+
+fn entry(address: Str, file: Str, revision: Int) -> json.Writer {
+  json.object().put("address", address).put("file", file).put("revision", revision)
 }
 
-fn write_page(release: Str, file: Str, revision: Int, links: [Text]) {
+// The text begins with the revision, and names the pages that have to share it.
+fn write_page(release: Str, file: Str, revision: Int, links: [Text], partners: [Text]) -> Text {
   anchors = links.map(link => "<a href=\"{link}\">").join("")
-  write_file("{release}/{file}", "{revision} from {release}/{file} {anchors}")
+  pairs = partners.map(partner => "<p partner=\"{partner}\">").join("")
+  text = "{revision} from {release}/{file} {anchors}{pairs}"
+  write_file("{release}/{file}", text)
+  text
 }

@@ -128,12 +128,17 @@ fn StandIns.commit(edit self, request: PeerRequest) -> FakeResponse {
   FakeResponse {}
 }
 
-fn links_in(text: Str) -> List<Text> {
-  if text.strip_prefix("-> ") is some(target) { return [target] }
-  text.split_text("href=\"").list()[1..].map(rest => copy rest.cut('"').0)
+pub fn links_in(text: Str) -> List<Text> {
+  if text.strip_prefix("-> ") is some(target) { [target] } else { values_of("href", text) }
 }
 
-fn revision_in(text: Str) -> Int? { text.cut(' ').0.to_int() }
+pub fn partners_in(text: Str) -> List<Text> { values_of("partner", text) }
+
+fn values_of(attribute: Str, text: Str) -> List<Text> {
+  text.split_text("{attribute}=\"").list()[1..].map(rest => copy rest.cut('"').0)
+}
+
+pub fn revision_in(text: Str) -> Int? { text.cut(' ').0.to_int() }
 
 fn StandIns.check_rules(self) {
   Snapshot { records, changed, slowest, .. } = @history[@version()]
@@ -159,11 +164,9 @@ fn StandIns.check_rules(self) {
     }
   }
 
-  // A Welsh page has its original's revision.
+  // An original and each of its required translations have the same revision.
   for address in records.keys() {
-    original = address.strip_prefix("/cy") else continue
-    if revision_in(@text_at(address)) is some(revision) {
-      expect revision_in(@text_at(original)) == revision
-    }
+    text = @text_at(address)
+    for partner in partners_in(text) { expect revision_in(@text_at(partner)) == revision_in(text) }
   }
 }
