@@ -3,7 +3,7 @@
 ## Open questions about the spec
 - **What do the servers look like?** The spec names none. We assume one origin that takes drafts and changes, and delivery servers that copy each change whole and in order, some time later. README.md has the API.
 - **May a reader move between servers while a group goes up?** Each server switches a whole group at once, but not at the same instant as the others. Until the last has, a link inside the group can be missing on *another* server, and the same goes for a group's rollback. No order of publishing avoids that for a circle, so readers should stay on one server. Links that leave a group are safe on every server.
-- **Which gives way, "redirects last" or "always the same revision"?** They clash when just one of an original and its translation moves, and the revision changes too: the page at the old address would be left stale. We keep the revisions together, and that one redirect goes up with their group.
+- **Which gives way, "redirects last" or "always the same revision"?** They clash when the revision changes, and only some of an original and its translations move: the pages at the old addresses would be left stale. We keep the revisions together, and those redirects go up with their group.
 - **Does "everything it links to" include other sites?** We take it to mean this site, and never call another host.
 
 ## Rules that must always hold
@@ -18,6 +18,7 @@
 - A group goes live only once every server has an intact copy of each of its drafts.
 - A page waits for the new version of a page that it links to, even if an old version is live.
 - A link to an address that the release retires is allowed. A redirect from an address that was empty isn't kept for last if a page in the release links to it.
+- A redirect that leads to another which the release replaces waits for that one, so the two never make a circle on the way.
 - A missing file, an unresolvable link, or a missing or mismatched translation holds back that page's group and whatever waits for it. A mistake in release.json, such as an unknown field or an address that's listed twice, stops the whole run.
 - A group that another run turns out to have changed is reported as not confirmed. A run learns of others only when one of its own changes is overtaken, so the report can miss what they did after that.
 - The report gives one failure for each group. Mending it may uncover another.
@@ -26,7 +27,7 @@
 - An address is written without escapes, and /a and /a/ are different. A link's query and fragment are ignored. Nothing can be published under /_drafts/.
 - A file's extension gives its media type, and an unknown one is served as a download. Only .html and .htm files are HTML, and they have to be UTF-8.
 - Revisions are the editor's word. A page's text may change while its revision stays the same.
-- A release can't lower the revision of another's page, nor publish or roll back an address where a later release has replaced it. Roll the later one back first.
+- A release can't lower the revision of another's page, nor publish or roll back an address where a later release has replaced it. Roll the later one back first. Until then, a rollback keeps whatever the replaced page links to or is paired with, so that the page can come back.
 - Publishing a changed release under the same name replaces its pages, and one rollback undoes all that was published under that name. Dropping a page from release.json doesn't remove it.
 - A rollback begins with an empty change, which makes the origin refuse any change that a killed run left on its way. It removes nothing until every server has caught up with that.
 - A rollback follows rules 1 and 2 too, so it doesn't restore a page whose links are no longer live.

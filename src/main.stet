@@ -111,7 +111,7 @@ fn publish(take wanted: Release, target: Target) -> Ending {
 fn roll_back(name: Str, target: Target) -> Ending {
   (service, watcher) = connect(target)
   index = fenced_index(service)
-  groups = plan.for_rollback(index, index.rollback_of(name))
+  groups = plan.for_rollback(index, name)
   work = Rollout { origin: service, watch: watcher, release: Release { name }, groups }
   ending_of("Rolled back", work.groups, work.run(index, target.jobs))
 }

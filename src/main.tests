@@ -1,12 +1,15 @@
 // These tests run the real main on a simulated machine. The stand-ins check the spec's rules at
 // every change, in every test.
+import random
 import tasks
 import server/scenarios {
   Behavior, CommandResult, Peers, checkpoint, peer_address, remove_file, run_command, set_peer,
   set_peer_behavior, start_command, wait, write_file,
 }
+import ./editor { Editor }
+import ./model { Model, Texts }
 import ./releases { Draft, Pdf, write_release }
-import ./stand_ins { StandIns, servers }
+import ./stand_ins { Snapshot, StandIns, servers }
 
 with scenarios
 with Peers = StandIns {}
@@ -350,12 +353,7 @@ test "publishing can't begin without the origin, the token or a server" {
 // ## Rolling back
 
 // What the origin has, leaving out the addresses that are empty.
-fn site_texts() -> Map<Text, Text> {
-  addresses = Peers.history[Peers.version()].records.keys()
-  var texts = Map.of(addresses, address => (address, Peers.text_at(address)))
-  texts.retain((_, text) => text != "")
-  texts
-}
+fn site_texts() -> Texts { Peers.texts_at(Peers.version()) }
 
 test "a rollback restores the site, and the release can then be published again" {
   with_tool(() => {
@@ -456,6 +454,41 @@ test "an original and its translation go back together, and a later release's pa
     expect_done("rollback r3")
     expect_done("rollback r2")
     expect Peers.text_at("/a").starts_with("1 ") and Peers.text_at("/cy/a").starts_with("1 ")
+  })
+}
+
+test "a rollback that's tried too soon doesn't keep the later release from being rolled back" {
+  with_tool(() => {
+    // The later release replaces /a, which relies on the first release's other page.
+    if each(true, false) {
+      write_release("first", [Draft { address: "/a", welsh_revision: 1 }])
+    } else {
+      write_release("first", [
+        Draft { address: "/a", links: ["/cy/a"] },
+        Draft { address: "/cy/a", links: ["/a"] },
+      ])
+    }
+
+    write_release("later", [Draft { address: "/a" }])
+    expect_done("publish first")
+    expect_done("publish later")
+    run = tool("rollback first")
+
+    expect_done("rollback later")
+    expect_done("rollback first")
+    expect site_texts().is_empty()
+    expect run == CommandResult {
+      exit_code: 1,
+      stdout: """
+        Rolled back: 0 of 2 groups
+        Held back:
+          /a
+            the later release later has replaced /a
+          /cy/a
+            waits for /a: the later release later has replaced /a
+
+        """,
+    }
   })
 }
 
@@ -747,5 +780,131 @@ test "just the pages that don't lead to a failure go live, and a rollback undoes
 
     expect_done("rollback new")
     expect site_texts() == before
+  })
+}
+
+// ## Generated histories
+
+// The rare things that a history may come to.
+type Situation =
+  | redirect_went_last
+  | redirect_was_kept_back
+  | redirect_went_early
+  | unsound_release
+  | rollback_under_later_release
+  | rollback_restored_a_page
+
+data History { site: Model = Model(), met: Set<Situation> = Set() }
+
+// Runs a command, which has to finish just if the model allows all of it and nothing is withheld.
+// The site has to change at just the addresses that the report calls finished.
+fn History.run(edit self, command: Str, name: Str, addresses: [Text], wanted: Texts) {
+  is_allowed = @site.allows(name, addresses, wanted)
+  if command == "publish" and not is_allowed { @met.add(:unsound_release) }
+
+  run = tool("{command} {name}")
+  exit_code: u8 = if is_allowed and Peers.withheld_text is none { 0 } else { 1 }
+  expect run == CommandResult { exit_code, stdout: run.stdout }
+
+  finished = finished_in(run.stdout)
+  expect addresses.all(address => finished.has(address)) == (exit_code == 0)
+  for address in finished { expect @site.put(name, address, wanted.get(address)) }
+  expect site_texts() == @site.texts()
+  expect_truthful(run)
+}
+
+fn History.publish(edit self, name: Str, wanted: Texts) {
+  (first, before) = (Peers.version() + 1, site_texts())
+  @run("publish", name, wanted.keys(), wanted)
+
+  // An old address keeps its page until every server has all the new pages.
+  for address, text in wanted {
+    if model.is_page(text) or not model.is_page(before.get(address) else "") { continue }
+
+    retired_at = Peers.history.find_last_where(snapshot => snapshot.changed.has(address))
+    if retired_at is not some(version) or version < first {
+      @met.add(:redirect_was_kept_back)
+    } else if model.cannot_stay(address, before, wanted) {
+      @met.add(:redirect_went_early)
+    } else {
+      on_slowest = Peers.texts_at(Peers.history[version].slowest)
+      expect wanted.all((page, new) => not model.is_page(new) or on_slowest.get(page) == new)
+      @met.add(:redirect_went_last)
+    }
+  }
+}
+
+fn History.roll_back(edit self, name: Str) {
+  (own, before) = (@site.texts_from(name), site_texts())
+  @run("rollback", name, own.keys(), Map())
+
+  // What's left of the release keeps all that it relies on, since rolling back a later release
+  // would bring it out again.
+  (left, after) = (@site.texts_from(name), site_texts())
+  for address, text in left {
+    expect model.fits(text, after) or not model.fits(text, before)
+    if after[address] != text and left.size < own.size { @met.add(:rollback_under_later_release) }
+  }
+
+  if own.any((address, _) => after.has(address) and not left.has(address)) {
+    @met.add(:rollback_restored_a_page)
+  }
+}
+
+// Sometimes the first try lacks a draft, and sometimes there's no second.
+fn History.try_publishing(edit self, name: Str, wanted: Texts, edit rng: random.Rng) {
+  new_pages =
+    wanted.filter((address, text) => model.is_page(text) and Peers.text_at(address) != text)
+  if rng.below(4) == 0 and rng.choice(new_pages.values()) is some(page) {
+    Peers.withheld_text = page
+    @publish(name, wanted)
+    Peers.withheld_text = none
+    if rng.below(3) == 0 { return }
+  }
+
+  @publish(name, wanted)
+}
+
+// Publishes new releases, changed ones and old ones again, with rollbacks in between. Then it rolls
+// them all back, from the newest.
+fn live_through(seed: u64) -> Set<Situation> {
+  var editor = Editor(seed), rng = random.new(~seed), history = History {}
+  var releases = List<Texts>()
+  for step in 0..8 {
+    match if step < 2 { 0 } else { rng.below(8) } {
+      0..=3 => {
+        if step >= 2 and rng.below(4) == 0 { _ = releases.pop() }  // It's rewritten under its name.
+        at = releases.size
+        releases.push(editor.write_next("r{at}"))
+        history.try_publishing("r{at}", releases[at], edit rng)
+      }
+      4 => {
+        at = rng.below(releases.size)
+        history.try_publishing("r{at}", releases[at], edit rng)
+      }
+      else => history.roll_back("r{rng.below(releases.size)}")
+    }
+  }
+
+  for at in reverse 0..releases.size { history.roll_back("r{at}") }
+  history.met
+}
+
+test "any history of releases and rollbacks agrees with a plain model" (seed: u64) {
+  set_time_limit(120s)
+  with_tool(() => expect live_through(seed) succeeds)
+}
+
+test "the first histories come to every situation" {
+  set_time_limit(120s)
+  with_tool(() => {
+    var met = Set<Situation>()
+    for seed in 0..32 {
+      Peers.history = [Snapshot {}]
+      Peers.drafts.clear()
+      met.add_all(live_through(u64(seed)))
+    }
+
+    expect met == Set.of(Situation.all)
   })
 }

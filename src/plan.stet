@@ -16,13 +16,23 @@ pub fn with_redirects_last(site: Site, change: Change) -> List<Group> {
   grouped(needs, address => not early.has(address))
 }
 
-// An address that the rollback leaves as it is gets a group of its own, and holds no other back.
-pub fn for_rollback(site: Site, take change: Change) -> List<Group> {
+// An address that the rollback leaves as it is gets a group of its own. If that's because a later
+// release has replaced it, it holds back what its own edition relies on. Otherwise the later
+// release couldn't be rolled back either, since that brings the edition out again.
+pub fn for_rollback(site: Site, release: Str) -> List<Group> {
+  var change = site.rollback_of(release)
   unchanged = change.keys().filter(address => change[address].editions == site.editions(address))
   for address in unchanged { _ = change.swap_remove(address) }
 
-  grouped(dependencies(site, change), _ => false)
-    + unchanged.sorted().map(address => Group { addresses: [address] })
+  var needs = dependencies(site, change)
+  for address in unchanged.sorted() {
+    needs[address] = []
+    editions = site.editions(address)
+    replaced = editions.first_where(edition => edition.release == release) else continue
+    for support in withdrawn_from(replaced.content, change) { needs[support].push(address) }
+  }
+
+  grouped(needs, _ => false)
 }
 
 // For each changed address, the others that have to change before it or with it.
@@ -32,22 +42,26 @@ fn dependencies(site: Site, change: Change) -> Map<Address, List<Address>> {
     if record.content() is some(new) {
       needs[address].append(new.targets().filter(target => must_wait_for(site, change, target)))
       needs[address].append(new.partners().filter(partner => change.has(partner)))
+      if new is :redirect(redirect)
+          and next_to_be_rerouted(site, change, redirect.to) is some(next) {
+        needs[address].push(next)
+      }
     }
 
     // The page that's live now has to go no later than anything that it relies on.
     live = site.content(address) else continue
-    for target in live.targets() {
-      if change.get(target) is some(new) and new.content() is none { needs[target].push(address) }
-    }
-
-    for partner in live.partners() {
-      if change.get(partner) is some(new) and new.content()?.revision() != live.revision() {
-        needs[partner].push(address)
-      }
-    }
+    for support in withdrawn_from(live, change) { needs[support].push(address) }
   }
 
   needs
+}
+
+// The addresses that `content` relies on, and that the change empties or gives another revision.
+fn withdrawn_from(content: Content, change: Change) -> List<Address> {
+  content.targets().filter(target => change.get(target) is some(new) and new.content() is none)
+    + content.partners().filter(partner => {
+      change.get(partner) is some(new) and new.content()?.revision() != content.revision()
+    })
 }
 
 // A link waits for its target's new page. An address that's being retired is safe to link to both
@@ -55,6 +69,18 @@ fn dependencies(site: Site, change: Change) -> Map<Address, List<Address>> {
 fn must_wait_for(site: Site, change: Change, target: Address) -> Bool {
   record = change.get(target) else return false
   record.content() is not some(:redirect(_)) or site.content(target) is none
+}
+
+// The first redirect on the way from `start` that the change replaces. A redirect that leads there
+// waits for it, since the old one may lead back.
+fn next_to_be_rerouted(site: Site, change: Change, start: Address) -> Address? {
+  var at = copy start, visited = Set<Address>()
+  while site.content(at) is some(:redirect(redirect)) and visited.add(at) {
+    if change.has(at) { return at }
+    at = redirect.to
+  }
+
+  none
 }
 
 // No address that isn't last may need one that is.

@@ -37,6 +37,13 @@ test "a redirect from a new address isn't last if a page links to it" {
     == ["/b", "/short <0", "/a <1"]
 }
 
+test "a redirect waits for an old one that would lead back to it" {
+  site = site_of([("/a", page()), ("/b", redirect("/a")), ("/via", redirect("/b"))])
+  way = each("/b", "/via")
+  expect order(site, [("/a", redirect(way)), ("/b", redirect("/c")), ("/c", page())])
+    == ["/c", "/b <0 last", "/a <1 last"]
+}
+
 fn bilingual() -> Site {
   site_of([("/en", page(partners: ["/cy"])), ("/cy", page(partners: ["/en"]))])
 }
@@ -57,8 +64,7 @@ test "a moved translation's redirect goes early only if its old page would be le
 
 test "a page is removed after the pages that link to it" {
   site = site_of([("/c", page()), ("/b", page(["/c"])), ("/a", page(["/b"]))])
-  change = change_of(site, [("/c", none), ("/b", none), ("/a", none)])
-  expect outline(for_rollback(site, change)) == ["/a", "/b <0", "/c <1"]
+  expect outline(for_rollback(site, "r")) == ["/a", "/b <0", "/c <1"]
 }
 
 type Node = Int where 0 <= it < 6

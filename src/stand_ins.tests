@@ -61,6 +61,14 @@ fn StandIns.newest(self) -> Change { @history[@version()].records }
 // What the origin has at an address: a page's text, "-> " and an address, or "".
 pub fn StandIns.text_at(self, address: Str) -> Text { @text_in(@newest(), address) }
 
+// All that one version has, leaving out the addresses that are empty.
+pub fn StandIns.texts_at(self, version: Int) -> Map<Text, Text> {
+  records = @history[version].records
+  var texts = Map.of(records.keys(), address => (address, @text_in(records, address)))
+  texts.retain((_, text) => text != "")
+  texts
+}
+
 fn StandIns.text_in(self, records: Change, address: Str) -> Text {
   match records.get(address)?.editions.last()?.content {
     some(:page(page)) => @drafts[page.draft].0

@@ -1,0 +1,91 @@
+// A plain model of the site, written from SPEC.md and NOTES.md with none of the tool's code. It
+// knows nothing of groups or their order, but only where a command should end.
+import ./stand_ins { links_in, partners_in, revision_in }
+
+// What some addresses hold, in the form of the stand-ins' `text_at`.
+pub type Texts = Map<Text, Text>
+
+data Layer { release: Text, text: Text }
+
+pub type Model { layers: Map<Text, List<Layer>> = Map() }  // Readers get each address's last.
+
+pub fn Model.new() -> Model { Model {} }
+
+pub fn Model.texts(self) -> Texts {
+  Map.of_pairs(
+    @layers.filter_map((address, layers) => (copy address, copy (try layers.last()).text))
+  )
+}
+
+// What the release has put on the site, whether or not a later one has replaced it.
+pub fn Model.texts_from(self, release: Str) -> Texts {
+  Map.of_pairs(@layers.filter_map((address, layers) => {
+    (copy address, copy (try layers.first_where(layer => layer.release == release)).text)
+  }))
+}
+
+// Sets the release's text at an address, or with none, rolls it back. Returns false, and changes
+// nothing, if that would undo a newer release's work.
+pub fn Model.put(edit self, release: Str, address: Str, text: Text?) -> Bool {
+  edit layers = @layers.get_or_insert(address, [])
+  if layers.last() is some(live) and live.release != release {
+    if layers.any(layer => layer.release == release) { return false }
+    if (revision_in(text else ""), revision_in(live.text)) is (some(new), some(had)) and new < had {
+      return false
+    }
+  }
+
+  layers.retain(layer => layer.release != release)
+  if text is some(new) { layers.push(Layer { release, text: new }) }
+  true
+}
+
+// Whether all of a command can be done. A rollback has no `wanted` texts.
+pub fn Model.allows(self, release: Str, addresses: [Text], wanted: Texts) -> Bool {
+  var after = copy self
+  for address in addresses {
+    if not after.put(release, address, wanted.get(address)) { return false }
+  }
+
+  texts = after.texts()
+  texts.all((address, text) => fits(text, texts) and ends_at_page(address, texts))
+}
+
+// Whether the site has all that this page or redirect relies on.
+pub fn fits(text: Str, site: Texts) -> Bool {
+  links_in(text).all(link => site.has(link))
+    and partners_in(text)
+      .all(partner => revision_in(site.get(partner) else "") == revision_in(text))
+}
+
+fn ends_at_page(start: Str, site: Texts) -> Bool {
+  var text = copy site[start]
+  for _ in 0..site.size {
+    target = text.strip_prefix("-> ") else return true
+    text = site.get(target) else return false
+  }
+
+  false
+}
+
+pub fn is_page(text: Str) -> Bool { revision_in(text) is not none }
+
+// Whether a page that's being retired can't be kept for last, because the release gives another
+// revision to one of its partners, or to one of theirs that's retired with it.
+pub fn cannot_stay(address: Str, site: Texts, wanted: Texts) -> Bool {
+  var tied: List<Text> = [copy address], at = 0
+  while at < tied.size {
+    text = site[tied[at]]
+    at += 1
+    for partner in partners_in(text) {
+      new = wanted.get(partner) else continue
+      if not is_page(new) {
+        tied.push_unique(partner)
+      } else if revision_in(new) != revision_in(text) {
+        return true
+      }
+    }
+  }
+
+  false
+}
