@@ -201,6 +201,17 @@ test "a draft that one server lacks holds back only what depends on it, until it
   })
 }
 
+test "a page is confirmed by every server that's named, whichever is the slowest" {
+  with_tool(() => {
+    Peers.lags[each("one", "two")] = 2s
+    write_release("r", [Draft { address: "/a", links: ["/b"] }, Draft { address: "/b" }])
+    for command in ["publish r", "rollback r"] {
+      expect_done(command)
+      for server in servers { expect Peers.version_on(server) == Peers.version() }
+    }
+  })
+}
+
 test "a page that one server doesn't serve isn't called live, and nothing links to it" {
   with_tool(() => {
     write_release("r", [Draft { address: "/a", links: ["/b"] }, Draft { address: "/b" }])
@@ -609,6 +620,26 @@ test "whatever fails in a rollback, the rules hold and the next run finishes it"
   })
 }
 
+test "whatever fails as a revised translation moves, the rules hold and it can be undone" {
+  set_time_limit(120s)
+  with_tool(() => {
+    write_release("base", [Draft { address: "/a", welsh_revision: 1 }])
+    expect_done("publish base")
+    before = site_texts()
+
+    moved = Pdf { language: "cy", address: "/moved" }
+    write_release("r", [Draft { address: "/a", revision: 2, pdfs: [moved] }], [("/cy/a", "/moved")])
+    simulate(() => expect_truthful(tool("publish r")))
+
+    expect_done("publish r")
+    expect Peers.version() == 2 and Peers.history[2].changed.sorted() == ["/a", "/cy/a", "/moved"]
+    expect Peers.text_at("/cy/a") == "-> /moved"
+
+    expect_done("rollback r")
+    expect site_texts() == before
+  })
+}
+
 test "two people can publish the same release at once, through a flaky origin" {
   set_time_limit(120s)
   with_tool(() => {
@@ -906,5 +937,27 @@ test "the first histories come to every situation" {
     }
 
     expect met == Set.of(Situation.all)
+  })
+}
+
+test "the rules hold when any three commands run at once" (seed: u64) {
+  set_time_limit(120s)
+  with_tool(() => {
+    var editor = Editor(seed), rng = random.new(~seed)
+    for at in 0..3 { _ = editor.write_next("r{at}") }
+    for at in 0..1 + rng.below(2) { _ = tool("publish r{at}") }
+
+    commands = List.filled_by(3, _ => {
+      verb = if rng.below(2) == 0 { "publish" } else { "rollback" }
+      ("{verb} r{rng.below(3)}", 50ms * rng.below(12))
+    })
+
+    runs = tasks.map(commands, ((command, delay)) => {
+      wait(delay)
+      tool(command)
+    })
+
+    expect runs.all(run => run.exit_code <= 1 and run.stderr == "")
+    for version in 0..=Peers.version() { expect model.is_sound(Peers.texts_at(version)) }
   })
 }

@@ -47,8 +47,11 @@ pub fn Model.allows(self, release: Str, addresses: [Text], wanted: Texts) -> Boo
     if not after.put(release, address, wanted.get(address)) { return false }
   }
 
-  texts = after.texts()
-  texts.all((address, text) => fits(text, texts) and ends_at_page(address, texts))
+  is_sound(after.texts())
+}
+
+pub fn is_sound(site: Texts) -> Bool {
+  site.all((address, text) => fits(text, site) and ends_at_page(address, site))
 }
 
 // Whether the site has all that this page or redirect relies on.
