@@ -35,6 +35,8 @@ pub type State {
 }
 
 pub fn State.new(take site: Site, server_count: Size) -> State {
+  claim result.known.views.size == server_count
+
   State { known: Knowledge(site, server_count) }
 }
 
@@ -136,10 +138,18 @@ fn State.has_served(self, server: Size, address: Str) -> Bool {
 }
 
 fn State.saw_served(edit self, server: Size, address: Str, since: Int) {
+  claim before Knowledge.saw_served(_, noted_on, noted, noted_since) {
+    noted_on == server and noted == address and noted_since == since
+  }
+
   @known.saw_served(server, address, since)
 }
 
-fn State.saw_version(edit self, server: Size, version: Int) { @known.saw_version(server, version) }
+fn State.saw_version(edit self, server: Size, version: Int) {
+  claim before Knowledge.saw_version(_, noted_on, noted) { noted_on == server and noted == version }
+
+  @known.saw_version(server, version)
+}
 
 fn State.is_done(self, release: Release, addresses: [Address]) -> Bool {
   claim result == every address in addresses { is_on_every_server(@known, release, address) }

@@ -18,6 +18,16 @@ test "a change is approved once its link is confirmed, and is made only once" {
   expect linking_to_b() is :already_made
 }
 
+test "a page is removed only once each server has itself reported the version" {
+  fast = each(0, 1)
+  Board.saw_version(fast, 1)
+  removal = Group { addresses: ["/b"] }
+  expect Board.decide(Release { name: "r" }, removal) is :refused(:servers_below(1))
+
+  Board.saw_version(1 - fast, 1)
+  expect Board.decide(Release { name: "r" }, removal) is :approved(_)
+}
+
 test "every task that waits for a group hears how it ended" {
   (heard, _) = simulate(
     only: [],

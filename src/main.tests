@@ -324,6 +324,18 @@ test "an old release can't replace newer guidance" {
   })
 }
 
+test "a group that's held back through another is told the first failure, and its group" {
+  with_tool(() => {
+    write_release("r", [
+      Draft { address: "/a", links: ["/b"] },
+      Draft { address: "/b", links: ["/c"] },
+      Draft { address: "/c", links: ["/typo"] },
+    ])
+    expect tool("publish r").stdout
+      .ends_with("  /a\n    waits for /c: /c leads to /typo, which isn't on the site\n")
+  })
+}
+
 test "a page that's unrelated to a redirect still holds it back" {
   with_tool(() => {
     prepare_grant()

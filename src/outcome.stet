@@ -46,6 +46,7 @@ pub data Cause { group: Size, failure: Failure }
 // What holds back the groups that wait for this one, which is at position `group`.
 pub fn Outcome.cause(self, group: Size) -> Cause? {
   claim (result is none) == (self is :done)
+  claim if self is :blocked(first) { result == first }
 
   match self {
     :done => none

@@ -85,3 +85,14 @@ test "a page whose links can't be read has a defect" {
   expect release_with("bad-link.html", translated(2)).defects.get("/en")
     == :unreadable_link("/100%")
 }
+
+test "a file's last extension gives its media type" {
+  (file, media_type) = each(
+    ("a.b.CSS", "text/css; charset=utf-8"),
+    ("a.js", "text/javascript; charset=utf-8"),
+    ("a.svg", "image/svg+xml"),
+    ("a.html.zip", "application/octet-stream"),
+    ("html", "application/octet-stream"),
+  )
+  expect release_with(file, translated(2)).page("/en").media_type == media_type
+}

@@ -20,6 +20,7 @@ pub data Rollout { origin: Origin, watch: Watch, release: Release, groups: List<
 // Returns each group's outcome. `site` is the origin's index, and `jobs` limits the uploads and
 // checks that are under way at once.
 pub fn Rollout.run(self, site: Site, jobs: Size) -> List<Outcome> {
+  claim before board.State.new(_, server_count) { server_count == @watch.servers.size }
   claim any board.State.rechecked(_, release, groups, _) returned outcomes {
     identical(release, @release) and groups == @groups and result == outcomes
   }
