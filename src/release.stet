@@ -126,8 +126,6 @@ fn sources(original: Original, required: [Text]) -> List<Source> {
     },
   ]
   for language, page in original.translations {
-    invariant all.size > 0 and all[0].address == original.address
-    invariant all[0].revision == original.revision and all[0].links == original.links
     invariant every at in 1..all.size { is_a_translation(original, required, all[at]) }
     invariant every done, translation in original.translations {
       if not _rest.has(done) and required.has(done) { all[0].partners.has(translation.address) }

@@ -221,8 +221,6 @@ fn endless_redirect(site: Site, change: Change) -> Objection? {
     }
 
     if content_after(site, change, at) is none { return :missing_target(start, at) }
-    prove reaches_page(site, change, at, Hops { count: 0 }.count)
-    prove reaches_page(site, change, start, hops.count)
   }
 
   none

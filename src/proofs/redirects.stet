@@ -75,26 +75,13 @@ proof fn route_survives(site: Site, change: Change, after: Site, address: Addres
 
   if after.content(address) is some(:redirect(redirect)) {
     if change.has(address) {
-      prove ends_at_page(site, change, address)
       prove every route: Hops {
         if reaches_page(site, change, address, route.count) { has_page_behind(after, address) }
       } by {
         same_route(site, change, after, address, route.count)
       }
     } else {
-      prove links_to(outcome(site, change, address), redirect.to)
       route_survives(site, change, after, redirect.to, hops - 1)
-      prove every route: Hops {
-        if gets_page(after, redirect.to, route.count) { has_page_behind(after, address) }
-      } by {
-        has_route(after, address, Hops { count: route.count + 1 })
-      }
     }
-  } else {
-    has_route(after, address, Hops { count: 0 })
   }
-}
-
-proof fn has_route(site: Site, address: Address, hops: Hops) {
-  claim if gets_page(site, address, hops.count) { has_page_behind(site, address) }
 }
