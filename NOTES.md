@@ -4,6 +4,7 @@
 - **What do the servers look like?** The spec names none. We assume one origin that takes drafts and changes, and delivery servers that copy each change whole and in order, some time later. README.md has the API.
 - **May a reader move between servers while a group goes up?** Each server switches a whole group at once, but not at the same instant as the others. Until the last has, a link inside the group can be missing on *another* server, and the same goes for a group's rollback. No order of publishing avoids that for a circle, so readers should stay on one server. Links that leave a group are safe on every server.
 - **Which gives way, "redirects last" or "always the same revision"?** They clash when the revision changes, and only some of an original and its translations move: the pages at the old addresses would be left stale. We keep the revisions together, and those redirects go up with their group.
+- **How fresh must the report be, when two people run it at once?** A run reads the index at its start, and again only if one of its changes is overtaken or in doubt. So a page that it calls live was seen on every server, but another run may have changed it since that last reading.
 - **Does "everything it links to" include other sites?** We take it to mean this site, and never call another host.
 
 ## Rules that must always hold
@@ -20,10 +21,10 @@
 - A link to an address that the release retires is allowed. A redirect from an address that was empty isn't kept for last if a page in the release links to it.
 - A redirect that leads to another which the release replaces waits for that one, so the two never make a circle on the way.
 - A missing file, an unresolvable link, or a missing or mismatched translation holds back that page's group and whatever waits for it. A mistake in release.json, such as an unknown field or an address that's listed twice, stops the whole run.
-- A group that another run turns out to have changed is reported as not confirmed. A run learns of others only when one of its own changes is overtaken, so the report can miss what they did after that.
+- A group that another run turns out to have changed is reported as not confirmed. If it has pages, the release's last redirects are held back too.
 - The report gives one failure for each group. Mending it may uncover another.
 - A translation that isn't required is an ordinary page, with any revision.
-- A required translation stays tied to its original in later releases, so they're revised or retired together.
+- A required translation stays tied to its original in later releases, so they're revised or retired together, unless a release lists both and no longer requires that language.
 - An address is written without escapes, and /a and /a/ are different. A link's query and fragment are ignored. Nothing can be published under /_drafts/.
 - A file's extension gives its media type, and an unknown one is served as a download. Only .html and .htm files are HTML, and they have to be UTF-8.
 - Revisions are the editor's word. A page's text may change while its revision stays the same.

@@ -44,7 +44,7 @@ A release is a folder of files with a release.json, such as [the demo's](demo/gr
 | `pages` | Each has an `address`, a `file` and a `revision`. It may have `translations`, by language, with those three fields, and its own `required_languages`. |
 | `redirects` | Each retires the address `from`, in favor of `to`. |
 
-Links are read from HTML files: anchors, forms, pictures, scripts, style sheets and refreshes. For any others, such as those in a PDF, in CSS or in a script, give the page or translation a list of `links`.
+Links are read from HTML files: anchors, forms, pictures, scripts, style sheets and refreshes. For any others, such as those in a PDF, in CSS, in a script or in a frame's `srcdoc`, give the page or translation a list of `links`.
 
 ## The servers
 The **origin** takes a bearer token. [src/site.stet](src/site.stet) defines its records.
@@ -58,11 +58,25 @@ The **origin** takes a bearer token. [src/site.stet](src/site.stet) defines its 
 A **delivery server** copies each change whole and in order. It serves drafts at `/_drafts/SHA256`, and each address's last edition with 200 or 301, or else 404. Every response has its version in a `Site-Version` header.
 
 ## What's proved, and what's tested
-Each change is checked just before it's sent, and the types allow no other to be sent. It's proved that a change passes that check only if:
+The proofs take it that the servers behave as above, that `--server` names all of them, and that nothing else changes the origin's index.
+
+**The rules are checked at run time, before every change.** The types allow no unchecked change to be sent, and it's proved that one passes only if:
 - Everything that its pages and redirects lead to is in the same change, or is on the site and was noted as served by every delivery server.
 - It leaves each required translation that it touches, or whose original it touches, at the same revision as that original.
 - It removes nothing that a remaining page or redirect leads to, and every server was noted as past the versions that did.
+- Each of its redirects ends at a page.
 
-It's also proved that such a change keeps the origin's index free of broken links and mismatched revisions, if it was before.
+So the origin's index stays free of broken links, mismatched revisions and dead redirects, if it was before. A change that has no redirect and meets the first three is proved to pass. That sound redirects pass is only tested.
 
-The facts that the check is given are only tested: finding a page's links, pairing translations, and reading what a server serves. So are the grouping, that good changes get through, that redirects go last and end at a page, the guard on newer releases, and the report. The tests run the whole command against lagging stand-ins, with lost and late replies, kills, generated sites and two runs at once. test/publish.py runs the built program over real sockets. With 10,000 pages and three local servers, it published in 22 s and 400 MB. A release's files are all held in memory.
+| Also proved | Where the proof stops, and tests take over |
+|-|-|
+| Each page has the revision, the listed links and all the required translations that release.json gives it. A missing or mismatched translation is a defect. | Reading release.json, refusing an address that's listed twice, copying its redirects, and finding the links in HTML. |
+| A group is sent only if it has no defect, every server has shown an intact copy of each of its new drafts, and the groups that the plan puts before it are done. | The plan: which pages form a group, and what each waits for. Passing each group's outcome between tasks. |
+| What's sent is the whole group, as the release has it, with other releases' editions kept beneath. It doesn't lower the revision of another's page, or touch an address where a later release has replaced it. | Which addresses a rollback covers, and the JSON that's sent. |
+| A server is noted as serving something only after it has answered with those bytes, that redirect or a missing page, at a late enough version. | The URL that it's asked for, and keeping the run's copy of the index up to date. |
+| A group that goes last is sent only if all the release's pages are in the index that it's checked against, and were noted as served by every server. | Which redirects go last, and the exception in NOTES.md. |
+| A group ends as done only if the run's latest index has what the release wants there, and every server was noted as serving that. | The report's text, the failure that it names, and the exit code. |
+
+**Only tested:** that a sound release gets published or rolled back in the end, and that the next run finishes one that was cut short. The tests run the whole command against lagging stand-ins, which check the spec's three rules at every change, from the pages' own text. They have lost and late replies, kills, damaged drafts, and up to three runs at once. Generated histories are compared with a plain model, and have redirects, moved translations in three languages, changed releases and rollbacks in any order.
+
+test/publish.py runs the built program over real sockets. With 10,000 pages and three local servers, it published in 22 s and 400 MB. A release's files are all held in memory.
