@@ -50,3 +50,31 @@ test "no attribute can crash the reader" (value: Text) {
     []
   }
 }
+
+test "a frame's own text has links too" {
+  expect found(`<iframe srcdoc="<a href=/a>"></iframe>`) == ["/a"]
+}
+
+test "a background is a picture" { expect found(`<body background=/a>`) == ["/a"] }
+
+test "an escaped or full-width host is still the site's" {
+  expect target(each("//guidance%2Eexample/a", "//ｇuidance.example/a")) == "/a"
+}
+
+test "a base that browsers ignore hides no link" {
+  base = each(`<template><base href="//other.example/"></template>`, `<base href="data:,">`)
+  expect found("{base}<a href=/a>") == ["/a"]
+}
+
+test "a base that only some browsers obey can't be resolved" {
+  expect found(`<noscript><base href="//other.example/"></noscript>`) fails UnreadableLink { .. }
+}
+
+test "a refresh's address ends at its closing quote, if it has an opening one" {
+  expect found(`<meta http-equiv=refresh content="0; url='/a' now">`) == ["/a"]
+  expect found(`<meta http-equiv=refresh content="0; url=/carers'">`) == ["/carers'"]
+}
+
+test "a form with an empty action doesn't lead to the base" {
+  expect found(`<base href="/forms/"><form action="">`) == []
+}
