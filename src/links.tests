@@ -78,3 +78,73 @@ test "a refresh's address ends at its closing quote, if it has an opening one" {
 test "a form with an empty action doesn't lead to the base" {
   expect found(`<base href="/forms/"><form action="">`) == []
 }
+
+// ## One link, written in every way
+
+table Carrier | markup: Str {
+  anchor      | `<a href="LINK">`
+  drawing     | `<svg><a xlink:href="LINK"></a></svg>`
+  form        | `<form action="LINK"><button formaction="">`
+  picture     | `<img src="" srcset="LINK 2x">`
+  background  | `<table background="LINK">`
+  refresh     | `<meta http-equiv=refresh content="0; url='LINK' now">`
+  fallback    | `<noscript><a href="LINK"></a></noscript>`
+}
+
+// None of these changes where a link leads.
+table Decoy | markup: Str {
+  nothing   | ""
+  template  | `<template><template></template><base href="//other.example/"></template>`
+  stray_end | `</template><template><base href="//other.example/"></template>`
+  drawing   | `<svg><base href="//other.example/"/></svg>`
+  frame     | `<iframe srcdoc="<base href=//other.example/>"></iframe>`
+  fallback  | `<noscript></noscript>`
+}
+
+// With each of these, `path` leads to /forms/a.
+table Setting | markup: Str                     | path: Str {
+  no_base     | ""                              | "../forms/a"
+  folder      | `<base href="/forms/">`         | "a"
+  relative    | `<base href="b/">`              | "../../forms/a"
+  inline_data | `<base href="data:,">`          | "../forms/a"
+  script      | `<base href=" JavaScript:x/y">` | "../forms/a"
+}
+
+type Spelling = plain | capital | escaped | wide | escaped_wide | hyphenated
+
+fn spelled(letter: u8, spelling: Spelling) -> Text {
+  wide = if letter == '.' { '。' } else { Char.of(u32(letter) + 0xfee0) else panic("it's wide") }
+  match spelling {
+    :plain => "{Char(letter)}"
+    :capital => "{Char(letter)}".upper_ascii()
+    :escaped => "%{letter.hex(2)}"
+    :wide => "{wide}"
+    :escaped_wide => "{wide}".percent_encode()
+    :hyphenated => "&shy;{Char(letter)}"
+  }
+}
+
+test "a link is found however it's written, in frames or not" (
+  carrier: Carrier,
+  decoy: Decoy,
+  setting: Setting,
+  host: [Spelling; 16]?,
+  is_framed: [Bool; 2],
+) {
+  link = match host {
+    some(spellings) => "//"
+      + List.filled_by(16, at => spelled("guidance.example"[at], spellings[at])).join("")
+      + "/forms/a"
+    none => copy setting.path
+  }
+
+  var page = carrier.markup.replace("LINK", link)
+  if is_framed[0] { page = framed(page) }
+  page = "{decoy.markup}{setting.markup}{page}"
+  if is_framed[1] { page = framed(page) }
+  expect found(page) == ["/forms/a"]
+}
+
+fn framed(page: Str) -> Text {
+  "<iframe srcdoc=\"{page.replace("&", "&amp;").replace("\"", "&quot;")}\"></iframe>"
+}
