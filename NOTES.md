@@ -26,6 +26,7 @@
 - A translation that isn't required is an ordinary page, with any revision.
 - A required translation stays tied to its original in later releases, so they're revised or retired together, unless a release lists both and no longer requires that language.
 - An address is written without escapes, and /a and /a/ are different. A link's query and fragment are ignored. Nothing can be published under /_drafts/.
+- A `<base>` that browsers ignore is ignored. One inside `<noscript>`, which only some obey, counts as an unresolvable link.
 - A file's extension gives its media type, and an unknown one is served as a download. Only .html and .htm files are HTML, and they have to be UTF-8.
 - Revisions are the editor's word. A page's text may change while its revision stays the same.
 - A release can't lower the revision of another's page, nor publish or roll back an address where a later release has replaced it. Roll the later one back first. Until then, a rollback keeps whatever the replaced page links to or is paired with, so that the page can come back.

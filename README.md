@@ -39,12 +39,12 @@ A release is a folder of files with a release.json, such as [the demo's](demo/gr
 | Field | Meaning |
 |-|-|
 | `name` | Identifies the release, to carry on with it or roll it back. Give each release its own. |
-| `hosts` | The site's host names. A link to any other host isn't checked. |
+| `hosts` | The site's host names. A link to any other host isn't checked. List a name that isn't ASCII in its `xn--` form too. |
 | `required_languages` | Every page needs a translation into each of these, at its own revision. |
 | `pages` | Each has an `address`, a `file` and a `revision`. It may have `translations`, by language, with those three fields, and its own `required_languages`. |
 | `redirects` | Each retires the address `from`, in favor of `to`. |
 
-Links are read from HTML files: anchors, forms, pictures, scripts, style sheets and refreshes. For any others, such as those in a PDF, in CSS, in a script or in a frame's `srcdoc`, give the page or translation a list of `links`.
+Links are read from HTML files: anchors, forms, pictures, scripts, style sheets, frames and refreshes. For any others, such as those in a PDF or an SVG file, in a script or in CSS (even a page's own), give the page or translation a list of `links`.
 
 ## The servers
 The **origin** takes a bearer token. [src/site.stet](src/site.stet) defines its records.

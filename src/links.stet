@@ -1,5 +1,6 @@
 // Finds the addresses on this site that an HTML page links to, as a browser would resolve them.
 import html
+import unicode
 import url
 import ./site { Address }
 
@@ -16,21 +17,52 @@ const kept_in_path = ascii_set_where(c => c.is_letter() or c.is_digit() or "/-._
 
 // Returns each address once, in the page's order. `address` is where the page will be.
 pub fn find(page: Str, address: Str, hosts: Hosts) -> List<Address> {
-  tags = html.tokens(page).filter_map(token => if token is :start(tag) { tag } else { none })
+  addresses_in(page, "https://{hosts[0]}{address.percent_encode(kept_in_path)}", hosts).keys()
+}
 
-  var base = "https://{hosts[0]}{address.percent_encode(kept_in_path)}"
-  if tags.first_where(tag => tag.name == "base" and tag.get("href") is not none) is some(tag) {
-    base = resolve(base, tag.get("href") else panic("the tag was chosen for its href"))
+// A frame's srcdoc is a document too, and inherits the base of the one that it's in.
+fn addresses_in(document: Str, inherited_base: Str, hosts: Hosts) -> Set<Address> {
+  tokens = html.tokens(document)
+  base = match base_link(tokens) {
+    some(link) if scheme_of(link) is not some("data" | "javascript") =>
+      resolve(inherited_base, link)
+    else => copy inherited_base
   }
 
   var found = Set<Address>()
-  for tag in tags {
+  for token in tokens {
+    :start(tag) = token else continue
     for link in links_in(tag) {
       if address_of(link, base, hosts) is some(target) { found.add(target) }
     }
+
+    if tag.get("srcdoc") is some(inner) { found.add_all(addresses_in(inner, base, hosts)) }
   }
 
-  found.keys()
+  found
+}
+
+// The href of the first base element that a browser would put in the document. One in a noscript
+// would send some readers one way and the rest another.
+fn base_link(tokens: [html.Token]) -> Str? {
+  var open_templates = 0, is_in_noscript = false
+  for token in tokens {
+    match token {
+      :start(tag) if tag.foreign => {}
+      :start(tag) if tag.name == "template" => open_templates += 1
+      :end("template") if open_templates > 0 => open_templates -= 1
+      _ if open_templates > 0 => {}
+      :start(tag) if tag.name == "noscript" => is_in_noscript = true
+      :end("noscript") => is_in_noscript = false
+      :start(tag) if tag.name == "base" and tag.get("href") is some(link) => {
+        if is_in_noscript { fail UnreadableLink { link } }
+        return link
+      }
+      else => {}
+    }
+  }
+
+  none
 }
 
 fn links_in(tag: html.Tag) -> List<Text> {
@@ -38,7 +70,9 @@ fn links_in(tag: html.Tag) -> List<Text> {
   for (name, value) in tag.attributes {
     match name {
       "href" if tag.name != "base" => links.push(value)
-      "src" | "action" | "formaction" | "poster" | "xlink:href" => links.push(value)
+      "xlink:href" => links.push(value)
+      _ if value.is_empty() => {}  // Only an empty href leads to the base.
+      "src" | "action" | "formaction" | "poster" | "background" => links.push(value)
       "data" if tag.name == "object" => links.push(value)
       "srcset" | "imagesrcset" => links.append(candidates(value))
       "content" if tag.get("http-equiv")?.lower_ascii() == "refresh" => {
@@ -71,33 +105,44 @@ fn candidates(srcset: Str) -> List<Text> {
 // Reads an instruction such as "5; url=/next".
 fn refresh_target(content: Str) -> Str? {
   separators = ascii_set(";, \t\n\r\x0c")
-  quotes = ascii_set("'\"")
 
   instruction = content.trim()
   target = instruction[instruction.skip(try instruction.find_in(separators), separators)..]
   (label, value) = target.cut('=')
   link = if value is some(named) and label.trim().equals_no_case_ascii("url") {
-    named
+    named.trim()
   } else {
     target
   }
 
-  link.trim().trim_chars(quotes)
+  if link.strip_prefix("'") is some(quoted) { return quoted.cut('\'').0 }
+  if link.strip_prefix("\"") is some(quoted) { return quoted.cut('"').0 }
+  link
 }
 
 // Returns none for a link that leaves the site.
 fn address_of(link: Str, base: Str, hosts: Hosts) -> Address? {
-  if has_other_scheme(cleaned(link)) { return none }
+  if scheme_of(link) is some(scheme) and scheme is not "http" | "https" { return none }
 
   absolute = resolve(base, link)
   parts = Url.raw_parts(absolute) else fail UnreadableLink { link }
-  host = try parts.host
-  if not hosts.any(own => own.equals_no_case_ascii(host.trim_suffix("."))) { return none }
+  host = host_key((try parts.host).percent_decode() else fail UnreadableLink { link })
+  if not hosts.any(own => host_key(own) == host) { return none }
   if parts.path.is_empty() { return "/" }
 
   // An escaped slash isn't a slash, and no address has one.
   if parts.path.lower_ascii().contains("%2f") { fail UnreadableLink { link } }
   parts.path.percent_decode() else fail UnreadableLink { link }
+}
+
+// Browsers ignore a host's case, the width of its letters and any invisible ones.
+fn host_key(host: Str) -> Text {
+  var visible = ""
+  for c in host.chars {
+    if not unicode.is_default_ignorable(c) { visible.push_char(c) }
+  }
+
+  unicode.name_key(unicode.nfkc(visible)).replace("。", ".").trim_suffix(".")
 }
 
 fn resolve(base: Str, link: Str) -> Text {
@@ -116,13 +161,12 @@ fn cleaned(link: Str) -> Text {
     .replace(" ", "%20")
 }
 
-// Whether the link begins with a scheme such as mailto: or tel:, which never names a page.
-fn has_other_scheme(link: Str) -> Bool {
+// In lowercase. Returns none for a relative link.
+fn scheme_of(link: Str) -> Text? {
   in_scheme = ascii_set_where(c => c.is_letter() or c.is_digit() or "+-.".has(c))
 
-  (scheme, some(_)) = link.cut(':') else return false
-  scheme.get(0) is some(first)
-    and first.is_letter()
-    and scheme.skip(0, in_scheme) == scheme.size
-    and scheme.lower_ascii() is not "http" | "https"
+  text = cleaned(link)
+  (scheme, some(_)) = text.cut(':') else return none
+  is_scheme = (try scheme.get(0)).is_letter() and scheme.skip(0, in_scheme) == scheme.size
+  if is_scheme { scheme.lower_ascii() } else { none }
 }
