@@ -300,6 +300,30 @@ test "an original can't leave its second required translation behind" {
   })
 }
 
+test "an original and its translation stay tied when each is corrected alone" {
+  with_tool(() => {
+    write_release("base", [Draft { address: "/a", welsh_revision: 1 }])
+    write_release("english", [Draft { address: "/a" }])
+    write_release("welsh", [Draft { address: "/cy/a" }])
+    for name in ["base", "english", "welsh"] { expect_done("publish {name}") }
+
+    before = site_texts()
+    if each(true, false) {
+      write_release("r", [Draft { address: each("/a", "/cy/a"), revision: 2 }])
+    } else {
+      write_release("r", [], [("/cy/a", "/a")])
+    }
+
+    expect tool("publish r").stdout.ends_with(" wouldn't have the same revision\n")
+    expect site_texts() == before
+
+    // It takes a release that lists both to untie them.
+    write_release("both", [Draft { address: "/a" }, Draft { address: "/cy/a" }])
+    expect_done("publish both")
+    expect_done("publish r")
+  })
+}
+
 test "a translated PDF waits for the page that release.json says it links to" {
   with_tool(() => {
     welsh = Pdf { language: "cy", address: "/cy/form", links: ["/cy/help"] }
