@@ -63,6 +63,15 @@ fn State.decide(self, release: Release, group: Group) -> Decision {
     }
   }
 
+  // It unties no page from a partner that the release doesn't list.
+  claim if result is :approved(approved) {
+    every address in group.addresses {
+      if release.contents.has(address) {
+        keeps_ties(release, @known.site.content(address), approved.change.get(address)?.content())
+      }
+    }
+  }
+
   // It undoes no newer release's work.
   claim if result is :approved(_) {
     every address in group.addresses {

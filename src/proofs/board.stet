@@ -1,5 +1,10 @@
-// What it means for a release's work at an address to be done.
+// What a release may do at an address, and what it means for that to be done.
 part of board
+
+spec fn keeps_ties(release: Release, before: site.Content?, after: site.Content?) -> Bool {
+  (some(:page(replaced)), some(:page(new))) = (before, after) else return true
+  every partner in replaced.partners { release.contents.has(partner) or new.partners.has(partner) }
+}
 
 // The index has the release's content there, or for a rollback none of its editions, and every
 // server has shown that very record.
