@@ -24,7 +24,7 @@
 - A group that another run turns out to have changed is reported as not confirmed. If it has pages, the release's last redirects are held back too.
 - The report gives one failure for each group. Mending it may uncover another.
 - A translation that isn't required is an ordinary page, with any revision.
-- A required translation stays tied to its original in later releases, so they're revised or retired together, unless a release lists both and no longer requires that language.
+- A required translation stays tied to its original in later releases, so they're revised or retired together, unless a release lists both and no longer requires that language. Correcting one of them alone keeps the tie. So a release that retires a moved translation's old address has to list the original too.
 - An address is written without escapes, and /a and /a/ are different. A link's query and fragment are ignored. Nothing can be published under /_drafts/.
 - A `<base>` that browsers ignore is ignored. One inside `<noscript>`, which only some obey, counts as an unresolvable link.
 - A file's extension gives its media type, and an unknown one is served as a download. Only .html and .htm files are HTML, and they have to be UTF-8.

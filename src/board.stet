@@ -56,7 +56,7 @@ fn State.decide(self, release: Release, group: Group) -> Decision {
     every address: Address {
       approved.change.get(address)
         == if group.addresses.has(address) {
-          @known.site.rewritten(address, release.name, release.contents.get(address))
+          @known.site.rewritten(address, release.name, release.content_for(@known.site, address))
         } else {
           none
         }
@@ -80,7 +80,7 @@ fn State.decide(self, release: Release, group: Group) -> Decision {
           @known.site,
           release.name,
           address,
-          release.contents.get(address),
+          release.content_for(@known.site, address),
         )
     }
   }
@@ -94,14 +94,14 @@ fn State.decide(self, release: Release, group: Group) -> Decision {
 
   site = @known.site
   for address in group.addresses {
-    wanted = release.contents.get(address)
+    wanted = release.content_for(site, address)
     if rules.overwrites_newer(site, release.name, address, wanted) is some(objection) {
       return :refused(objection)
     }
   }
 
   change = Map.of(group.addresses, address => {
-    (address, site.rewritten(address, release.name, release.contents.get(address)))
+    (address, site.rewritten(address, release.name, release.content_for(site, address)))
   })
 
   if change.all((address, record) => record.editions == site.editions(address)) {
@@ -119,7 +119,7 @@ fn State.undone_page(self, release: Release) -> Address? {
   }
 
   for address, content in release.contents {
-    if content is :page(_) and not @known.is_done(release.name, address, content) { return address }
+    if content is :page(_) and not @known.is_done(release, address) { return address }
   }
 
   none
@@ -163,7 +163,7 @@ fn State.saw_version(edit self, server: Size, version: Int) {
 fn State.is_done(self, release: Release, addresses: [Address]) -> Bool {
   claim result == every address in addresses { is_on_every_server(@known, release, address) }
 
-  addresses.all(address => @known.is_done(release.name, address, release.contents.get(address)))
+  addresses.all(address => @known.is_done(release, address))
 }
 
 const finished = tasks.Notify.new()

@@ -29,12 +29,14 @@ fn Editor.next_release(edit self) -> Edits {
   var edits = Edits {}, retired = List<Text>(), listed = Set<Text>()
   for number in 0..@topics.size {
     before = copy @topics[number].addresses
-    match @rng.below(6) {
+    match @rng.below(7) {
       0 if not @used.is_empty() => continue
       1 if not before.is_empty() => {
         retired.append(before)
         @topics[number].addresses = []
       }
+      2 if @rng.choice(before) is some(address) =>  // It's corrected in just one language.
+        edits.drafts.push(Draft { address, revision: @topics[number].revision })
       else => {
         edits.drafts.push(@rewrite(number))
         for at, address in before {

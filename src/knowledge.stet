@@ -1,5 +1,6 @@
 // What one run has learned about the origin and the delivery servers, which lag behind it.
-import ./site { Address, Change, Content, Site }
+import ./release { Release }
+import ./site { Address, Change, Site }
 
 // What one delivery server has been seen to do.
 pub data View {
@@ -86,12 +87,13 @@ pub fn Knowledge.is_confirmed(self, address: Str) -> Bool {
 
 // Whether every server has been seen to serve what `release` wants at the address. With none,
 // that's anything from which its edition is gone.
-pub fn Knowledge.is_done(self, release: Str, address: Str, wanted: read Content?) -> Bool {
+pub fn Knowledge.is_done(self, release: Release, address: Str) -> Bool {
   record = @site.records.get(address) else return false
-  is_made = match wanted {
-    some(content) =>
-      record.editions.last() is some(live) and live.release == release and live.content == content
-    none => record.editions.all(edition => edition.release != release)
+  is_made = match release.content_for(@site, address) {
+    some(content) => record.editions.last() is some(live)
+      and live.release == release.name
+      and live.content == content
+    none => record.editions.all(edition => edition.release != release.name)
   }
 
   is_made and @is_confirmed(address)

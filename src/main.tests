@@ -283,7 +283,7 @@ test "an original can't leave its translation behind, even one from an earlier r
     )
     expect_held(
       Draft { address: "/a", revision: 2 },
-      "/cy/a and /a wouldn't have the same revision",
+      "/a and /cy/a wouldn't have the same revision",
     )
   })
 }
@@ -295,7 +295,7 @@ test "an original can't leave its second required translation behind" {
     expect tool("publish base").stdout == "Live: 1 of 1 group\n  /a, /cy/a, /gd/a\n"
     expect_held(
       Draft { address: "/a", revision: 2, welsh_revision: 2 },
-      "/gd/a and /a wouldn't have the same revision",
+      "/a and /gd/a wouldn't have the same revision",
     )
   })
 }
@@ -875,13 +875,13 @@ fn History.run(edit self, command: Str, name: Str, addresses: [Text], wanted: Te
 
   finished = finished_in(run.stdout)
   expect addresses.all(address => finished.has(address)) == (exit_code == 0)
-  for address in finished { expect @site.put(name, address, wanted.get(address)) }
+  for address in finished { expect @site.put(name, address, wanted) }
   expect site_texts() == @site.texts()
   expect_truthful(run)
 }
 
 fn History.publish(edit self, name: Str, wanted: Texts) {
-  (first, before) = (Peers.version() + 1, site_texts())
+  (first, before) = (Peers.version() + 1, @site.tied_texts())
   @run("publish", name, wanted.keys(), wanted)
 
   // An old address keeps its page until every server has all the new pages.

@@ -5,7 +5,8 @@ import ./stand_ins { links_in, partners_in, revision_in }
 // What some addresses hold, in the form of the stand-ins' `text_at`.
 pub type Texts = Map<Text, Text>
 
-data Layer { release: Text, text: Text }
+// `kept` are the partners that a page took over from the one that it replaced.
+data Layer { release: Text, text: Text, kept: List<Text> }
 
 pub type Model { layers: Map<Text, List<Layer>> = Map() }  // Readers get each address's last.
 
@@ -17,6 +18,15 @@ pub fn Model.texts(self) -> Texts {
   )
 }
 
+// The same, with each page's text naming the partners that it kept too.
+pub fn Model.tied_texts(self) -> Texts {
+  Map.of_pairs(
+    @layers.filter_map((address, layers) => (copy address, (try layers.last()).tied_text()))
+  )
+}
+
+fn Layer.tied_text(self) -> Text { @text + @kept.map(other => " partner=\"{other}\"").join("") }
+
 // What the release has put on the site, whether or not a later one has replaced it.
 pub fn Model.texts_from(self, release: Str) -> Texts {
   Map.of_pairs(@layers.filter_map((address, layers) => {
@@ -24,9 +34,10 @@ pub fn Model.texts_from(self, release: Str) -> Texts {
   }))
 }
 
-// Sets the release's text at an address, or with none, rolls it back. Returns false, and changes
-// nothing, if that would undo a newer release's work.
-pub fn Model.put(edit self, release: Str, address: Str, text: Text?) -> Bool {
+// Sets the release's text at an address, or if it wants none, rolls it back. Returns false, and
+// changes nothing, if that would undo a newer release's work.
+pub fn Model.put(edit self, release: Str, address: Str, wanted: Texts) -> Bool {
+  text = wanted.get(address)
   edit layers = @layers.get_or_insert(address, [])
   if layers.last() is some(live) and live.release != release {
     if layers.any(layer => layer.release == release) { return false }
@@ -35,8 +46,10 @@ pub fn Model.put(edit self, release: Str, address: Str, text: Text?) -> Bool {
     }
   }
 
+  kept = partners_in(layers.last()?.tied_text() else "")
+    .filter(partner => is_page(text else "") and not wanted.has(partner))
   layers.retain(layer => layer.release != release)
-  if text is some(new) { layers.push(Layer { release, text: new }) }
+  if text is some(new) { layers.push(Layer { release, text: new, kept }) }
   true
 }
 
@@ -44,10 +57,10 @@ pub fn Model.put(edit self, release: Str, address: Str, text: Text?) -> Bool {
 pub fn Model.allows(self, release: Str, addresses: [Text], wanted: Texts) -> Bool {
   var after = copy self
   for address in addresses {
-    if not after.put(release, address, wanted.get(address)) { return false }
+    if not after.put(release, address, wanted) { return false }
   }
 
-  is_sound(after.texts())
+  is_sound(after.tied_texts())
 }
 
 pub fn is_sound(site: Texts) -> Bool {

@@ -36,9 +36,33 @@ pub data Release {
   defects: Map<Address, Defect> = Map(),
 }
 
+// What the release puts at an address of this site. A page stays tied to any partner of the page
+// that it replaces, unless the release lists that partner too.
+pub fn Release.content_for(self, site: Site, address: Str) -> Content? {
+  // It's as the release has it, apart from those partners.
+  claim match @contents.get(address) {
+    some(:page(listed)) => result is some(:page(page))
+      and Page { ..page, partners: listed.partners } == listed
+      and every other: Address {
+        page.partners.has(other)
+          == (listed.partners.has(other)
+            or (not @contents.has(other)
+              and site.content(address) is some(:page(live))
+              and live.partners.has(other)))
+      }
+    other => result == other
+  }
+
+  some(:page(page)) = @contents.get(address) else return @contents.get(address)
+  kept = (site.content(address)?.partners() else []).filter(partner => not @contents.has(partner))
+  :page(Page { ..page, partners: page.partners + kept })
+}
+
 // The whole release, as one change to this site.
 pub fn Release.change_to(self, site: Site) -> Change {
-  Map.of(@contents.keys(), address => (address, site.rewritten(address, @name, @contents[address])))
+  Map.of(@contents.keys(), address => {
+    (address, site.rewritten(address, @name, @content_for(site, address)))
+  })
 }
 
 pub fn draft_id(bytes: [u8]) -> Text { codec.hex(sha256.sha256(bytes)) }

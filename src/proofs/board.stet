@@ -10,7 +10,7 @@ spec fn keeps_ties(release: Release, before: site.Content?, after: site.Content?
 // server has shown that very record.
 spec fn is_on_every_server(known: Knowledge, release: Release, address: Address) -> Bool {
   record = known.site.records.get(address) else return false
-  is_in_index = if release.contents.get(address) is some(content) {
+  is_in_index = if release.content_for(known.site, address) is some(content) {
     known.site.content(address) == content and record.editions.last()?.release == release.name
   } else {
     every edition in record.editions { edition.release != release.name }
