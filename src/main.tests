@@ -348,6 +348,21 @@ test "an old release can't replace newer guidance" {
   })
 }
 
+test "a changed release can't go below the revision that it replaced either" {
+  with_tool(() => {
+    write_release("base", [Draft { address: "/a", revision: 2 }])
+    expect_done("publish base")
+
+    // It may take back a revision of its own.
+    for revision in [30, 3] {
+      write_release("r", [Draft { address: "/a", revision }])
+      expect_done("publish r")
+    }
+
+    expect_held(Draft { address: "/a" }, "/a would go back from revision 2 to 1")
+  })
+}
+
 test "a group that's held back through another is told the first failure, and its group" {
   with_tool(() => {
     write_release("r", [
