@@ -82,7 +82,7 @@ pub fn Site.rewritten(self, address: Str, release: Str, content: Content?) -> Re
   Record { editions, since: @version + 1, changed_by: release }
 }
 
-spec fn Site.editions_below(self, address: Str, release: Str) -> [Edition] {
+pub spec fn Site.editions_below(self, address: Str, release: Str) -> [Edition] {
   record = @records.get(address) else return []
   count = record.editions.size
   if record.editions.last()?.release == release {

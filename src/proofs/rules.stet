@@ -149,10 +149,9 @@ pub spec fn is_replaced(site: Site, release: Str, address: Address) -> Bool {
     and any edition in record.editions { edition.release == release }
 }
 
+// The release's own edition doesn't count, since it's the one that would be replaced.
 pub spec fn lowers_revision(site: Site, release: Str, address: Address, content: Content?) -> Bool {
-  site.records.get(address)?.editions.last() is some(live)
-    and live.release != release
-    and live.content is :page(live_page)
+  site.editions_below(address, release).last()?.content is some(:page(covered))
     and content is some(:page(page))
-    and page.revision < live_page.revision
+    and page.revision < covered.revision
 }
