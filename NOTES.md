@@ -29,7 +29,7 @@
 - A `<base>` that browsers ignore is ignored. One inside `<noscript>`, which only some obey, counts as an unresolvable link.
 - A file's extension gives its media type, and an unknown one is served as a download. Only .html and .htm files are HTML, and they have to be UTF-8.
 - Revisions are the editor's word. A page's text may change while its revision stays the same.
-- A release can't lower the revision of another's page, nor publish or roll back an address where a later release has replaced it. Roll the later one back first. Until then, a rollback keeps whatever the replaced page links to or is paired with, so that the page can come back.
+- A release can't lower the revision of another's page, even one that it has already replaced, nor publish or roll back an address where a later release has replaced it. Roll the later one back first. Until then, a rollback keeps whatever the replaced page links to or is paired with, so that the page can come back.
 - Publishing a changed release under the same name replaces its pages, and one rollback undoes all that was published under that name. Dropping a page from release.json doesn't remove it.
 - A rollback begins with an empty change, which makes the origin refuse any change that a killed run left on its way. It removes nothing until every server has caught up with that.
 - A rollback follows rules 1 and 2 too, so it doesn't restore a page whose links are no longer live.

@@ -41,9 +41,11 @@ pub fn Model.put(edit self, release: Str, address: Str, wanted: Texts) -> Bool {
   edit layers = @layers.get_or_insert(address, [])
   if layers.last() is some(live) and live.release != release {
     if layers.any(layer => layer.release == release) { return false }
-    if (revision_in(text else ""), revision_in(live.text)) is (some(new), some(had)) and new < had {
-      return false
-    }
+  }
+
+  covered = layers.last_where(layer => layer.release != release)?.text else ""
+  if (revision_in(text else ""), revision_in(covered)) is (some(new), some(had)) and new < had {
+    return false
   }
 
   kept = partners_in(layers.last()?.tied_text() else "")

@@ -11,7 +11,7 @@ pub type Objection =
   | still_linked(target: Address, source: Address)
   | endless_redirect(Address)
   | superseded(Address, release: Text)
-  | older_revision(Address, revision: Int, live_revision: Int)
+  | older_revision(Address, revision: Int, covered_revision: Int)
   | page_undone(Address)
   // The last two pass with time, once the delivery servers have caught up.
   | unconfirmed(List<Address>)
@@ -25,8 +25,8 @@ pub Objection is Shown {
       :still_linked(target, source) => "{source} is live and still links to {target}"
       :endless_redirect(start) => "the redirect from {start} would go round in a circle"
       :superseded(address, release) => "the later release {release} has replaced {address}"
-      :older_revision(address, revision, live_revision) =>
-        "{address} would go back from revision {live_revision} to {revision}"
+      :older_revision(address, revision, covered_revision) =>
+        "{address} would go back from revision {covered_revision} to {revision}"
       :page_undone(page) => "{page} has to be live first, and another run changed it meanwhile"
       :unconfirmed(targets) => "not confirmed live: {targets.join(", ")}"
       :servers_below(version) => "not every server has reached version {version}"
@@ -84,14 +84,13 @@ pub fn overwrites_newer(
 
   editions = site.editions(address)
   live = try editions.last()
-  if live.release == release { return none }
-  if editions.any(edition => edition.release == release) {
+  if live.release != release and editions.any(edition => edition.release == release) {
     return :superseded(address, live.release)
   }
 
   revision = try content?.revision()
-  live_revision = try live.content.revision()
-  if revision < live_revision { :older_revision(address, revision, live_revision) } else { none }
+  covered = try site.rewritten(address, release, none).content()?.revision()
+  if revision < covered { :older_revision(address, revision, covered) } else { none }
 }
 
 fn content_after(site: Site, change: Change, address: Str) -> read Content? {
