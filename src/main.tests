@@ -260,6 +260,21 @@ test "a link outside the release has to be live on every server" {
   })
 }
 
+test "a link to a redirect needs the page behind it to be live on every server" {
+  with_tool(() => {
+    write_release("base", [Draft { address: "/contact" }], [("/phone", "/contact")])
+    expect_done("publish base")
+    Peers.broken_address = "/contact"
+    expect_held(
+      Draft { address: "/a", links: ["/phone"] },
+      "/contact isn't confirmed on {peer_address("three")}: it responds 404",
+    )
+
+    Peers.broken_address = none
+    expect_done("publish r")
+  })
+}
+
 test "a damaged copy of a translation's draft holds back its group, until it's mended" {
   with_tool(() => {
     Peers.damaged_text = "r/0.cy.html"

@@ -21,6 +21,11 @@ test "a page follows what it links to, and a circle is one group" {
   ]) == ["/d", "/b /c <0", "/a <1"]
 }
 
+test "pages that lead to each other through a live redirect are a circle too" {
+  site = site_of([("/b", page()), ("/via", redirect("/b"))])
+  expect order(site, [("/a", page(["/via"])), ("/b", page(["/a"]))]) == ["/a /b"]
+}
+
 test "a required translation is in its original's group, even with no links" {
   expect order(Site.empty(), [("/en", page(partners: ["/cy"])), ("/cy", page(partners: ["/en"]))])
     == ["/cy /en"]
