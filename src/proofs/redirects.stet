@@ -28,7 +28,34 @@ spec fn has_no_redirect(change: Change) -> Bool {
   every _, record in change { record.content() is not some(:redirect(_)) }
 }
 
-// ## The same, in terms of the site alone
+// ## A link is live all the way to its page
+
+// Whether a reader on any server gets a page there, after following at most `hops` redirects.
+spec fn arrives(known: Knowledge, change: Change, address: Address, hops: Int) -> Bool {
+  decreases max(hops, 0)
+
+  is_served = known.site.records.get(address) is some(record)
+    and every view in known.views { view.served.get(address) == record.since }
+  (change.has(address) or is_served) and match outcome(known.site, change, address) {
+    some(:page(_)) => hops >= 0
+    some(:redirect(redirect)) => hops > 0 and arrives(known, change, redirect.to, hops - 1)
+    none => false
+  }
+}
+
+spec fn ends_at_live_page(known: Knowledge, change: Change, address: Address) -> Bool {
+  any hops: Hops { arrives(known, change, address, hops.count) }
+}
+
+spec fn links_end_at_live_pages(known: Knowledge, change: Change) -> Bool {
+  every source: Address, target: Address {
+    if change.has(source) and links_to(outcome(known.site, change, source), target) {
+      ends_at_live_page(known, change, target)
+    }
+  }
+}
+
+// ## No redirect is dead, in terms of the site alone
 
 spec fn gets_page(site: Site, address: Address, hops: Int) -> Bool {
   decreases max(hops, 0)

@@ -26,7 +26,9 @@ spec fn have_same_revision(a: Content?, b: Content?) -> Bool {
 // ## A page goes live only when everything it links to is confirmed live or is in its own group.
 
 spec fn links_are_live(known: Knowledge, change: Change) -> Bool {
-  targets_exist(known.site, change) and targets_are_confirmed(known, change)
+  targets_exist(known.site, change)
+    and targets_are_confirmed(known, change)
+    and links_end_at_live_pages(known, change)
 }
 
 spec fn targets_exist(site: Site, change: Change) -> Bool {
