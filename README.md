@@ -61,7 +61,7 @@ A **delivery server** copies each change whole and in order. It serves drafts at
 The proofs take it that the servers behave as above, that `--server` names all of them, and that nothing else changes the origin's index.
 
 **The rules are checked at run time, before every change.** The types allow no unchecked change to be sent, and it's proved that one passes only if:
-- Everything that its pages and redirects lead to is in the same change, or is on the site and was noted as served by every delivery server.
+- Everything that its pages and redirects lead to, directly or through other redirects, is in the same change, or is on the site and was noted as served by every delivery server.
 - It leaves each required translation that it touches, or whose original it touches, at the same revision as that original.
 - It removes nothing that a remaining page or redirect leads to, and every server was noted as past the versions that did.
 - Each of its redirects ends at a page.

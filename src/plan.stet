@@ -41,6 +41,9 @@ fn dependencies(site: Site, change: Change) -> Map<Address, List<Address>> {
   for address, record in change {
     if record.content() is some(new) {
       needs[address].append(new.targets().filter(target => must_wait_for(site, change, target)))
+      needs[address].append(
+        new.targets().filter_map(target => new_page_behind(site, change, target))
+      )
       needs[address].append(new.partners().filter(partner => change.has(partner)))
       if new is :redirect(redirect)
           and next_to_be_rerouted(site, change, redirect.to) is some(next) {
@@ -74,13 +77,20 @@ fn must_wait_for(site: Site, change: Change, target: Address) -> Bool {
 // The first redirect on the way from `start` that the change replaces. A redirect that leads there
 // waits for it, since the old one may lead back.
 fn next_to_be_rerouted(site: Site, change: Change, start: Address) -> Address? {
-  var at = copy start, visited = Set<Address>()
-  while site.content(at) is some(:redirect(redirect)) and visited.add(at) {
-    if change.has(at) { return at }
-    at = redirect.to
-  }
+  copy route(site, start)
+    .first_where(at => change.has(at) and site.content(at) is some(:redirect(_)))
+}
 
-  none
+// A link waits for a new page that it reaches through live redirects, as it would for its target.
+fn new_page_behind(site: Site, change: Change, target: Address) -> Address? {
+  copy route(site, target).first_where(at => change.get(at)?.content() is some(:page(_)))
+}
+
+// The addresses that a reader is taken through on the live site, beginning with `start`.
+fn route(site: Site, start: Address) -> List<Address> {
+  var at = copy start, visited = Set<Address>()
+  while visited.add(at) and site.content(at) is some(:redirect(redirect)) { at = redirect.to }
+  visited.keys()
 }
 
 // No address that isn't last may need one that is.

@@ -67,6 +67,7 @@ pub fn approve(known: Knowledge, change: Change) -> Approved {
 
   unconfirmed = unconfirmed_targets(known, change)
   if not unconfirmed.is_empty() { fail Objection.unconfirmed(unconfirmed) }
+  if obstructed_link(known, change) is some(objection) { fail objection }
   if version_to_wait_for(known, change) is some(version) { fail Objection.servers_below(version) }
 
   Approved { after: known.site.version, change }
@@ -131,6 +132,44 @@ fn unconfirmed_targets(known: Knowledge, change: Change) -> List<Address> {
   }
 
   unconfirmed.keys()
+}
+
+fn obstructed_link(known: Knowledge, change: Change) -> Objection? {
+  claim (result is none) == links_end_at_live_pages(known, change)
+
+  for _, record in change {
+    content = record.content() else continue
+    for target in content.targets() {
+      if first_obstacle(known, change, target) is some(objection) { return objection }
+    }
+  }
+
+  none
+}
+
+// Follows a link through any redirects, as a reader would once the change is made.
+fn first_obstacle(known: Knowledge, change: Change, start: Address) -> Objection? {
+  claim (result is none) == ends_at_live_page(known, change, start)
+
+  var at = copy start, visited = Set<Address>()
+  loop {
+    invariant ends_at_live_page(known, change, start) == ends_at_live_page(known, change, at)
+    invariant all_redirect_within(known.site, change, visited, at)
+
+    proof one_hop(known, change, at)
+    content = content_after(known.site, change, at) else return :missing_target(start, at)
+    if not change.has(at) and not known.is_confirmed(at) { return :unconfirmed([at]) }
+    :redirect(redirect) = content else return none
+    if not visited.add(at) {
+      prove every hops: Hops { not arrives(known, change, at, hops.count) } by {
+        circle_has_no_page(known, change, visited, at, hops.count)
+      }
+
+      return :endless_redirect(start)
+    }
+
+    at = redirect.to
+  }
 }
 
 fn unmatched_new_page(site: Site, change: Change) -> Objection? {

@@ -58,3 +58,19 @@ test "a redirect has to end at a page" {
   expect objection(known, [("/b", redirect(each("/a", "/b")))]) == :endless_redirect("/b")
   expect objection(known, [("/c", redirect("/dead"))]) == :missing_target("/c", "/nowhere")
 }
+
+test "a link is followed through any number of redirects" {
+  var known = settled([("/1", redirect("/2")), ("/2", redirect("/b")), ("/b", page())])
+  linker = each(page(["/1"]), redirect("/1"))
+  expect objection(known, [("/a", linker)]) is none
+
+  address = each("/2", "/b")
+  known.apply(change_of(known.site, [(address, copy known.site.content(address))]))
+  expect objection(known, [("/a", linker)]) == :unconfirmed([address])
+}
+
+test "a page can't link to a dead redirect that the index already has" {
+  known = settled([("/dead", redirect("/nowhere")), ("/round", redirect("/round"))])
+  expect objection(known, [("/a", page(["/dead"]))]) == :missing_target("/dead", "/nowhere")
+  expect objection(known, [("/a", page(["/round"]))]) == :endless_redirect("/round")
+}

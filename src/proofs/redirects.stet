@@ -30,13 +30,17 @@ spec fn has_no_redirect(change: Change) -> Bool {
 
 // ## A link is live all the way to its page
 
+spec fn is_served(known: Knowledge, change: Change, address: Address) -> Bool {
+  change.has(address)
+    or (known.site.records.get(address) is some(record)
+      and every view in known.views { view.served.get(address) == record.since })
+}
+
 // Whether a reader on any server gets a page there, after following at most `hops` redirects.
 spec fn arrives(known: Knowledge, change: Change, address: Address, hops: Int) -> Bool {
   decreases max(hops, 0)
 
-  is_served = known.site.records.get(address) is some(record)
-    and every view in known.views { view.served.get(address) == record.since }
-  (change.has(address) or is_served) and match outcome(known.site, change, address) {
+  is_served(known, change, address) and match outcome(known.site, change, address) {
     some(:page(_)) => hops >= 0
     some(:redirect(redirect)) => hops > 0 and arrives(known, change, redirect.to, hops - 1)
     none => false
@@ -52,6 +56,50 @@ spec fn links_end_at_live_pages(known: Knowledge, change: Change) -> Bool {
     if change.has(source) and links_to(outcome(known.site, change, source), target) {
       ends_at_live_page(known, change, target)
     }
+  }
+}
+
+proof fn one_hop(known: Knowledge, change: Change, address: Address) {
+  claim if outcome(known.site, change, address) is some(:redirect(redirect))
+      and is_served(known, change, address) {
+    ends_at_live_page(known, change, address) == ends_at_live_page(known, change, redirect.to)
+  }
+
+  if outcome(known.site, change, address) is some(:redirect(redirect))
+      and is_served(known, change, address) {
+    prove every hops: Hops {
+      arrives(known, change, redirect.to, hops.count)
+        == arrives(known, change, address, Hops { count: hops.count + 1 }.count)
+    }
+  }
+}
+
+// Each of `addresses` redirects to another of them, or to `exit`.
+spec fn all_redirect_within(
+  site: Site,
+  change: Change,
+  addresses: Set<Address>,
+  exit: Address,
+) -> Bool {
+  every address in addresses {
+    outcome(site, change, address) is some(:redirect(redirect))
+      and (addresses.has(redirect.to) or redirect.to == exit)
+  }
+}
+
+proof fn circle_has_no_page(
+  known: Knowledge,
+  change: Change,
+  circle: Set<Address>,
+  address: Address,
+  hops: Int,
+) {
+  require circle.has(address), all_redirect_within(known.site, change, circle, address)
+  claim not arrives(known, change, address, hops)
+  decreases max(hops, 0)
+
+  if hops > 0 and outcome(known.site, change, address) is some(:redirect(redirect)) {
+    circle_has_no_page(known, change, circle, redirect.to, hops - 1)
   }
 }
 
