@@ -505,6 +505,23 @@ test "a page stays while a server that's behind still links to it" {
   })
 }
 
+test "a rollback doesn't bring back a page whose draft a server has lost" {
+  with_tool(() => {
+    for name in ["base", "r"] {
+      write_release(name, [Draft { address: "/a" }])
+      expect_done("publish {name}")
+    }
+
+    Peers.withheld_text = "base/0.html"
+    expect tool("rollback r").stdout
+      .ends_with("the draft of /a didn't appear on {peer_address("three")}: it responds 404\n")
+    expect Peers.text_at("/a") == "1 from r/0.html "
+
+    Peers.withheld_text = none
+    expect_done("rollback r")
+  })
+}
+
 test "a rollback that a server never showed isn't called done the next time either" {
   with_tool(() => {
     write_release("r", [Draft { address: "/a" }])
