@@ -1023,6 +1023,25 @@ test "the first histories come to every situation" {
   })
 }
 
+test "the rules hold whichever draft or page a server lacks, in a publish or a rollback" (
+  seed: u64,
+) {
+  set_time_limit(120s)
+  with_tool(() => {
+    var editor = Editor(seed), rng = random.new(~seed)
+    texts = List.filled_by(3, at => editor.write_next("r{at}").values()).flat_map(all => all)
+    for command in ["publish r0", "publish r1", "publish r2", "rollback r2", "rollback r1"] {
+      Peers.withheld_text = copy rng.choice(texts)
+      Peers.broken_address = copy rng.choice(site_texts().keys())
+      expect_truthful(run_command(with_target(command, 500ms)))
+
+      Peers.withheld_text = none
+      Peers.broken_address = none
+      expect_truthful(tool(command))
+    }
+  })
+}
+
 test "the rules hold when any three commands run at once" (seed: u64) {
   set_time_limit(120s)
   with_tool(() => {

@@ -148,6 +148,17 @@ fn values_of(attribute: Str, text: Str) -> List<Text> {
 
 pub fn revision_in(text: Str) -> Int? { text.cut(' ').0.to_int() }
 
+// An address, and those that it redirects to in turn.
+fn StandIns.route(self, start: Str) -> List<Text> {
+  var route: List<Text> = [copy start]
+  while @text_at(route[route.size - 1]).strip_prefix("-> ") is some(next) {
+    expect not route.has(next)
+    route.push(next)
+  }
+
+  route
+}
+
 fn StandIns.check_rules(self) {
   Snapshot { records, changed, slowest, .. } = @history[@version()]
   for address in changed {
@@ -157,8 +168,8 @@ fn StandIns.check_rules(self) {
       )
     }
 
-    // Everything that it links to is live on every server, or in its own group.
-    for link in links_in(@text_at(address)) {
+    // Everything that it leads to is live on every server, or in its own group.
+    for link in links_in(@text_at(address)).flat_map(first => @route(first)) {
       expect @text_at(link) != ""
       expect changed.has(link) or servers.all(server => @text_on(server, link) == @text_at(link))
     }
