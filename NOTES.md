@@ -16,7 +16,7 @@
 6. These hold even if a run is killed, a reply is lost, or two people run it at once.
 
 ## Other rules
-- A group goes live only once every server has an intact copy of each of its drafts.
+- A group goes live only once every server has an intact copy of each of its drafts. The same goes for the pages that a rollback brings back.
 - A page waits for the new version of a page that it links to, even if an old version is live. A link to a live redirect counts as a link to the page behind it too.
 - A link to an address that the release retires is allowed. A redirect from an address that was empty isn't kept for last if a page in the release links to it.
 - A redirect that leads to another which the release replaces waits for that one, so the two never make a circle on the way.

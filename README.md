@@ -71,7 +71,7 @@ So the origin's index stays free of broken links, mismatched revisions and dead 
 | Also proved | Where the proof stops, and tests take over |
 |-|-|
 | Each page has the revision, the listed links and all the required translations that release.json gives it. A missing or mismatched translation is a defect. | Reading release.json, refusing an address that's listed twice, copying its redirects, and finding the links in HTML. |
-| A group is sent only if it has no defect, every server has shown an intact copy of each of its new drafts, and the groups that the plan puts before it are done. | The plan: which pages form a group, and what each waits for. Passing each group's outcome between tasks. |
+| A group is sent only if it has no defect, every server has shown an intact copy of each of its drafts (for a rollback, those that lay beneath when it began), and the groups that the plan puts before it are done. | The plan: which pages form a group, and what each waits for. Passing each group's outcome between tasks. |
 | What's sent is the whole group, as the release has it, with other releases' editions kept beneath. It doesn't lower the revision of another's page, or touch an address where a later release has replaced it. | Which addresses a rollback covers, and the JSON that's sent. |
 | A server is noted as serving something only after it has answered with those bytes, that redirect or a missing page, at a late enough version. | The URL that it's asked for, and keeping the run's copy of the index up to date. |
 | A group that goes last is sent only if all the release's pages are in the index that it's checked against, and were noted as served by every server. | Which redirects go last, and the exception in NOTES.md. |

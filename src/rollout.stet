@@ -29,7 +29,7 @@ pub fn Rollout.run(self, site: Site, jobs: Size) -> List<Outcome> {
       Jobs = semaphore.Semaphore.new(jobs),
       Turn = semaphore.Semaphore.new(1) {
     endings = tasks.map_index(@groups.size, at => {
-      ending = @advance(@groups[at])
+      ending = @advance(site, @groups[at])
       Board.finish(at, ending)
       ending
     })
@@ -38,7 +38,7 @@ pub fn Rollout.run(self, site: Site, jobs: Size) -> List<Outcome> {
   }
 }
 
-fn Rollout.advance(self, group: Group) -> Outcome {
+fn Rollout.advance(self, site: Site, group: Group) -> Outcome {
   // A group is sent only if it has no defect, its drafts have arrived and those it needs are done.
   claim before Rollout.make_change(_, sent) {
     sent == group
@@ -56,7 +56,7 @@ fn Rollout.advance(self, group: Group) -> Outcome {
   // A group that an earlier run sent only has to be confirmed.
   if Board.decide(@release, group) is not :already_made {
     {
-      @deliver_drafts(group.addresses)
+      @deliver_drafts(site, group.addresses)
       if @wait_for_earlier(group) is some(cause) { return :blocked(cause) }
       @make_change(group)
     } catch failure {
@@ -68,11 +68,14 @@ fn Rollout.advance(self, group: Group) -> Outcome {
   if Board.is_done(@release, group.addresses) { :done } else { :unconfirmed(:changed_meanwhile) }
 }
 
-// No reader can reach a draft, so these don't wait for other groups.
-fn Rollout.deliver_drafts(self, addresses: [Address]) {
+// No reader can reach a draft, so these don't wait for other groups. A rollback uploads nothing,
+// but the servers need the drafts that it brings back.
+fn Rollout.deliver_drafts(self, site: Site, addresses: [Address]) {
   claim if succeeds {
     every address in addresses {
-      if @release.contents.get(address) is some(:page(page)) {
+      if (@release.contents.get(address)
+            else site.editions_below(address, @release.name).last()?.content)
+          is some(:page(page)) {
         Watch.for_draft(@watch, address, page.draft) returned _
       }
     }
@@ -80,20 +83,21 @@ fn Rollout.deliver_drafts(self, addresses: [Address]) {
 
   tasks.each_index(addresses.size, at => {
     address = addresses[at]
-    some(:page(page)) = @release.contents.get(address) else return
+    record = site.rewritten(address, @release.name, @release.contents.get(address))
+    some(:page(page)) = record.content() else return
 
-    semaphore.with_permit(
-      Jobs,
-      () => @origin.upload(page.draft, @release.drafts[page.draft]),
-    ) catch e {
-      fail match e {
-        origin.Error(why) if not tasks.is_canceled() => Failure.not_uploaded(address, why)
-        else => Failure.interrupted
-      }
-    }
-
+    if @release.contents.has(address) { @upload(address, page.draft) }
     @watch.for_draft(address, page.draft)
   })
+}
+
+fn Rollout.upload(self, address: Address, draft: Str) {
+  semaphore.with_permit(Jobs, () => @origin.upload(draft, @release.drafts[draft])) catch e {
+    fail match e {
+      origin.Error(why) if not tasks.is_canceled() => Failure.not_uploaded(address, why)
+      else => Failure.interrupted
+    }
+  }
 }
 
 fn Rollout.wait_for_earlier(self, group: Group) -> Cause? {
