@@ -764,6 +764,19 @@ test "if a page is rolled back while a link to it is published, just one of them
   })
 }
 
+test "a late reply about an address's old page doesn't unconfirm its redirect" {
+  with_tool(() => {
+    write_release("base", [Draft { address: "/a" }, Draft { address: "/b" }])
+    expect_done("publish base")
+    write_release("r", [Draft { address: "/c" }], [("/a", "/b"), ("/b", "/c")])
+    old_page = Peers.text_at("/b")
+    Peers.slow_pages[("two", old_page)] = 700
+    Peers.slow_pages[("three", old_page)] = 3000
+    Peers.lags["three"] = 1s
+    expect tool("publish r") == CommandResult { stdout: "Live: 3 of 3 groups\n  /c\n  /a\n  /b\n" }
+  })
+}
+
 // Publishes r, whose second page is held up until `meanwhile` has run, and returns the report. That
 // page's change is then overtaken, which is how the run learns of the others.
 fn publish_around(meanwhile: fn()) -> Text {

@@ -26,6 +26,8 @@ pub shared type StandIns {
   pub damaged_text: Text? = none,
   pub broken_address: Text? = none,
   pub stuck_at: Int? = none,
+  // How many milliseconds a server takes, the next time that it sends a page with this text.
+  pub slow_pages: Map<(Text, Text), Int> = Map(),
 }
 
 pub StandIns is Peers {
@@ -99,7 +101,7 @@ pub fn StandIns.text_on(self, server: Str, address: Str) -> Text {
   @text_in(@history[@version_on(server)].records, address)
 }
 
-fn StandIns.deliver(self, request: PeerRequest) -> FakeResponse {
+fn StandIns.deliver(edit self, request: PeerRequest) -> FakeResponse {
   if request.route is [_, "_drafts", id] {
     if not @has_draft(request.peer, id) { return FakeResponse { status: 404 } }
     text = @drafts[id].0
@@ -113,7 +115,8 @@ fn StandIns.deliver(self, request: PeerRequest) -> FakeResponse {
     return FakeResponse { status: 301, headers }
   }
 
-  FakeResponse { status: if body.is_empty() { 404 } else { 200 }, headers, body }
+  delay_ms = @slow_pages.swap_remove((request.peer, body)) else 0
+  FakeResponse { status: if body.is_empty() { 404 } else { 200 }, headers, body, delay_ms }
 }
 
 data Proposal is Json { after: Int, records: Change }
