@@ -63,6 +63,9 @@ pub fn Knowledge.saw_version(edit self, server: Size, version: Int) {
     view.version == (old @views)[at].version or (at == server and view.version == version)
   }
 
+  // Replies may come in any order, and the newest counts.
+  claim @views[server].version >= version and @views[server].version >= (old @views)[server].version
+
   edit view = @views[server]
   view.version = max(view.version, version)
 }
@@ -75,6 +78,11 @@ pub fn Knowledge.saw_served(edit self, server: Size, address: Str, since: Int) {
         or (at == server and other == address and view.served.get(other) == since)
     }
   }
+
+  // Replies may come in any order, and the newest counts.
+  claim @views[server].served.get(address) is some(noted)
+    and noted >= since
+    and noted >= ((old @views)[server].served.get(address) else since)
 
   @views[server].served[address] = since
 }
