@@ -84,7 +84,8 @@ pub fn Knowledge.saw_served(edit self, server: Size, address: Str, since: Int) {
     and noted >= since
     and noted >= ((old @views)[server].served.get(address) else since)
 
-  @views[server].served[address] = since
+  edit newest = @views[server].served.get_or_insert(address, since)
+  newest = max(newest, since)
 }
 
 // Whether every server has been seen to serve the origin's current record of the address.
