@@ -858,6 +858,37 @@ test "an old address keeps its page if another run has taken a new page down aga
   })
 }
 
+test "a page that another run has removed isn't called live, though no change was overtaken" {
+  with_tool(() => {
+    write_release("r", [Draft { address: "/a" }, Draft { address: "/slow" }])
+    Peers.withheld_text = "r/1.html"
+    process = start_command(with_target("publish r"))
+    wait(2s)
+    expect_done("rollback r")
+    expect process.wait_for_exit(1m) == 1
+    expect process.stdout().starts_with(
+      "Live: 0 of 2 groups\nSent, but not confirmed:\n  /a\n    another run changed it meanwhile\n"
+    )
+  })
+}
+
+test "a page goes live although another run has revised one that it links to" {
+  with_tool(() => {
+    write_release("base", [Draft { address: "/contact" }])
+    write_release("later", [Draft { address: "/contact", revision: 2 }])
+    write_release("r", [Draft { address: "/a", links: ["/contact"] }])
+    expect_done("publish base")
+
+    Peers.withheld_text = "from r/0.html"
+    process = start_command(with_target("publish r"))
+    wait(1s)
+    expect_done("publish later")
+    Peers.withheld_text = none
+    exit_code = process.wait_for_exit(1m)
+    expect process.stdout() == "Live: 1 of 1 group\n  /a\n" and exit_code == 0
+  })
+}
+
 // ## Generated sites
 
 type Node = Int where 0 <= it < 5
