@@ -1090,17 +1090,27 @@ test "the rules hold when any three commands run at once" (seed: u64) {
   set_time_limit(120s)
   with_tool(() => {
     var editor = Editor(seed), rng = random.new(~seed)
-    for at in 0..3 { _ = editor.write_next("r{at}") }
+    releases = List.filled_by(3, at => editor.write_next("r{at}"))
     for at in 0..1 + rng.below(2) { _ = tool("publish r{at}") }
 
     commands = List.filled_by(3, _ => {
       verb = if rng.below(2) == 0 { "publish" } else { "rollback" }
-      ("{verb} r{rng.below(3)}", 50ms * rng.below(12))
+      (verb, rng.below(3), 50ms * rng.below(12))
     })
 
-    runs = tasks.map(commands, ((command, delay)) => {
+    runs = tasks.map(commands, ((verb, at, delay)) => {
       wait(delay)
-      tool(command)
+      run = tool("{verb} r{at}")
+
+      // The servers are sound, so none is to blame.
+      expect servers.all(server => not run.stdout.contains("{peer_address(server)}"))
+
+      // What's called live was on the site in the run's last moments.
+      expect verb == "rollback" or Peers.texts_in_last(20ms).any(texts => {
+        finished_in(run.stdout).all(address => texts.get(address) == releases[at][address])
+      })
+
+      run
     })
 
     expect runs.all(run => run.exit_code <= 1 and run.stderr == "")

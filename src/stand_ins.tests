@@ -71,6 +71,16 @@ pub fn StandIns.texts_at(self, version: Int) -> Map<Text, Text> {
   texts
 }
 
+// The same, for each version that the origin has been at during that time.
+pub fn StandIns.texts_in_last(self, period: Duration) -> List<Map<Text, Text>> {
+  first = @version_before(period)
+  List.filled_by(@history.size - first, at => @texts_at(first + at))
+}
+
+fn StandIns.version_before(self, ago: Duration) -> Size {
+  @history.count(snapshot => snapshot.at is some(at) and at + ago <= Clock.monotonic())
+}
+
 fn StandIns.text_in(self, records: Change, address: Str) -> Text {
   match records.get(address)?.editions.last()?.content {
     some(:page(page)) => @drafts[page.draft].0
@@ -80,8 +90,7 @@ fn StandIns.text_in(self, records: Change, address: Str) -> Text {
 }
 
 pub fn StandIns.version_on(self, server: Str) -> Size {
-  arrived =
-    @history.count(snapshot => snapshot.at is some(at) and at + @lags[server] <= Clock.monotonic())
+  arrived = @version_before(@lags[server])
   if server == "three" and @stuck_at is some(limit) { min(arrived, limit) } else { arrived }
 }
 
