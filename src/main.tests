@@ -441,10 +441,10 @@ test "a rollback restores the site, and the release can then be published again"
       stdout: """
         Rolled back: 5 of 5 groups
           /old
-          /news
           /cy/grant, /grant
           /apply, /check
           /form
+          /news
 
         """,
     }
@@ -468,8 +468,8 @@ test "a rollback keeps what another release links to, and all that that links to
       stdout: """
         Rolled back: 3 of 5 groups
           /old
-          /news
           /cy/grant, /grant
+          /news
         Held back:
           /apply, /check
             /advice is live and still links to /check

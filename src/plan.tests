@@ -72,6 +72,11 @@ test "a page is removed after the pages that link to it" {
   expect outline(for_rollback(site, "r")) == ["/a", "/b <0", "/c <1"]
 }
 
+test "a rollback's order doesn't depend on the index's" {
+  (first, second) = each(("/a", "/b"), ("/b", "/a"))
+  expect outline(for_rollback(site_of([(first, page()), (second, page())]), "r")) == ["/a", "/b"]
+}
+
 type Node = Int where 0 <= it < 6
 
 test "two pages share a group just when each leads to the other" (edges: List<(Node, Node)>) {

@@ -94,7 +94,7 @@ pub spec fn Site.editions_below(self, address: Str, release: Str) -> [Edition] {
 
 // Undoes a release. It also covers what an earlier rollback undid, which may not be confirmed yet.
 pub fn Site.rollback_of(self, release: Str) -> Change {
-  addresses = @records.keys().filter(address => {
+  addresses = @records.keys().sorted().filter(address => {
     record = @records[address]
     record.changed_by == release or record.editions.any(edition => edition.release == release)
   })
