@@ -4,7 +4,6 @@
 - **What do the servers look like?** The spec names none. We assume one origin that takes drafts and changes, and delivery servers that copy each change whole and in order, some time later. README.md has the API.
 - **May a reader move between servers while a group goes up?** Each server switches a whole group at once, but not at the same instant as the others. Until the last has, a link inside the group can be missing on *another* server, and the same goes for a group's rollback. No order of publishing avoids that for a circle, so readers should stay on one server. Links that leave a group are safe on every server.
 - **Which gives way, "redirects last" or "always the same revision"?** They clash when the revision changes, and only some of an original and its translations move: the pages at the old addresses would be left stale. We keep the revisions together, and those redirects go up with their group.
-- **How fresh must the report be, when two people run it at once?** A run reads the index at its start, and again only if one of its changes is overtaken or in doubt. So a page that it calls live was seen on every server, but another run may have changed it since that last reading.
 - **Does "everything it links to" include other sites?** We take it to mean this site, and never call another host.
 
 ## Rules that must always hold
@@ -21,6 +20,7 @@
 - A link to an address that the release retires is allowed. A redirect from an address that was empty isn't kept for last if a page in the release links to it.
 - A redirect that leads to another which the release replaces waits for that one, so the two never make a circle on the way.
 - A missing file, an unresolvable link, or a missing or mismatched translation holds back that page's group and whatever waits for it. A mistake in release.json, such as an unknown field or an address that's listed twice, stops the whole run.
+- A run reads the index again just before it reports. If it's interrupted or the origin is down by then, it reports what it last saw on every server.
 - A group that another run turns out to have changed is reported as not confirmed. If it has pages, the release's last redirects are held back too.
 - The report gives one failure for each group. Mending it may uncover another.
 - A translation that isn't required is an ordinary page, with any revision.
@@ -33,5 +33,5 @@
 - Publishing a changed release under the same name replaces its pages, and one rollback undoes all that was published under that name. Dropping a page from release.json doesn't remove it.
 - A rollback begins with an empty change, which makes the origin refuse any change that a killed run left on its way. It removes nothing until every server has caught up with that.
 - A rollback follows rules 1 and 2 too, so it doesn't restore a page whose links are no longer live.
-- If a change fails and the origin's index can't be read either, the run sends no more changes.
+- Once the origin's index can't be read again, the run sends no more changes.
 - `plan` takes the site to be empty, so pages that are already live can make the real groups differ.

@@ -14,6 +14,7 @@ pub shared port Board = State {
   decide,
   accept,
   refresh,
+  version,
   outage,
   note_outage,
   record,
@@ -29,8 +30,8 @@ pub shared port Board = State {
 pub type State {
   known: Knowledge,
   outcomes: Map<Size, Outcome> = Map(),
-  // Set once a change has failed and the index can't be read either. Changes take turns, so
-  // otherwise each remaining group would sit through the same timeouts, one after another.
+  // Set once the index can't be read again. Changes take turns, so otherwise
+  // each remaining group would sit through the same timeouts, one after another.
   origin_error: origin.Error? = none,
 }
 
@@ -132,6 +133,8 @@ fn State.accept(edit self, approved: Approved) {
 }
 
 fn State.refresh(edit self, take site: Site) { @known.refresh(site) }
+
+fn State.version(self) -> Size { @known.site.version }
 
 fn State.outage(self) -> origin.Error? { @origin_error }
 

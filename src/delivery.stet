@@ -7,7 +7,11 @@ import ./site { Address, Content }
 pub type Server { pub readonly name: Text, api: web.Client }
 
 // Why a server doesn't show what it should, so far.
-pub data Lag { server: Text, reason: Text }
+pub data Lag {
+  server: Text,
+  reason: Text,
+  version: Int? = none,  // set if the server isn't behind, and yet shows something else
+}
 
 pub Lag is Shown {
   fn text(self) -> Text { "{@server}: {@reason}" }
@@ -55,7 +59,10 @@ pub fn Server.check_served(self, address: Address, content: Content?, version: I
 
   response = @get(path_to(address) else fail @lag("it can't be asked for that address"))
   reached = @reached(response, version)
-  if mismatch(response, content) is some(reason) { fail @lag(reason) }
+  if mismatch(response, content) is some(reason) {
+    fail Lag { server: @name, reason, version: reached }
+  }
+
   reached
 }
 

@@ -637,6 +637,18 @@ test "an origin that hangs is given up on once, and not once for each group" {
   })
 }
 
+test "what every server has shown is called live, even if the origin has gone down since" {
+  with_tool(() => {
+    write_release("r", [Draft { address: "/a" }])
+    Peers.stuck_at = 0
+    process = start_command(with_target("publish r"))
+    wait(1s)
+    set_peer("origin", :down)
+    Peers.stuck_at = none
+    expect process.wait_for_exit(1m) == 0 and process.stdout() == "Live: 1 of 1 group\n  /a\n"
+  })
+}
+
 // ## Faults and races
 
 // The addresses in a report's first section.

@@ -11,7 +11,7 @@ import ./site { Address, Site }
 import ./watch { Jobs, Watch }
 
 // Held from a change's approval until the origin has answered, so that this run's changes don't
-// overtake each other.
+// overtake each other, and while the index is read again.
 shared port Turn = semaphore.Semaphore
 
 // An address that's in a group but not in `release.contents` is rolled back.
@@ -34,6 +34,7 @@ pub fn Rollout.run(self, site: Site, jobs: Size) -> List<Outcome> {
       ending
     })
 
+    @reread_index()
     Board.rechecked(@release, @groups, endings)
   }
 }
@@ -64,7 +65,7 @@ fn Rollout.advance(self, site: Site, group: Group) -> Outcome {
     }
   }
 
-  @watch.for_addresses(group.addresses) catch failure { return :unconfirmed(failure) }
+  @confirm(group.addresses) catch failure { return :unconfirmed(failure) }
   if Board.is_done(@release, group.addresses) { :done } else { :unconfirmed(:changed_meanwhile) }
 }
 
@@ -128,11 +129,45 @@ fn Rollout.make_change(self, group: Group) {
 
     match objection {
       none => return
-      some(:unconfirmed(targets)) => @watch.for_addresses(targets)
+      some(:unconfirmed(targets)) => @confirm(targets)
       some(:servers_below(version)) => @watch.for_version(version)
       some(lasting) => fail Failure.objection(lasting)
     }
   }
+}
+
+// Waits until every server has these addresses as the origin does. One that shows something else
+// may be right, since another run may have changed them.
+fn Rollout.confirm(self, addresses: [Address]) {
+  loop {
+    expected = addresses.map(address => Board.record(address).since)
+    @watch.for_addresses(addresses) catch failure {
+      if failure is :not_served(_, lag) and lag.version is not none {
+        @reread_index(unless_at: lag.version)
+      }
+
+      if addresses.map(address => Board.record(address).since) == expected { fail failure }
+      continue
+    }
+
+    return
+  }
+}
+
+// Learns of other runs' changes, unless the run's copy has reached that version. If it's
+// interrupted or the origin is down, the run goes by what it has seen so far.
+fn Rollout.reread_index(self, unless_at: Int? = none) {
+  semaphore.with_permit(Turn, () => {
+    if Board.outage() is not none { return }
+    if unless_at is some(version) and Board.version() >= version { return }
+
+    site = @origin.read_index() catch e {
+      Board.note_outage(e)
+      return
+    }
+
+    if site.version > Board.version() { Board.refresh(site) }
+  }) catch tasks.CancelReason(_) {}
 }
 
 // Returns none once the origin has the change.
