@@ -25,3 +25,7 @@ test "a damaged index isn't taken for an empty site" {
     each("", "\{}", `{"version":1}`, `{"version":-1,"records":{}}`)
   ) fails Error { .. }
 }
+
+test "an index whose version leaves no room for changes is damaged" {
+  expect index_answered(`{"records":{},"version":` + "{1 << 56}}") fails Error { .. }
+}
