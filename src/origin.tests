@@ -29,3 +29,10 @@ test "a damaged index isn't taken for an empty site" {
 test "an index whose version leaves no room for changes is damaged" {
   expect index_answered(`{"records":{},"version":` + "{1 << 56}}") fails Error { .. }
 }
+
+test "any index that's believed can take a run's changes" {
+  version = (1 << each(0..63)) - each(0, 1)
+  var index = index_answered(`{"records":{},"version":` + "{version}}") catch _ { return }
+  for _ in 0..100 { index.apply(Map()) }
+  expect index.version == version + 100
+}
