@@ -7,6 +7,8 @@ import ./site { Change, Site }
 
 pub type Origin { api: web.Client }
 
+const max_version = 1 << 53  // JSON's numbers aren't exact for every reader beyond this.
+
 pub data Error { message: Text }
 
 // Every call is safe to repeat. A draft's name is its hash, and a change names the one version that
@@ -20,7 +22,15 @@ pub fn Origin.read_index(self) -> Site {
   answer = @api.send("/site", web.Request { max_body: system.no_limit })
   :response(response) = answer else fail error_of(answer)
   if not response.ok() { fail error_of(answer) }
-  json.decode<Site>(response.body) catch e { fail Error { message: "its index is damaged: {e}" } }
+  index = json.decode<Site>(response.body) catch e {
+    fail Error { message: "its index is damaged: {e}" }
+  }
+
+  if index.version > max_version {
+    fail Error { message: "its index has an impossible version" }
+  }
+
+  index
 }
 
 pub fn Origin.upload(self, draft: Str, bytes: [u8]) {
