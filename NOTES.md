@@ -5,6 +5,11 @@
 - **May a reader move between servers while a group goes up?** Each server switches a whole group at once, but not at the same instant as the others. Until the last has, a link inside the group can be missing on *another* server, and the same goes for a group's rollback. No order of publishing avoids that for a circle, so readers should stay on one server. Links that leave a group are safe on every server.
 - **Which gives way, "redirects last" or "always the same revision"?** They clash when the revision changes, and only some of an original and its translations move: the pages at the old addresses would be left stale. We keep the revisions together, and those redirects go up with their group.
 - **Does "everything it links to" include other sites?** We take it to mean this site, and never call another host.
+- **Should links be read from PDFs, SVG files, scripts and CSS?** Only HTML's are read, so a link in one of those is unchecked unless release.json lists it. The alternatives are a reader for each format, or refusing such a file until it has a `links` list.
+- **May a rollback go ahead while a delivery server is down?** It doesn't: it waits for every server, as a publish does, so wrong guidance stays up until that server is back or is left out of `--server`. Going ahead could break links on that server.
+- **Should redirects be permanent?** The servers are expected to answer 301 or 308, which browsers remember. So after a rollback, a returning reader may still be sent to the removed page, unless the servers limit that with `Cache-Control`. The alternative is 302 or 307.
+- **Should a rollback keep a page that only another release's replaced page links to?** It removes it, since no live page links there. That replaced page then can't be restored until the removed one is published again.
+- **Is it an error to roll back a name that was never published?** It reports 0 of 0 groups and exits with 0, as it has to after a publish that sent nothing. So a changed `name` or a wrong `--origin` looks like success.
 
 ## Rules that must always hold
 1. No link sends me to a missing page: a page goes live only when everything it links to is confirmed live on every delivery server, or goes live with it.

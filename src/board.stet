@@ -8,7 +8,7 @@ import ./outcome { Outcome }
 import ./plan { Group }
 import ./release { Release }
 import ./rules { Approved, Objection }
-import ./site { Address, Record, Site }
+import ./site { Address, Content, Record, Site }
 
 pub shared port Board = State {
   decide,
@@ -30,8 +30,8 @@ pub shared port Board = State {
 pub type State {
   known: Knowledge,
   outcomes: Map<Size, Outcome> = Map(),
-  // Set once the index can't be read again. Changes take turns, so otherwise
-  // each remaining group would sit through the same timeouts, one after another.
+  // Set once the index can't be read again. Changes take turns, so otherwise each remaining group
+  // would sit through the same timeouts, one after another.
   origin_error: origin.Error? = none,
 }
 

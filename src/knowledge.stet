@@ -94,8 +94,8 @@ pub fn Knowledge.is_confirmed(self, address: Str) -> Bool {
   @views.all(view => view.served.get(address) == record.since)
 }
 
-// Whether every server has been seen to serve what `release` wants at the address. With none,
-// that's anything from which its edition is gone.
+// Whether every server has been seen to serve what `release` wants at the address. For a
+// rollback, that's anything from which its edition is gone.
 pub fn Knowledge.is_done(self, release: Release, address: Str) -> Bool {
   record = @site.records.get(address) else return false
   is_made = match release.content_for(@site, address) {

@@ -1,7 +1,7 @@
 // What a release may do at an address, and what it means for that to be done.
 part of board
 
-spec fn keeps_ties(release: Release, before: site.Content?, after: site.Content?) -> Bool {
+spec fn keeps_ties(release: Release, before: Content?, after: Content?) -> Bool {
   (some(:page(replaced)), some(:page(new))) = (before, after) else return true
   every partner in replaced.partners { release.contents.has(partner) or new.partners.has(partner) }
 }
