@@ -154,9 +154,10 @@ fn first_obstacle(known: Knowledge, change: Change, start: Address) -> Objection
   var at = copy start, visited = Set<Address>()
   loop {
     invariant ends_at_live_page(known, change, start) == ends_at_live_page(known, change, at)
+
+    // Coming back to a visited address closes a circle.
     invariant all_redirect_within(known.site, change, visited, at)
 
-    proof one_hop(known, change, at)
     content = content_after(known.site, change, at) else return :missing_target(start, at)
     if not change.has(at) and not known.is_confirmed(at) { return :unconfirmed([at]) }
     :redirect(redirect) = content else return none

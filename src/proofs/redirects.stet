@@ -59,21 +59,6 @@ spec fn links_end_at_live_pages(known: Knowledge, change: Change) -> Bool {
   }
 }
 
-proof fn one_hop(known: Knowledge, change: Change, address: Address) {
-  claim if outcome(known.site, change, address) is some(:redirect(redirect))
-      and is_served(known, change, address) {
-    ends_at_live_page(known, change, address) == ends_at_live_page(known, change, redirect.to)
-  }
-
-  if outcome(known.site, change, address) is some(:redirect(redirect))
-      and is_served(known, change, address) {
-    prove every hops: Hops {
-      arrives(known, change, redirect.to, hops.count)
-        == arrives(known, change, address, Hops { count: hops.count + 1 }.count)
-    }
-  }
-}
-
 // Each of `addresses` redirects to another of them, or to `exit`.
 spec fn all_redirect_within(
   site: Site,
