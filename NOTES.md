@@ -1,15 +1,7 @@
 # Notes
 
 ## Open questions about the spec
-- **What do the servers look like?** The spec names none. We assume one origin that takes drafts and changes, and delivery servers that copy each change whole and in order, some time later. README.md has the API.
-- **May a reader move between servers while a group goes up?** Each server switches a whole group at once, but not at the same instant as the others. Until the last has, a link inside the group can be missing on *another* server, and the same goes for a group's rollback. No order of publishing avoids that for a circle, so readers should stay on one server. Links that leave a group are safe on every server.
-- **Which gives way, "redirects last" or "always the same revision"?** They clash when the revision changes, and only some of an original and its translations move: the pages at the old addresses would be left stale. We keep the revisions together, and those redirects go up with their group.
-- **Does "everything it links to" include other sites?** We take it to mean this site, and never call another host.
-- **Should links be read from PDFs, SVG files, scripts and CSS?** Only HTML's are read, so a link in one of those is unchecked unless release.json lists it. The alternatives are a reader for each format, or refusing such a file until it has a `links` list.
-- **May a rollback go ahead while a delivery server is down?** It doesn't: it waits for every server, as a publish does, so wrong guidance stays up until that server is back or is left out of `--server`. Going ahead could break links on that server.
-- **Should redirects be permanent?** The servers are expected to answer 301 or 308, which browsers remember. So after a rollback, a returning reader may still be sent to the removed page, unless the servers limit that with `Cache-Control`. The alternative is 302 or 307.
-- **Should a rollback keep a page that only another release's replaced page links to?** It removes it, since no live page links there. That replaced page then can't be restored until the removed one is published again.
-- **Is it an error to roll back a name that was never published?** It reports 0 of 0 groups and exits with 0, as it has to after a publish that sent nothing. So a changed `name` or a wrong `--origin` looks like success.
+None.
 
 ## Rules that must always hold
 1. No link sends me to a missing page: a page goes live only when everything it links to is confirmed live on every delivery server, or goes live with it.
@@ -20,9 +12,14 @@
 6. These hold even if a run is killed, a reply is lost, or two people run it at once.
 
 ## Other rules
+- There's one origin, which takes drafts and changes. Each delivery server copies each change whole and in order, some time later. README.md has the API.
+- Readers have to stay on one server. Each server switches a whole group at once, but until the last has, a link inside that group can be missing on another server. Links that leave a group are safe on every server.
+- Only links to this site are checked, and no other host is called.
+- A redirect is confirmed by a 301, 302, 307 or 308 that leads to the right address.
 - A group goes live only once every server has an intact copy of each of its drafts. The same goes for the pages that a rollback brings back.
 - A page waits for the new version of a page that it links to, even if an old version is live. A link to a live redirect counts as a link to the page behind it too.
 - A link to an address that the release retires is allowed. A redirect from an address that was empty isn't kept for last if a page in the release links to it.
+- If the revision changes, and only some of an original and its translations move, their redirects go up with their group and not last, to keep the revisions together.
 - A redirect that leads to another which the release replaces waits for that one, so the two never make a circle on the way.
 - A missing file, an unresolvable link, or a missing or mismatched translation holds back that page's group and whatever waits for it. A mistake in release.json, such as an unknown field or an address that's listed twice, stops the whole run.
 - A run reads the index again just before it reports. If it's interrupted or the origin is down by then, it reports what it last saw on every server.
@@ -37,6 +34,8 @@
 - A release can't lower the revision of another's page, even one that it has already replaced, nor publish or roll back an address where a later release has replaced it. Roll the later one back first. Until then, a rollback keeps whatever the replaced page links to or is paired with, so that the page can come back.
 - Publishing a changed release under the same name replaces its pages, and one rollback undoes all that was published under that name. Dropping a page from release.json doesn't remove it.
 - A rollback begins with an empty change, which makes the origin refuse any change that a killed run left on its way. It removes nothing until every server has caught up with that.
+- A rollback waits for every server, as a publish does. One that's down holds it up until it's back or is left out of `--server`.
+- A rollback removes a page that only another release's replaced page links to. That replaced page then can't be restored until the removed one is published again.
 - A rollback follows rules 1 and 2 too, so it doesn't restore a page whose links are no longer live.
 - Once the origin's index can't be read again, the run sends no more changes.
 - `plan` takes the site to be empty, so pages that are already live can make the real groups differ.
