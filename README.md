@@ -55,7 +55,9 @@ The **origin** takes a bearer token. [src/site.stet](src/site.stet) defines its 
 | `GET /site` | Returns `{"version": N, "records": {ADDRESS: RECORD}}`. |
 | `POST /changes` | Takes `{"after": N, "records": {…}}`. If the site is at version N, it sets those records together and moves to N + 1. Otherwise it responds 409. |
 
-A **delivery server** copies each change whole and in order. It serves drafts at `/_drafts/SHA256`, and each address's last edition with 200 or 301, or else 404. Every response has its version in a `Site-Version` header.
+A **delivery server** copies each change whole and in order. It serves drafts at `/_drafts/SHA256`, and each address's last edition with 200 or a redirect, or else 404. Every response has its version in a `Site-Version` header.
+
+A redirect may be a 301, 302, 307 or 308. Prefer 302, as the demo's servers do, or 307. Browsers remember the other two, so after a rollback a returning reader could be sent to the removed page.
 
 ## What's proved, and what's tested
 The proofs take it that the servers behave as above, that `--server` names all of them, and that nothing else changes the origin's index.

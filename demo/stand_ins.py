@@ -62,7 +62,8 @@ class Site:
         if content is None:
             return 404, headers, b""
         if content["type"] == "redirect":
-            return 301, headers | {"Location": urllib.parse.quote(content["to"])}, b""
+            # Browsers would remember a 301, even after a rollback has removed the page that it led to.
+            return 302, headers | {"Location": urllib.parse.quote(content["to"])}, b""
         return 200, headers | {"Content-Type": content["media_type"]}, self.drafts[content["draft"]][1]
 
 

@@ -74,8 +74,8 @@ spec fn shows(response: web.Response, content: Content?) -> Bool {
   match content {
     none => response.status is 404 | 410
     some(:page(page)) => response.status == 200 and draft_id(response.body) == page.draft
-    some(:redirect(redirect)) =>
-      response.status is 301 | 308 and response.header("location")?.percent_decode() == redirect.to
+    some(:redirect(redirect)) => response.status is 301 | 302 | 307 | 308
+      and response.header("location")?.percent_decode() == redirect.to
   }
 }
 
@@ -87,11 +87,9 @@ fn mismatch(response: web.Response, content: Content?) -> Text? {
     } else {
       "it serves other bytes"
     }
-    (some(:redirect(redirect)), 301 | 308) => if response.header("location")?.percent_decode()
-        == redirect.to {
-      none
-    } else {
-      "it redirects somewhere else"
+    (some(:redirect(redirect)), 301 | 302 | 307 | 308) => {
+      location = response.header("location")?.percent_decode()
+      if location == redirect.to { none } else { "it redirects somewhere else" }
     }
     (_, status) => "it responds {status}"
   }

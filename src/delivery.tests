@@ -42,9 +42,13 @@ test "a page is confirmed by its bytes and the server's version" {
 
 test "a redirect is confirmed by where it leads" {
   redirect = Content.redirect(Redirect { to: "/tŷ" })
-  expect lag_of(reply(301, location: "/t%C5%B7"), redirect) is none
-  expect lag_of(reply(301, location: "/b"), redirect) == "it redirects somewhere else"
+  status: u16 = each(301, 302, 307, 308)
+  expect lag_of(reply(status, location: "/t%C5%B7"), redirect) is none
+  expect lag_of(reply(status, location: "/b"), redirect) == "it redirects somewhere else"
   expect lag_of(reply(200), redirect) == "it responds 200"
+
+  other: u16 = each(300, 303, 304)
+  expect lag_of(reply(other, location: "/t%C5%B7"), redirect) == "it responds {other}"
 }
 
 test "a server that's broken doesn't confirm a removal" {

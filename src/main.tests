@@ -149,6 +149,31 @@ test "a redirect waits until every server has every page" {
   })
 }
 
+test "a temporary redirect is confirmed, if it leads to the right page on every server" {
+  with_tool(() => {
+    Peers.redirect_status = each(302, 307)
+    write_release("r", [Draft { address: "/new" }], [("/old", "/new")])
+    if each(true, false) {
+      Peers.wrong_location = "/elsewhere"
+      expect tool("publish r") == CommandResult {
+        exit_code: 1,
+        stdout: """
+          Live: 1 of 2 groups
+            /new
+          Sent, but not confirmed:
+            /old
+              /old isn't confirmed on {peer_address("three")}: it redirects somewhere else
+
+          """,
+      }
+
+      Peers.wrong_location = none
+    }
+
+    expect tool("publish r") == CommandResult { stdout: "Live: 2 of 2 groups\n  /new\n  /old\n" }
+  })
+}
+
 test "drafts go up at the same time, as far as --jobs allows" {
   with_tool(() => {
     write_release("r", List.filled_by(8, at => Draft { address: "/{at}" }))

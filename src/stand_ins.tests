@@ -28,6 +28,8 @@ pub shared type StandIns {
   pub stuck_at: Int? = none,
   // How many milliseconds a server takes, the next time that it sends a page with this text.
   pub slow_pages: Map<(Text, Text), Int> = Map(),
+  pub redirect_status: u16 = 301,
+  pub wrong_location: Text? = none,  // where server three's redirects all lead
 }
 
 pub StandIns is Peers {
@@ -120,8 +122,9 @@ fn StandIns.deliver(edit self, request: PeerRequest) -> FakeResponse {
   var headers: List<(Text, Text)> = [("site-version", "{@version_on(request.peer)}")]
   body = @text_on(request.peer, "/{request.route[1..].join("/")}")
   if body.strip_prefix("-> ") is some(target) {
-    headers.push(("location", target))
-    return FakeResponse { status: 301, headers }
+    wrong = if request.peer == "three" { @wrong_location } else { none }
+    headers.push(("location", wrong else target))
+    return FakeResponse { status: @redirect_status, headers }
   }
 
   delay_ms = @slow_pages.swap_remove((request.peer, body)) else 0

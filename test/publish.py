@@ -42,7 +42,7 @@ def browse(server, is_over, missing):
         waiting = ["/boiler-scheme"]
         for address in waiting:
             status, location, body = get(server, address)
-            if status not in (200, 301):
+            if status not in (200, 302):
                 missing.append((server, address))
             for link in [location] if location else re.findall(r'href="(.*?)"', body.decode()):
                 if (target := urllib.parse.urljoin(address, link)) not in waiting:
@@ -63,7 +63,7 @@ def try_demo():
     for reader in readers:
         reader.join()
     assert missing == []
-    assert all(get(url, "/boiler-scheme")[:2] == (301, "/heating") for url in servers)
+    assert all(get(url, "/boiler-scheme")[:2] == (302, "/heating") for url in servers)
 
     assert run("rollback", demo / "grant").startswith("Rolled back: 4 of 4 groups\n")
     for url in servers:
