@@ -72,7 +72,7 @@ So the origin's index stays free of broken links, mismatched revisions and dead 
 
 | Also proved | Where the proof stops, and tests take over |
 |-|-|
-| Each page has the revision, the listed links and all the required translations that release.json gives it. A missing or mismatched translation is a defect. | Reading release.json, refusing an address that's listed twice, copying its redirects, which file's bytes each page gets, and finding the links in HTML. |
+| Each page has the revision, the listed links and all the required translations that release.json gives it, and is paired with its own file's name. A missing or mismatched translation is a defect. | Reading release.json, refusing an address that's listed twice, copying its redirects, making each draft from the named file, and finding the links in HTML. |
 | A group is sent only if it has no defect, every server has shown an intact copy of each of its drafts (for a rollback, those that lay beneath when it began), and the groups that the plan puts before it are done. | The plan: which pages form a group, and what each waits for. Passing each group's outcome between tasks. |
 | What's sent is the whole group, as the release has it, with other releases' editions kept beneath. A page that's published stays tied to any partner that the release doesn't list. It doesn't go below the revision of another's page directly beneath it, or touch an address where a later release has replaced it. | Which addresses a rollback covers, and the JSON that's sent. |
 | A server is noted as serving something only after it has answered with those bytes, that redirect or a missing page, at a late enough version. | The URL that it's asked for, and keeping the run's copy of the index up to date. |

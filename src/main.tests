@@ -94,6 +94,35 @@ test "the plan shows each defect" {
   })
 }
 
+// Plans a release that has these files, and these fields in its release.json.
+fn plan_of(fields: Str, files: [(Str, Str)] = []) -> CommandResult {
+  write_file("r/release.json", `{"name":"r","hosts":["g.example"],` + fields + "}")
+  for (file, text) in files { write_file("r/{file}", text) }
+  run_command("plan r")
+}
+
+test "an optional translation is read from its own file" {
+  with_tool(() => {
+    expect plan_of(
+      `"pages":[{"address":"/a","file":"a.html","revision":1,`
+        + `"translations":{"pl":{"address":"/pl/a","file":"a.pl.html","revision":1}}}]`,
+      [
+        ("a.html", `<a href="/pl/a">Polski</a>`),
+        ("a.pl.html", `<a href="/pl/kontakt">Kontakt</a>`),
+      ],
+    )
+      == CommandResult {
+        stdout: """
+          Release r, in 2 groups:
+            1. /pl/a
+            2. /a (after 1)
+          These have to be live already: /pl/kontakt
+
+          """,
+      }
+  })
+}
+
 test "a release can't name a file outside its folder" {
   with_tool(() => {
     write_file("secret.html", "")

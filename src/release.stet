@@ -75,6 +75,11 @@ pub fn assemble(listed: Manifest, read_file: fn(Str) -> List<u8> fails io.Error)
   // Each has the revision, the links and the required translations that the manifest gives it.
   claim result.pages_are_as_listed(listed)
 
+  // Each is read from the file that the manifest gives it.
+  claim before Release.add(source: source) {
+    any original in listed.pages { has_its_own_file(original, source) }
+  }
+
   // A page that lacks a required translation at its own revision has a defect.
   claim every original in listed.pages {
     is_fully_translated(original, required_of(listed, original))
@@ -140,6 +145,7 @@ fn sources(original: Original, required: [Text]) -> List<Source> {
   }
 
   claim every source in result { is_listed_under(original, required, source) }
+  claim every source in result { has_its_own_file(original, source) }
 
   var all: List<Source> = [
     Source {

@@ -2,6 +2,7 @@ fn read_sample(file: Str) -> List<u8> {
   match file {
     "en.html" | "form.pdf" => copy `<a href="/contact">`.bytes
     "cy.HTM" => copy `<a href="cyswllt">`.bytes
+    "notes.txt" => copy "Notes".bytes
     "latin1.html" => [0xe9]
     "bad-link.html" => copy `<a href="/100%">`.bytes
     else => fail io.error("./{file}", :missing)
@@ -33,6 +34,20 @@ test "only a required translation is tied to its original" {
   expect release.page("/cy/grant").partners == ["/en"]
   expect release.page("/cy/grant").links == ["/cy/cyswllt"]
   expect release.page("/fr").partners == []
+}
+
+test "each translation has its own file's bytes, type and links, whether or not it's required" {
+  required = each(`[]`, `["cy"]`, `["fr"]`, `["cy","fr"]`)
+  release = release_with("notes.txt", "\"required_languages\":{required},{translated(2)}")
+  (address, file, media_type, targets) = each(
+    ("/en", "notes.txt", "text/plain; charset=utf-8", ""),
+    ("/fr", "en.html", "text/html; charset=utf-8", "/contact"),
+    ("/cy/grant", "cy.HTM", "text/html; charset=utf-8", "/cy/cyswllt"),
+  )
+
+  page = release.page(address)
+  expect release.drafts[page.draft] == read_sample(file)
+  expect page.media_type == media_type and page.links.join(" ") == targets
 }
 
 // Requires Welsh, Gaelic and Polish. Each translation is a PDF with a link to its own contact page.

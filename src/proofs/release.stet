@@ -54,3 +54,10 @@ spec fn is_a_translation(original: Original, required: [Text], page: Source) -> 
       and page.partners.has(original.address) == required.has(language)
   }
 }
+
+spec fn has_its_own_file(original: Original, page: Source) -> Bool {
+  (page.address == original.address and page.file == original.file)
+    or any _, translation in original.translations {
+      page.address == translation.address and page.file == translation.file
+    }
+}
