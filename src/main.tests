@@ -655,6 +655,169 @@ test "a change that arrives after the rollback isn't made" {
   })
 }
 
+// ## Links in CSS and SVG
+
+// Writes a release from each page's address, file and text.
+fn write_files(name: Str, pages: [(Str, Str, Str)]) {
+  var entries = List<Text>()
+  for (address, file, text) in pages {
+    write_file("{name}/{file}", text)
+    entries.push("\{\"address\":\"{address}\",\"file\":\"{file}\",\"revision\":1}")
+  }
+
+  write_file(
+    "{name}/release.json",
+    "\{\"name\":\"{name}\",\"hosts\":[\"g.example\"],\"pages\":[{entries.join(",")}]}",
+  )
+}
+
+test "a style sheet's links are resolved against its own address" {
+  with_tool(() => {
+    sheet = """
+      @import "print.css";
+      body \{ background: URL( '../img/crest.png?v=2' ) }
+
+      """
+    write_files("r", [
+      ("/a", "a.html", `<link rel="stylesheet" href="/css/site.css">`),
+      ("/css/site.css", "site.css", sheet),
+    ])
+    expect run_command("plan r") == CommandResult {
+      stdout: """
+        Release r, in 2 groups:
+          1. /css/site.css
+          2. /a (after 1)
+        These have to be live already: /css/print.css, /img/crest.png
+
+        """,
+    }
+  })
+}
+
+test "a page's own styles are resolved against its base" {
+  with_tool(() => {
+    page = `<base href="/assets/"><style>h1{background:url(h.png);clip-path:url(#c)}</style>`
+      + `<p style="background:url(&quot;/logo.png&quot;)">url(/text.png)</p>`
+    write_files("r", [("/a", "a.html", page)])
+    expect run_command("plan r") == CommandResult {
+      stdout: """
+        Release r, in 1 group:
+          1. /a
+        These have to be live already: /assets/h.png, /logo.png
+
+        """,
+    }
+  })
+}
+
+test "a style sheet's comments, quoted text and data aren't links" {
+  with_tool(() => {
+    sheet = """
+      /* url(/old.png) */
+      a::after \{ content: "url(/said.png) /*" }
+      b \{ background: url("data:image/svg+xml,<svg fill='url(/in.png)'/>") }
+      i \{ background: url(https://other.example/x.png), url("https://g.example/map(1).png") }
+
+      """
+    write_files("r", [("/s.css", "s.css", sheet)])
+    expect run_command("plan r") == CommandResult {
+      stdout: "Release r, in 1 group:\n  1. /s.css\nThese have to be live already: /map(1).png\n",
+    }
+  })
+}
+
+test "an SVG file has the links that it would have inside a page" {
+  with_tool(() => {
+    picture = "<?xml version=\"1.0\"?>\n"
+      + `<svg xmlns="http://www.w3.org/2000/svg" xmlns:xlink="http://www.w3.org/1999/xlink">`
+      + `<style>@import url(/chart.css);</style><!-- <a href="/gone"/> -->`
+      + `<a href="/a"><text>Back</text></a><a href="/apply"><image xlink:href="tick.png"/></a>`
+      + "</svg>\n"
+    write_files("r", [
+      ("/a", "a.html", `<object data="/img/flow.svg"></object>`),
+      ("/img/flow.svg", "flow.svg", picture),
+    ])
+    expect run_command("plan r") == CommandResult {
+      stdout: """
+        Release r, in 1 group:
+          1. /a, /img/flow.svg
+        These have to be live already: /apply, /chart.css, /img/tick.png
+
+        """,
+    }
+  })
+}
+
+test "a style sheet with a link that can't be resolved has a defect" {
+  with_tool(() => {
+    write_files("r", [("/s.css", "s.css", "p \{ background: url(/100%) }\n")])
+    expect run_command("plan r") == CommandResult {
+      exit_code: 1,
+      stdout: """
+        Release r, in 1 group:
+          1. /s.css
+             ! /s.css has a link that can't be resolved: /100%
+
+        """,
+    }
+  })
+}
+
+test "a style sheet that lacks its picture is held back, and so is the page that uses it" {
+  with_tool(() => {
+    write_files("r", [
+      ("/p", "p.html", `<link rel="stylesheet" href="/s.css">`),
+      ("/s.css", "s.css", `body{background:url(/crest.png)}`),
+    ])
+    expect tool("publish r") == CommandResult {
+      exit_code: 1,
+      stdout: """
+        Live: 0 of 2 groups
+        Held back:
+          /s.css
+            /s.css leads to /crest.png, which isn't on the site
+          /p
+            waits for /s.css: /s.css leads to /crest.png, which isn't on the site
+
+        """,
+    }
+  })
+}
+
+fn publish_page_with_logo() {
+  write_files("img", [("/logo.png", "logo.png", "A logo")])
+  write_files("pg", [("/q", "q.html", `<p style="background:url(/logo.png)">`)])
+  for name in ["img", "pg"] { expect_done("publish {name}") }
+}
+
+fn expect_logo_is_kept() {
+  run = tool("rollback img")
+  expect run.exit_code == 1 and run.stdout.ends_with(" /q is live and still links to /logo.png\n")
+  expect Peers.text_at("/logo.png") == "A logo"
+}
+
+test "a rollback keeps a picture while a live page's style uses it" {
+  with_tool(() => {
+    publish_page_with_logo()
+    expect_logo_is_kept()
+
+    for name in ["pg", "img"] { expect_done("rollback {name}") }
+    expect site_texts().is_empty()
+  })
+}
+
+test "a page that went live without its style's links gains them when it's published again" {
+  with_tool(() => {
+    publish_page_with_logo()
+    var record = Peers.history[2].records["/q"]
+    if edit record.editions[0].content is :page(page) { page.links.clear() }
+    Peers.history[2].records["/q"] = record
+
+    expect_done("publish pg")
+    expect_logo_is_kept()
+  })
+}
+
 // ## Stopping early
 
 test "an interrupted run says how far it got" {
