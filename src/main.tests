@@ -8,7 +8,7 @@ import server/scenarios {
 }
 import ./editor { Editor }
 import ./model { Model, Texts }
-import ./releases { Draft, Pdf, write_release }
+import ./releases { Draft, Form, Pdf, write_release }
 import ./stand_ins { Snapshot, StandIns, servers }
 
 with scenarios
@@ -1123,12 +1123,19 @@ test "a page goes live although another run has revised one that it links to" {
 type Node = Int where 0 <= it < 5
 type Links = List<(Node, Node)> where it.size <= 10
 
-fn drafts_of(links: Links, nodes: [Int], revision: Int, is_bilingual: [Bool; 5]) -> List<Draft> {
+fn drafts_of(
+  links: Links,
+  nodes: [Int],
+  revision: Int,
+  is_bilingual: [Bool; 5],
+  forms: [Form; 5],
+) -> List<Draft> {
   nodes.map(node => Draft {
     address: "/{node}",
     links: links.filter(link => link.0 == node).map(link => "/{link.1}"),
     revision,
     welsh_revision: if is_bilingual[node] { revision } else { none },
+    form: forms[node],
   })
 }
 
@@ -1137,6 +1144,7 @@ test "just the pages that don't lead to a failure go live, and a rollback undoes
   new_links: Links,
   old_count: Node,
   is_bilingual: [Bool; 5],
+  forms: [Form; 5],
   withheld: Node?,
 ) {
   set_time_limit(120s)
@@ -1144,9 +1152,15 @@ test "just the pages that don't lead to a failure go live, and a rollback undoes
     nodes = List.filled_by(5, node => node)
     write_release(
       "old",
-      drafts_of(old_links.filter(link => link.1 < old_count), nodes[..old_count], 1, is_bilingual),
+      drafts_of(
+        old_links.filter(link => link.1 < old_count),
+        nodes[..old_count],
+        1,
+        is_bilingual,
+        forms,
+      ),
     )
-    write_release("new", drafts_of(new_links, nodes, 2, is_bilingual))
+    write_release("new", drafts_of(new_links, nodes, 2, is_bilingual, forms))
     expect_done("publish old")
     before = site_texts()
 
@@ -1157,7 +1171,7 @@ test "just the pages that don't lead to a failure go live, and a rollback undoes
       }
     }
 
-    Peers.withheld_text = withheld.map(node => "new/{node}.html")
+    Peers.withheld_text = withheld.map(node => "new/{node}.{forms[node].extension}")
     run = tool("publish new")
     expect run.exit_code == if withheld is none { 0 } else { 1 }
     for node in nodes {

@@ -111,3 +111,86 @@ test "a file's last extension gives its media type" {
   )
   expect release_with(file, translated(2)).page("/en").media_type == media_type
 }
+
+// ## CSS, written in every way and in every place
+
+table Reference    | css: Str {
+  bare             | `a{background:url(LINK)}`
+  spaced           | "a\{background:red URL(\r\n\tLINK )}"
+  quoted           | `a{background:url("LINK")}`
+  single_quoted    | `@font-face{src:Url( 'LINK?#iefix' )format("eot")}`
+  nested           | `@media print{a{--b:image-set(url(LINK) 1x)}}`
+  escaped_name     | `a{background:\75 r\l(LINK)}`
+  after_comment    | `a{background:red/**/url(LINK)}`
+  imported         | `@import "LINK" supports(content: "/no");`
+  imported_tightly | `@IMPORT'LINK';`
+  imported_url     | `@import url(LINK) print;`
+  imported_later   | `@\69mport /* "/no" */ /**/"LINK";`
+}
+
+// None of these has a link, or hides the next.
+table Filler       | css: Str {
+  nothing          | ""
+  comment          | `/* it's url(/no) @import "/no" **/`
+  short_comment    | `/*/ url(/no) */`
+  text             | `a{content:"url(/no) /* ' \" url(/no) \\"}`
+  single_quoted    | `a{content:'@import "/no" \' url(/no)'}`
+  continued_text   | "a\{content:'\\\r\nurl(/no)'}"
+  unclosed_text    | "a\{content:'url(/no)\n}"
+  other_function   | `a{b:my-url(/no) éurl(/no) 1url(/no) #url(/no) url (/no) u/**/rl(/no)}`
+  other_rule       | `@charset "/no";@important "/no";@url(/no);a{b:import "/no"}`
+  escaped_selector | `.a\"\/*,.b\'\(,.url{}`
+  inline_data      | `a{b:url("DATA:,<a b='url(/no)'>") url(data:a/*;base64,//==)}`
+  own_part         | `a{b:url(#c) url(" #c") url(\23 c)}`
+  empty            | `a{b:url() url("")}`
+  other_site       | `a{b:url(//other.example/*)}`
+}
+
+table Written | link: Str             | address: Str {
+  relative    | "../a.png"            | "/a.png"
+  beside      | "b.png?v=1#c"         | "/in/b.png"
+  full        | "https://g.example/c" | "/c"
+  escaped     | `/d\(1\)\ \'\"`       | `/d(1) '"`
+  coded       | `\2f t\177 \000061b`  | "/tŷab"
+  starred     | "/ŷ/*e*/"             | "/ŷ/*e*/"
+}
+
+table Holder        | file: Str | text: Str {
+  sheet             | "a.css"   | "RAW"
+  marked_sheet      | "a.CSS"   | "\u{feff}RAW"
+  element           | "a.html"  | "url(/no)<style><!-- RAW --></style>url(/no)"
+  unclosed_element  | "a.html"  | "<style>/*</style><STYLE/>RAW"
+  attribute         | "a.html"  | `<p title="url(/no)" style="ESCAPED">`
+  inline_drawing    | "a.html"  | "<svg><style>ESCAPED</svg>url(/no)"
+  drawing           | "a.svg"   | "<svg><style/>url(/no)<style><!--url(/no)-->ESCAPED</style></svg>"
+  drawing_data      | "a.svg"   | "<svg><style><g>url(/no)</g><g/><![CDATA[RAW]]></style></svg>"
+  drawing_attribute | "a.SVG"   | `<?xml version="1.0"?><svg style="ESCAPED"/>`
+}
+
+// A release that has just this file, at /in/a.
+fn release_of(file: Str, bytes: [u8]) -> Release {
+  page = Original { address: "/in/a", file, revision: 1, required_languages: none }
+  assemble(Manifest { name: "r", hosts: ["g.example"], pages: [page] }, _ => copy bytes)
+}
+
+test "a file's links are just those that a browser would follow from its CSS" (
+  rules: List<(Filler, Reference, Written)>,
+  holder: Holder,
+) {
+  css = rules
+    .map(((filler, reference, written)) => filler.css + reference.css.replace("LINK", written.link))
+    .join("")
+  escaped = css.replace("<", "&lt;").replace("\"", "&quot;")
+  release = release_of(holder.file, holder.text.replace("RAW", css).replace("ESCAPED", escaped))
+
+  expect release.defects.is_empty()
+  expect release.page("/in/a").links == Set.of(rules.map(rule => copy rule.2.address)).keys()
+}
+
+test "any file that links are read from has to be UTF-8, and they have to be resolved" {
+  holder = each(Holder.all)
+  expect release_of(holder.file, [0xe9]).defects.get("/in/a") == :not_utf8(holder.file)
+
+  text = holder.text.replace("RAW", "url(/100%)").replace("ESCAPED", "url(/100%)")
+  expect release_of(holder.file, text).defects.get("/in/a") == :unreadable_link("/100%")
+}

@@ -8,6 +8,16 @@ pub data Draft {
   revision: Int = 1,
   welsh_revision: Int? = none,  // if it's set, there's a required translation at /cy + address
   pdfs: List<Pdf> = [],
+  form: Form = :anchor,
+}
+
+// A kind of file, and how a link is written in it.
+pub table Form    | extension: Str | markup: Str {
+  anchor          | "html"         | `<a href="LINK">`
+  style_attribute | "html"         | `<p style="background:url(LINK)">`
+  style_element   | "html"         | `<style>@import url(LINK);</style>`
+  style_sheet     | "css"          | `p{background:url(LINK)}`
+  drawing         | "svg"          | `<svg><a href="LINK"/></svg>`
 }
 
 // A required translation at its original's revision, whose links only release.json tells the tool.
@@ -40,8 +50,9 @@ pub fn written_release(name: Str, drafts: [Draft], redirects: [(Str, Str)]) -> M
       partners.push(pdf.address)
     }
 
-    texts[draft.address] = write_page(name, "{at}.html", draft.revision, draft.links, partners)
-    var page = entry(draft.address, "{at}.html", draft.revision)
+    file = "{at}.{draft.form.extension}"
+    texts[draft.address] = write_page(name, file, draft.revision, draft.links, partners, draft.form)
+    var page = entry(draft.address, file, draft.revision)
     if languages != ["cy"] {
       page = page.raw_list("required_languages", quoted(languages))
     }
@@ -71,8 +82,15 @@ fn entry(address: Str, file: Str, revision: Int) -> json.Writer {
 }
 
 // The text begins with the revision, and names the pages that have to share it.
-fn write_page(release: Str, file: Str, revision: Int, links: [Text], partners: [Text]) -> Text {
-  anchors = links.map(link => "<a href=\"{link}\">").join("")
+fn write_page(
+  release: Str,
+  file: Str,
+  revision: Int,
+  links: [Text],
+  partners: [Text],
+  form: Form = :anchor,
+) -> Text {
+  anchors = links.map(link => form.markup.replace("LINK", link)).join("")
   pairs = partners.map(partner => "<p partner=\"{partner}\">").join("")
   text = "{revision} from {release}/{file} {anchors}{pairs}"
   write_file("{release}/{file}", text)

@@ -152,13 +152,14 @@ fn StandIns.commit(edit self, request: PeerRequest) -> FakeResponse {
 }
 
 pub fn links_in(text: Str) -> List<Text> {
-  if text.strip_prefix("-> ") is some(target) { [target] } else { values_of("href", text) }
+  if text.strip_prefix("-> ") is some(target) { return [target] }
+  between(`href="`, '"', text) + between("url(", ')', text)
 }
 
-pub fn partners_in(text: Str) -> List<Text> { values_of("partner", text) }
+pub fn partners_in(text: Str) -> List<Text> { between(`partner="`, '"', text) }
 
-fn values_of(attribute: Str, text: Str) -> List<Text> {
-  text.split_text("{attribute}=\"").list()[1..].map(rest => copy rest.cut('"').0)
+fn between(start: Str, end: Ascii, text: Str) -> List<Text> {
+  text.split_text(start).list()[1..].map(rest => copy rest.cut(end).0)
 }
 
 pub fn revision_in(text: Str) -> Int? { text.cut(' ').0.to_int() }
