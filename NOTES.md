@@ -4,9 +4,9 @@
 None.
 
 ## Rules that must always hold
-1. No link sends me to a missing page: a page goes live only when everything it links to is confirmed live on every delivery server, or goes live with it.
+1. No link sends me to a missing page: a page goes live only when everything it links to, in HTML, CSS or SVG, is confirmed live on every delivery server, or goes live with it.
 2. A required translation always has the same revision as its original.
-3. A rollback never removes a page that a live page still links to, on any server.
+3. A rollback never removes a page that a live page, style sheet or picture still links to, on any server.
 4. An old address keeps its page until the new pages are all live, unless that would break rule 2, and its redirect then leads to a page.
 5. What the report calls live is live on every server, and it names the failure behind all that isn't.
 6. These hold even if a run is killed, a reply is lost, or two people run it at once.
@@ -29,7 +29,9 @@ None.
 - A required translation stays tied to its original in later releases, so they're revised or retired together, unless a release lists both and no longer requires that language. Correcting one of them alone keeps the tie. So a release that retires a moved translation's old address has to list the original too.
 - An address is written without escapes, and /a and /a/ are different. A link's query and fragment are ignored. Nothing can be published under /_drafts/.
 - A `<base>` that browsers ignore is ignored. One inside `<noscript>`, which only some obey, counts as an unresolvable link.
-- A file's extension gives its media type, and an unknown one is served as a download. Only .html and .htm files are HTML, and they have to be UTF-8.
+- A file's extension gives its media type, and an unknown one is served as a download. Links are read only from .html, .htm, .css and .svg files.
+- A relative link in CSS or SVG is resolved against its own file's address, or its page's base. A comment isn't a link, nor is other quoted text, a `data:` URL, `url(#part)` or an empty `url()`.
+- A `url()` without quotes ends at its first `)`. It counts as a link even if browsers would drop it, as they do one with a space inside.
 - Revisions are the editor's word. A page's text may change while its revision stays the same.
 - A release can't lower the revision of another's page, even one that it has already replaced, nor publish or roll back an address where a later release has replaced it. Roll the later one back first. Until then, a rollback keeps whatever the replaced page links to or is paired with, so that the page can come back.
 - Publishing a changed release under the same name replaces its pages, and one rollback undoes all that was published under that name. Dropping a page from release.json doesn't remove it.

@@ -44,7 +44,14 @@ A release is a folder of files with a release.json, such as [the demo's](demo/gr
 | `pages` | Each has an `address`, a `file` and a `revision`. It may have `translations`, by language, with those three fields, and its own `required_languages`. |
 | `redirects` | Each retires the address `from`, in favor of `to`. |
 
-Links are read from HTML files: anchors, forms, pictures, scripts, style sheets, frames and refreshes. For any others, such as those in a PDF or an SVG file, in a script or in CSS (even a page's own), give the page or translation a list of `links`.
+Links are read from three kinds of file, which have to be UTF-8:
+- **HTML:** anchors, forms, pictures, scripts, style sheets, frames and refreshes.
+- **CSS:** every `url()` and `@import`, also in a style element or a style attribute.
+- **SVG:** the links that the same picture would have inside a page.
+
+For any others, give the page or translation a list of `links`. That goes for links in a PDF or a script, a plain string in CSS's `image-set()`, a `url()` in another attribute such as SVG's `fill`, an `<?xml-stylesheet?>`, an SVG animation that sets an `href`, and a link to a shortened IP address such as 127.1.
+
+A page's links are recorded when it's published. One that went live without those of its CSS or SVG gains them when it's published again, and until then a rollback doesn't protect what they lead to.
 
 ## The servers
 The **origin** takes a bearer token. [src/site.stet](src/site.stet) defines its records.
@@ -72,7 +79,7 @@ So the origin's index stays free of broken links, mismatched revisions and dead 
 
 | Also proved | Where the proof stops, and tests take over |
 |-|-|
-| Each page has the revision, the listed links and all the required translations that release.json gives it, and is paired with its own file's name. A missing or mismatched translation is a defect. | Reading release.json, refusing an address that's listed twice, copying its redirects, making each draft from the named file, and finding the links in HTML. |
+| Each page has the revision, the listed links and all the required translations that release.json gives it, and is paired with its own file's name. A missing or mismatched translation is a defect. | Reading release.json, refusing an address that's listed twice, copying its redirects, making each draft from the named file, and finding the links in HTML, CSS and SVG. |
 | A group is sent only if it has no defect, every server has shown an intact copy of each of its drafts (for a rollback, those that lay beneath when it began), and the groups that the plan puts before it are done. | The plan: which pages form a group, and what each waits for. Passing each group's outcome between tasks. |
 | What's sent is the whole group, as the release has it, with other releases' editions kept beneath. A page that's published stays tied to any partner that the release doesn't list. It doesn't go below the revision of another's page directly beneath it, or touch an address where a later release has replaced it. | Which addresses a rollback covers, and the JSON that's sent. |
 | A server is noted as serving something only after it has answered with those bytes, that redirect or a missing page, at a late enough version. | The URL that it's asked for, and keeping the run's copy of the index up to date. |

@@ -1,7 +1,8 @@
-// Finds the addresses on this site that an HTML page links to, as a browser would resolve them.
+// Finds the addresses on this site that a file links to, as a browser would resolve them.
 import html
 import unicode
 import url
+import ./css
 import ./site { Address }
 
 // The names that the site is served under. A wrong one would make every link look external.
@@ -13,11 +14,22 @@ pub type Hosts = List<Host> where it.size > 0, "must name a host"
 
 pub data UnreadableLink { link: Text }
 
+const byte_order_mark = "\u{feff}"
 const kept_in_path = ascii_set_where(c => c.is_letter() or c.is_digit() or "/-._~".has(c))
 
-// Returns each address once, in the page's order. `address` is where the page will be.
-pub fn find(page: Str, address: Str, hosts: Hosts) -> List<Address> {
-  addresses_in(page, "https://{hosts[0]}{address.percent_encode(kept_in_path)}", hosts).keys()
+// An SVG file is markup, and is read as it would be inside an HTML page.
+pub type Syntax = markup | style_sheet
+
+// Returns each address once, in the file's order. `address` is where the file will be.
+pub fn find(text: Str, syntax: Syntax, address: Str, hosts: Hosts) -> List<Address> {
+  base = "https://{hosts[0]}{address.percent_encode(kept_in_path)}"
+  match syntax {
+    :markup => addresses_in(text, base, hosts).keys()
+    :style_sheet => {
+      links = css.links_in(text.trim_prefix(byte_order_mark))
+      Set.of(links.filter_map(link => address_of(link, base, hosts))).keys()
+    }
+  }
 }
 
 // A frame's srcdoc is a document too, and inherits the base of the one that it's in.
@@ -30,9 +42,14 @@ fn addresses_in(document: Str, inherited_base: Str, hosts: Hosts) -> Set<Address
   }
 
   var found = Set<Address>()
-  for token in tokens {
+  for at, token in tokens {
     :start(tag) = token else continue
-    for link in links_in(tag) {
+    var links = links_in(tag)
+    if tag.name == "style" and not (tag.foreign and tag.is_self_closing) {
+      links.append(css.links_in(own_text(tokens[at + 1..])))
+    }
+
+    for link in links {
       if address_of(link, base, hosts) is some(target) { found.add(target) }
     }
 
@@ -65,6 +82,23 @@ fn base_link(tokens: [html.Token]) -> Str? {
   none
 }
 
+// The text that's directly inside an element, from the tokens after its start tag. In SVG, a style
+// element may hold comments and other elements too.
+fn own_text(tokens: [html.Token]) -> Text {
+  var text = "", depth = 0
+  for token in tokens {
+    match token {
+      :text(piece) if depth == 0 => text.add(piece)
+      :start(tag) if not tag.is_self_closing => depth += 1
+      :end(_) if depth == 0 => break
+      :end(_) => depth -= 1
+      else => {}
+    }
+  }
+
+  text
+}
+
 fn links_in(tag: html.Tag) -> List<Text> {
   var links = List<Text>()
   for (name, value) in tag.attributes {
@@ -75,6 +109,7 @@ fn links_in(tag: html.Tag) -> List<Text> {
       "src" | "action" | "formaction" | "poster" | "background" => links.push(value)
       "data" if tag.name == "object" => links.push(value)
       "srcset" | "imagesrcset" => links.append(candidates(value))
+      "style" => links.append(css.links_in(value))
       "content" if tag.get("http-equiv")?.lower_ascii() == "refresh" => {
         if refresh_target(value) is some(link) { links.push(link) }
       }

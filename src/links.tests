@@ -1,6 +1,6 @@
 const hosts: Hosts = ["guidance.example", "www.guidance.example"]
 
-fn found(page: Str) -> List<Address> { find(page, "/grant/tŷ", hosts) }
+fn found(page: Str) -> List<Address> { find(page, :markup, "/grant/tŷ", hosts) }
 
 fn target(link: Str) -> Address? { copy found("<a href=\"{link}\">").first() }
 
@@ -87,6 +87,7 @@ table Carrier | markup: Str {
   form        | `<form action="LINK"><button formaction="">`
   picture     | `<img src="" srcset="LINK 2x">`
   background  | `<table background="LINK">`
+  style       | `<p style="background:url(LINK)">`
   refresh     | `<meta http-equiv=refresh content="0; url='LINK' now">`
   fallback    | `<noscript><a href="LINK"></a></noscript>`
 }

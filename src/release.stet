@@ -206,9 +206,9 @@ fn Release.add(
 
   {
     bytes = read_file(source.file) catch e { fail Defect.unreadable_file(e.unquoted()) }
-    if page.media_type == html_type {
+    if syntax_of(page.media_type) is some(syntax) {
       text = bytes.utf8() else fail Defect.not_utf8(source.file)
-      page.links += links.find(text, source.address, hosts) catch e {
+      page.links += links.find(text, syntax, source.address, hosts) catch e {
         fail Defect.unreadable_link(e.link)
       }
     }
@@ -223,16 +223,25 @@ fn Release.add(
 }
 
 const html_type = "text/html; charset=utf-8"
+const css_type = "text/css; charset=utf-8"
+const svg_type = "image/svg+xml"
+
+// Returns none for a file whose links have to be listed in the manifest.
+table syntax_of(media_type: Str) -> links.Syntax? {
+  release.html_type or release.svg_type => :markup
+  release.css_type                      => :style_sheet
+  else                                  => none
+}
 
 table media_type_for(extension: Str) -> Str {
   "html" or "htm" => html_type
-  "css"           => "text/css; charset=utf-8"
+  "css"           => css_type
   "js"            => "text/javascript; charset=utf-8"
   "txt"           => "text/plain; charset=utf-8"
   "csv"           => "text/csv; charset=utf-8"
   "json"          => "application/json"
   "pdf"           => "application/pdf"
-  "svg"           => "image/svg+xml"
+  "svg"           => svg_type
   "png"           => "image/png"
   "jpg" or "jpeg" => "image/jpeg"
   "gif"           => "image/gif"

@@ -83,7 +83,7 @@ test "a required translation can't be missing, behind or ahead" {
     == :translation_differs("cy", revision, 2)
 }
 
-test "a file that isn't HTML has no links, and can do without translations" {
+test "a PDF has no links of its own, and can do without translations" {
   release = release_with("form.pdf", `"required_languages":[]`)
   expect release.defects.is_empty()
   expect release.page("/en").links == [] and release.page("/en").media_type == "application/pdf"
