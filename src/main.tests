@@ -640,6 +640,26 @@ test "a rollback that's tried too soon doesn't keep the later release from being
   })
 }
 
+fn no_record_of(name: Str) -> CommandResult {
+  CommandResult {
+    exit_code: 2,
+    stderr: "publisher: the origin has no record of release {name}, so nothing was rolled back\n",
+  }
+}
+
+test "a rollback that finds nothing is an error, but one that's repeated isn't" {
+  with_tool(() => {
+    for name in ["a", "aa"] { write_release(name, [Draft { address: "/x" }]) }
+    expect_done("publish a")
+    expect tool("rollback aa") == no_record_of("aa")
+    expect Peers.text_at("/x") == "1 from a/0.html "
+
+    for _ in 0..2 {
+      expect tool("rollback a") == CommandResult { stdout: "Rolled back: 1 of 1 group\n  /x\n" }
+    }
+  })
+}
+
 test "a change that arrives after the rollback isn't made" {
   with_tool(() => {
     write_release("r", [Draft { address: "/a" }])
@@ -649,7 +669,7 @@ test "a change that arrives after the rollback isn't made" {
     expect tool("rollback r").exit_code == 2
 
     set_peer_behavior("origin", Behavior { path: "/changes" })
-    expect_done("rollback r")
+    expect tool("rollback r") == no_record_of("r")
     wait(1m)
     expect site_texts().is_empty()
   })
