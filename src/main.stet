@@ -109,6 +109,11 @@ fn publish(take wanted: Release, target: Target) -> Ending {
 }
 
 fn roll_back(name: Str, target: Target) -> Ending {
+  // There's a report only if the origin knows the release.
+  claim if succeeds {
+    any fenced_index(_) returned index { index.has_record_of(name) }
+  }
+
   (service, watcher) = connect(target)
   index = fenced_index(service)
   groups = plan.for_rollback(index, name)

@@ -1223,7 +1223,13 @@ fn History.run(edit self, command: Str, name: Str, addresses: [Text], wanted: Te
   is_allowed = @site.allows(name, addresses, wanted)
   if command == "publish" and not is_allowed { @met.add(:unsound_release) }
 
+  is_known = Peers.mentions(name, Peers.version())
   run = tool("{command} {name}")
+  if command == "rollback" and not is_known {
+    expect run == no_record_of(name) and addresses.is_empty() and site_texts() == @site.texts()
+    return
+  }
+
   exit_code: u8 = if is_allowed and Peers.withheld_text is none { 0 } else { 1 }
   expect run == CommandResult { exit_code, stdout: run.stdout }
 
@@ -1361,9 +1367,20 @@ test "the rules hold when any three commands run at once" (seed: u64) {
       (verb, rng.below(3), 50ms * rng.below(12))
     })
 
-    runs = tasks.map(commands, ((verb, at, delay)) => {
+    tasks.each_index(commands.size, number => {
+      (verb, at, delay) = commands[number]
       wait(delay)
+      first = Peers.version()
       run = tool("{verb} r{at}")
+
+      // Another run may change whether the origin knows the release.
+      is_known =
+        List.filled_by(Peers.version() + 1 - first, later => Peers.mentions("r{at}", first + later))
+      if verb == "rollback" and run == no_record_of("r{at}") {
+        expect is_known.has(false)
+      } else {
+        expect run.exit_code <= 1 and run.stderr == "" and (verb == "publish" or is_known.has(true))
+      }
 
       // The servers are sound, so none is to blame.
       expect servers.all(server => not run.stdout.contains("{peer_address(server)}"))
@@ -1372,11 +1389,8 @@ test "the rules hold when any three commands run at once" (seed: u64) {
       expect verb == "rollback" or Peers.texts_in_last(20ms).any(texts => {
         finished_in(run.stdout).all(address => texts.get(address) == releases[at][address])
       })
-
-      run
     })
 
-    expect runs.all(run => run.exit_code <= 1 and run.stderr == "")
     for version in 0..=Peers.version() { expect model.is_sound(Peers.texts_at(version)) }
   })
 }

@@ -92,6 +92,12 @@ pub spec fn Site.editions_below(self, address: Str, release: Str) -> [Edition] {
   }
 }
 
+pub spec fn Site.has_record_of(self, release: Str) -> Bool {
+  any _, record in @records {
+    record.changed_by == release or any edition in record.editions { edition.release == release }
+  }
+}
+
 // Undoes a release. It also covers what an earlier rollback undid, which may not be confirmed yet.
 pub fn Site.rollback_of(self, release: Str) -> Change {
   addresses = @records.keys().sorted().filter(address => {

@@ -62,6 +62,11 @@ pub fn StandIns.version(self) -> Size { @history.size - 1 }
 
 fn StandIns.newest(self) -> Change { @history[@version()].records }
 
+// Whether that version of the index names the release anywhere.
+pub fn StandIns.mentions(self, release: Str, version: Int) -> Bool {
+  json.encode(Site { version: 0, records: @history[version].records }).contains(json.quote(release))
+}
+
 // What the origin has at an address: a page's text, "-> " and an address, or "".
 pub fn StandIns.text_at(self, address: Str) -> Text { @text_in(@newest(), address) }
 
