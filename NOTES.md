@@ -9,7 +9,8 @@ None.
 3. A rollback never removes a page that a live page, style sheet or picture still links to, on any server.
 4. An old address keeps its page until the new pages are all live, unless that would break rule 2, and its redirect then leads to a page.
 5. What the report calls live is live on every server, and it names the failure behind all that isn't.
-6. These hold even if a run is killed, a reply is lost, or two people run it at once.
+6. A rollback exits with 0 only if the origin knows the release, and all of it is undone.
+7. These hold even if a run is killed, a reply is lost, or two people run it at once.
 
 ## Other rules
 - There's one origin, which takes drafts and changes. Each delivery server copies each change whole and in order, some time later. README.md has the API.
@@ -36,6 +37,7 @@ None.
 - A release can't lower the revision of another's page, even one that it has already replaced, nor publish or roll back an address where a later release has replaced it. Roll the later one back first. Until then, a rollback keeps whatever the replaced page links to or is paired with, so that the page can come back.
 - Publishing a changed release under the same name replaces its pages, and one rollback undoes all that was published under that name. Dropping a page from release.json doesn't remove it.
 - A rollback begins with an empty change, which makes the origin refuse any change that a killed run left on its way. It removes nothing until every server has caught up with that.
+- The origin knows a release while some address has an edition from it, or was last changed by it. So a rollback can be repeated until other releases have changed all its addresses. For an unknown name, it still makes its empty change, and then exits with 2.
 - A rollback waits for every server, as a publish does. One that's down holds it up until it's back or is left out of `--server`.
 - A rollback removes a page that only another release's replaced page links to. That replaced page then can't be restored until the removed one is published again.
 - A rollback follows rules 1 and 2 too, so it doesn't restore a page whose links are no longer live.

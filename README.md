@@ -31,7 +31,7 @@ Held back:
 ```
 A group under "Sent, but not confirmed" may be on some servers. The tool keeps no state of its own, so after any failure, or Ctrl-C, run the same command again. `publish --help` lists the options for waits and concurrency.
 
-The exit code is 0 if every group is done, 1 if some aren't (for `plan`, if a page has a defect), 2 if the work couldn't begin, and 3 if the report couldn't be written.
+The exit code is 0 if every group is done, 1 if some aren't (for `plan`, if a page has a defect), 2 if the work couldn't begin, and 3 if the report couldn't be written. Rolling back a release that the origin has no record of exits with 2.
 
 ## A release
 A release is a folder of files with a release.json, such as [the demo's](demo/grant/release.json).

@@ -116,6 +116,12 @@ fn roll_back(name: Str, target: Target) -> Ending {
 
   (service, watcher) = connect(target)
   index = fenced_index(service)
+  if index.rollback_of(name).is_empty() {
+    fail CannotBegin {
+      message: "the origin has no record of release {name}, so nothing was rolled back",
+    }
+  }
+
   groups = plan.for_rollback(index, name)
   work = Rollout { origin: service, watch: watcher, release: Release { name }, groups }
   ending_of("Rolled back", work.groups, work.run(index, target.jobs))
