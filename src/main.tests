@@ -587,6 +587,31 @@ test "a rollback that a server never showed isn't called done the next time eith
   })
 }
 
+test "a rollback isn't done while a server has its page, at an address that's since been reused" {
+  with_tool(() => {
+    write_release("r", [Draft { address: "/a", links: ["/b"] }, Draft { address: "/b" }])
+    write_release("later", [Draft { address: "/b" }])
+    expect_done("publish r")
+    Peers.stuck_at = Peers.version() + 2  // It gets the empty change, and the removal of /a.
+    for command in ["rollback r", "publish later"] { expect tool(command).exit_code == 1 }
+
+    expect Peers.text_on("three", "/b") == "1 from r/1.html "
+    expect tool("rollback r") == CommandResult {
+      exit_code: 1,
+      stdout: """
+        Rolled back: 0 of 1 group
+        Sent, but not confirmed:
+          /a
+            old pages may still be live on {peer_address("three")}: it's at version 4, and needs 6
+
+        """,
+    }
+
+    Peers.stuck_at = 6
+    expect_done("rollback r")
+  })
+}
+
 test "an original and its translation go back together, and a later release's pages stay" {
   with_tool(() => {
     for revision in 1..=3 {
@@ -1118,6 +1143,35 @@ test "a page that another run has removed isn't called live, though no change wa
     expect process.stdout().starts_with(
       "Live: 0 of 2 groups\nSent, but not confirmed:\n  /a\n    another run changed it meanwhile\n"
     )
+  })
+}
+
+test "a rollback isn't done if another run has published more of the release meanwhile" {
+  with_tool(() => {
+    write_release("r", [Draft { address: "/a" }, Draft { address: "/slow" }])
+    Peers.withheld_text = "r/1.html"
+    publishing = start_command(with_target("publish r", 50s))
+    wait(3s)
+    Peers.stuck_at = Peers.version() + 1  // It gets the empty change that begins a rollback.
+    rolling_back = start_command(with_target("rollback r", 50s))
+    wait(3s)
+    Peers.withheld_text = none
+    wait(5s)
+    Peers.stuck_at = none
+
+    expect publishing.wait_for_exit(1m) == 1 and Peers.text_at("/slow") != ""
+    expect rolling_back.wait_for_exit(1m) == 1
+    expect rolling_back.stdout() == """
+      Rolled back: 1 of 2 groups
+        /a
+      Held back:
+        /slow
+          another run changed it meanwhile
+
+      """
+
+    expect_done("rollback r")
+    expect site_texts().is_empty()
   })
 }
 
