@@ -114,6 +114,11 @@ fn roll_back(name: Str, target: Target) -> Ending {
     any fenced_index(_) returned index { index.has_record_of(name) }
   }
 
+  // It's complete only if the run's latest index has nothing from the release, at any address.
+  claim if succeeds and result.is_complete {
+    any board.State.rechecked(state, _, _, _) returned _ { state.has_nothing_from(name) }
+  }
+
   (service, watcher) = connect(target)
   index = fenced_index(service)
   if index.rollback_of(name).is_empty() {

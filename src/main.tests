@@ -1258,6 +1258,26 @@ test "just the pages that don't lead to a failure go live, and a rollback undoes
   })
 }
 
+test "wherever a server stalls, a rollback is done only if no reader can get the release" {
+  with_tool(() => {
+    drafts = [
+      Draft { address: "/a", links: ["/b"] },
+      Draft { address: "/b", links: ["/c"] },
+      Draft { address: "/c" },
+    ]
+    reused = drafts.filter(_ => each(true, false))
+    write_release("r", drafts)
+    write_release("later", reused.map(draft => Draft { address: draft.address }))
+    expect_done("publish r")
+
+    Peers.stuck_at = Peers.version() + each(0..=4)
+    for command in ["rollback r", "publish later"] { _ = run_command(with_target(command, 1s)) }
+    run = run_command(with_target("rollback r", 1s))
+    expect run.exit_code != 0
+      or drafts.all(draft => not Peers.text_on("three", draft.address).contains("from r/"))
+  })
+}
+
 // ## Generated histories
 
 // The rare things that a history may come to.

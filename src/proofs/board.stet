@@ -18,3 +18,9 @@ spec fn is_on_every_server(known: Knowledge, release: Release, address: Address)
 
   is_in_index and every view in known.views { view.served.get(address) == record.since }
 }
+
+pub spec fn State.has_nothing_from(self, release: Str) -> Bool {
+  every _, record in @known.site.records {
+    every edition in record.editions { edition.release != release }
+  }
+}
