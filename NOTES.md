@@ -39,6 +39,7 @@ None.
 - A rollback begins with an empty change, which makes the origin refuse any change that a killed run left on its way. It removes nothing until every server has caught up with that.
 - The origin knows a release while some address has an edition from it, or was last changed by it. So a rollback can be repeated until other releases have changed all its addresses. For an unknown name, it still makes its empty change, and then exits with 2.
 - A rollback waits for every server, as a publish does. One that's down holds it up until it's back or is left out of `--server`.
+- A rollback isn't done until every server has all that was on the site when it began. If another run publishes more of the release meanwhile, those addresses are reported as held back.
 - A rollback removes a page that only another release's replaced page links to. That replaced page then can't be restored until the removed one is published again.
 - A rollback follows rules 1 and 2 too, so it doesn't restore a page whose links are no longer live.
 - Once the origin's index can't be read again, the run sends no more changes.

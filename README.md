@@ -81,10 +81,11 @@ So the origin's index stays free of broken links, mismatched revisions and dead 
 |-|-|
 | Each page has the revision, the listed links and all the required translations that release.json gives it, and is paired with its own file's name. A missing or mismatched translation is a defect. | Reading release.json, refusing an address that's listed twice, copying its redirects, making each draft from the named file, and finding the links in HTML, CSS and SVG. |
 | A group is sent only if it has no defect, every server has shown an intact copy of each of its drafts (for a rollback, those that lay beneath when it began), and the groups that the plan puts before it are done. | The plan: which pages form a group, and what each waits for. Passing each group's outcome between tasks. |
-| What's sent is the whole group, as the release has it, with other releases' editions kept beneath. A page that's published stays tied to any partner that the release doesn't list. It doesn't go below the revision of another's page directly beneath it, or touch an address where a later release has replaced it. | Which addresses a rollback covers, and the JSON that's sent. |
+| What's sent is the whole group, as the release has it, with other releases' editions kept beneath. A page that's published stays tied to any partner that the release doesn't list. It doesn't go below the revision of another's page directly beneath it, or touch an address where a later release has replaced it. | That a rollback covers no other addresses than the release's, and the JSON that's sent. |
 | A server is noted as serving something only after it has answered with those bytes, that redirect or a missing page, at a late enough version. | The URL that it's asked for, and keeping the run's copy of the index up to date. |
 | A group that goes last is sent only if all the release's pages are in the index that it's checked against, and were noted as served by every server. | Which redirects go last, and the exception in NOTES.md. |
 | A group ends as done only if the run's latest index has what the release wants there, and every server was noted as serving that. | Reading the index again before the report, the report's text, the failure that it names, and the exit code. |
+| A rollback counts as complete only if the origin's index named the release, and the run's latest index has no edition from it at any address. | The wait for servers to catch up at addresses that other releases have reused. |
 
 **Only tested:** that a sound release gets published or rolled back in the end, and that the next run finishes one that was cut short. The tests run the whole command against lagging stand-ins, which check the spec's three rules at every change, from the pages' own text. They have lost and late replies, kills, missing or damaged drafts, pages that one server lacks, and up to three runs at once. Generated histories are compared with a plain model, and have redirects, moved translations in three languages, corrections in just one, changed releases and rollbacks in any order.
 

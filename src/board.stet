@@ -19,6 +19,7 @@ pub shared port Board = State {
   note_outage,
   record,
   has_served,
+  have_all_reached,
   saw_served,
   saw_version,
   is_done,
@@ -149,6 +150,8 @@ fn State.has_served(self, server: Size, address: Str) -> Bool {
   @known.views[server].served.get(address) == (@known.site.records.get(address)?.since else 0)
 }
 
+fn State.have_all_reached(self, version: Int) -> Bool { @known.have_all_reached(version) }
+
 fn State.saw_served(edit self, server: Size, address: Str, since: Int) {
   claim before Knowledge.saw_served(_, noted_on, noted, noted_since) {
     noted_on == server and noted == address and noted_since == since
@@ -178,18 +181,24 @@ fn State.finish(edit self, group: Size, take ending: Outcome) {
 
 fn State.outcome(self, group: Size) -> Outcome? { @outcomes.get(group) }
 
+// Each group's outcome, and the latest index that the run has.
+pub data Conclusion { outcomes: List<Outcome>, site: Site }
+
 // Another run may turn out to have changed a group after it finished.
-fn State.rechecked(self, release: Release, groups: [Group], endings: [Outcome]) -> List<Outcome> {
-  claim result.size == groups.size and every at, group in groups {
-    (result[at] is :done)
+fn State.rechecked(self, release: Release, groups: [Group], endings: [Outcome]) -> Conclusion {
+  claim identical(result.site, @known.site) and result.shows_undone(release, groups)
+  claim result.outcomes.size == groups.size and every at, group in groups {
+    (result.outcomes[at] is :done)
       == (endings.get(at) is some(:done)
         and every address in group.addresses { is_on_every_server(@known, release, address) })
   }
 
-  List.filled_by(groups.size, at => {
+  outcomes = List.filled_by(groups.size, at => {
     is_undone = endings[at] is :done and not @is_done(release, groups[at].addresses)
-    if is_undone { :unconfirmed(:changed_meanwhile) } else { copy endings[at] }
+    if is_undone { Outcome.unconfirmed(:changed_meanwhile) } else { copy endings[at] }
   })
+
+  Conclusion { outcomes, site: @known.site }
 }
 
 // Returns none if the task is canceled first.

@@ -19,7 +19,7 @@ import ./release { Release }
 import ./report
 import ./rollout { Rollout }
 import ./rules
-import ./site { Site }
+import ./site { Address, Site }
 import ./watch { Watch }
 
 // A change is sent only for a group that has come through `advance`, or to begin a rollback.
@@ -105,7 +105,7 @@ fn publish(take wanted: Release, target: Target) -> Ending {
   index = read_index(service)
   groups = plan.with_redirects_last(index, wanted.change_to(index))
   work = Rollout { origin: service, watch: watcher, release: wanted, groups }
-  ending_of("Live", work.groups, work.run(index, target.jobs))
+  ending_of("Live", work.groups, work.run(index, target.jobs).outcomes)
 }
 
 fn roll_back(name: Str, target: Target) -> Ending {
@@ -116,7 +116,9 @@ fn roll_back(name: Str, target: Target) -> Ending {
 
   // It's complete only if the run's latest index has nothing from the release, at any address.
   claim if succeeds and result.is_complete {
-    any board.State.rechecked(state, _, _, _) returned _ { state.has_nothing_from(name) }
+    any board.State.rechecked(_, _, _, _) returned latest {
+      every address: Address { latest.site.is_free_of(name, address) }
+    }
   }
 
   (service, watcher) = connect(target)
@@ -127,9 +129,34 @@ fn roll_back(name: Str, target: Target) -> Ending {
     }
   }
 
+  // The index forgets an earlier rollback of an address once another release changes it. So a
+  // server that lacks any record may still have one of this release's pages there.
+  min_version = index.records.map((_, record) => record.since).max() else panic("it has a record")
   groups = plan.for_rollback(index, name)
-  work = Rollout { origin: service, watch: watcher, release: Release { name }, groups }
-  ending_of("Rolled back", work.groups, work.run(index, target.jobs))
+  work = Rollout { origin: service, watch: watcher, release: Release { name }, groups, min_version }
+  rollback_ending(name, work.groups, work.run(index, target.jobs))
+}
+
+// A publish that's still running may have put up more of the release since the groups were planned.
+fn rollback_ending(name: Str, groups: [Group], conclusion: board.Conclusion) -> Ending {
+  claim if result.is_complete {
+    every ending in conclusion.outcomes { ending is :done }
+  }
+
+  claim if result.is_complete {
+    every address: Address {
+      conclusion.site.is_free_of(name, address)
+        or any group in groups { group.addresses.has(address) }
+    }
+  }
+
+  planned = Set.of(groups.flat_map(group => group.addresses))
+  missed = conclusion.site.rollback_of(name).keys().filter(address => not planned.has(address))
+  ending_of(
+    "Rolled back",
+    groups + missed.map(address => Group { addresses: [address] }),
+    conclusion.outcomes + missed.map(_ => Outcome.held(:changed_meanwhile)),
+  )
 }
 
 // A publish that was killed may have a change still on its way. Moving the site to its next version

@@ -1,7 +1,7 @@
 // Takes every group as far as it can go, with a task for each.
 import semaphore
 import tasks
-import ./board { Board }
+import ./board { Board, Conclusion }
 import ./origin { Origin }
 import ./outcome { Cause, Failure, Outcome }
 import ./plan { Group }
@@ -15,14 +15,20 @@ import ./watch { Jobs, Watch }
 shared port Turn = semaphore.Semaphore
 
 // An address that's in a group but not in `release.contents` is rolled back.
-pub data Rollout { origin: Origin, watch: Watch, release: Release, groups: List<Group> }
+pub data Rollout {
+  origin: Origin,
+  watch: Watch,
+  release: Release,
+  groups: List<Group>,
+  min_version: Int = 0,  // no group is done until every server has reached this
+}
 
-// Returns each group's outcome. `site` is the origin's index, and `jobs` limits the uploads and
-// checks that are under way at once.
-pub fn Rollout.run(self, site: Site, jobs: Size) -> List<Outcome> {
+// `site` is the origin's index, and `jobs` limits the uploads and checks that are made at once.
+pub fn Rollout.run(self, site: Site, jobs: Size) -> Conclusion {
   claim before board.State.new(_, server_count) { server_count == @watch.servers.size }
-  claim any board.State.rechecked(_, release, groups, _) returned outcomes {
-    identical(release, @release) and groups == @groups and result == outcomes
+  claim result.shows_undone(@release, @groups)
+  claim any board.State.rechecked(_, release, groups, _) returned conclusion {
+    identical(release, @release) and groups == @groups and identical(result, conclusion)
   }
 
   with Board = board.State(site, @watch.servers.size),
@@ -65,7 +71,13 @@ fn Rollout.advance(self, site: Site, group: Group) -> Outcome {
     }
   }
 
-  @confirm(group.addresses) catch failure { return :unconfirmed(failure) }
+  {
+    @confirm(group.addresses)
+    if not Board.have_all_reached(@min_version) { @watch.for_version(@min_version) }
+  } catch failure {
+    return :unconfirmed(failure)
+  }
+
   if Board.is_done(@release, group.addresses) { :done } else { :unconfirmed(:changed_meanwhile) }
 }
 

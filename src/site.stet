@@ -98,8 +98,15 @@ pub spec fn Site.has_record_of(self, release: Str) -> Bool {
   }
 }
 
+pub spec fn Site.is_free_of(self, release: Str, address: Str) -> Bool {
+  record = @records.get(address) else return true
+  every edition in record.editions { edition.release != release }
+}
+
 // Undoes a release. It also covers what an earlier rollback undid, which may not be confirmed yet.
 pub fn Site.rollback_of(self, release: Str) -> Change {
+  claim every address: Address { result.has(address) or @is_free_of(release, address) }
+
   addresses = @records.keys().sorted().filter(address => {
     record = @records[address]
     record.changed_by == release or record.editions.any(edition => edition.release == release)

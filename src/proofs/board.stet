@@ -19,8 +19,13 @@ spec fn is_on_every_server(known: Knowledge, release: Release, address: Address)
   is_in_index and every view in known.views { view.served.get(address) == record.since }
 }
 
-pub spec fn State.has_nothing_from(self, release: Str) -> Bool {
-  every _, record in @known.site.records {
-    every edition in record.editions { edition.release != release }
+// Each address that a finished group was to roll back has no edition from the release.
+pub spec fn Conclusion.shows_undone(self, release: Release, groups: [Group]) -> Bool {
+  @outcomes.size == groups.size and every at, group in groups {
+    every address in group.addresses {
+      if @outcomes[at] is :done and not release.contents.has(address) {
+        @site.is_free_of(release.name, address)
+      }
+    }
   }
 }
