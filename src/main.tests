@@ -144,6 +144,27 @@ test "nothing begins without a sound manifest" {
   })
 }
 
+// Expects the command to have been refused for a circle of redirects through these addresses.
+fn expect_circle(run: CommandResult, circle: [Text]) {
+  expect run == CommandResult { exit_code: 2, stderr: run.stderr }
+  expect circle.any(address => {
+    run.stderr == "publisher: release.json: the redirect from {address} goes round in a circle\n"
+  })
+}
+
+test "a circle of redirects is a mistake in the manifest" {
+  with_tool(() => {
+    run = plan_of(
+      `"pages":[{"address":"/new","file":"new.html","revision":1}],"redirects":[`
+        + `{"from":"/old","to":"/new"},`
+        + `{"from":"/a","to":"/b"},{"from":"/b","to":"/c"},{"from":"/c","to":"/a"}]`,
+      [("new.html", "New")],
+    )
+    expect_circle(run, ["/a", "/b", "/c"])
+    expect_circle(plan_of(`"pages":[],"redirects":[{"from":"/a","to":"/a"}]`), ["/a"])
+  })
+}
+
 // ## Publishing
 
 const grant_is_live = """
@@ -454,6 +475,18 @@ test "a page that's unrelated to a redirect still holds it back" {
   })
 }
 
+test "no part of a circle of redirects is published" {
+  with_tool(() => {
+    write_release("base", [Draft { address: "/a" }, Draft { address: "/b" }])
+    expect_done("publish base")
+
+    (version, since) = (Peers.version(), checkpoint())
+    write_release("r", [], [("/a", "/b"), ("/b", "/a")])
+    expect_circle(tool("publish r"), ["/a", "/b"])
+    expect Peers.version() == version and since.outgoing_calls("").is_empty()
+  })
+}
+
 test "a server that's down, or an origin that refuses, is named" {
   with_tool(() => {
     set_peer("two", :down)
@@ -662,6 +695,18 @@ test "a rollback that's tried too soon doesn't keep the later release from being
 
         """,
     }
+  })
+}
+
+test "a circle of redirects that's half live can be rolled back from its folder" {
+  with_tool(() => {
+    write_release("base", [Draft { address: "/a" }, Draft { address: "/b" }])
+    write_release("r", [], [("/a", "/b")])
+    for name in ["base", "r"] { expect_done("publish {name}") }
+
+    write_release("r", [], [("/a", "/b"), ("/b", "/a")])
+    expect_done("rollback r")
+    expect Peers.text_at("/a") == "1 from base/0.html "
   })
 }
 
