@@ -1303,6 +1303,26 @@ test "just the pages that don't lead to a failure go live, and a rollback undoes
   })
 }
 
+test "a release is refused whole just if its own redirects make a circle" (targets: [Node?; 5]) {
+  with_tool(() => {
+    var drafts = List<Draft>(), redirects = List<(Str, Str)>()
+    addresses = ["/0", "/1", "/2", "/3", "/4"]
+    for at, target in targets {
+      match target {
+        some(node) => redirects.push((addresses[at], addresses[node]))
+        none => drafts.push(Draft { address: addresses[at] })
+      }
+    }
+
+    circle = model.in_circles(releases.written_release("r", drafts, redirects))
+    for run in [run_command("plan r"), tool("publish r")] {
+      if circle.is_empty() { expect run.exit_code == 0 } else { expect_circle(run, circle) }
+    }
+
+    expect circle.is_empty() or (Peers.version() == 0 and Peers.drafts.is_empty())
+  })
+}
+
 test "wherever a server stalls, a rollback is done only if no reader can get the release" {
   with_tool(() => {
     drafts = [
@@ -1331,6 +1351,7 @@ type Situation =
   | redirect_was_kept_back
   | redirect_went_early
   | unsound_release
+  | circle_of_redirects
   | rollback_under_later_release
   | rollback_restored_a_page
 
@@ -1339,15 +1360,22 @@ data History { site: Model = Model(), met: Set<Situation> = Set() }
 // Runs a command, which has to finish just if the model allows all of it and nothing is withheld.
 // The site has to change at just the addresses that the report calls finished.
 fn History.run(edit self, command: Str, name: Str, addresses: [Text], wanted: Texts) {
-  is_allowed = @site.allows(name, addresses, wanted)
-  if command == "publish" and not is_allowed { @met.add(:unsound_release) }
-
-  is_known = Peers.mentions(name, Peers.version())
+  (version, circle) = (Peers.version(), model.in_circles(wanted))
   run = tool("{command} {name}")
-  if command == "rollback" and not is_known {
+  if not circle.is_empty() {
+    expect_circle(run, circle)
+    expect Peers.version() == version
+    @met.add(:circle_of_redirects)
+    return
+  }
+
+  if command == "rollback" and not Peers.mentions(name, version) {
     expect run == no_record_of(name) and addresses.is_empty() and site_texts() == @site.texts()
     return
   }
+
+  is_allowed = @site.allows(name, addresses, wanted)
+  if command == "publish" and not is_allowed { @met.add(:unsound_release) }
 
   exit_code: u8 = if is_allowed and Peers.withheld_text is none { 0 } else { 1 }
   expect run == CommandResult { exit_code, stdout: run.stdout }
@@ -1489,7 +1517,7 @@ test "the rules hold when any three commands run at once" (seed: u64) {
     tasks.each_index(commands.size, number => {
       (verb, at, delay) = commands[number]
       wait(delay)
-      first = Peers.version()
+      (first, circle) = (Peers.version(), model.in_circles(releases[at]))
       run = tool("{verb} r{at}")
 
       // Another run may change whether the origin knows the release.
@@ -1497,6 +1525,8 @@ test "the rules hold when any three commands run at once" (seed: u64) {
         List.filled_by(Peers.version() + 1 - first, later => Peers.mentions("r{at}", first + later))
       if verb == "rollback" and run == no_record_of("r{at}") {
         expect is_known.has(false)
+      } else if verb == "publish" and not circle.is_empty() {
+        expect_circle(run, circle)
       } else {
         expect run.exit_code <= 1 and run.stderr == "" and (verb == "publish" or is_known.has(true))
       }

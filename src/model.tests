@@ -86,6 +86,19 @@ fn ends_at_page(start: Str, site: Texts) -> Bool {
   false
 }
 
+// The addresses from which these redirects alone lead back to where they began.
+pub fn in_circles(texts: Texts) -> List<Text> {
+  texts.keys().filter(start => {
+    var at = copy start
+    for _ in 0..texts.size {
+      at = texts.get(at)?.strip_prefix("-> ") else return false
+      if at == start { return true }
+    }
+
+    false
+  })
+}
+
 pub fn is_page(text: Str) -> Bool { revision_in(text) is not none }
 
 // Whether a page that's being retired can't be kept for last, because the release gives another
