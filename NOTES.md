@@ -23,6 +23,7 @@ None.
 - If the revision changes, and only some of an original and its translations move, their redirects go up with their group and not last, to keep the revisions together.
 - A redirect that leads to another which the release replaces waits for that one, so the two never make a circle on the way.
 - A missing file, an unresolvable link, or a missing or mismatched translation holds back that page's group and whatever waits for it. A mistake in release.json, such as an unknown field or an address that's listed twice, stops the whole run.
+- A circle among a release's own redirects, of any length, is such a mistake for `plan` and `publish`, but doesn't stop a rollback. A circle that runs through another release's redirect only holds back the redirect that would close it.
 - A run reads the index again just before it reports. If it's interrupted or the origin is down by then, it reports what it last saw on every server.
 - A group that another run turns out to have changed is reported as not confirmed. If it has pages, the release's last redirects are held back too.
 - The report gives one failure for each group. Mending it may uncover another.

@@ -42,7 +42,7 @@ A release is a folder of files with a release.json, such as [the demo's](demo/gr
 | `hosts` | The site's host names. A link to any other host isn't checked. List a name that isn't ASCII in its `xn--` form too. |
 | `required_languages` | Every page needs a translation into each of these, at its own revision. |
 | `pages` | Each has an `address`, a `file` and a `revision`. It may have `translations`, by language, with those three fields, and its own `required_languages`. |
-| `redirects` | Each retires the address `from`, in favor of `to`. |
+| `redirects` | Each retires the address `from`, in favor of `to`. They can't go round in a circle. |
 
 Links are read from three kinds of file, which have to be UTF-8:
 - **HTML:** anchors, forms, pictures, scripts, style sheets, frames and refreshes.

@@ -70,6 +70,10 @@ fn open_release(path: Path) -> (io.Folder, Manifest) {
 
 fn read_release(path: Path) -> Release {
   (folder, listed) = open_release(path)
+  if listed.redirect_in_circle() is some(from) {
+    fail CannotBegin { message: "release.json: the redirect from {from} goes round in a circle" }
+  }
+
   release.assemble(listed, file => folder.read(file))
 }
 

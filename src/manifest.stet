@@ -1,4 +1,5 @@
 // release.json, in which an editor lists a release's pages, translations and retired addresses.
+import graph
 import json { Json }
 import ./links
 
@@ -41,6 +42,15 @@ pub fn parse(source: [u8]) -> Manifest {
   }
 
   manifest
+}
+
+// Returns an address from which the manifest's own redirects lead back to it. `parse` lets those
+// through, since a release that's partly live has to be rolled back even if it has one.
+pub fn Manifest.redirect_in_circle(self) -> Text? {
+  steps = @redirects.map(retirement => (copy retirement.from, copy retirement.to))
+  retired = steps.map(step => copy step.0)
+  :cycle(circle) = graph.dependency_order(retired, steps) else return none
+  circle[0]
 }
 
 fn Manifest.addresses(self) -> List<Text> {
