@@ -51,7 +51,7 @@ Links are read from three kinds of file, which have to be UTF-8:
 
 For any others, give the page or translation a list of `links`. That goes for links in a PDF or a script, a plain string in CSS's `image-set()`, a `url()` in another attribute such as SVG's `fill`, an `<?xml-stylesheet?>`, an SVG animation that sets an `href`, and a link to a shortened IP address such as 127.1.
 
-A page's links are recorded when it's published. One that went live without those of its CSS or SVG gains them when it's published again, and until then a rollback doesn't protect what they lead to.
+A page's links are recorded when it's published. One that went live without those of its CSS or SVG gains them when it's published again, and until then a rollback neither protects what they lead to nor checks them before it restores that page.
 
 ## The servers
 The **origin** takes a bearer token. [src/site.stet](src/site.stet) defines its records.
@@ -79,7 +79,7 @@ So the origin's index stays free of broken links, mismatched revisions and dead 
 
 | Also proved | Where the proof stops, and tests take over |
 |-|-|
-| Each page has the revision, the listed links and all the required translations that release.json gives it, and is paired with its own file's name. A missing or mismatched translation is a defect. | Reading release.json, refusing an address that's listed twice, copying its redirects, making each draft from the named file, and finding the links in HTML, CSS and SVG. |
+| Each page has the revision, the listed links and all the required translations that release.json gives it, and is paired with its own file's name. A missing or mismatched translation is a defect. | Reading release.json, refusing an address that's listed twice or a circle of redirects, copying its redirects, making each draft from the named file, and finding the links in HTML, CSS and SVG. |
 | A group is sent only if it has no defect, every server has shown an intact copy of each of its drafts (for a rollback, those that lay beneath when it began), and the groups that the plan puts before it are done. | The plan: which pages form a group, and what each waits for. Passing each group's outcome between tasks. |
 | What's sent is the whole group, as the release has it, with other releases' editions kept beneath. A page that's published stays tied to any partner that the release doesn't list. It doesn't go below the revision of another's page directly beneath it, or touch an address where a later release has replaced it. | That a rollback covers no other addresses than the release's, and the JSON that's sent. |
 | A server is noted as serving something only after it has answered with those bytes, that redirect or a missing page, at a late enough version. | The URL that it's asked for, and keeping the run's copy of the index up to date. |
@@ -87,6 +87,6 @@ So the origin's index stays free of broken links, mismatched revisions and dead 
 | A group ends as done only if the run's latest index has what the release wants there, and every server was noted as serving that. | Reading the index again before the report, the report's text, the failure that it names, and the exit code. |
 | A rollback counts as complete only if the origin's index named the release, and the run's latest index has no edition from it at any address. | The wait for servers to catch up at addresses that other releases have reused. |
 
-**Only tested:** that a sound release gets published or rolled back in the end, and that the next run finishes one that was cut short. The tests run the whole command against lagging stand-ins, which check the spec's three rules at every change, from the pages' own text. They have lost and late replies, kills, missing or damaged drafts, pages that one server lacks, and up to three runs at once. Generated histories are compared with a plain model, and have redirects, moved translations in three languages, corrections in just one, changed releases and rollbacks in any order.
+**Only tested:** that a sound release gets published or rolled back in the end, and that the next run finishes one that was cut short. The tests run the whole command against lagging stand-ins, which check the spec's three rules at every change, from the pages' own text. They have lost and late replies, kills, missing or damaged drafts, pages that one server lacks, stalled servers, and up to three runs at once. Generated histories are compared with a plain model, and have redirects, moved translations in three languages, corrections in just one, changed releases and rollbacks in any order.
 
 test/publish.py runs the built program over real sockets. With 10,000 pages and three local servers, it published in 22 s and 400 MB. A release's files are all held in memory.
