@@ -730,6 +730,15 @@ test "a rollback that finds nothing is an error, but one that's repeated isn't" 
   })
 }
 
+test "the origin has no record of a release that was all held back" {
+  with_tool(() => {
+    write_release("r", [Draft { address: "/a", links: ["/b"] }, Draft { address: "/b" }])
+    Peers.withheld_text = "r/1.html"
+    expect tool("publish r").exit_code == 1
+    expect tool("rollback r") == no_record_of("r")
+  })
+}
+
 test "a change that arrives after the rollback isn't made" {
   with_tool(() => {
     write_release("r", [Draft { address: "/a" }])
@@ -1298,7 +1307,12 @@ test "just the pages that don't lead to a failure go live, and a rollback undoes
       expect finished_in(run.stdout).has("/{node}") == not is_held[node]
     }
 
-    expect_done("rollback new")
+    if is_held.has(false) {
+      expect_done("rollback new")
+    } else {
+      expect tool("rollback new") == no_record_of("new")
+    }
+
     expect site_texts() == before
   })
 }
