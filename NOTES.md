@@ -11,6 +11,9 @@ None.
 5. What the report calls live is live on every server, and it names the failure behind all that isn't.
 6. A rollback exits with 0 only if the origin knows the release, and all of it is undone.
 7. These hold even if a run is killed, a reply is lost, or two people run it at once.
+8. A rehearsal changes nothing.
+9. If the site and the folder stay unchanged and the servers work, the real run does exactly what the rehearsal said.
+10. A rehearsal lists every problem, and holds something back only if it lists one.
 
 ## Other rules
 - There's one origin, which takes drafts and changes. Each delivery server copies each change whole and in order, some time later. README.md has the API.
@@ -23,10 +26,11 @@ None.
 - If the revision changes, and only some of an original and its translations move, their redirects go up with their group and not last, to keep the revisions together.
 - A redirect that leads to another which the release replaces waits for that one, so the two never make a circle on the way.
 - A missing file, an unresolvable link, or a missing or mismatched translation holds back that page's group and whatever waits for it. A mistake in release.json, such as an unknown field or an address that's listed twice, stops the whole run.
-- A circle among a release's own redirects, of any length, is such a mistake for `plan` and `publish`, but doesn't stop a rollback. A circle that runs through another release's redirect only holds back the redirect that would close it.
+- A circle among a release's own redirects, of any length, is such a mistake for `plan` and `publish`, but doesn't stop a rollback.
+- If a run's redirects would make a circle with live ones, or a rollback's with each other, every one on the circle that isn't live yet is held back. One that only leads into the circle isn't, nor is one that readers already get, from whichever release.
 - A run reads the index again just before it reports. If it's interrupted or the origin is down by then, it reports what it last saw on every server.
 - A group that another run turns out to have changed is reported as not confirmed. If it has pages, the release's last redirects are held back too.
-- The report gives one failure for each group. Mending it may uncover another.
+- A real run's report gives one failure for each group, and `plan` one defect for each page. Mending it may uncover another.
 - A translation that isn't required is an ordinary page, with any revision.
 - A required translation stays tied to its original in later releases, so they're revised or retired together, unless a release lists both and no longer requires that language. Correcting one of them alone keeps the tie. So a release that retires a moved translation's old address has to list the original too.
 - An address is written without escapes, and /a and /a/ are different. A link's query and fragment are ignored. Nothing can be published under /_drafts/.
@@ -45,3 +49,8 @@ None.
 - A rollback follows rules 1 and 2 too, so it doesn't restore a page whose links are no longer live.
 - Once the origin's index can't be read again, the run sends no more changes.
 - `plan` takes the site to be empty, so pages that are already live can make the real groups differ.
+- A rehearsal's problems are judged as if the whole release went up at once, or were undone at once except where a later release has replaced it. Waiting for something that's held isn't a problem.
+- A rehearsal says `replace` or `retire`, and not `keep`, where another release has put the very same thing, since the run adds its own edition.
+- A rehearsal lists each of the run's redirects on a way that ends at nothing. A page's link to such a redirect is listed under the redirect's address, as the real run does.
+- A rehearsal judges a page's other links as if a `<base>` that can't be resolved weren't there. For a file that can't be read, or isn't UTF-8, it judges just the links that release.json lists.
+- With `--strict`, a run that has any problem prints its rehearsal and exits with 1. It sends no draft or change, except a rollback's opening empty one.
