@@ -87,6 +87,9 @@ fn State.decide(self, release: Release, group: Group) -> Decision {
     }
   }
 
+  // It has none of the redirects that the plan found would close a circle.
+  claim if result is :approved(_) { group.circular.is_empty() }
+
   // A group that goes last is approved only while every page of the release is live.
   claim if result is :approved(approved) and group.is_last {
     approved.after == @known.site.version and every address, content in release.contents {
@@ -112,7 +115,9 @@ fn State.decide(self, release: Release, group: Group) -> Decision {
 
   if group.is_last and @undone_page(release) is some(page) { return :refused(:page_undone(page)) }
 
-  :approved(rules.approve(@known, change) catch objection { return :refused(objection) })
+  approved = rules.approve(@known, change) catch objection { return :refused(objection) }
+  if group.circular.first() is some(from) { return :refused(:endless_redirect(from)) }
+  :approved(approved)
 }
 
 fn State.undone_page(self, release: Release) -> Address? {

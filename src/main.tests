@@ -487,6 +487,35 @@ test "no part of a circle of redirects is published" {
   })
 }
 
+// Publishes pages at /a, /b and /c, and writes a release that would make a circle with the live
+// redirects from /x and /y.
+fn prepare_circle() {
+  pages = [Draft { address: "/a" }, Draft { address: "/b" }, Draft { address: "/c" }]
+  write_release("base", pages, [("/x", "/b"), ("/y", "/a")])
+  expect_done("publish base")
+  write_release("tidy", [Draft { address: "/d" }], [("/a", "/x"), ("/b", "/y"), ("/c", "/d")])
+}
+
+test "every redirect that would close a circle through live ones is held back" {
+  with_tool(() => {
+    prepare_circle()
+    expect simulate(only: [], () => tool("publish tidy")) == CommandResult {
+      exit_code: 1,
+      stdout: """
+        Live: 2 of 4 groups
+          /d
+          /c
+        Held back:
+          /a
+            the redirect from /a would go round in a circle
+          /b
+            the redirect from /b would go round in a circle
+
+        """,
+    }
+  })
+}
+
 test "a server that's down, or an origin that refuses, is named" {
   with_tool(() => {
     set_peer("two", :down)
@@ -707,6 +736,32 @@ test "a circle of redirects that's half live can be rolled back from its folder"
     write_release("r", [], [("/a", "/b"), ("/b", "/a")])
     expect_done("rollback r")
     expect Peers.text_at("/a") == "1 from base/0.html "
+  })
+}
+
+test "a rollback brings back none of the redirects that would make a circle" {
+  with_tool(() => {
+    write_release(
+      "one",
+      [Draft { address: "/x" }, Draft { address: "/y" }],
+      [("/a", "/x"), ("/b", "/y")],
+    )
+    write_release("r", [Draft { address: "/a" }, Draft { address: "/b" }])
+    write_release("two", [], [("/x", "/b"), ("/y", "/a")])
+    for name in ["one", "r", "two"] { expect_done("publish {name}") }
+
+    expect simulate(only: [], () => tool("rollback r")) == CommandResult {
+      exit_code: 1,
+      stdout: """
+        Rolled back: 0 of 2 groups
+        Held back:
+          /a
+            the redirect from /a would go round in a circle
+          /b
+            the redirect from /b would go round in a circle
+
+        """,
+    }
   })
 }
 

@@ -5,7 +5,8 @@ import ./site { Address, Change, Content, Site }
 pub data Group {
   addresses: List<Address>,
   needs: List<Size> = [],  // the positions of earlier groups, which have to be confirmed first
-  is_last: Bool = false,   // it also waits for every group that isn't last
+  is_last: Bool = false,  // it also waits for every group that isn't last
+  circular: List<Address> = [],  // its redirects that would close a circle, which hold it back
 }
 
 // Redirects go last, apart from any that a page can't go live without.
@@ -13,7 +14,7 @@ pub fn with_redirects_last(site: Site, change: Change) -> List<Group> {
   needs = dependencies(site, change)
   pages = change.keys().filter(address => change[address].content() is not some(:redirect(_)))
   early = graph.reachable(pages, address => needs[address])
-  grouped(needs, address => not early.has(address))
+  grouped(needs, closing_circles(site, change), address => not early.has(address))
 }
 
 // An address that the rollback leaves as it is gets a group of its own. If that's because a later
@@ -32,7 +33,7 @@ pub fn for_rollback(site: Site, release: Str) -> List<Group> {
     for support in withdrawn_from(replaced.content, change) { needs[support].push(address) }
   }
 
-  grouped(needs, _ => false)
+  grouped(needs, closing_circles(site, change), _ => false)
 }
 
 // For each changed address, the others that have to change before it or with it.
@@ -93,8 +94,35 @@ fn route(site: Site, start: Address) -> List<Address> {
   visited.keys()
 }
 
+// The redirects that aren't live yet, and would be on a circle once the whole change was made. The
+// rules alone would refuse just the one that happened to go last.
+fn closing_circles(site: Site, change: Change) -> Set<Address> {
+  new = change.keys().filter(address => {
+    change[address].content() is some(:redirect(_)) and is_altered(site, change, address)
+  })
+
+  met = graph.reachable(new, address => next_hop(site, change, address)).keys()
+  hops = met.flat_map(from => next_hop(site, change, from).map(to => (from, to)))
+  circles = graph.strongly_connected_components(met, hops)
+    .filter(circle => circle.size > 1 or next_hop(site, change, circle[0]) == circle)
+  Set.of(new).intersection(Set.of(circles.flat_map(circle => circle)))
+}
+
+// Whether readers get something else at the address once the change is made.
+fn is_altered(site: Site, change: Change, address: Address) -> Bool {
+  site.content_after(change, address) != site.content(address)
+}
+
+fn next_hop(site: Site, change: Change, from: Address) -> List<Address> {
+  if site.content_after(change, from) is some(:redirect(redirect)) { [redirect.to] } else { [] }
+}
+
 // No address that isn't last may need one that is.
-fn grouped(needs: Map<Address, List<Address>>, is_last: fn(Address) -> Bool) -> List<Group> {
+fn grouped(
+  needs: Map<Address, List<Address>>,
+  circular: Set<Address>,
+  is_last: fn(Address) -> Bool,
+) -> List<Group> {
   var edges = List<(Address, Address)>()
   for address, needed in needs { edges.append(needed.map(other => (address, other))) }
 
@@ -109,7 +137,12 @@ fn grouped(needs: Map<Address, List<Address>>, is_last: fn(Address) -> Bool) -> 
     earlier.retain(other => other != at)
     earlier.sort()
     earlier.dedup()
-    groups.push(Group { addresses: circle.sorted(), needs: earlier, is_last: is_last(circle[0]) })
+    groups.push(Group {
+      addresses: circle.sorted(),
+      needs: earlier,
+      is_last: is_last(circle[0]),
+      circular: circle.filter(address => circular.has(address)).sorted(),
+    })
   }
 
   groups

@@ -49,6 +49,20 @@ test "a redirect waits for an old one that would lead back to it" {
     == ["/c", "/b <0 last", "/a <1 last"]
 }
 
+fn circular(site: Site, contents: [(Str, Content?)]) -> List<Address> {
+  with_redirects_last(site, change_of(site, contents)).flat_map(group => group.circular).sorted()
+}
+
+test "just the redirects that are on a circle, and aren't live yet, would close it" {
+  site = site_of([("/a", page()), ("/b", page()), ("/x", redirect("/b")), ("/y", redirect("/a"))])
+  a = ("/a"[..], redirect("/x"))
+  b = ("/b"[..], redirect("/y"))
+  expect circular(site, [a]).is_empty()
+  expect circular(site, [a, b, ("/x", page())]).is_empty()
+  expect circular(site, [a, b, ("/x", redirect("/b")), ("/in", redirect("/a"))]) == ["/a", "/b"]
+  expect circular(site, [("/a", redirect("/a"))]) == ["/a"]
+}
+
 fn bilingual() -> Site {
   site_of([("/en", page(partners: ["/cy"])), ("/cy", page(partners: ["/en"]))])
 }

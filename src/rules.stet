@@ -94,17 +94,13 @@ pub fn overwrites_newer(
   if revision < covered { :older_revision(address, revision, covered) } else { none }
 }
 
-fn content_after(site: Site, change: Change, address: Str) -> read Content? {
-  if change.get(address) is some(record) { record.content() } else { site.content(address) }
-}
-
 fn missing_target(site: Site, change: Change) -> Objection? {
   claim (result is none) == targets_exist(site, change)
 
   for source, record in change {
     content = record.content() else continue
     for target in content.targets() {
-      if content_after(site, change, target) is none { return :missing_target(source, target) }
+      if site.content_after(change, target) is none { return :missing_target(source, target) }
     }
   }
 
@@ -158,7 +154,7 @@ fn first_obstacle(known: Knowledge, change: Change, start: Address) -> Objection
     // Coming back to a visited address closes a circle.
     invariant all_redirect_within(known.site, change, visited, at)
 
-    content = content_after(known.site, change, at) else return :missing_target(start, at)
+    content = known.site.content_after(change, at) else return :missing_target(start, at)
     if not change.has(at) and not known.is_confirmed(at) { return :unconfirmed([at]) }
     :redirect(redirect) = content else return none
     if not visited.add(at) {
@@ -179,7 +175,7 @@ fn unmatched_new_page(site: Site, change: Change) -> Objection? {
   for address, record in change {
     some(:page(page)) = record.content() else continue
     for partner in page.partners {
-      if not has_revision(content_after(site, change, partner), page.revision) {
+      if not has_revision(site.content_after(change, partner), page.revision) {
         return :revisions_differ(address, partner)
       }
     }
@@ -247,7 +243,7 @@ fn endless_redirect(site: Site, change: Change) -> Objection? {
 
     var at = copy start, visited = Set<Address>()
     spec var hops = Hops { count: 0 }
-    while content_after(site, change, at) is some(:redirect(redirect)) {
+    while site.content_after(change, at) is some(:redirect(redirect)) {
       invariant hops.count >= 0 and every more: Hops {
         if reaches_page(site, change, at, more.count) {
           reaches_page(site, change, start, more.count + hops.count)
@@ -259,7 +255,7 @@ fn endless_redirect(site: Site, change: Change) -> Objection? {
       at = redirect.to
     }
 
-    if content_after(site, change, at) is none { return :missing_target(start, at) }
+    if site.content_after(change, at) is none { return :missing_target(start, at) }
   }
 
   none

@@ -59,6 +59,10 @@ pub fn Record.content(self) -> read Content? { (try @editions.last()).content }
 
 pub fn Site.content(self, address: Str) -> read Content? { (try @records.get(address)).content() }
 
+pub fn Site.content_after(self, change: Change, address: Str) -> read Content? {
+  if change.get(address) is some(record) { record.content() } else { @content(address) }
+}
+
 pub fn Site.editions(self, address: Str) -> List<Edition> {
   if @records.get(address) is some(record) { record.editions } else { [] }
 }
