@@ -12,7 +12,12 @@ type Host = Text
 
 pub type Hosts = List<Host> where it.size > 0, "must name a host"
 
-pub data UnreadableLink { link: Text }
+data UnreadableLink { link: Text }
+
+// Each list has no repeats, and is in the file's order, except that a base comes first.
+pub data Links { addresses: List<Address>, unresolved: List<Text> }
+
+data Found { addresses: Set<Address> = Set(), unresolved: Set<Text> = Set() }
 
 const byte_order_mark = "\u{feff}"
 const kept_in_path = ascii_set_where(c => c.is_letter() or c.is_digit() or "/-._~".has(c))
@@ -20,28 +25,42 @@ const kept_in_path = ascii_set_where(c => c.is_letter() or c.is_digit() or "/-._
 // An SVG file is markup, and is read as it would be inside an HTML page.
 pub type Syntax = markup | style_sheet
 
-// Returns each address once, in the file's order. `address` is where the file will be.
-pub fn find(text: Str, syntax: Syntax, address: Str, hosts: Hosts) -> List<Address> {
+// `address` is where the file will be.
+pub fn find(text: Str, syntax: Syntax, address: Str, hosts: Hosts) -> Links {
   base = "https://{hosts[0]}{address.percent_encode(kept_in_path)}"
+  var found = Found {}
   match syntax {
-    :markup => addresses_in(text, base, hosts).keys()
-    :style_sheet => {
-      links = css.links_in(text.trim_prefix(byte_order_mark))
-      Set.of(links.filter_map(link => address_of(link, base, hosts))).keys()
+    :markup => found.add_document(text, base, hosts)
+    :style_sheet => found.add_links(css.links_in(text.trim_prefix(byte_order_mark)), base, hosts)
+  }
+
+  Links { addresses: found.addresses.keys(), unresolved: found.unresolved.keys() }
+}
+
+fn Found.add_links(edit self, links: [Text], base: Str, hosts: Hosts) {
+  for link in links {
+    target = address_of(link, base, hosts) catch e {
+      @unresolved.add(e.link)
+      continue
     }
+
+    if target is some(address) { @addresses.add(address) }
   }
 }
 
 // A frame's srcdoc is a document too, and inherits the base of the one that it's in.
-fn addresses_in(document: Str, inherited_base: Str, hosts: Hosts) -> Set<Address> {
+fn Found.add_document(edit self, document: Str, inherited_base: Str, hosts: Hosts) {
   tokens = html.tokens(document)
-  base = match base_link(tokens) {
-    some(link) if scheme_of(link) is not some("data" | "javascript") =>
-      resolve(inherited_base, link)
+  base = match base_link(tokens, edit @unresolved) {
+    some(link) if scheme_of(link) is not some("data" | "javascript") => resolve(
+      inherited_base, link,
+    ) catch e {
+      @unresolved.add(e.link)
+      copy inherited_base
+    }
     else => copy inherited_base
   }
 
-  var found = Set<Address>()
   for at, token in tokens {
     :start(tag) = token else continue
     var links = links_in(tag)
@@ -49,19 +68,14 @@ fn addresses_in(document: Str, inherited_base: Str, hosts: Hosts) -> Set<Address
       links.append(css.links_in(own_text(tokens[at + 1..])))
     }
 
-    for link in links {
-      if address_of(link, base, hosts) is some(target) { found.add(target) }
-    }
-
-    if tag.get("srcdoc") is some(inner) { found.add_all(addresses_in(inner, base, hosts)) }
+    @add_links(links, base, hosts)
+    if tag.get("srcdoc") is some(inner) { @add_document(inner, base, hosts) }
   }
-
-  found
 }
 
 // The href of the first base element that a browser would put in the document. One in a noscript
-// would send some readers one way and the rest another.
-fn base_link(tokens: [html.Token]) -> Str? {
+// would send some readers one way and the rest another, so it goes in `unresolved`.
+fn base_link(tokens: [html.Token], edit unresolved: Set<Text>) -> Text? {
   var open_templates = 0, is_in_noscript = false
   for token in tokens {
     match token {
@@ -72,8 +86,8 @@ fn base_link(tokens: [html.Token]) -> Str? {
       :start(tag) if tag.name == "noscript" => is_in_noscript = true
       :end("noscript") => is_in_noscript = false
       :start(tag) if tag.name == "base" and tag.get("href") is some(link) => {
-        if is_in_noscript { fail UnreadableLink { link } }
-        return link
+        if not is_in_noscript { return link }
+        unresolved.add(link)
       }
       else => {}
     }

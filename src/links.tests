@@ -1,6 +1,12 @@
 const hosts: Hosts = ["guidance.example", "www.guidance.example"]
 
-fn found(page: Str) -> List<Address> { find(page, :markup, "/grant/tŷ", hosts) }
+fn links_of(page: Str) -> Links { find(page, :markup, "/grant/tŷ", hosts) }
+
+fn found(page: Str) -> List<Address> {
+  links = links_of(page)
+  expect links.unresolved.is_empty()
+  links.addresses
+}
 
 fn target(link: Str) -> Address? { copy found("<a href=\"{link}\">").first() }
 
@@ -21,7 +27,17 @@ test "a full address counts if it names one of the site's hosts" {
 
 test "a link that can't be resolved isn't passed over" {
   link = each("/100%", "/a%2Fb", "https:///a", "/%ff")
-  expect target(link) fails UnreadableLink { .. }
+  expect links_of("<a href=\"{link}\">") == Links { addresses: [], unresolved: [link] }
+}
+
+test "a link that can't be resolved hides no other" {
+  expect links_of(
+    `<a href=/1%><a href=/a><iframe srcdoc="<a href=/2%><a href=/b>"></iframe><a href=/1%>`
+  ) == Links { addresses: ["/a", "/b"], unresolved: ["/1%", "/2%"] }
+  expect find("url(/1%) url(/a) url(/2%)", :style_sheet, "/s.css", hosts)
+    == Links { addresses: ["/a"], unresolved: ["/1%", "/2%"] }
+  expect links_of(`<a href=/1%><base href="https:///"><a href=a>`)
+    == Links { addresses: ["/grant/a"], unresolved: ["https:///", "/1%"] }
 }
 
 test "forms, pictures, styles and refreshes are links too" {
@@ -44,11 +60,7 @@ test "the first base element applies to the whole page" {
 }
 
 test "no attribute can crash the reader" (value: Text) {
-  _ = found(
-    "<meta http-equiv=refresh content='{value}' srcset='{value}'><a href='{value}'>"
-  ) catch _ {
-    []
-  }
+  _ = links_of("<meta http-equiv=refresh content='{value}' srcset='{value}'><a href='{value}'>")
 }
 
 test "a frame's own text has links too" {
@@ -67,7 +79,8 @@ test "a base that browsers ignore hides no link" {
 }
 
 test "a base that only some browsers obey can't be resolved" {
-  expect found(`<noscript><base href="//other.example/"></noscript>`) fails UnreadableLink { .. }
+  expect links_of(`<noscript><base href="//other.example/"></noscript><a href=/a>`)
+    == Links { addresses: ["/a"], unresolved: ["//other.example/"] }
 }
 
 test "a refresh's address ends at its closing quote, if it has an opening one" {

@@ -29,11 +29,17 @@ pub Defect is Shown {
   }
 }
 
+// Those of a page's file come first. `plan` and a real run name just the first.
+type Defects = List<Defect> where it.size > 0
+
 pub data Release {
   name: Text,
   contents: Map<Address, Content> = Map(),
   drafts: Map<Text, List<u8>> = Map(),  // by their hashes
-  defects: Map<Address, Defect> = Map(),
+  defects: Map<Address, Defects> = Map(),
+  // The sound links of each file that has an unresolvable one too. A rehearsal judges them, but
+  // they're left out of the page, so they don't decide its group.
+  other_links: Map<Address, List<Address>> = Map(),
 }
 
 // What the release puts at an address of this site. A page stays tied to any partner of the page
@@ -95,9 +101,7 @@ pub fn assemble(listed: Manifest, read_file: fn(Str) -> List<u8> fails io.Error)
     }
 
     required = original.required_languages else listed.required_languages
-    if translation_defect(original, required) is some(defect) {
-      release.defects[original.address] = defect
-    }
+    release.add_defects(original.address, translation_defects(original, required))
 
     spec before = release
     pages = sources(original, required)
@@ -116,17 +120,22 @@ pub fn assemble(listed: Manifest, read_file: fn(Str) -> List<u8> fails io.Error)
   release
 }
 
-fn translation_defect(original: Original, required: [Text]) -> Defect? {
-  claim (result is none) == is_fully_translated(original, required)
+fn translation_defects(original: Original, required: [Text]) -> List<Defect> {
+  claim result.is_empty() == is_fully_translated(original, required)
 
-  for language in required {
-    translation = original.translations.get(language) else return :missing_translation(language)
-    if translation.revision != original.revision {
-      return :translation_differs(language, translation.revision, original.revision)
-    }
+  required.filter_map(language => {
+    translation =
+      original.translations.get(language) else return Defect.missing_translation(language)
+    if translation.revision == original.revision { return none }
+    Defect.translation_differs(language, translation.revision, original.revision)
+  })
+}
+
+// They go before any that the page already has.
+fn Release.add_defects(edit self, address: Address, defects: [Defect]) {
+  if not defects.is_empty() {
+    @defects[address] = defects + (copy @defects.get(address) else [])
   }
-
-  none
 }
 
 data Source {
@@ -206,17 +215,24 @@ fn Release.add(
 
   {
     bytes = read_file(source.file) catch e { fail Defect.unreadable_file(e.unquoted()) }
-    if syntax_of(page.media_type) is some(syntax) {
-      text = bytes.utf8() else fail Defect.not_utf8(source.file)
-      page.links += links.find(text, syntax, source.address, hosts) catch e {
-        fail Defect.unreadable_link(e.link)
+    found = match syntax_of(page.media_type) {
+      some(syntax) => {
+        text = bytes.utf8() else fail Defect.not_utf8(source.file)
+        links.find(text, syntax, source.address, hosts)
       }
+      none => links.Links { addresses: [], unresolved: [] }
     }
 
-    page.draft = draft_id(bytes)
-    @drafts[page.draft] = bytes
+    if found.unresolved.is_empty() {
+      page.links += found.addresses
+      page.draft = draft_id(bytes)
+      @drafts[page.draft] = bytes
+    } else {
+      @add_defects(source.address, found.unresolved.map(link => Defect.unreadable_link(link)))
+      @other_links[source.address] = found.addresses
+    }
   } catch defect {
-    @defects[source.address] = defect
+    @add_defects(source.address, [defect])
   }
 
   @contents[source.address] = :page(page)

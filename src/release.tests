@@ -5,6 +5,7 @@ fn read_sample(file: Str) -> List<u8> {
     "notes.txt" => copy "Notes".bytes
     "latin1.html" => [0xe9]
     "bad-link.html" => copy `<a href="/100%">`.bytes
+    "bad-links.html" => copy `<a href="/100%"><a href="/contact"><a href="/50%">`.bytes
     else => fail io.error("./{file}", :missing)
   }
 }
@@ -71,16 +72,16 @@ test "every required translation is tied to its original, and keeps its own list
 
 test "the last required language counts as much as the first" {
   expect release_with("en.html", in_three_languages(1)).defects.get("/en")
-    == :translation_differs("pl", 1, 2)
+    == [:translation_differs("pl", 1, 2)]
 }
 
 test "a required translation can't be missing, behind or ahead" {
   expect release_with("en.html", `"translations":{}`).defects.get("/en")
-    == :missing_translation("cy")
+    == [:missing_translation("cy")]
 
   revision = each(1, 3)
   expect release_with("en.html", translated(revision)).defects.get("/en")
-    == :translation_differs("cy", revision, 2)
+    == [:translation_differs("cy", revision, 2)]
 }
 
 test "a PDF has no links of its own, and can do without translations" {
@@ -95,10 +96,21 @@ test "the manifest can add links to those that were found" {
 }
 
 test "a page whose links can't be read has a defect" {
-  expect release_with("gone.html", translated(2)).defects.get("/en") is some(:unreadable_file(_))
-  expect release_with("latin1.html", translated(2)).defects.get("/en") == :not_utf8("latin1.html")
+  expect release_with("gone.html", translated(2)).defects.get("/en") is some([:unreadable_file(_)])
+  expect release_with("latin1.html", translated(2)).defects.get("/en") == [:not_utf8("latin1.html")]
   expect release_with("bad-link.html", translated(2)).defects.get("/en")
-    == :unreadable_link("/100%")
+    == [:unreadable_link("/100%")]
+}
+
+test "a page has all of its defects, and its file's come first" {
+  release = release_with("bad-links.html", `"required_languages":["pl","cy"],` + translated(1))
+  expect release.defects["/en"] == [
+    :unreadable_link("/100%"),
+    :unreadable_link("/50%"),
+    :missing_translation("pl"),
+    :translation_differs("cy", 1, 2),
+  ]
+  expect release.page("/en").links == [] and release.other_links["/en"] == ["/contact"]
 }
 
 test "a file's last extension gives its media type" {
@@ -189,8 +201,8 @@ test "a file's links are just those that a browser would follow from its CSS" (
 
 test "any file that links are read from has to be UTF-8, and they have to be resolved" {
   holder = each(Holder.all)
-  expect release_of(holder.file, [0xe9]).defects.get("/in/a") == :not_utf8(holder.file)
+  expect release_of(holder.file, [0xe9]).defects.get("/in/a") == [:not_utf8(holder.file)]
 
   text = holder.text.replace("RAW", "url(/100%)").replace("ESCAPED", "url(/100%)")
-  expect release_of(holder.file, text).defects.get("/in/a") == :unreadable_link("/100%")
+  expect release_of(holder.file, text).defects.get("/in/a") == [:unreadable_link("/100%")]
 }

@@ -10,7 +10,9 @@ pub fn of_plan(release: Release, groups: [Group]) -> Text {
   for at, group in groups {
     lines.push("  {at + 1}. {group.addresses.join(", ")}{waits(group)}")
     for address in group.addresses {
-      if release.defects.get(address) is some(defect) { lines.push("     ! {address} {defect}") }
+      if release.defects.get(address) is some(defects) {
+        lines.push("     ! {address} {defects[0]}")
+      }
     }
   }
 

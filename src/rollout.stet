@@ -57,7 +57,7 @@ fn Rollout.advance(self, site: Site, group: Group) -> Outcome {
   claim if result is :done { last Board.is_done(@release, group.addresses) returned true }
 
   for address in group.addresses {
-    if @release.defects.get(address) is some(defect) { return :held(:defect(address, defect)) }
+    if @release.defects.get(address) is some(defects) { return :held(:defect(address, defects[0])) }
   }
 
   // A group that an earlier run sent only has to be confirmed.
