@@ -46,7 +46,7 @@ pub type Decision = already_made | approved(Approved) | refused(Objection)
 
 // The change is worked out afresh each time, since another run may have changed the site. An
 // address that's in the group but not in `release.contents` is rolled back.
-fn State.decide(self, release: Release, group: Group) -> Decision {
+pub fn State.decide(self, release: Release, group: Group) -> Decision {
   // What's approved is the whole group, as the release has it, and has passed the spec's rules.
   claim if result is :approved(approved) {
     any rules.approve(known, _) returned checked {
@@ -132,7 +132,7 @@ fn State.undone_page(self, release: Release) -> Address? {
   none
 }
 
-fn State.accept(edit self, approved: Approved) {
+pub fn State.accept(edit self, approved: Approved) {
   require approved.after == @known.site.version
 
   @known.apply(approved.change)

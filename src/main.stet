@@ -15,6 +15,7 @@ import ./manifest { Manifest }
 import ./origin { Origin }
 import ./outcome { Outcome }
 import ./plan { Group }
+import ./rehearsal { Rehearsal }
 import ./release { Release }
 import ./report
 import ./rollout { Rollout }
@@ -43,6 +44,7 @@ type Command =
   | publish(folder: cli.File, Target)  // publish a release, or carry on with one
   // put back what a release replaced, and remove what it added
   | rollback(folder: cli.File, Target)
+  | rehearse(folder: cli.File, Trial)  // show what publishing would do, and change nothing
 
 data Target {
   origin: cli.Setting,      // where drafts and changes are sent, with the token in PUBLISH_TOKEN
@@ -52,11 +54,19 @@ data Target {
   jobs: JobCount = 8,       // how many uploads and checks to make at once
 }
 
+data Trial {
+  origin: cli.Setting?,     // whose index to read, with the token in PUBLISH_TOKEN
+  index: cli.File?,         // a saved answer to GET /site, in place of --origin
+  rollback: Bool,           // show what rolling back would do
+  timeout: Duration = 10s,  // how long one call may take
+} where (origin is none) != (index is none), "give one of --origin and --index"
+
 type ServerUrls = List<cli.Setting> where it.size > 0, "is required"
 type JobCount = u32 where it >= 1
 
 Options is cli.Cli { command as "COMMAND" }
 Target is cli.Cli { origin as "--origin URL", servers as "--server URL" }
+Trial is cli.Cli { origin as "--origin URL", index as "--index FILE" }
 
 data CannotBegin { message: Text }
 data Ending { report: Text, is_complete: Bool }
@@ -87,12 +97,15 @@ fn url_of(option: cli.Setting) -> Url {
     else fail CannotBegin { message: "{option.text()} isn't an http or https URL" }
 }
 
+fn origin_at(url: Url, timeout: Duration) -> Origin {
+  origin.at(url, web.bearer_from_env("PUBLISH_TOKEN", url), timeout)
+}
+
 fn connect(target: Target) -> (Origin, Watch) {
   {
     url = url_of(target.origin)
     servers = target.servers.map(server => delivery.at(url_of(server), target.timeout))
-    service = origin.at(url, web.bearer_from_env("PUBLISH_TOKEN", url), target.timeout)
-    (service, Watch { servers, patience: target.wait })
+    (origin_at(url, target.timeout), Watch { servers, patience: target.wait })
   } catch error.Error(e) {
     fail CannotBegin { message: e.operator_message() }
   }
@@ -127,18 +140,23 @@ fn roll_back(name: Str, target: Target) -> Ending {
 
   (service, watcher) = connect(target)
   index = fenced_index(service)
+  groups = rollback_groups(index, name)
+
+  // The index forgets an earlier rollback of an address once another release changes it. So a
+  // server that lacks any record may still have one of this release's pages there.
+  min_version = index.records.map((_, record) => record.since).max() else panic("it has a record")
+  work = Rollout { origin: service, watch: watcher, release: Release { name }, groups, min_version }
+  rollback_ending(name, work.groups, work.run(index, target.jobs))
+}
+
+fn rollback_groups(index: Site, name: Str) -> List<Group> {
   if index.rollback_of(name).is_empty() {
     fail CannotBegin {
       message: "the origin has no record of release {name}, so nothing was rolled back",
     }
   }
 
-  // The index forgets an earlier rollback of an address once another release changes it. So a
-  // server that lacks any record may still have one of this release's pages there.
-  min_version = index.records.map((_, record) => record.since).max() else panic("it has a record")
-  groups = plan.for_rollback(index, name)
-  work = Rollout { origin: service, watch: watcher, release: Release { name }, groups, min_version }
-  rollback_ending(name, work.groups, work.run(index, target.jobs))
+  plan.for_rollback(index, name)
 }
 
 // A publish that's still running may have put up more of the release since the groups were planned.
@@ -189,6 +207,45 @@ fn ending_of(done: Str, groups: [Group], outcomes: [Outcome]) -> Ending {
   }
 }
 
+fn rehearse(folder: Path, trial: Trial) -> Ending {
+  // It changes nothing.
+  claim never uses Http except [Origin.read_index]
+
+  if trial.rollback {
+    undone = Release { name: open_release(folder).1.name }
+    index = index_for(trial)
+    rehearsal_ending("roll back", rehearsal.of(index, undone, rollback_groups(index, undone.name)))
+  } else {
+    wanted = read_release(folder)
+    index = index_for(trial)
+    groups = plan.with_redirects_last(index, wanted.change_to(index))
+    rehearsal_ending("publish", rehearsal.of(index, wanted, groups))
+  }
+}
+
+fn index_for(trial: Trial) -> Site {
+  {
+    match (trial.origin, trial.index) {
+      (some(url), _) => origin_at(url_of(url), trial.timeout).read_index()
+      (none, some(file)) => origin.parse_index(io.read(file.path()))
+      (none, none) => panic("the command line has one of them")
+    }
+  } catch e {
+    why: Text = match e {
+      CannotBegin(failure) => failure.message
+      error.Error(failure) => failure.operator_message()
+      origin.Error(failure) => failure.message
+      io.Error(failure) => failure.unquoted()
+    }
+
+    fail CannotBegin { message: "can't read the origin's index: {why}" }
+  }
+}
+
+fn rehearsal_ending(verb: Str, rehearsed: Rehearsal) -> Ending {
+  Ending { report: report.of_rehearsal(verb, rehearsed), is_complete: rehearsed.held_count() == 0 }
+}
+
 fn run(command: Command) -> Ending {
   // The report names each failure that matters, so the client needn't log every attempt.
   with Http = client.new_pool(quiet: true) {
@@ -196,6 +253,7 @@ fn run(command: Command) -> Ending {
       :plan(folder) => show_plan(read_release(folder.path()))
       :publish(folder, target) => publish(read_release(folder.path()), target)
       :rollback(folder, target) => roll_back(open_release(folder.path()).1.name, target)
+      :rehearse(folder, trial) => rehearse(folder.path(), trial)
     }
   }
 }

@@ -1,5 +1,6 @@
 // These tests run the real main on a simulated machine. The stand-ins check the spec's rules at
 // every change, in every test.
+import json
 import random
 import tasks
 import server/scenarios {
@@ -9,6 +10,7 @@ import server/scenarios {
 import ./editor { Editor }
 import ./model { Model, Texts }
 import ./releases { Draft, Form, Pdf, write_release }
+import ./site { Edition, Page, Record, Redirect }
 import ./stand_ins { Snapshot, StandIns, servers }
 
 with scenarios
@@ -969,6 +971,169 @@ test "a page that went live without its style's links gains them when it's publi
 
     expect_done("publish pg")
     expect_logo_is_kept()
+  })
+}
+
+// ## Rehearsing
+
+fn page_from(
+  name: Str,
+  text: Str,
+  revision: Int = 1,
+  links: List<Text> = [],
+  partners: List<Text> = [],
+  media_type: Str = "text/html; charset=utf-8",
+) -> Edition {
+  page = Page { draft: release.draft_id(text), revision, media_type, links, partners }
+  Edition { release: name, content: :page(page) }
+}
+
+fn redirect_from(name: Str, to: Str) -> Edition {
+  Edition { release: name, content: :redirect(Redirect { to }) }
+}
+
+// Saves an index with these editions, oldest first. The grant emptied any address that has none.
+fn save_index(histories: [(Str, List<Edition>)]) {
+  var index = Site { version: histories.size, records: Map() }
+  for at, (address, editions) in histories {
+    changed_by = editions.last()?.release else "grant"
+    index.records[address] = Record { editions, since: at + 1, changed_by }
+  }
+
+  write_file("site.json", json.encode(index))
+}
+
+// Rehearses the grant, which has these files and fields, on the saved index.
+fn rehearsal_of(fields: Str, files: [(Str, Str)] = [], options: Str = "") -> CommandResult {
+  write_file("r/release.json", `{"name":"grant","hosts":["g.example"],` + fields + "}")
+  for (file, text) in files { write_file("r/{file}", text) }
+  run_command("rehearse r --index site.json {options}")
+}
+
+test "a rehearsal says what publishing would add, cover and keep" {
+  with_tool(() => {
+    save_index([
+      ("/rates", [page_from("base", "Old rates")]),
+      ("/contact", [page_from("base", "Contact")]),
+      ("/boiler", [page_from("base", "Boiler")]),
+      ("/form.txt", [page_from("grant", "Form", media_type: "text/plain; charset=utf-8")]),
+      ("/help", [page_from("grant", "Old help")]),
+    ])
+    run = rehearsal_of(
+      `"pages":[{"address":"/rates","file":"rates.html","revision":2},`
+        + `{"address":"/heating","file":"heating.html","revision":1},`
+        + `{"address":"/form.txt","file":"form.txt","revision":1},`
+        + `{"address":"/help","file":"help.html","revision":1}],`
+        + `"redirects":[{"from":"/boiler","to":"/heating"},{"from":"/warm","to":"/heating"}]`,
+      [
+        ("rates.html", "New rates"),
+        ("heating.html", `<a href="/rates">x</a><a href="/contact">x</a><a href="/form.txt">x</a>`),
+        ("form.txt", "Form"),
+        ("help.html", "Help"),
+      ],
+    )
+    expect run == CommandResult {
+      stdout: """
+        Would publish 6 of 6 addresses
+          retire /boiler (base)
+          keep /form.txt
+          add /heating
+          replace /help (grant)
+          replace /rates (base)
+          add /warm
+
+        """,
+    }
+  })
+}
+
+test "a rehearsal says what a rollback would remove and restore, without the pages' files" {
+  with_tool(() => {
+    save_index([
+      ("/contact", [page_from("base", "Contact")]),
+      ("/boiler", [page_from("base", "Boiler"), redirect_from("grant", "/heating")]),
+      ("/rates", [page_from("base", "Old rates"), page_from("grant", "Rates", 2, ["/heating"])]),
+      ("/form.txt", []),
+      ("/heating", [page_from("grant", "Heating", 1, ["/rates"])]),
+    ])
+    run = rehearsal_of(
+      `"pages":[{"address":"/rates","file":"rates.html","revision":2},`
+        + `{"address":"/heating","file":"heating.html","revision":1}],`
+        + `"redirects":[{"from":"/boiler","to":"/heating"}]`,
+      options: "--rollback",
+    )
+    expect run == CommandResult {
+      stdout: """
+        Would roll back 4 of 4 addresses
+          restore /boiler (base)
+          keep /form.txt
+          remove /heating
+          restore /rates (base)
+
+        """,
+    }
+  })
+}
+
+fn rehearsal_at_origin(arguments: Str) -> CommandResult {
+  run_command("rehearse {arguments} --origin {peer_address("origin")}")
+}
+
+test "a rehearsal's only call reads the index" {
+  with_tool(() => {
+    write_release("r", [Draft { address: "/a" }])
+    expect_done("publish r")
+    write_release("r", [Draft { address: "/a", revision: 2 }])
+
+    (options, stdout) = each(
+      ("", "Would publish 1 of 1 address\n  replace /a (r)\n"),
+      ("--rollback", "Would roll back 1 of 1 address\n  remove /a\n"),
+    )
+    since = checkpoint()
+    expect rehearsal_at_origin("r {options}") == CommandResult { stdout }
+    expect since.outgoing_calls("").size == 1 and since.outgoing_calls("GET").size == 1
+  })
+}
+
+test "a rehearsal needs just one index, and one that can be read" {
+  with_tool(() => {
+    write_release("r", [Draft { address: "/a" }])
+    write_file("site.json", `{"version": 0, "records": {}}`)
+    write_file("cut.json", `{"version": 3, "records": {"/a": {"edi`)
+    write_file("huge.json", `{"version": 9007199254740993, "records": {}}`)
+    set_peer("origin", :slow(15s))
+    at = "--origin {peer_address("origin")}"
+    expect run_command("rehearse r {at} --timeout 20s").exit_code == 0
+
+    run = run_command(
+      each(
+        "rehearse r",
+        "rehearse r {at} --index site.json",
+        "rehearse r --index cut.json",
+        "rehearse r --index huge.json",
+        "rehearse r --index gone.json --rollback",
+        "rehearse r {at}",
+        "PUBLISH_TOKEN=wrong rehearse r {at} --timeout 20s",
+      )
+    )
+    expect run == CommandResult { exit_code: 2, stderr: run.stderr }
+      and run.stderr.contains("index")
+  })
+}
+
+test "a rehearsal stops where the real command would, with its message" {
+  with_tool(() => {
+    write_release("twice", [Draft { address: "/a" }], [("/a", "/b")])
+    write_release("circle", [], [("/a", "/b"), ("/b", "/a")])
+    name = each("twice", "circle", "gone")
+    for (real, options) in [("publish", ""), ("rollback", "--rollback")] {
+      run = rehearsal_at_origin("{name} {options}")
+      expect run.exit_code == 2 and run == tool("{real} {name}")
+    }
+
+    write_release("grnat", [Draft { address: "/a" }])
+    save_index([("/a", [page_from("grant", "A")])])
+    expect run_command("rehearse grnat --index site.json --rollback") == no_record_of("grnat")
   })
 }
 

@@ -22,9 +22,12 @@ pub fn Origin.read_index(self) -> Site {
   answer = @api.send("/site", web.Request { max_body: system.no_limit })
   :response(response) = answer else fail error_of(answer)
   if not response.ok() { fail error_of(answer) }
-  index = json.decode<Site>(response.body) catch e {
-    fail Error { message: "its index is damaged: {e}" }
-  }
+  parse_index(response.body)
+}
+
+// Reads an answer to GET /site.
+pub fn parse_index(body: [u8]) -> Site {
+  index = json.decode<Site>(body) catch e { fail Error { message: "its index is damaged: {e}" } }
 
   if index.version > max_version {
     fail Error { message: "its index has an impossible version" }

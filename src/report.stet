@@ -2,6 +2,7 @@
 import printf
 import ./outcome { Outcome }
 import ./plan { Group }
+import ./rehearsal { Effect, Rehearsal }
 import ./release { Release }
 import ./site { Address }
 
@@ -55,6 +56,27 @@ pub fn of_rollout(done: Str, groups: [Group], outcomes: [Outcome]) -> Text {
       + section("Sent, but not confirmed:", unconfirmed)
       + section("Held back:", held)
   )
+}
+
+// `verb` says what the run would do, such as "publish".
+pub fn of_rehearsal(verb: Str, rehearsed: Rehearsal) -> Text {
+  addresses = rehearsed.effects.keys().sorted()
+  not_held = addresses.size - rehearsed.held_count()
+  count =
+    "Would {verb} {not_held.with_commas()} of {addresses.size.with_noun("address", "addresses")}"
+  printable([count] + addresses.map(address => effect_line(rehearsed.effects[address], address)))
+}
+
+fn effect_line(effect: Effect, address: Address) -> Text {
+  match effect {
+    :hold => "  hold {address}"
+    :keep => "  keep {address}"
+    :add => "  add {address}"
+    :replace(covered) => "  replace {address} ({covered})"
+    :retire(covered) => "  retire {address} ({covered})"
+    :remove => "  remove {address}"
+    :restore(returning) => "  restore {address} ({returning})"
+  }
 }
 
 fn section(title: Str, lines: [Text]) -> List<Text> {

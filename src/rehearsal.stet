@@ -1,0 +1,68 @@
+// Works out what a run would do with healthy servers, from the origin's index alone.
+import ./board
+import ./plan { Group }
+import ./release { Release }
+import ./site { Address, Site }
+
+// What a run would do at one address.
+pub type Effect =
+  | hold
+  | keep
+  | add
+  | replace(covered_release: Text)
+  | retire(covered_release: Text)
+  | remove
+  | restore(returning_release: Text)
+
+pub data Rehearsal { effects: Map<Address, Effect> }
+
+// As in a real run, an address that's in a group but not in `release.contents` is rolled back.
+pub fn of(site: Site, release: Release, groups: [Group]) -> Rehearsal uses nothing {
+  is_done = groups_done(site, release, groups)
+
+  var effects = Map<Address, Effect>()
+  for at, group in groups {
+    for address in group.addresses {
+      effects[address] = if is_done[at] { effect_at(site, release, address) } else { :hold }
+    }
+  }
+
+  Rehearsal { effects }
+}
+
+pub fn Rehearsal.held_count(self) -> Int { @effects.count((_, effect) => effect is :hold) }
+
+// Follows `Rollout.advance`, with the same decisions, for one group at a time. With no servers,
+// whatever is in the index counts as confirmed.
+fn groups_done(site: Site, release: Release, groups: [Group]) -> List<Bool> {
+  var state = board.State(site, 0), is_done = List<Bool>(), is_last_blocked = false
+  for group in groups {
+    has_defect = group.addresses.any(address => release.defects.has(address))
+    is_blocked = group.needs.any(at => not is_done[at]) or (group.is_last and is_last_blocked)
+    finishes = not has_defect and match state.decide(release, group) {
+      :already_made => true
+      :approved(approved) if not is_blocked => {
+        state.accept(approved)
+        true
+      }
+      :approved(_) | :refused(_) => false
+    }
+
+    is_done.push(finishes)
+    if not finishes and not group.is_last { is_last_blocked = true }
+  }
+
+  is_done
+}
+
+fn effect_at(site: Site, release: Release, address: Address) -> Effect {
+  before = site.editions(address)
+  after = site.rewritten(address, release.name, release.content_for(site, address)).editions
+  if after == before { return :keep }
+
+  new = after.last() else return :remove
+  if not release.contents.has(address) { return :restore(new.release) }
+
+  covered = before.last() else return :add
+  if new.content is :page(_) { :replace(covered.release) } else { :retire(covered.release) }
+}
