@@ -1075,6 +1075,179 @@ test "a rehearsal says what a rollback would remove and restore, without the pag
   })
 }
 
+test "a rehearsal lists every defect and broken link, but not what only waits" {
+  with_tool(() => {
+    save_index([
+      ("/contact", [page_from("base", "Contact")]),
+      ("/rates", [page_from("base", "Old rates")]),
+      ("/boiler", [page_from("base", "Boiler")]),
+    ])
+    run = rehearsal_of(
+      `"pages":[{"address":"/a","file":"a.html","revision":2,"required_languages":["cy","pl"],`
+        + `"translations":{"cy":{"address":"/cy/a","file":"cy-a.html","revision":1}}},`
+        + `{"address":"/b","file":"b.html","revision":1},`
+        + `{"address":"/c","file":"c.html","revision":1},`
+        + `{"address":"/rates","file":"rates.html","revision":2}],`
+        + `"redirects":[{"from":"/boiler","to":"/rates"},{"from":"/gone","to":"/nowhere"}]`,
+      [
+        (
+          "a.html",
+          `<a href="/b"><a href="/x2"><a href="/x1"><a href="/x2#top"><a href="/contact">`,
+        ),
+        ("cy-a.html", `<a href="/cy/x">x</a>`),
+        (
+          "b.html",
+          `<a href="/a">x</a><a href="/100%">x</a><a href="/x1">x</a><a href="/50%">x</a>`,
+        ),
+        ("c.html", `<a href="/a">x</a>`),
+        ("rates.html", "New rates"),
+      ],
+    )
+    expect run == CommandResult {
+      exit_code: 1,
+      stdout: """
+        Would publish 1 of 7 addresses
+          hold /a
+          hold /b
+          hold /boiler
+          hold /c
+          hold /cy/a
+          hold /gone
+          replace /rates (base)
+        Problems:
+          /a has no pl translation, which is required
+          /a is at revision 2, but its cy translation is at 1
+          /a leads to /x1, which isn't on the site
+          /a leads to /x2, which isn't on the site
+          /b has a link that can't be resolved: /100%
+          /b has a link that can't be resolved: /50%
+          /b leads to /x1, which isn't on the site
+          /cy/a leads to /cy/x, which isn't on the site
+          /gone leads to /nowhere, which isn't on the site
+
+        """,
+    }
+
+    // The links of /b that could be read still have no part in the plan.
+    expect run_command("plan r").stdout.starts_with(
+      "Release grant, in 6 groups:\n  1. /b\n     ! /b has a link that can't be resolved: /100%\n  2. "
+    )
+  })
+}
+
+test "a rehearsal lists each clash with the revisions and releases that are live" {
+  with_tool(() => {
+    save_index([
+      ("/cy/talu", [page_from("base", "Talu", partners: ["/pay"])]),
+      ("/pay", [page_from("base", "Pay", partners: ["/cy/talu"])]),
+      ("/rates", [page_from("base", "Rates", 3)]),
+      ("/news", [page_from("grant", "News"), page_from("fix", "Fixed news", 2)]),
+    ])
+    run = rehearsal_of(
+      `"pages":[{"address":"/pay","file":"pay.html","revision":2},`
+        + `{"address":"/rates","file":"rates.html","revision":2},`
+        + `{"address":"/news","file":"news.html","revision":1},`
+        + `{"address":"/new","file":"new.html","revision":1}]`,
+      [
+        ("pay.html", "Pay more"),
+        ("rates.html", `<a href="/x">x</a>`),
+        ("news.html", "News"),
+        ("new.html", "New"),
+      ],
+    )
+    expect run == CommandResult {
+      exit_code: 1,
+      stdout: """
+        Would publish 1 of 4 addresses
+          add /new
+          hold /news
+          hold /pay
+          hold /rates
+        Problems:
+          /cy/talu and /pay wouldn't have the same revision
+          /rates leads to /x, which isn't on the site
+          /rates would go back from revision 3 to 2
+          the later release fix has replaced /news
+
+        """,
+    }
+  })
+}
+
+test "a rehearsal lists each redirect that would close a circle" {
+  with_tool(() => {
+    prepare_circle()
+    expect rehearsal_at_origin("tidy") == CommandResult {
+      exit_code: 1,
+      stdout: """
+        Would publish 2 of 4 addresses
+          hold /a
+          hold /b
+          retire /c (base)
+          add /d
+        Problems:
+          the redirect from /a would go round in a circle
+          the redirect from /b would go round in a circle
+
+        """,
+    }
+  })
+}
+
+test "a rehearsal follows links through redirects, and names the first on the way" {
+  with_tool(() => {
+    save_index([
+      ("/dead", [redirect_from("base", "/nowhere")]),
+      ("/round", [redirect_from("base", "/round")]),
+    ])
+    run = rehearsal_of(
+      `"pages":[{"address":"/a","file":"a.html","revision":1},`
+        + `{"address":"/lost","file":"lost.pdf","revision":1,"links":["/x"]}],`
+        + `"redirects":[{"from":"/1","to":"/2"},{"from":"/2","to":"/x"}]`,
+      [("a.html", `<a href="/dead"><a href="/round"><a href="/2"><a href="/lost">`)],
+    )
+    expect run.stdout.cut_text("Problems:\n").1 == """
+        /1 leads to /x, which isn't on the site
+        /2 leads to /x, which isn't on the site
+        /dead leads to /nowhere, which isn't on the site
+        /lost can't be read: r/lost.pdf: no such file or folder
+        /lost leads to /x, which isn't on the site
+        the redirect from /round would go round in a circle
+
+      """
+  })
+}
+
+test "a rehearsal lists all that keeps a rollback from being finished" {
+  with_tool(() => {
+    save_index([
+      ("/b", [page_from("grant", "B")]),
+      ("/d", [page_from("grant", "D")]),
+      ("/e", [page_from("grant", "E")]),
+      ("/a", [page_from("grant", "A", 1, ["/b"])]),
+      ("/c", [page_from("grant", "C", 1, ["/d"]), page_from("news", "New C", 2)]),
+      ("/n", [page_from("news", "N", 1, ["/a"])]),
+      ("/short", [redirect_from("news", "/a")]),
+    ])
+    expect rehearsal_of(`"pages":[]`, options: "--rollback") == CommandResult {
+      exit_code: 1,
+      stdout: """
+        Would roll back 1 of 5 addresses
+          hold /a
+          hold /b
+          hold /c
+          hold /d
+          remove /e
+        Problems:
+          /n is live and still links to /a
+          /short is live and still links to /a
+          the later release news has replaced /c
+
+        """,
+    }
+  })
+}
+
 fn rehearsal_at_origin(arguments: Str) -> CommandResult {
   run_command("rehearse {arguments} --origin {peer_address("origin")}")
 }

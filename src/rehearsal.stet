@@ -1,6 +1,8 @@
 // Works out what a run would do with healthy servers, from the origin's index alone.
 import ./board
+import ./outcome { Failure }
 import ./plan { Group }
+import ./problems
 import ./release { Release }
 import ./site { Address, Site }
 
@@ -14,7 +16,7 @@ pub type Effect =
   | remove
   | restore(returning_release: Text)
 
-pub data Rehearsal { effects: Map<Address, Effect> }
+pub data Rehearsal { effects: Map<Address, Effect>, problems: List<Failure> }
 
 // As in a real run, an address that's in a group but not in `release.contents` is rolled back.
 pub fn of(site: Site, release: Release, groups: [Group]) -> Rehearsal uses nothing {
@@ -27,7 +29,7 @@ pub fn of(site: Site, release: Release, groups: [Group]) -> Rehearsal uses nothi
     }
   }
 
-  Rehearsal { effects }
+  Rehearsal { effects, problems: problems.of(site, release, groups) }
 }
 
 pub fn Rehearsal.held_count(self) -> Int { @effects.count((_, effect) => effect is :hold) }

@@ -64,7 +64,11 @@ pub fn of_rehearsal(verb: Str, rehearsed: Rehearsal) -> Text {
   not_held = addresses.size - rehearsed.held_count()
   count =
     "Would {verb} {not_held.with_commas()} of {addresses.size.with_noun("address", "addresses")}"
-  printable([count] + addresses.map(address => effect_line(rehearsed.effects[address], address)))
+  effects = addresses.map(address => effect_line(rehearsed.effects[address], address))
+
+  // They're put in order as they'll be printed.
+  problems = Set.of(rehearsed.problems.map(problem => printf.replace_control_chars("  {problem}")))
+  printable([count] + effects + section("Problems:", problems.keys().sorted()))
 }
 
 fn effect_line(effect: Effect, address: Address) -> Text {
