@@ -25,6 +25,7 @@ None.
 - A link to an address that the release retires is allowed. A redirect from an address that was empty isn't kept for last if a page in the release links to it.
 - If the revision changes, and only some of an original and its translations move, their redirects go up with their group and not last, to keep the revisions together.
 - A redirect that leads to another which the release replaces waits for that one, so the two never make a circle on the way.
+- If the index has a redirect that gets to no page, and the run changes an address on its way, a link to it waits for that change.
 - A missing file, an unresolvable link, or a missing or mismatched translation holds back that page's group and whatever waits for it. A mistake in release.json, such as an unknown field or an address that's listed twice, stops the whole run.
 - A circle among a release's own redirects, of any length, is such a mistake for `plan` and `publish`, but doesn't stop a rollback.
 - If a run's redirects would make a circle with live ones, or a rollback's with each other, every one on the circle that isn't live yet is held back. One that only leads into the circle isn't, nor is one that readers already get, from whichever release.

@@ -46,10 +46,17 @@ fn dependencies(site: Site, change: Change) -> Map<Address, List<Address>> {
         new.targets().filter_map(target => new_page_behind(site, change, target))
       )
       needs[address].append(new.partners().filter(partner => change.has(partner)))
-      if new is :redirect(redirect)
-          and next_to_be_rerouted(site, change, redirect.to) is some(next) {
-        needs[address].push(next)
+      if new is :redirect(redirect) {
+        if next_to_be_rerouted(site, change, redirect.to) is some(next) {
+          needs[address].push(next)
+        }
+
+        if next_to_lead_back(site, change, redirect.to) is some(next) { needs[address].push(next) }
       }
+
+      needs[address].append(
+        new.targets().filter_map(target => next_to_be_mended(site, change, target))
+      )
     }
 
     // The page that's live now has to go no later than anything that it relies on.
@@ -80,6 +87,24 @@ fn must_wait_for(site: Site, change: Change, target: Address) -> Bool {
 fn next_to_be_rerouted(site: Site, change: Change, start: Address) -> Address? {
   copy route(site, start)
     .first_where(at => change.has(at) and site.content(at) is some(:redirect(_)))
+}
+
+// That one may be made already, and then it's done at once. So a redirect also waits for the first
+// on its way that readers will see change, if the old way goes on to another new redirect.
+fn next_to_lead_back(site: Site, change: Change, start: Address) -> Address? {
+  altered = route(site, start).filter(at => is_altered(site, change, at))
+  first = try altered.first()
+  if altered[1..].any(at => change[at].content() is some(:redirect(_))) { first } else { none }
+}
+
+// A link to a live redirect that gets to no page waits for the first change on its way. Otherwise
+// it would be refused or not, depending on which went first.
+fn next_to_be_mended(site: Site, change: Change, target: Address) -> Address? {
+  if site.content(target) is not some(:redirect(_)) { return none }
+
+  way = route(site, target)
+  if way.any(at => site.content(at) is some(:page(_))) { return none }
+  copy way.first_where(at => is_altered(site, change, at))
 }
 
 // A link waits for a new page that it reaches through live redirects, as it would for its target.

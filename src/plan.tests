@@ -49,6 +49,23 @@ test "a redirect waits for an old one that would lead back to it" {
     == ["/c", "/b <0 last", "/a <1 last"]
 }
 
+test "a redirect waits for an old one that would lead back to it, beyond one that's already made" {
+  site = site_of([("/a", page()), ("/b", redirect("/a")), ("/made", redirect("/b"))])
+  expect order(site, [
+    ("/a", redirect("/made")),
+    ("/made", redirect("/b")),
+    ("/b", redirect("/c")),
+    ("/c", page()),
+  ]) == ["/c", "/b <0 last", "/made <1 last", "/a <1 <2 last"]
+}
+
+test "a link to a dead redirect waits for it to be mended" {
+  site = site_of([("/dead", redirect("/nowhere"))])
+  mended = each("/dead", "/nowhere")
+  expect order(site, [("/a", page(["/dead"])), (mended, redirect("/b")), ("/b", page())])
+    == ["/b", "{mended} <0", "/a <1"]
+}
+
 fn circular(site: Site, contents: [(Str, Content?)]) -> List<Address> {
   with_redirects_last(site, change_of(site, contents)).flat_map(group => group.circular).sorted()
 }

@@ -1,0 +1,116 @@
+// A real run's groups race each other. These tests take them in any order that the plan allows, on
+// small indexes of every kind, even ones that the tool would never have made.
+import random
+import ./samples { page, redirect }
+import ./site { Content, Edition, Record }
+
+const addresses: List<Address> = ["/a", "/b", "/c", "/d", "/e"]
+
+fn any_address(edit rng: random.Rng) -> Address { addresses[rng.below(addresses.size)] }
+
+fn any_content(edit rng: random.Rng, partners: List<Address>) -> Content {
+  content = if partners.is_empty() and rng.below(2) == 0 {
+    redirect(any_address(edit rng))
+  } else {
+    page(List.filled_by(rng.below(2), _ => any_address(edit rng)), 1 + rng.below(2), partners)
+  }
+
+  content else panic("it's a page or a redirect")
+}
+
+fn any_site(edit rng: random.Rng) -> Site {
+  var site = Site { version: 1, records: Map() }
+  for address in addresses {
+    var editions = List<Edition>()
+    for (name, tenths) in [("base", 7), ("r", 4), ("later", 1)] {
+      if rng.below(10) >= tenths { continue }
+      partners = List.filled_by(if rng.below(8) == 0 { 1 } else { 0 }, _ => any_address(edit rng))
+      editions.push(Edition { release: name, content: any_content(edit rng, partners) })
+    }
+
+    changed_by = editions.last()?.release else "r"
+    site.records[address] = Record { editions, since: 1, changed_by }
+  }
+
+  site
+}
+
+// Some of it may be live already, and /a and /b may be an original and its translation.
+fn any_release(edit rng: random.Rng, site: Site) -> Release {
+  var release = Release { name: "r" }
+  for address in addresses {
+    match rng.below(4) {
+      0 => {}
+      1 if site.content(address) is some(live) and live.partners().is_empty() =>
+        release.contents[address] = live
+      else => release.contents[address] = any_content(edit rng, [])
+    }
+  }
+
+  if rng.below(8) == 0 {
+    revision = 1 + rng.below(2)
+    for (address, partner) in [("/a", "/b"), ("/b", "/a")] {
+      release.contents[address] = page([], revision, [partner]) else panic("it's a page")
+    }
+  }
+
+  release
+}
+
+// Returns the addresses that are held back.
+fn run_in_any_order(
+  site: Site,
+  release: Release,
+  groups: [Group],
+  edit rng: random.Rng,
+) -> Set<Address> {
+  var state = board.State(site, 0), done = Set<Int>(), tried = Set<Int>()
+  for at, group in groups {
+    if state.decide(release, group) is :already_made { done.add(at) }
+  }
+
+  positions = List.filled_by(groups.size, at => at)
+  loop {
+    ready = positions.filter(at => {
+      not done.has(at) and not tried.has(at) and positions.all(other => {
+        is_needed =
+          groups[at].needs.has(other) or (groups[at].is_last and not groups[other].is_last)
+        done.has(other) or not is_needed
+      })
+    })
+
+    at = rng.choice(ready) else break
+    tried.add(at)
+    :approved(approved) = state.decide(release, groups[at]) else continue
+    state.accept(approved)
+    done.add(at)
+  }
+
+  Set.of(positions.filter(at => not done.has(at)).flat_map(at => groups[at].addresses))
+}
+
+fn expect_faithful(site: Site, release: Release, groups: [Group], edit rng: random.Rng) {
+  rehearsed = of(site, release, groups)
+  held = Set.of(rehearsed.effects.keys().filter(address => rehearsed.effects[address] is :hold))
+  for _ in 0..4 {
+    expect run_in_any_order(site, release, groups, edit rng) == held
+  }
+
+  expect held.is_empty() or not rehearsed.problems.is_empty()
+}
+
+test "in any order, a run holds back what its rehearsal said, and only for a problem" (seed: u64) {
+  set_time_limit(120s)
+  var rng = random.new(seed)
+  for _ in 0..200 {
+    site = any_site(edit rng)
+    release = any_release(edit rng, site)
+    expect_faithful(
+      site,
+      release,
+      plan.with_redirects_last(site, release.change_to(site)),
+      edit rng,
+    )
+    expect_faithful(site, Release { name: "r" }, plan.for_rollback(site, "r"), edit rng)
+  }
+}
