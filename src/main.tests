@@ -1765,10 +1765,15 @@ type Situation =
 data History { site: Model = Model(), met: Set<Situation> = Set() }
 
 // Runs a command, which has to finish just if the model allows all of it and nothing is withheld.
-// The site has to change at just the addresses that the report calls finished.
+// The site has to change at just the addresses that the report calls finished, and with healthy
+// servers, as a rehearsal said it would.
 fn History.run(edit self, command: Str, name: Str, addresses: [Text], wanted: Texts) {
   (version, circle) = (Peers.version(), model.in_circles(wanted))
+  rehearsed = rehearsal_at_origin(if command == "rollback" { "{name} --rollback" } else { name })
+  expect Peers.version() == version
+
   run = tool("{command} {name}")
+  expect (run.exit_code != 2 and rehearsed.exit_code != 2) or rehearsed == run
   if not circle.is_empty() {
     expect_circle(run, circle)
     expect Peers.version() == version
@@ -1787,11 +1792,46 @@ fn History.run(edit self, command: Str, name: Str, addresses: [Text], wanted: Te
   exit_code: u8 = if is_allowed and Peers.withheld_text is none { 0 } else { 1 }
   expect run == CommandResult { exit_code, stdout: run.stdout }
 
+  if Peers.withheld_text is none {
+    expect rehearsed
+      == CommandResult { exit_code, stdout: @rehearsal_for(run, name, addresses, wanted) }
+  }
+
   finished = finished_in(run.stdout)
   expect addresses.all(address => finished.has(address)) == (exit_code == 0)
   for address in finished { expect @site.put(name, address, wanted) }
   expect site_texts() == @site.texts()
   expect_truthful(run)
+}
+
+// What a rehearsal should have printed before this run, which the model hasn't taken in yet.
+fn History.rehearsal_for(
+  self,
+  run: CommandResult,
+  name: Str,
+  addresses: [Text],
+  wanted: Texts,
+) -> Text {
+  groups = run.stdout.lines().filter(line => line.starts_with("  /"))
+  reported = groups.flat_map(line => line.trim().split_text(", ").map(address => copy address))
+  finished = finished_in(run.stdout)
+  verb = if run.stdout.starts_with("Live") { "publish" } else { "roll back" }
+
+  var text = "Would {verb} {finished.size} of {reported.size.with_noun("address", "addresses")}\n"
+  for address in reported.sorted() {
+    line = if finished.has(address) {
+      @site.effect(name, address, wanted)
+    } else {
+      "hold {address}"
+    }
+
+    text.add("  {line}\n")
+  }
+
+  problems = @site.problems(name, addresses, wanted)
+  expect problems.is_empty() == (run.exit_code == 0)
+  if not problems.is_empty() { text.add("Problems:\n  {problems.join("\n  ")}\n") }
+  text
 }
 
 fn History.publish(edit self, name: Str, wanted: Texts) {

@@ -65,6 +65,83 @@ pub fn Model.allows(self, release: Str, addresses: [Text], wanted: Texts) -> Boo
   is_sound(after.tied_texts())
 }
 
+// A rehearsal's line for an address that isn't held back.
+pub fn Model.effect(self, release: Str, address: Str, wanted: Texts) -> Text {
+  var after = copy self
+  expect after.put(release, address, wanted)
+
+  (had, has) = (@layers.get(address) else [], after.layers[address][..])
+  if had == has { return "keep {address}" }
+  match (wanted.get(address), had.last(), has.last()) {
+    (none, _, none) => "remove {address}"
+    (none, _, some(back)) => "restore {address} ({back.release})"
+    (some(_), none, _) => "add {address}"
+    (some(text), some(live), _) =>
+      "{if is_page(text) { "replace" } else { "retire" }} {address} ({live.release})"
+  }
+}
+
+// What a rehearsal should list, on a sound site and for a release that has no defect.
+pub fn Model.problems(self, release: Str, addresses: [Text], wanted: Texts) -> List<Text> {
+  var found = Set<Text>(), after = copy self, own = Set<Text>()
+  for address in addresses {
+    if not after.put(release, address, wanted) {
+      layers = @layers[address]
+      live = layers[layers.size - 1]
+      if live.release != release and layers.any(layer => layer.release == release) {
+        found.add("the later release {live.release} has replaced {address}")
+      } else {
+        covered = layers.last_where(layer => layer.release != release)?.text else ""
+        (had, new) = (covered.cut(' ').0, wanted[address].cut(' ').0)
+        found.add("{address} would go back from revision {had} to {new}")
+      }
+
+      // A publish is still judged as if it had gone up there.
+      text = wanted.get(address) else continue
+      kept = partners_in(live.tied_text()).filter(other => is_page(text) and not wanted.has(other))
+      after.layers[address].push(Layer { release, text, kept })
+    }
+
+    own.add(address)
+  }
+
+  (before, site) = (@texts(), after.tied_texts())
+  for address, text in site {
+    for link in links_in(text).filter(link => not site.has(link) and not own.has(address)) {
+      found.add("{address} is live and still links to {link}")
+    }
+
+    for partner in partners_in(text) {
+      if revision_in(site.get(partner) else "") == revision_in(text) { continue }
+      found.add("{[copy address, partner].sorted().join(" and ")} wouldn't have the same revision")
+    }
+
+    if not own.has(address) { continue }
+    for link in links_in(text) {
+      gap = gap_on_way(link, site) else continue
+      source = if is_page(text) and gap != link { link } else { address }
+      found.add("{source} leads to {gap}, which isn't on the site")
+    }
+  }
+
+  for address in in_circles(site).filter(address => before.get(address) != site[address]) {
+    found.add("the redirect from {address} would go round in a circle")
+  }
+
+  found.keys().sorted()
+}
+
+// The empty address that a reader would come to.
+fn gap_on_way(start: Str, site: Texts) -> Text? {
+  var at = copy start
+  for _ in 0..=site.size {
+    text = site.get(at) else return at
+    at = try text.strip_prefix("-> ")
+  }
+
+  none
+}
+
 pub fn is_sound(site: Texts) -> Bool {
   site.all((address, text) => fits(text, site) and ends_at_page(address, site))
 }
