@@ -52,6 +52,7 @@ data Target {
   wait: Duration = 1m,      // how long a server has to show each draft or change
   timeout: Duration = 10s,  // how long one call may take
   jobs: JobCount = 8,       // how many uploads and checks to make at once
+  strict: Bool,             // rehearse first, and don't start if there's any problem
 }
 
 data Trial {
@@ -121,6 +122,8 @@ fn publish(take wanted: Release, target: Target) -> Ending {
   (service, watcher) = connect(target)
   index = read_index(service)
   groups = plan.with_redirects_last(index, wanted.change_to(index))
+  if target.strict and refusal("publish", index, wanted, groups) is some(ending) { return ending }
+
   work = Rollout { origin: service, watch: watcher, release: wanted, groups }
   ending_of("Live", work.groups, work.run(index, target.jobs).outcomes)
 }
@@ -141,11 +144,13 @@ fn roll_back(name: Str, target: Target) -> Ending {
   (service, watcher) = connect(target)
   index = fenced_index(service)
   groups = rollback_groups(index, name)
+  undone = Release { name }
+  if target.strict and refusal("roll back", index, undone, groups) is some(ending) { return ending }
 
   // The index forgets an earlier rollback of an address once another release changes it. So a
   // server that lacks any record may still have one of this release's pages there.
   min_version = index.records.map((_, record) => record.since).max() else panic("it has a record")
-  work = Rollout { origin: service, watch: watcher, release: Release { name }, groups, min_version }
+  work = Rollout { origin: service, watch: watcher, release: undone, groups, min_version }
   rollback_ending(name, work.groups, work.run(index, target.jobs))
 }
 
@@ -244,6 +249,13 @@ fn index_for(trial: Trial) -> Site {
 
 fn rehearsal_ending(verb: Str, rehearsed: Rehearsal) -> Ending {
   Ending { report: report.of_rehearsal(verb, rehearsed), is_complete: rehearsed.held_count() == 0 }
+}
+
+// Returns none if a strict run may start.
+fn refusal(verb: Str, index: Site, wanted: Release, groups: [Group]) -> Ending? {
+  rehearsed = rehearsal.of(index, wanted, groups)
+  if rehearsed.problems.is_empty() { return none }
+  Ending { report: report.of_rehearsal(verb, rehearsed), is_complete: false }
 }
 
 fn run(command: Command) -> Ending {

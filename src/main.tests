@@ -1310,6 +1310,65 @@ test "a rehearsal stops where the real command would, with its message" {
   })
 }
 
+// ## Refusing to start
+
+test "a strict publish sends nothing until it has no problem" {
+  with_tool(() => {
+    prepare_grant()
+    remove_file("grant/4.html")
+    rehearsed = rehearsal_at_origin("grant")
+    expect rehearsed.exit_code == 1 and rehearsed.stdout.contains("  add /form\n")
+
+    since = checkpoint()
+    expect tool("publish grant --strict") == rehearsed
+    expect since.outgoing_calls("").size == 1 and since.outgoing_calls("GET").size == 1
+
+    write_grant()
+    expect tool("publish grant --strict") == CommandResult { stdout: grant_is_live }
+  })
+}
+
+test "a strict rollback makes only its empty change until it has no problem" {
+  with_tool(() => {
+    prepare_grant()
+    write_release("advice", [Draft { address: "/advice", links: ["/check"] }])
+    expect tool("rollback advice --strict") == no_record_of("advice")
+    for name in ["grant", "advice"] { expect_done("publish {name}") }
+    rehearsed = rehearsal_at_origin("grant --rollback")
+    expect rehearsed.exit_code == 1 and rehearsed.stdout.contains("  remove /news\n")
+
+    version = Peers.version()
+    expect tool("rollback grant --strict") == rehearsed
+    expect Peers.version() == version + 1 and Peers.history[version + 1].changed.is_empty()
+
+    expect_done("rollback advice --strict")
+    expect tool("rollback grant --strict").stdout.starts_with("Rolled back: 5 of 5 groups\n")
+  })
+}
+
+test "a strict run refuses a problem that would hold nothing back" {
+  with_tool(() => {
+    write_release("r", [Draft { address: "/a", links: ["/b"] }])
+    write_release("base", [Draft { address: "/b" }])
+    for name in ["base", "r"] { expect_done("publish {name}") }
+    _ = Peers.history[2].records.swap_remove("/b")  // Something else has changed the index.
+
+    stdout = "Would publish 1 of 1 address\n  keep /a\nProblems:\n"
+      + "  /a leads to /b, which isn't on the site\n"
+    expect rehearsal_at_origin("r") == CommandResult { stdout }
+    expect tool("publish r --strict") == CommandResult { exit_code: 1, stdout }
+  })
+}
+
+test "a failing server can still stop a strict run partway" {
+  with_tool(() => {
+    prepare_grant()
+    Peers.withheld_text = "grant/2.html"
+    run = tool("publish grant --strict")
+    expect run.exit_code == 1 and run.stdout.starts_with("Live: 2 of 5 groups\n")
+  })
+}
+
 // ## Stopping early
 
 test "an interrupted run says how far it got" {
