@@ -41,7 +41,10 @@ fn groups_done(site: Site, release: Release, groups: [Group]) -> List<Bool> {
   for group in groups {
     has_defect = group.addresses.any(address => release.defects.has(address))
     is_blocked = group.needs.any(at => not is_done[at]) or (group.is_last and is_last_blocked)
-    finishes = not has_defect and match state.decide(release, group) {
+
+    // No other run can undo a page here, so a last group needn't check them all again.
+    as_early = Group { ..copy group, is_last: false }
+    finishes = not has_defect and match state.decide(release, as_early) {
       :already_made => true
       :approved(approved) if not is_blocked => {
         state.accept(approved)

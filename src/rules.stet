@@ -208,6 +208,9 @@ fn has_revision(content: read Content?, revision: Int) -> Bool {
 fn linked_removal(site: Site, change: Change) -> Objection? {
   claim (result is none) == spares_linked_pages(site, change)
 
+  // This saves a publish from going through every link on the site for each of its groups.
+  if change.all((_, record) => record.content() is not none) { return none }
+
   for source, record in site.records {
     if change.has(source) { continue }
     content = record.content() else continue

@@ -20,8 +20,10 @@ import stand_ins
 site, origin, servers = stand_ins.start(int(os.environ["PORT"]), [0, 0.03, 0.1])
 
 
-def run(command, folder, exit_code=0):
-    options = ["--origin", origin] + [word for url in servers for word in ("--server", url)]
+def run(command, folder, *flags, exit_code=0):
+    options = [*flags, "--origin", origin]
+    if command != "rehearse":
+        options += [word for url in servers for word in ("--server", url)]
     done = subprocess.run(
         [os.environ["PROGRAM"], command, folder, *options],
         env=os.environ | {"PUBLISH_TOKEN": "demo"}, capture_output=True, text=True,
@@ -50,6 +52,11 @@ def browse(server, is_over, missing):
 
 
 def try_demo():
+    rehearsal = run("rehearse", demo / "grant", exit_code=1)
+    assert rehearsal.startswith("Would publish 1 of 8 addresses\n")
+    assert run("publish", demo / "grant", "--strict", exit_code=1) == rehearsal
+    assert not site.drafts and not site.changes
+
     assert "/forms/hg1.txt" in run("publish", demo / "grant", exit_code=1).split("Held back:")[0]
     run("publish", demo / "before")
 
@@ -93,9 +100,11 @@ def try_large(count):
         "redirects": [{"from": "/", "to": "/cy/tŷ 0"}],
     }))
 
-    groups = count + 2
+    groups, addresses = count + 2, 2 * count + 2
+    assert run("rehearse", folder).count("\n  add /") == addresses
     assert run("publish", folder).startswith(f"Live: {groups:,} of {groups:,} groups\n")
     assert get(servers[-1], "/form.pdf")[2] == form
+    assert run("rehearse", folder, "--rollback").count("\n  remove /") == addresses
     assert run("rollback", folder).startswith(f"Rolled back: {groups:,} of {groups:,} groups\n")
     assert get(servers[-1], "/form.pdf")[0] == 404
 
