@@ -119,12 +119,20 @@ fn read_index(service: Origin) -> Site {
 }
 
 fn publish(take wanted: Release, target: Target) -> Ending {
+  // A strict run starts only once that very work has been rehearsed, with no problem.
+  claim before Rollout.run(work, start, _) {
+    not target.strict or refusal(_, work, start) returned none
+  }
+
+  // Until then, it only reads the index.
+  claim never uses Http except [Origin.read_index, Rollout.run]
+
   (service, watcher) = connect(target)
   index = read_index(service)
   groups = plan.with_redirects_last(index, wanted.change_to(index))
-  if target.strict and refusal("publish", index, wanted, groups) is some(ending) { return ending }
-
   work = Rollout { origin: service, watch: watcher, release: wanted, groups }
+  if target.strict and refusal("publish", work, index) is some(ending) { return ending }
+
   ending_of("Live", work.groups, work.run(index, target.jobs).outcomes)
 }
 
@@ -141,16 +149,24 @@ fn roll_back(name: Str, target: Target) -> Ending {
     }
   }
 
+  // A strict run starts only once that very work has been rehearsed, with no problem.
+  claim before Rollout.run(work, start, _) {
+    not target.strict or refusal(_, work, start) returned none
+  }
+
+  // Until then, it only reads the index and makes its empty change.
+  claim never uses Http except [fenced_index, Rollout.run]
+
   (service, watcher) = connect(target)
   index = fenced_index(service)
   groups = rollback_groups(index, name)
-  undone = Release { name }
-  if target.strict and refusal("roll back", index, undone, groups) is some(ending) { return ending }
 
   // The index forgets an earlier rollback of an address once another release changes it. So a
   // server that lacks any record may still have one of this release's pages there.
   min_version = index.records.map((_, record) => record.since).max() else panic("it has a record")
-  work = Rollout { origin: service, watch: watcher, release: undone, groups, min_version }
+  work = Rollout { origin: service, watch: watcher, release: Release { name }, groups, min_version }
+  if target.strict and refusal("roll back", work, index) is some(ending) { return ending }
+
   rollback_ending(name, work.groups, work.run(index, target.jobs))
 }
 
@@ -215,6 +231,7 @@ fn ending_of(done: Str, groups: [Group], outcomes: [Outcome]) -> Ending {
 fn rehearse(folder: Path, trial: Trial) -> Ending {
   // It changes nothing.
   claim never uses Http except [Origin.read_index]
+  claim never uses files except [files.read]
 
   if trial.rollback {
     undone = Release { name: open_release(folder).1.name }
@@ -252,8 +269,17 @@ fn rehearsal_ending(verb: Str, rehearsed: Rehearsal) -> Ending {
 }
 
 // Returns none if a strict run may start.
-fn refusal(verb: Str, index: Site, wanted: Release, groups: [Group]) -> Ending? {
-  rehearsed = rehearsal.of(index, wanted, groups)
+fn refusal(verb: Str, work: Rollout, index: Site) -> Ending? {
+  claim any rehearsal.of(judged, tried, groups) returned rehearsed {
+    identical(judged, index)
+      and identical(tried, work.release)
+      and groups == work.groups
+      and (result is none) == rehearsed.problems.is_empty()
+  }
+
+  claim if result is some(ending) { not ending.is_complete }
+
+  rehearsed = rehearsal.of(index, work.release, work.groups)
   if rehearsed.problems.is_empty() { return none }
   Ending { report: report.of_rehearsal(verb, rehearsed), is_complete: false }
 }

@@ -4,22 +4,25 @@ import ./outcome { Failure }
 import ./plan { Group }
 import ./release { Release }
 import ./rules { Objection }
-import ./site { Address, Change, Content, Site }
+import ./site { Address, Change, Site }
 
 // The list may have repeats.
 pub fn of(site: Site, release: Release, groups: [Group]) -> List<Failure> {
+  // Every defect is listed.
+  claim every address, defects in release.defects {
+    every defect in defects { result.has(:defect(address, defect)) }
+  }
+
   addresses = groups.flat_map(group => group.addresses)
   circular = groups.flat_map(group => group.circular)
   change = whole_change(site, release, addresses)
 
-  var objections = addresses.filter_map(address => {
-    rules.overwrites_newer(site, release.name, address, release.content_for(site, address))
-  })
-
-  objections.append(circular.map(from => Objection.endless_redirect(from)))
-  objections.append(broken_links(site, change))
-  objections.append(dead_ends(site, change, Set.of(circular)))
-  objections.append(unmatched_pairs(site, change, release))
+  objections = overwrites(site, release, addresses)
+    + missing_targets(site, change)
+    + linked_removals(site, change)
+    + dead_ends(site, change, Set.of(circular))
+    + circular.map(from => Objection.endless_redirect(from))
+    + unmatched_pairs(site, change, release)
 
   var found = objections.map(objection => Failure.objection(objection))
   for address, defects in release.defects {
@@ -45,27 +48,69 @@ fn whole_change(site: Site, release: Release, addresses: [Address]) -> Change {
   change
 }
 
-// Links and redirects straight to an empty address, which the change either makes or empties.
-fn broken_links(site: Site, change: Change) -> List<Objection> {
-  var found = List<Objection>()
-  for source, record in change {
-    content = record.content() else continue
-    for target in content.targets() {
-      if site.content_after(change, target) is none { found.push(:missing_target(source, target)) }
+// The addresses where the run would undo a newer release's work.
+fn overwrites(site: Site, release: Release, addresses: [Address]) -> List<Objection> {
+  claim every address in addresses {
+    if rules.overwrites_newer(site, release.name, address, release.content_for(site, address))
+        is some(objection) {
+      result.has(objection)
     }
   }
 
-  for source, record in site.records {
-    if change.has(source) { continue }
-    content = record.content() else continue
-    for target in content.targets() {
-      if change.get(target) is some(new) and new.content() is none {
-        found.push(:still_linked(target, source))
-      }
+  addresses.filter_map(address => {
+    rules.overwrites_newer(site, release.name, address, release.content_for(site, address))
+  })
+}
+
+// The change's links and redirects that lead straight to an empty address.
+fn missing_targets(site: Site, change: Change) -> List<Objection> {
+  claim every source: Address, target: Address {
+    result.has(:missing_target(source, target))
+      == (change.has(source) and is_broken(site, change, source, target))
+  }
+
+  change.keys().flat_map(source => {
+    empty_targets(site, change, source).map(target => Objection.missing_target(source, target))
+  })
+}
+
+// Other pages' links and redirects that lead to an address which the change empties.
+fn linked_removals(site: Site, change: Change) -> List<Objection> {
+  claim every source: Address, target: Address {
+    result.has(:still_linked(target, source))
+      == (not change.has(source) and change.has(target) and is_broken(site, change, source, target))
+  }
+
+  var found = List<Objection>()
+  for at, _ in site.records {
+    invariant every source: Address, target: Address {
+      found.has(:still_linked(target, source))
+        == (not _rest.has(source)
+          and not change.has(source)
+          and change.has(target)
+          and is_broken(site, change, source, target))
     }
+
+    if change.has(at) { continue }
+    removed = empty_targets(site, change, at).filter(target => change.has(target))
+    found.append(removed.map(target => Objection.still_linked(target, at)))
   }
 
   found
+}
+
+fn empty_targets(site: Site, change: Change, source: Address) -> List<Address> {
+  claim every target: Address {
+    result.has(target) == is_broken(site, change, source, target)
+  }
+
+  content = site.content_after(change, source) else return []
+  content.targets().filter(target => site.content_after(change, target) is none)
+}
+
+spec fn is_broken(site: Site, change: Change, source: Address, target: Address) -> Bool {
+  rules.links_to(rules.outcome(site, change, source), target)
+    and rules.outcome(site, change, target) is none
 }
 
 // The change's links and redirects that get to no page by way of other redirects. As in the rules,
@@ -99,25 +144,51 @@ fn dead_end(site: Site, change: Change, circular: Set<Address>, start: Address) 
 
 // A pair that's all in the release is an original and its translation, whose defect says as much.
 fn unmatched_pairs(site: Site, change: Change, release: Release) -> List<Objection> {
-  var found = List<Objection>()
-  for address in change.keys() + site.records.keys().filter(other => not change.has(other)) {
-    some(:page(page)) = site.content_after(change, address) else continue
-    for partner in page.partners {
-      is_touched = change.has(address) or change.has(partner)
-      is_defect = release.contents.has(address) and release.contents.has(partner)
-      if is_touched
-          and not is_defect
-          and site.content_after(change, partner)?.revision() != page.revision {
-        found.push(
-          if address < partner {
-            :revisions_differ(address, partner)
-          } else {
-            :revisions_differ(partner, address)
-          }
-        )
-      }
+  claim every page: Address, partner: Address {
+    if is_unmatched(site, change, release, page, partner) {
+      result.has(in_byte_order(page, partner))
     }
   }
 
-  found
+  pages = change.keys() + site.records.keys()
+  prove every page: Address, partner: Address {
+    if is_unmatched(site, change, release, page, partner) { pages.has(page) }
+  }
+
+  pages.flat_map(page => pairs_of(site, change, release, page))
+}
+
+fn pairs_of(site: Site, change: Change, release: Release, page: Address) -> List<Objection> {
+  claim every partner: Address {
+    if is_unmatched(site, change, release, page, partner) {
+      result.has(in_byte_order(page, partner))
+    }
+  }
+
+  some(:page(content)) = site.content_after(change, page) else return []
+  unmatched = content.partners.filter(partner => {
+    (change.has(page) or change.has(partner))
+      and not (release.contents.has(page) and release.contents.has(partner))
+      and site.content_after(change, partner)?.revision() != content.revision
+  })
+
+  unmatched.map(partner => in_byte_order(page, partner))
+}
+
+fn in_byte_order(a: Address, b: Address) -> Objection {
+  if a < b { :revisions_differ(a, b) } else { :revisions_differ(b, a) }
+}
+
+spec fn is_unmatched(
+  site: Site,
+  change: Change,
+  release: Release,
+  page: Address,
+  partner: Address,
+) -> Bool {
+  (one, other) = (rules.outcome(site, change, page), rules.outcome(site, change, partner))
+  (change.has(page) or change.has(partner))
+    and not (release.contents.has(page) and release.contents.has(partner))
+    and rules.is_paired_with(one, partner)
+    and not rules.have_same_revision(one, other)
 }

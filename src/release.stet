@@ -123,6 +123,15 @@ pub fn assemble(listed: Manifest, read_file: fn(Str) -> List<u8> fails io.Error)
 fn translation_defects(original: Original, required: [Text]) -> List<Defect> {
   claim result.is_empty() == is_fully_translated(original, required)
 
+  // Each language counts, and not just the first that's wrong.
+  claim every language in required {
+    match original.translations.get(language) {
+      none => result.has(:missing_translation(language))
+      some(translation) => translation.revision == original.revision
+        or result.has(:translation_differs(language, translation.revision, original.revision))
+    }
+  }
+
   required.filter_map(language => {
     translation =
       original.translations.get(language) else return Defect.missing_translation(language)

@@ -2,12 +2,12 @@
 part of rules
 
 // What an address will hold once the change is made.
-spec fn outcome(site: Site, change: Change, address: Address) -> Content? {
+pub spec fn outcome(site: Site, change: Change, address: Address) -> Content? {
   record = try (change.get(address) else site.records.get(address))
   (try record.editions.last()).content
 }
 
-spec fn links_to(content: Content?, target: Address) -> Bool {
+pub spec fn links_to(content: Content?, target: Address) -> Bool {
   match content {
     some(:page(page)) => page.links.has(target)
     some(:redirect(redirect)) => redirect.to == target
@@ -15,11 +15,11 @@ spec fn links_to(content: Content?, target: Address) -> Bool {
   }
 }
 
-spec fn is_paired_with(content: Content?, partner: Address) -> Bool {
+pub spec fn is_paired_with(content: Content?, partner: Address) -> Bool {
   content is some(:page(page)) and page.partners.has(partner)
 }
 
-spec fn have_same_revision(a: Content?, b: Content?) -> Bool {
+pub spec fn have_same_revision(a: Content?, b: Content?) -> Bool {
   a is some(:page(one)) and b is some(:page(other)) and one.revision == other.revision
 }
 
