@@ -1252,6 +1252,15 @@ fn rehearsal_at_origin(arguments: Str) -> CommandResult {
   run_command("rehearse {arguments} --origin {peer_address("origin")}")
 }
 
+test "a rehearsal counts with commas" {
+  with_tool(() => {
+    save_index([("/a", [page_from("base", "A")])])
+    redirects = List.filled_by(1001, at => "\{\"from\":\"/{at}\",\"to\":\"/a\"}")
+    expect rehearsal_of("\"redirects\":[{redirects.join(",")}]").stdout
+      .starts_with("Would publish 1,001 of 1,001 addresses\n  add /0\n  add /1\n  add /10\n")
+  })
+}
+
 test "a rehearsal's only call reads the index" {
   with_tool(() => {
     write_release("r", [Draft { address: "/a" }])
@@ -1766,6 +1775,54 @@ test "just the pages that don't lead to a failure go live, and a rollback undoes
     }
 
     expect site_texts() == before
+  })
+}
+
+type Damage = missing | not_utf8 | bad_links
+
+test "whichever files are damaged, a rehearsal names each and foretells the run" (
+  links: Links,
+  is_bilingual: [Bool; 5],
+  damage: [Damage?; 5],
+) {
+  set_time_limit(120s)
+  with_tool(() => {
+    drafts = drafts_of(links, [0, 1, 2, 3, 4], 1, is_bilingual, [Form.anchor; 5])
+    write_release("r", drafts, [("/old", "/0")])
+    if each(true, false) { expect_done("publish r") }
+
+    var problems = List<Text>()
+    for node, kind in damage {
+      file = "r/{node}.html"
+      match kind {
+        none => {}
+        some(:missing) => {
+          remove_file(file)
+          problems.push("  /{node} can't be read: {file}: no such file or folder")
+        }
+        some(:not_utf8) => {
+          write_file(file, [0xe9])
+          problems.push("  /{node} is in {node}.html, which isn't UTF-8")
+        }
+        some(:bad_links) => {
+          write_file(file, `<a href="/2%"><a href="/x"><a href="/0"><a href="/1%">`)
+          problems.append([
+            "  /{node} has a link that can't be resolved: /1%",
+            "  /{node} has a link that can't be resolved: /2%",
+            "  /{node} leads to /x, which isn't on the site",
+          ])
+        }
+      }
+    }
+
+    rehearsed = rehearsal_at_origin("r")
+    (effects, listed) = rehearsed.stdout.cut_text("Problems:\n")
+    expect (listed else "") == problems.map(line => "{line}\n").join("")
+
+    run = tool("publish r")
+    not_held = effects.lines()[1..].filter(line => not line.starts_with("  hold "))
+    expect finished_in(run.stdout).sorted() == finished_in(not_held.join("\n"))
+    expect run.exit_code == rehearsed.exit_code
   })
 }
 
