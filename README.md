@@ -12,6 +12,7 @@ export PUBLISH_TOKEN=demo
 at="--origin http://127.0.0.1:8400 --server http://127.0.0.1:8401 --server http://127.0.0.1:8402 --server http://127.0.0.1:8403"
 
 tmp/main plan demo/grant            # shows the groups, and calls no server
+tmp/main rehearse demo/grant --origin http://127.0.0.1:8400    # lists its problems, and changes nothing
 tmp/main publish demo/grant $at     # mostly held back, as below
 tmp/main publish demo/before $at    # puts up the pages that the grant links to
 tmp/main publish demo/grant $at     # carries on. See http://127.0.0.1:8401/boiler-scheme
@@ -33,6 +34,32 @@ A group under "Sent, but not confirmed" may be on some servers. The tool keeps n
 
 The exit code is 0 if every group is done, 1 if some aren't (for `plan`, if a page has a defect), 2 if the work couldn't begin, and 3 if the report couldn't be written. Rolling back a release that the origin has no record of exits with 2.
 
+## Rehearsing
+`rehearse FOLDER --origin URL` says what `publish` would do with healthy servers, and lists every problem at once. With `--rollback` it does so for `rollback`, and needs none of the pages' files. It only reads the origin's index. In place of `--origin`, `--index FILE` takes a saved answer to `GET /site`, and needs no token.
+
+```text
+Would publish 2 of 3 addresses
+  hold /heating
+  add /help
+  replace /rates (base)
+Problems:
+  /heating has no cy translation, which is required
+  /heating leads to /contact, which isn't on the site
+```
+
+| Word | Meaning |
+|-|-|
+| `hold` | It would be held back, for a problem of its own or because it waits for one. |
+| `keep` | The origin already has it as this run would leave it. |
+| `add` | Publishing fills an empty address. |
+| `replace`, `retire` | A page, or a redirect, covers the named release's edition. |
+| `remove` | The rollback empties it. |
+| `restore` | The rollback brings back the named release's edition. |
+
+It exits with 0 if nothing would be held back, and otherwise 1. It exits with 2 if it can't read the index, or if release.json or an unknown release would stop the real command.
+
+`publish --strict` and `rollback --strict` rehearse first, and don't start if there's any problem. They then print the rehearsal and exit with 1. **A failing server or another run can still stop a strict run partway,** so read its report as usual.
+
 ## A release
 A release is a folder of files with a release.json, such as [the demo's](demo/grant/release.json).
 
@@ -42,7 +69,7 @@ A release is a folder of files with a release.json, such as [the demo's](demo/gr
 | `hosts` | The site's host names. A link to any other host isn't checked. List a name that isn't ASCII in its `xn--` form too. |
 | `required_languages` | Every page needs a translation into each of these, at its own revision. |
 | `pages` | Each has an `address`, a `file` and a `revision`. It may have `translations`, by language, with those three fields, and its own `required_languages`. |
-| `redirects` | Each retires the address `from`, in favor of `to`. They can't go round in a circle. |
+| `redirects` | Each retires the address `from`, in favor of `to`. They can't go round in a circle. Any that would make one with live redirects are held back. |
 
 Links are read from three kinds of file, which have to be UTF-8:
 - **HTML:** anchors, forms, pictures, scripts, style sheets, frames and refreshes.
@@ -86,7 +113,10 @@ So the origin's index stays free of broken links, mismatched revisions and dead 
 | A group that goes last is sent only if all the release's pages are in the index that it's checked against, and were noted as served by every server. | Which redirects go last, and the exception in NOTES.md. |
 | A group ends as done only if the run's latest index has what the release wants there, and every server was noted as serving that. | Reading the index again before the report, the report's text, the failure that it names, and the exit code. |
 | A rollback counts as complete only if the origin's index named the release, and the run's latest index has no edition from it at any address. | The wait for servers to catch up at addresses that other releases have reused. |
+| A rehearsal writes no file, and its only call is the one that reads the index. A strict run starts only if a rehearsal of the same work, on the same index, had no problem. Until then it only reads the index, apart from a rollback's empty change. | That the real run does what the rehearsal said, and that a rehearsal holds something back only if it lists a problem. |
+| A rehearsal lists every defect that was found. Given the run as one change, its searches find every link straight to an empty address, from the run's pages or to one that it removes, and every tied pair that would differ, unless both are in the release. | Making that change, links by way of redirects, circles, clashes with later releases and revisions, and gathering these into the report. |
+| A group isn't sent if the plan found that one of its redirects would close a circle. | Finding those redirects. |
 
-**Only tested:** that a sound release gets published or rolled back in the end, and that the next run finishes one that was cut short. The tests run the whole command against lagging stand-ins, which check the spec's three rules at every change, from the pages' own text. They have lost and late replies, kills, missing or damaged drafts, pages that one server lacks, stalled servers, and up to three runs at once. Generated histories are compared with a plain model, and have redirects, moved translations in three languages, corrections in just one, changed releases and rollbacks in any order.
+**Only tested:** that a sound release gets published or rolled back in the end, and that the next run finishes one that was cut short. The tests run the whole command against lagging stand-ins, which check the spec's three rules at every change, from the pages' own text. They have lost and late replies, kills, missing or damaged drafts, pages that one server lacks, stalled servers, and up to three runs at once. Generated histories are compared with a plain model, and have redirects, moved translations in three languages, corrections in just one, changed releases and rollbacks in any order. Each of their steps is rehearsed first, and the rehearsal is compared with the run and the model. Rehearsals are also compared with a plan's groups taken in random orders, on small indexes of every kind.
 
-test/publish.py runs the built program over real sockets. With 10,000 pages and three local servers, it published in 22 s and 400 MB. A release's files are all held in memory.
+test/publish.py runs the built program over real sockets. With 10,000 pages and three local servers, it published in 22 s and 400 MB. On a site of that size, rehearsing a publish took 2 s, and a rollback 8 s. A release's files are all held in memory.
