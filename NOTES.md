@@ -1,7 +1,7 @@
 # Notes
 
 ## Open questions about the spec
-None.
+- Should `--only` be able to retire a page while others of its release aren't live? The ticket says that the run publishes the named addresses, but rule 4 says that an old address keeps its page until the new pages are all live. Rule 4 is kept, so that redirect is held back.
 
 ## Rules that must always hold
 1. No link sends me to a missing page: a page goes live only when everything it links to, in HTML, CSS or SVG, is confirmed live on every delivery server, or goes live with it.
@@ -14,6 +14,8 @@ None.
 8. A rehearsal changes nothing.
 9. If the site and the folder stay unchanged and the servers work, the real run does exactly what the rehearsal said.
 10. A rehearsal lists every problem, and holds something back only if it lists one.
+11. A run with `--only` changes no address that I didn't name.
+12. Publishing part of a sound release, and then all of it, gives readers the same site as publishing it in one go.
 
 ## Other rules
 - There's one origin, which takes drafts and changes. Each delivery server copies each change whole and in order, some time later. README.md has the API.
@@ -21,7 +23,7 @@ None.
 - Only links to this site are checked, and no other host is called.
 - A redirect is confirmed by a 301, 302, 307 or 308 that leads to the right address.
 - A group goes live only once every server has an intact copy of each of its drafts. The same goes for the pages that a rollback brings back.
-- A page waits for the new version of a page that it links to, even if an old version is live. A link to a live redirect counts as a link to the page behind it too.
+- A page waits for the new version of a page that it links to, even if an old version is live, unless `--only` leaves that page out. A link to a live redirect counts as a link to the page behind it too.
 - A link to an address that the release retires is allowed. A redirect from an address that was empty isn't kept for last if a page in the release links to it.
 - If the revision changes, and only some of an original and its translations move, their redirects go up with their group and not last, to keep the revisions together.
 - A redirect that leads to another which the release replaces waits for that one, so the two never make a circle on the way.
@@ -50,8 +52,13 @@ None.
 - A rollback follows rules 1 and 2 too, so it doesn't restore a page whose links are no longer live.
 - Once the origin's index can't be read again, the run sends no more changes.
 - `plan` takes the site to be empty, so pages that are already live can make the real groups differ.
-- A rehearsal's problems are judged as if the whole release went up at once, or were undone at once except where a later release has replaced it. Waiting for something that's held isn't a problem.
+- A rehearsal's problems are judged as if the whole release, or all that `--only` names, went up at once, or were undone at once except where a later release has replaced it. Waiting for something that's held isn't a problem.
 - A rehearsal says `replace` or `retire`, and not `keep`, where another release has put the very same thing, since the run adds its own edition.
 - A rehearsal lists each of the run's redirects on a way that ends at nothing. A page's link to such a redirect is listed under the redirect's address, as the real run does.
 - A rehearsal judges a page's other links as if a `<base>` that can't be resolved weren't there. For a file that can't be read, or isn't UTF-8, it judges just the links that release.json lists.
 - With `--strict`, a run that has any problem prints its rehearsal and exits with 1. It sends no draft or change, except a rollback's opening empty one.
+- With `--only`, a redirect that covers a live page is held back until every page that's left out is live on every server, from this release and as its folder now has it. A rehearsal lists each one that isn't. The exception for moved translations still applies.
+- With `--only`, a redirect from an empty address, or in place of another redirect, takes no page away, so it doesn't wait for the pages that are left out.
+- With `--only`, an address that's left out counts as it is on the site. So a link to one that's still empty is broken, and a named page is held back unless each partner that's left out is live at its revision.
+- A named page is tied just as the whole release would tie it. If the release ends a tie, the two have to keep the same revision until both have been published.
+- A missing or mismatched translation is its original's defect, so it doesn't hold back a translation that's named without the original.
