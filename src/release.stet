@@ -40,6 +40,21 @@ pub data Release {
   // The sound links of each file that has an unresolvable one too. A rehearsal judges them, but
   // they're left out of the page, so they don't decide its group.
   other_links: Map<Address, List<Address>> = Map(),
+  left_out: Map<Address, Content> = Map(),  // what it lists, but this run isn't to publish
+}
+
+pub fn Release.lists(self, address: Str) -> Bool {
+  @contents.has(address) or @left_out.has(address)
+}
+
+// Leaves out every address but these, along with its defects.
+pub fn Release.narrow_to(edit self, named: Set<Address>) {
+  for address, content in @contents {
+    if not named.has(address) { @left_out[address] = content }
+  }
+
+  @contents.retain((address, _) => named.has(address))
+  @defects.retain((address, _) => named.has(address))
 }
 
 // What the release puts at an address of this site. A page stays tied to any partner of the page
@@ -52,7 +67,7 @@ pub fn Release.content_for(self, site: Site, address: Str) -> Content? {
       and every other: Address {
         page.partners.has(other)
           == (listed.partners.has(other)
-            or (not @contents.has(other)
+            or (not @lists(other)
               and site.content(address) is some(:page(live))
               and live.partners.has(other)))
       }
@@ -60,7 +75,7 @@ pub fn Release.content_for(self, site: Site, address: Str) -> Content? {
   }
 
   some(:page(page)) = @contents.get(address) else return @contents.get(address)
-  kept = (site.content(address)?.partners() else []).filter(partner => not @contents.has(partner))
+  kept = (site.content(address)?.partners() else []).filter(partner => not @lists(partner))
   :page(Page { ..page, partners: page.partners + kept })
 }
 

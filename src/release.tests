@@ -1,3 +1,5 @@
+import ./samples
+
 fn read_sample(file: Str) -> List<u8> {
   match file {
     "en.html" | "form.pdf" => copy `<a href="/contact">`.bytes
@@ -35,6 +37,23 @@ test "only a required translation is tied to its original" {
   expect release.page("/cy/grant").partners == ["/en"]
   expect release.page("/cy/grant").links == ["/cy/cyswllt"]
   expect release.page("/fr").partners == []
+}
+
+test "part of a release has just the named addresses, and their own defects" {
+  var release = release_with("latin1.html", translated(1))
+  release.narrow_to(Set.of([copy "/cy/grant", "/en"]))
+  expect release.contents.keys() == ["/en", "/cy/grant"] and release.defects.keys() == ["/en"]
+
+  release.narrow_to(Set.of([copy "/cy/grant"]))
+  expect release.contents.keys() == ["/cy/grant"] and release.defects.is_empty()
+  expect release.left_out.keys() == ["/fr", "/en"]
+}
+
+test "a named page is tied just as the whole release would tie it" {
+  live = samples.site_of([("/en", samples.page(partners: ["/cy/grant", "/fr", "/unlisted"]))])
+  var release = release_with("en.html", translated(2))
+  if each(true, false) { release.narrow_to(Set.of([copy "/en"])) }
+  expect release.content_for(live, "/en")?.partners() == ["/cy/grant", "/unlisted"]
 }
 
 test "each translation has its own file's bytes, type and links, whether or not it's required" {

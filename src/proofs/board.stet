@@ -3,7 +3,7 @@ part of board
 
 spec fn keeps_ties(release: Release, before: Content?, after: Content?) -> Bool {
   (some(:page(replaced)), some(:page(new))) = (before, after) else return true
-  every partner in replaced.partners { release.contents.has(partner) or new.partners.has(partner) }
+  every partner in replaced.partners { release.lists(partner) or new.partners.has(partner) }
 }
 
 // The index has the release's content there, or for a rollback none of its editions, and every
