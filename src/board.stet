@@ -114,6 +114,9 @@ pub fn State.decide(self, release: Release, group: Group) -> Decision {
   }
 
   if group.is_last and @undone_page(release) is some(page) { return :refused(:page_undone(page)) }
+  if group.retires_a_page(site) and @left_out_page(release) is some(objection) {
+    return :refused(objection)
+  }
 
   approved = rules.approve(@known, change) catch objection { return :refused(objection) }
   if group.circular.first() is some(from) { return :refused(:endless_redirect(from)) }
@@ -130,6 +133,17 @@ fn State.undone_page(self, release: Release) -> Address? {
   }
 
   none
+}
+
+// An earlier run may have sent a page, and ended before every server had it.
+fn State.left_out_page(self, release: Release) -> Objection? {
+  if release.pages_to_come(@known.site).first() is some(page) { return :page_left_out(page) }
+
+  unconfirmed = release.left_out.keys().filter(address => {
+    release.left_out[address] is :page(_) and not @known.is_confirmed(address)
+  })
+
+  if unconfirmed.is_empty() { none } else { :unconfirmed(unconfirmed) }
 }
 
 pub fn State.accept(edit self, approved: Approved) {

@@ -1,4 +1,4 @@
-import ./samples { page, site_of }
+import ./samples { page, redirect, site_of }
 
 with Board = State(site_of([("/b", page())]), 2)
 
@@ -26,6 +26,24 @@ test "a page is removed only once each server has itself reported the version" {
 
   Board.saw_version(1 - fast, 1)
   expect Board.decide(Release { name: "r" }, removal) is :approved(_)
+}
+
+test "a page is retired only once every server has the pages that are left out" {
+  var state = State(site_of([("/old", page()), ("/b", page()), ("/new", page())]), 1)
+  state.saw_served(0, "/b", 1)
+
+  var release = Release { name: "r" }
+  release.contents["/old"] = redirect("/b") else panic("it's a redirect")
+  retirement = Group { addresses: ["/old"], is_last: true }
+
+  release.left_out["/new"] = page(revision: 2) else panic("it's a page")
+  expect state.decide(release, retirement) is :refused(:page_left_out("/new"))
+
+  release.left_out["/new"] = page() else panic("it's a page")
+  expect state.decide(release, retirement) is :refused(:unconfirmed(["/new"]))
+
+  state.saw_served(0, "/new", 1)
+  expect state.decide(release, retirement) is :approved(_)
 }
 
 test "every task that waits for a group hears how it ended" {

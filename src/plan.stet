@@ -9,6 +9,12 @@ pub data Group {
   circular: List<Address> = [],  // its redirects that would close a circle, which hold it back
 }
 
+// Whether it goes last and takes a live page away. If so, it waits for all the release's pages,
+// even those that the run leaves out.
+pub fn Group.retires_a_page(self, site: Site) -> Bool {
+  @is_last and @addresses.any(address => site.content(address) is some(:page(_)))
+}
+
 // Redirects go last, apart from any that a page can't go live without.
 pub fn with_redirects_last(site: Site, change: Change) -> List<Group> {
   needs = dependencies(site, change)

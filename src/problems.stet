@@ -23,6 +23,7 @@ pub fn of(site: Site, release: Release, groups: [Group]) -> List<Failure> {
     + dead_ends(site, change, Set.of(circular))
     + circular.map(from => Objection.endless_redirect(from))
     + unmatched_pairs(site, change, release)
+    + awaited_pages(site, release, groups)
 
   var found = objections.map(objection => Failure.objection(objection))
   for address, defects in release.defects {
@@ -60,6 +61,12 @@ fn overwrites(site: Site, release: Release, addresses: [Address]) -> List<Object
   addresses.filter_map(address => {
     rules.overwrites_newer(site, release.name, address, release.content_for(site, address))
   })
+}
+
+// The pages that the run leaves out, though it would retire one that has to wait for them.
+fn awaited_pages(site: Site, release: Release, groups: [Group]) -> List<Objection> {
+  if not groups.any(group => group.retires_a_page(site)) { return [] }
+  release.pages_to_come(site).map(page => Objection.page_left_out(page))
 }
 
 // The change's links and redirects that lead straight to an empty address.
@@ -142,7 +149,8 @@ fn dead_end(site: Site, change: Change, circular: Set<Address>, start: Address) 
   none
 }
 
-// A pair that's all in the release is an original and its translation, whose defect says as much.
+// A pair that the run publishes both of is an original and its translation, whose defect says as
+// much.
 fn unmatched_pairs(site: Site, change: Change, release: Release) -> List<Objection> {
   claim every page: Address, partner: Address {
     if is_unmatched(site, change, release, page, partner) {

@@ -38,9 +38,12 @@ pub fn Rehearsal.held_count(self) -> Int { @effects.count((_, effect) => effect 
 // whatever is in the index counts as confirmed.
 fn groups_done(site: Site, release: Release, groups: [Group]) -> List<Bool> {
   var state = board.State(site, 0), is_done = List<Bool>(), is_last_blocked = false
+  has_pages_to_come = not release.pages_to_come(site).is_empty()
   for group in groups {
     has_defect = group.addresses.any(address => release.defects.has(address))
-    is_blocked = group.needs.any(at => not is_done[at]) or (group.is_last and is_last_blocked)
+    is_blocked = group.needs.any(at => not is_done[at])
+      or (group.is_last and is_last_blocked)
+      or (has_pages_to_come and group.retires_a_page(site))
 
     // No other run can undo a page here, so a last group needn't check them all again.
     as_early = Group { ..copy group, is_last: false }

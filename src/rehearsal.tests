@@ -114,3 +114,17 @@ test "in any order, a run holds back what its rehearsal said, and only for a pro
     expect_faithful(site, Release { name: "r" }, plan.for_rollback(site, "r"), edit rng)
   }
 }
+
+test "in any order, part of a release holds back what its rehearsal said too" (seed: u64) {
+  set_time_limit(120s)
+  var rng = random.new(seed)
+  for _ in 0..200 {
+    site = any_site(edit rng)
+    var release = any_release(edit rng, site)
+    release.narrow_to(Set.of(addresses.filter(_ => rng.below(3) > 0)))
+
+    groups = plan.with_redirects_last(site, release.change_to(site))
+    expect groups.flat_map(group => group.addresses).sorted() == release.contents.keys().sorted()
+    expect_faithful(site, release, groups, edit rng)
+  }
+}

@@ -75,11 +75,26 @@ pub fn Release.content_for(self, site: Site, address: Str) -> Content? {
   }
 
   some(:page(page)) = @contents.get(address) else return @contents.get(address)
+  @with_kept_ties(site, address, page)
+}
+
+fn Release.with_kept_ties(self, site: Site, address: Str, page: Page) -> Content {
   kept = (site.content(address)?.partners() else []).filter(partner => not @lists(partner))
   :page(Page { ..page, partners: page.partners + kept })
 }
 
-// The whole release, as one change to this site.
+// The pages that are left out, and that the site doesn't have yet as the release would put them.
+pub fn Release.pages_to_come(self, site: Site) -> List<Address> {
+  @left_out.filter_map((address, content) => {
+    :page(page) = content else return none
+    is_there = site.records.get(address)?.editions.last() is some(live)
+      and live.release == @name
+      and live.content == @with_kept_ties(site, address, page)
+    if is_there { none } else { copy address }
+  })
+}
+
+// All that the run publishes, as one change to this site.
 pub fn Release.change_to(self, site: Site) -> Change {
   Map.of(@contents.keys(), address => {
     (address, site.rewritten(address, @name, @content_for(site, address)))

@@ -13,6 +13,7 @@ pub type Objection =
   | superseded(Address, release: Text)
   | older_revision(Address, revision: Int, covered_revision: Int)
   | page_undone(Address)
+  | page_left_out(Address)
   // The last two pass with time, once the delivery servers have caught up.
   | unconfirmed(List<Address>)
   | servers_below(version: Int)
@@ -28,6 +29,8 @@ pub Objection is Shown {
       :older_revision(address, revision, covered_revision) =>
         "{address} would go back from revision {covered_revision} to {revision}"
       :page_undone(page) => "{page} has to be live first, and another run changed it meanwhile"
+      :page_left_out(page) =>
+        "{page} has to be live before any page is retired, and --only doesn't name it"
       :unconfirmed(targets) => "not confirmed live: {targets.join(", ")}"
       :servers_below(version) => "not every server has reached version {version}"
     }
