@@ -41,7 +41,7 @@ data Options { command: Command }
 
 type Command =
   | plan(folder: cli.File)  // show a release's groups and their order, without calling any server
-  | publish(folder: cli.File, Target)  // publish a release, or carry on with one
+  | publish(folder: cli.File, Target, Selection)  // publish a release, or carry on with one
   // put back what a release replaced, and remove what it added
   | rollback(folder: cli.File, Target)
   | rehearse(folder: cli.File, Trial)  // show what publishing would do, and change nothing
@@ -55,19 +55,30 @@ data Target {
   strict: Bool,             // rehearse first, and don't start if there's any problem
 }
 
+data Selection {
+  only: List<Address>,  // publish just this address of the release
+}
+
 data Trial {
   origin: cli.Setting?,     // whose index to read, with the token in PUBLISH_TOKEN
   index: cli.File?,         // a saved answer to GET /site, in place of --origin
   rollback: Bool,           // show what rolling back would do
+  only: List<Address>,      // show what publishing just this address would do
   timeout: Duration = 10s,  // how long one call may take
-} where (origin is none) != (index is none), "give one of --origin and --index"
+}
+  where only.is_empty() or not rollback, "--only can't be used with --rollback",
+    (origin is none) != (index is none), "give one of --origin and --index"
 
 type ServerUrls = List<cli.Setting> where it.size > 0, "is required"
 type JobCount = u32 where it >= 1
 
 Options is cli.Cli { command as "COMMAND" }
 Target is cli.Cli { origin as "--origin URL", servers as "--server URL" }
-Trial is cli.Cli { origin as "--origin URL", index as "--index FILE" }
+Selection is cli.Cli { only as "--only ADDRESS" }
+
+Trial is cli.Cli {
+  origin as "--origin URL", index as "--index FILE", only as "--only ADDRESS"
+}
 
 data CannotBegin { message: Text }
 data Ending { report: Text, is_complete: Bool }
@@ -79,13 +90,24 @@ fn open_release(path: Path) -> (io.Folder, Manifest) {
   (folder, listed)
 }
 
-fn read_release(path: Path) -> Release {
+// If `only` is empty, it's the whole release.
+fn read_release(path: Path, only: [Address] = []) -> Release {
   (folder, listed) = open_release(path)
   if listed.redirect_in_circle() is some(from) {
     fail CannotBegin { message: "release.json: the redirect from {from} goes round in a circle" }
   }
 
-  release.assemble(listed, file => folder.read(file))
+  var wanted = release.assemble(listed, file => folder.read(file))
+  if only.is_empty() { return wanted }
+
+  named = Set.of(only)
+  unlisted = named.keys().filter(address => not wanted.lists(address)).sorted()
+  if not unlisted.is_empty() {
+    fail CannotBegin { message: "--only: release.json doesn't list {unlisted.join(", ")}" }
+  }
+
+  wanted.narrow_to(named)
+  wanted
 }
 
 fn show_plan(wanted: Release) -> Ending {
@@ -238,7 +260,7 @@ fn rehearse(folder: Path, trial: Trial) -> Ending {
     index = index_for(trial)
     rehearsal_ending("roll back", rehearsal.of(index, undone, rollback_groups(index, undone.name)))
   } else {
-    wanted = read_release(folder)
+    wanted = read_release(folder, trial.only)
     index = index_for(trial)
     groups = plan.with_redirects_last(index, wanted.change_to(index))
     rehearsal_ending("publish", rehearsal.of(index, wanted, groups))
@@ -289,7 +311,8 @@ fn run(command: Command) -> Ending {
   with Http = client.new_pool(quiet: true) {
     match command {
       :plan(folder) => show_plan(read_release(folder.path()))
-      :publish(folder, target) => publish(read_release(folder.path()), target)
+      :publish(folder, target, selection) =>
+        publish(read_release(folder.path(), selection.only), target)
       :rollback(folder, target) => roll_back(open_release(folder.path()).1.name, target)
       :rehearse(folder, trial) => rehearse(folder.path(), trial)
     }
