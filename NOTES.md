@@ -60,5 +60,5 @@
 - With `--only`, a redirect that covers a live page is held back until every page that's left out is live on every server, from this release and as its folder now has it. A rehearsal lists each one that isn't. The exception for moved translations still applies.
 - With `--only`, a redirect from an empty address, or in place of another redirect, takes no page away, so it doesn't wait for the pages that are left out.
 - With `--only`, an address that's left out counts as it is on the site. So a link to one that's still empty is broken, and a named page is held back unless each partner that's left out is live at its revision.
-- A named page is tied just as the whole release would tie it. If the release ends a tie, the two have to keep the same revision until both have been published.
+- A named page is tied just as the whole release would tie it. If the release ends a tie, one of the two still can't change its revision until the other has been published.
 - A missing or mismatched translation is its original's defect, so it doesn't hold back a translation that's named without the original.

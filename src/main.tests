@@ -1585,6 +1585,103 @@ test "a release goes up a part at a time, and one rollback undoes it all" {
   })
 }
 
+test "an original or its translation can be corrected alone, but not revised" {
+  with_tool(() => {
+    write_release("base", [Draft { address: "/a", welsh_revision: 1 }])
+    expect_done("publish base")
+    (named, other) = each(("/a", "/cy/a"), ("/cy/a", "/a"))
+
+    write_release("r", [Draft { address: "/a", revision: 2, welsh_revision: 2 }])
+    why = "/a and /cy/a wouldn't have the same revision"
+    expect rehearsal_at_origin("r --only {named}") == CommandResult {
+      exit_code: 1,
+      stdout: "Would publish 0 of 1 address\n  hold {named}\nProblems:\n  {why}\n",
+    }
+
+    expect tool("publish r --only {named}").exit_code == 1 and Peers.version() == 1
+
+    write_release("r", [Draft { address: "/a", welsh_revision: 1 }])
+    expect_done("publish r --only {named}")
+    rest = rehearsal_at_origin("r").stdout
+    expect rest.contains("  keep {named}\n") and rest.contains("  replace {other} (base)\n")
+  })
+}
+
+test "a release can end a tie one page at a time" {
+  with_tool(() => {
+    write_release("base", [Draft { address: "/a", welsh_revision: 1 }])
+    write_release("r", [Draft { address: "/a", revision: 2 }, Draft { address: "/cy/a" }])
+    expect_done("publish base")
+
+    expect tool("publish r --only /a").stdout
+      .ends_with("/cy/a and /a wouldn't have the same revision\n")
+    for address in ["/cy/a", "/a"] { expect_done("publish r --only {address}") }
+    expect rehearsal_at_origin("r").stdout.ends_with("\n  keep /a\n  keep /cy/a\n")
+  })
+}
+
+// /old is a page, /via is a redirect and /short is empty.
+fn prepare_retirement() {
+  write_release("base", [Draft { address: "/old" }], [("/via", "/old")])
+  expect_done("publish base")
+  write_release(
+    "r",
+    [Draft { address: "/a" }, Draft { address: "/b" }, Draft { address: "/c" }],
+    [("/old", "/a"), ("/via", "/a"), ("/short", "/a")],
+  )
+}
+
+const is_awaited = "has to be live before any page is retired, and --only doesn't name it"
+
+test "an old address keeps its page until those that aren't named are live too" {
+  with_tool(() => {
+    prepare_retirement()
+    named = "--only /a --only /old --only /via --only /short"
+    rehearsed = rehearsal_at_origin("r {named}")
+    expect rehearsed == CommandResult {
+      exit_code: 1,
+      stdout: """
+        Would publish 3 of 4 addresses
+          add /a
+          hold /old
+          add /short
+          retire /via (base)
+        Problems:
+          /b {is_awaited}
+          /c {is_awaited}
+
+        """,
+    }
+
+    expect tool("publish r --strict {named}") == rehearsed
+    expect tool("publish r {named}") == CommandResult {
+      exit_code: 1,
+      stdout: "Live: 3 of 4 groups\n  /a\n  /via\n  /short\nHeld back:\n  /old\n    /b {is_awaited}\n",
+    }
+
+    expect_done("publish r --only /b --only /c")
+    expect tool("publish r --only /old") == CommandResult { stdout: "Live: 1 of 1 group\n  /old\n" }
+  })
+}
+
+test "an old address keeps its page while one that isn't named is edited, or missing on a server" {
+  with_tool(() => {
+    prepare_retirement()
+    expect_done("publish r --only /a --only /b --only /c")
+    why = if each(true, false) {
+      write_file("r/2.html", "1 edited")
+      is_awaited
+    } else {
+      Peers.broken_address = "/c"
+      "isn't confirmed on"
+    }
+
+    run = tool("publish r --only /old")
+    expect run.exit_code == 1 and run.stdout.contains("Held back:\n  /old\n    /c {why}")
+    expect Peers.text_at("/old") == "1 from base/0.html "
+  })
+}
+
 // ## Stopping early
 
 test "an interrupted run says how far it got" {
@@ -1728,6 +1825,38 @@ test "two people can publish the same release at once, through a flaky origin" {
 
     set_peer("origin", :ok)
     expect_done("publish small")
+    expect_small_is_live()
+    expect Peers.version() == 1 + 3
+  })
+}
+
+test "whatever fails as a release goes up in parts, its old page is retired last" {
+  set_time_limit(120s)
+  with_tool(() => {
+    prepare_retirement()
+    expect_done("publish r --only /a --only /b")
+    simulate(() => {
+      for address in ["/c", "/old"] { expect_truthful(tool("publish r --only {address}")) }
+    })
+
+    expect_done("publish r --only /c --only /old")
+    expect Peers.version() == 2 + 4
+    expect Peers.history[6].changed == ["/old"] and Peers.history[6].slowest == 5
+  })
+}
+
+test "three people can each publish a part of a release at once" {
+  set_time_limit(120s)
+  with_tool(() => {
+    prepare_small()
+    parts = ["--only /b", "--only /a --only /cy/a --only /b", "--only /old"]
+    gap = 200ms * each(0..8)
+    simulate(only: [], () => tasks.each_index(parts.size, at => {
+      wait(gap * at)
+      expect_truthful(tool("publish small {parts[at]}"))
+    }))
+
+    expect_done("publish small --only /old")
     expect_small_is_live()
     expect Peers.version() == 1 + 3
   })
