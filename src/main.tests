@@ -2219,12 +2219,20 @@ data History { site: Model = Model(), met: Set<Situation> = Set() }
 // Runs a command, which has to finish just if the model allows all of it and nothing is withheld.
 // The site has to change at just the addresses that the report calls finished, and with healthy
 // servers, as a rehearsal said it would.
-fn History.run(edit self, command: Str, name: Str, addresses: [Text], wanted: Texts) {
+fn History.run(
+  edit self,
+  command: Str,
+  name: Str,
+  addresses: [Text],
+  wanted: Texts,
+  options: Str = "",
+) {
   (version, circle) = (Peers.version(), model.in_circles(wanted))
-  rehearsed = rehearsal_at_origin(if command == "rollback" { "{name} --rollback" } else { name })
+  rehearsed =
+    rehearsal_at_origin(if command == "rollback" { "{name} --rollback" } else { "{name}{options}" })
   expect Peers.version() == version
 
-  run = tool("{command} {name}")
+  run = tool("{command} {name}{options}")
   expect (run.exit_code != 2 and rehearsed.exit_code != 2) or rehearsed == run
   if not circle.is_empty() {
     expect_circle(run, circle)
@@ -2286,18 +2294,26 @@ fn History.rehearsal_for(
   text
 }
 
-fn History.publish(edit self, name: Str, wanted: Texts) {
+fn only_options(named: [Text]) -> Text { named.map(address => " --only {address}").join("") }
+
+fn History.publish(edit self, name: Str, wanted: Texts, only: [Text] = []) {
   (first, before) = (Peers.version() + 1, @site.tied_texts())
-  @run("publish", name, wanted.keys(), wanted)
+  (named, uploaded) =
+    (wanted.filter((address, _) => only.is_empty() or only.has(address)), Peers.drafts.size)
+  @run("publish", name, named.keys(), wanted, only_options(only))
+
+  // Nothing else is changed or uploaded.
+  expect Peers.history[first..].all(snapshot => snapshot.changed.all(address => named.has(address)))
+  expect Peers.drafts.values()[uploaded..].all(draft => named.values().has(draft.0))
 
   // An old address keeps its page until every server has all the new pages.
-  for address, text in wanted {
+  for address, text in named {
     if model.is_page(text) or not model.is_page(before.get(address) else "") { continue }
 
     retired_at = Peers.history.find_last_where(snapshot => snapshot.changed.has(address))
     if retired_at is not some(version) or version < first {
       @met.add(:redirect_was_kept_back)
-    } else if model.cannot_stay(address, before, wanted) {
+    } else if model.cannot_stay(address, before, named) {
       @met.add(:redirect_went_early)
     } else {
       on_slowest = Peers.texts_at(Peers.history[version].slowest)
@@ -2379,6 +2395,46 @@ test "the first histories come to every situation" {
     }
 
     expect met == Set.of(Situation.all)
+  })
+}
+
+fn site_editions() -> Map<Text, List<Edition>> {
+  records = Peers.history[Peers.version()].records
+  Map.of(records.keys(), address => (address, copy records[address].editions))
+}
+
+test "parts of a release and then all of it give the same site as one go" (seed: u64) {
+  set_time_limit(120s)
+  with_tool(() => {
+    var editor = Editor(seed), rng = random.new(~seed), history = History {}
+    for at in 0..4 {
+      (name, start, before) = ("r{at}", Peers.history.size, site_texts())
+      wanted = editor.write_next(name)
+
+      // The stand-ins then forget this run.
+      drafts = copy Peers.drafts
+      is_sound = tool("publish {name}").exit_code == 0
+      in_one_go = site_editions()
+      Peers.history.truncate(start)
+      Peers.drafts = drafts
+
+      for _ in 0..3 {
+        only = wanted.keys().filter(_ => rng.below(3) > 0)
+        if not only.is_empty() { history.publish(name, wanted, only) }
+      }
+
+      match rng.below(4) {
+        0 => {}  // The next release finds this one unfinished.
+        1 => {
+          history.roll_back(name)
+          expect site_texts() == before
+        }
+        else => {
+          history.publish(name, wanted)
+          expect not is_sound or site_editions() == in_one_go
+        }
+      }
+    }
   })
 }
 

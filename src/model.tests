@@ -55,14 +55,31 @@ pub fn Model.put(edit self, release: Str, address: Str, wanted: Texts) -> Bool {
   true
 }
 
-// Whether all of a command can be done. A rollback has no `wanted` texts.
+// Whether all of a command can be done. A rollback has no `wanted` texts, and a publish has the
+// whole release's, even if it names just some `addresses`.
 pub fn Model.allows(self, release: Str, addresses: [Text], wanted: Texts) -> Bool {
   var after = copy self
   for address in addresses {
     if not after.put(release, address, wanted) { return false }
   }
 
-  is_sound(after.tied_texts())
+  is_sound(after.tied_texts()) and @awaited(release, addresses, wanted).is_empty()
+}
+
+// The new pages that aren't named or live, if the command retires a page that could wait for them.
+pub fn Model.awaited(self, release: Str, addresses: [Text], wanted: Texts) -> List<Text> {
+  (site, named) = (@tied_texts(), wanted.filter((address, _) => addresses.has(address)))
+  retires_a_page = named.any((address, text) => {
+    not is_page(text)
+      and is_page(site.get(address) else "")
+      and not cannot_stay(address, site, named)
+  })
+
+  wanted.keys().filter(address => {
+    var after = copy self
+    is_live = after.put(release, address, wanted) and after == self
+    retires_a_page and is_page(wanted[address]) and not named.has(address) and not is_live
+  })
 }
 
 // A rehearsal's line for an address that isn't held back.
@@ -126,6 +143,10 @@ pub fn Model.problems(self, release: Str, addresses: [Text], wanted: Texts) -> L
 
   for address in in_circles(site).filter(address => before.get(address) != site[address]) {
     found.add("the redirect from {address} would go round in a circle")
+  }
+
+  for page in @awaited(release, addresses, wanted) {
+    found.add("{page} has to be live before any page is retired, and --only doesn't name it")
   }
 
   found.keys().sorted()
