@@ -139,10 +139,7 @@ fn State.undone_page(self, release: Release) -> Address? {
 fn State.left_out_page(self, release: Release) -> Objection? {
   if release.pages_to_come(@known.site).first() is some(page) { return :page_left_out(page) }
 
-  unconfirmed = release.left_out.keys().filter(address => {
-    release.left_out[address] is :page(_) and not @known.is_confirmed(address)
-  })
-
+  unconfirmed = release.left_out_pages().filter(address => not @known.is_confirmed(address))
   if unconfirmed.is_empty() { none } else { :unconfirmed(unconfirmed) }
 }
 

@@ -83,6 +83,10 @@ fn Release.with_kept_ties(self, site: Site, address: Str, page: Page) -> Content
   :page(Page { ..page, partners: page.partners + kept })
 }
 
+pub fn Release.left_out_pages(self) -> List<Address> {
+  @left_out.keys().filter(address => @left_out[address] is :page(_))
+}
+
 // The pages that are left out, and that the site doesn't have yet as the release would put them.
 pub fn Release.pages_to_come(self, site: Site) -> List<Address> {
   @left_out.filter_map((address, content) => {

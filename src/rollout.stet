@@ -34,15 +34,33 @@ pub fn Rollout.run(self, site: Site, jobs: Size) -> Conclusion {
   with Board = board.State(site, @watch.servers.size),
       Jobs = semaphore.Semaphore.new(jobs),
       Turn = semaphore.Semaphore.new(1) {
-    endings = tasks.map_index(@groups.size, at => {
-      ending = @advance(site, @groups[at])
-      Board.finish(at, ending)
-      ending
-    })
+    (_, endings) = tasks.all(
+      () => Board.finish(@groups.size, @confirm_left_out(site)),
+      () => tasks.map_index(@groups.size, at => {
+        ending = @advance(site, @groups[at])
+        Board.finish(at, ending)
+        ending
+      }),
+    )
 
     @reread_index()
     Board.rechecked(@release, @groups, endings)
   }
+}
+
+// The pages that are left out are checked once, for all the groups that wait for them. On the
+// board, they count as one more group, after the plan's.
+fn Rollout.confirm_left_out(self, site: Site) -> Outcome {
+  if @groups.any(group => group.retires_a_page(site)) and @release.pages_to_come(site).is_empty() {
+    @confirm(@release.left_out_pages()) catch failure { return :unconfirmed(failure) }
+  }
+
+  :done
+}
+
+fn Rollout.wait_for_left_out(self) {
+  ending = board.wait_for(@groups.size) else fail Failure.interrupted
+  if ending is :unconfirmed(failure) { fail failure }
 }
 
 fn Rollout.advance(self, site: Site, group: Group) -> Outcome {
@@ -60,11 +78,14 @@ fn Rollout.advance(self, site: Site, group: Group) -> Outcome {
     if @release.defects.get(address) is some(defects) { return :held(:defect(address, defects[0])) }
   }
 
-  // A group that an earlier run sent only has to be confirmed.
-  if Board.decide(@release, group) is not :already_made {
+  // A group that an earlier run sent only has to be confirmed. An objection can be large, so it
+  // isn't kept during the waits.
+  was_sent = Board.decide(@release, group) is :already_made
+  if not was_sent {
     {
       @deliver_drafts(site, group.addresses)
       if @wait_for_earlier(group) is some(cause) { return :blocked(cause) }
+      if group.retires_a_page(site) { @wait_for_left_out() }
       @make_change(group)
     } catch failure {
       return if failure is :change_in_doubt(_) { :unconfirmed(failure) } else { :held(failure) }

@@ -102,6 +102,9 @@ def try_large(count):
 
     groups, addresses = count + 2, 2 * count + 2
     assert run("rehearse", folder).count("\n  add /") == addresses
+    part = ["--only", "/cy/tŷ 0", "--only", "/page/0/", "--only", "/form.pdf"]
+    assert run("publish", folder, *part) == "Live: 2 of 2 groups\n  /form.pdf\n  /cy/tŷ 0, /page/0/\n"
+    assert get(servers[-1], "/cy/tŷ 0")[0] == 200 and get(servers[0], "/page/1/")[0] == 404
     assert run("publish", folder).startswith(f"Live: {groups:,} of {groups:,} groups\n")
     assert get(servers[-1], "/form.pdf")[2] == form
     assert run("rehearse", folder, "--rollback").count("\n  remove /") == addresses
