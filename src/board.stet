@@ -90,10 +90,17 @@ pub fn State.decide(self, release: Release, group: Group) -> Decision {
   // It has none of the redirects that the plan found would close a circle.
   claim if result is :approved(_) { group.circular.is_empty() }
 
-  // A group that goes last is approved only while every page of the release is live.
+  // A group that goes last is approved only while every page that the run publishes is live.
   claim if result is :approved(approved) and group.is_last {
     approved.after == @known.site.version and every address, content in release.contents {
       if content is :page(_) { is_on_every_server(@known, release, address) }
+    }
+  }
+
+  // If it takes a page away, so are those that the run leaves out.
+  claim if result is :approved(_) and group.is_last {
+    every address in group.addresses {
+      if @known.site.content(address) is some(:page(_)) { left_out_pages_are_live(@known, release) }
     }
   }
 
@@ -137,6 +144,8 @@ fn State.undone_page(self, release: Release) -> Address? {
 
 // An earlier run may have sent a page, and ended before every server had it.
 fn State.left_out_page(self, release: Release) -> Objection? {
+  claim if result is none { left_out_pages_are_live(@known, release) }
+
   if release.pages_to_come(@known.site).first() is some(page) { return :page_left_out(page) }
 
   unconfirmed = release.left_out_pages().filter(address => not @known.is_confirmed(address))

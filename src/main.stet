@@ -92,6 +92,10 @@ fn open_release(path: Path) -> (io.Folder, Manifest) {
 
 // If `only` is empty, it's the whole release.
 fn read_release(path: Path, only: [Address] = []) -> Release {
+  claim if succeeds and not only.is_empty() {
+    every address: Address { result.contents.has(address) == only.has(address) }
+  }
+
   (folder, listed) = open_release(path)
   if listed.redirect_in_circle() is some(from) {
     fail CannotBegin { message: "release.json: the redirect from {from} goes round in a circle" }
@@ -111,7 +115,7 @@ fn read_release(path: Path, only: [Address] = []) -> Release {
 }
 
 fn show_plan(wanted: Release) -> Ending {
-  groups = plan.with_redirects_last(Site.empty(), wanted.change_to(Site.empty()))
+  groups = publish_groups(Site.empty(), wanted)
   Ending { report: report.of_plan(wanted, groups), is_complete: wanted.defects.is_empty() }
 }
 
@@ -141,6 +145,11 @@ fn read_index(service: Origin) -> Site {
 }
 
 fn publish(take wanted: Release, target: Target) -> Ending {
+  // It changes no other address.
+  claim before Origin.commit(_, sent) {
+    every address, _ in sent.change { (old wanted).contents.has(address) }
+  }
+
   // A strict run starts only once that very work has been rehearsed, with no problem.
   claim before Rollout.run(work, start, _) {
     not target.strict or refusal(_, work, start) returned none
@@ -151,11 +160,26 @@ fn publish(take wanted: Release, target: Target) -> Ending {
 
   (service, watcher) = connect(target)
   index = read_index(service)
-  groups = plan.with_redirects_last(index, wanted.change_to(index))
+  groups = publish_groups(index, wanted)
   work = Rollout { origin: service, watch: watcher, release: wanted, groups }
   if target.strict and refusal("publish", work, index) is some(ending) { return ending }
 
   ending_of("Live", work.groups, work.run(index, target.jobs).outcomes)
+}
+
+fn publish_groups(index: Site, wanted: Release) -> List<Group> {
+  claim every group in result {
+    every address in group.addresses { wanted.contents.has(address) }
+  }
+
+  groups = plan.with_redirects_last(index, wanted.change_to(index))
+
+  // A run would roll back any other address.
+  if not groups.all(group => group.addresses.all(address => wanted.contents.has(address))) {
+    panic("the plan has an address that isn't being published")
+  }
+
+  groups
 }
 
 fn roll_back(name: Str, target: Target) -> Ending {
@@ -262,7 +286,7 @@ fn rehearse(folder: Path, trial: Trial) -> Ending {
   } else {
     wanted = read_release(folder, trial.only)
     index = index_for(trial)
-    groups = plan.with_redirects_last(index, wanted.change_to(index))
+    groups = publish_groups(index, wanted)
     rehearsal_ending("publish", rehearsal.of(index, wanted, groups))
   }
 }

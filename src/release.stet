@@ -49,6 +49,21 @@ pub fn Release.lists(self, address: Str) -> Bool {
 
 // Leaves out every address but these, along with its defects.
 pub fn Release.narrow_to(edit self, named: Set<Address>) {
+  claim every address: Address {
+    if named.has(address) {
+      @contents.get(address) == (old @contents).get(address)
+        and @defects.get(address) == (old @defects).get(address)
+        and @left_out.get(address) == (old @left_out).get(address)
+    } else {
+      not @contents.has(address)
+        and not @defects.has(address)
+        and @left_out.get(address)
+          == ((old @contents).get(address) else (old @left_out).get(address))
+    }
+  }
+
+  claim @name == old @name
+
   for address, content in @contents {
     if not named.has(address) { @left_out[address] = content }
   }
@@ -89,6 +104,10 @@ pub fn Release.left_out_pages(self) -> List<Address> {
 
 // The pages that are left out, and that the site doesn't have yet as the release would put them.
 pub fn Release.pages_to_come(self, site: Site) -> List<Address> {
+  claim every address, content in @left_out {
+    if content is :page(page) { result.has(address) or @has_put(site, address, page) }
+  }
+
   @left_out.filter_map((address, content) => {
     :page(page) = content else return none
     is_there = site.records.get(address)?.editions.last() is some(live)

@@ -19,6 +19,16 @@ spec fn is_on_every_server(known: Knowledge, release: Release, address: Address)
   is_in_index and every view in known.views { view.served.get(address) == record.since }
 }
 
+spec fn left_out_pages_are_live(known: Knowledge, release: Release) -> Bool {
+  every address, content in release.left_out {
+    if content is :page(page) {
+      release.has_put(known.site, address, page) and every view in known.views {
+        view.served.get(address) == known.site.records.get(address)?.since
+      }
+    }
+  }
+}
+
 // Each address that a finished group was to roll back has no edition from the release.
 pub spec fn Conclusion.shows_undone(self, release: Release, groups: [Group]) -> Bool {
   @outcomes.size == groups.size and every at, group in groups {

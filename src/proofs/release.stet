@@ -61,3 +61,11 @@ spec fn has_its_own_file(original: Original, page: Source) -> Bool {
       page.address == translation.address and page.file == translation.file
     }
 }
+
+// Readers get this page from the release, though it may have kept some partners.
+pub spec fn Release.has_put(self, site: Site, address: Address, page: Page) -> Bool {
+  edition = site.records.get(address)?.editions.last() else return false
+  edition.release == @name
+    and edition.content is :page(live)
+    and Page { ..live, partners: page.partners } == page
+}
