@@ -15,6 +15,7 @@ tmp/main plan demo/grant            # shows the groups, and calls no server
 tmp/main rehearse demo/grant --origin http://127.0.0.1:8400    # lists its problems, and changes nothing
 tmp/main publish demo/grant $at     # mostly held back, as below
 tmp/main publish demo/before $at    # puts up the pages that the grant links to
+tmp/main publish demo/grant $at --only /forms/hg1.txt    # publishes just that address
 tmp/main publish demo/grant $at     # carries on. See http://127.0.0.1:8401/boiler-scheme
 tmp/main rollback demo/grant $at    # puts back what it replaced, and removes what it added
 kill $!
@@ -59,6 +60,22 @@ Problems:
 It exits with 0 if nothing would be held back, and otherwise 1. It exits with 2 if it can't read the index, or if release.json or an unknown release would stop the real command.
 
 `publish --strict` and `rollback --strict` rehearse first, and don't start if there's any problem. They then print the rehearsal and exit with 1. **A failing server or another run can still stop a strict run partway,** so read its report as usual.
+
+A rehearsal can list a problem and yet hold nothing back, as when a page that's already live links to one that something else has removed. It then exits with 0, while `--strict` refuses.
+
+## Publishing part of a release
+`publish` and `rehearse` take `--only ADDRESS`, which may be repeated. `plan`, `rollback` and `rehearse --rollback` refuse it.
+
+```sh
+tmp/main rehearse FOLDER --origin URL --only /rates --only /cy/cyfraddau
+tmp/main publish FOLDER $at --only /rates --only /cy/cyfraddau
+```
+
+Each is a page's or a translation's `address`, or a redirect's `from`, spelled as in release.json. Any other exits with 2 before a server is called, as a mistake anywhere in release.json does. The run changes no other address and uploads no other draft, and its report, its exit code and `--strict` cover just those that are named. It's still the same release, so a later `publish` carries on from there, and one rollback undoes it all.
+
+- **Links.** If a named page links to one that isn't named, the version that's live will do. If there's none, it's held back.
+- **Translations.** Naming an original doesn't name its translations. To change the revision, name it and all its required ones.
+- **Retiring a page.** An old address keeps its page until all the release's pages are live, named or not. Until then its redirect is held back, and a rehearsal lists the pages that it needs. A redirect that covers no page doesn't wait for those.
 
 ## A release
 A release is a folder of files with a release.json, such as [the demo's](demo/grant/release.json).
@@ -110,13 +127,14 @@ So the origin's index stays free of broken links, mismatched revisions and dead 
 | A group is sent only if it has no defect, every server has shown an intact copy of each of its drafts (for a rollback, those that lay beneath when it began), and the groups that the plan puts before it are done. | The plan: which pages form a group, and what each waits for. Passing each group's outcome between tasks. |
 | What's sent is the whole group, as the release has it, with other releases' editions kept beneath. A page that's published stays tied to any partner that the release doesn't list. It doesn't go below the revision of another's page directly beneath it, or touch an address where a later release has replaced it. | That a rollback covers no other addresses than the release's, and the JSON that's sent. |
 | A server is noted as serving something only after it has answered with those bytes, that redirect or a missing page, at a late enough version. | The URL that it's asked for, and keeping the run's copy of the index up to date. |
-| A group that goes last is sent only if all the release's pages are in the index that it's checked against, and were noted as served by every server. | Which redirects go last, and the exception in NOTES.md. |
+| A group that goes last is sent only if all the pages that the run publishes are in the index that it's checked against, and were noted as served by every server. If it covers a live page, the same goes for those that `--only` leaves out. | Which redirects go last, and the exception in NOTES.md. |
+| `--only` narrows a release to just the named addresses, with their own contents and defects. A publish sends no change to any other, since the plan's addresses are checked on every run. | Passing the option on from the command line, uploading no other draft, and that parts and then the whole give the same site as one go. |
 | A group ends as done only if the run's latest index has what the release wants there, and every server was noted as serving that. | Reading the index again before the report, the report's text, the failure that it names, and the exit code. |
 | A rollback counts as complete only if the origin's index named the release, and the run's latest index has no edition from it at any address. | The wait for servers to catch up at addresses that other releases have reused. |
 | A rehearsal writes no file, and its only call is the one that reads the index. A strict run starts only if a rehearsal of the same work, on the same index, had no problem. Until then it only reads the index, apart from a rollback's empty change. | That the real run does what the rehearsal said, and that a rehearsal holds something back only if it lists a problem. |
-| A rehearsal lists every defect that was found. Given the run as one change, its searches find every link straight to an empty address, from the run's pages or to one that it removes, and every tied pair that would differ, unless both are in the release. | Making that change, links by way of redirects, circles, clashes with later releases and revisions, and gathering these into the report. |
+| A rehearsal lists every defect that was found. Given the run as one change, its searches find every link straight to an empty address, from the run's pages or to one that it removes, and every tied pair that would differ, unless the run publishes both. | Making that change, links by way of redirects, circles, clashes with later releases and revisions, and gathering these into the report. |
 | A group isn't sent if the plan found that one of its redirects would close a circle. | Finding those redirects. |
 
-**Only tested:** that a sound release gets published or rolled back in the end, and that the next run finishes one that was cut short. The tests run the whole command against lagging stand-ins, which check the spec's three rules at every change, from the pages' own text. They have lost and late replies, kills, missing or damaged drafts, pages that one server lacks, stalled servers, and up to three runs at once. Generated histories are compared with a plain model, and have redirects, moved translations in three languages, corrections in just one, changed releases and rollbacks in any order. Each of their steps is rehearsed first, and the rehearsal is compared with the run and the model. Rehearsals are also compared with a plan's groups taken in random orders, on small indexes of every kind.
+**Only tested:** that a sound release gets published or rolled back in the end, and that the next run finishes one that was cut short. The tests run the whole command against lagging stand-ins, which check the spec's three rules at every change, from the pages' own text. They have lost and late replies, kills, missing or damaged drafts, pages that one server lacks, stalled servers, and up to three runs at once. Generated histories are compared with a plain model, and have redirects, moved translations in three languages, corrections in just one, changed releases and rollbacks in any order. Each of their steps is rehearsed first, and the rehearsal is compared with the run and the model. Generated releases are published in random parts in the same way, and compared with publishing them in one go. Rehearsals are also compared with a plan's groups taken in random orders, on small indexes of every kind.
 
-test/publish.py runs the built program over real sockets. With 10,000 pages and three local servers, it published in 22 s and 400 MB. On a site of that size, rehearsing a publish took 2 s, and a rollback 8 s. A release's files are all held in memory.
+test/publish.py runs the built program over real sockets. With 10,000 pages and three local servers, it published in 22 s and 400 MB. On a site of that size, rehearsing a publish took 2 s, and a rollback 8 s. Retiring 1,000 pages with `--only`, which first checks the 10,000 on every server, took about 20 s and 160 MB. A release's files are all held in memory.
