@@ -111,30 +111,40 @@ A **delivery server** copies each change whole and in order. It serves drafts at
 A redirect may be a 301, 302, 307 or 308. Prefer 302, as the demo's servers do, or 307. Browsers remember the other two, so after a rollback a returning reader could be sent to the removed page.
 
 ## What's proved, and what's tested
-The proofs take it that the servers behave as above, that `--server` names all of them, and that nothing else changes the origin's index.
+The proofs take it that the servers behave as above, that `--server` names all of them, and that only this tool changes the origin's index.
+
+These jobs are only tested, and every rule below relies on them:
+- Reading release.json and the files, and finding the links in HTML, CSS and SVG. Below, a link means one that was found or listed.
+- Passing the command line's servers and options to the run, and each step's result to the next.
+- Making each call's URL and JSON, and keeping the run's copy of the index up to date.
+- Printing the report, with the failures that it names, and choosing the exit code.
 
 **The rules are checked at run time, before every change.** The types allow no unchecked change to be sent, and it's proved that one passes only if:
-- Everything that its pages and redirects lead to, directly or through other redirects, is in the same change, or is on the site and was noted as served by every delivery server.
-- It leaves each required translation that it touches, or whose original it touches, at the same revision as that original.
-- It removes nothing that a remaining page or redirect leads to, and every server was noted as past the versions that did.
+- Everything that its pages and redirects lead to, directly or through other redirects, is in the same change, or is on the site and confirmed on every delivery server.
+- It leaves each required translation that it touches, or whose original it touches, at the same revision as that original. The two are said to be *tied*. Their revision numbers are compared, and not their text.
+- It removes nothing that a remaining page or redirect leads to, and every server has caught up with the changes that took such links away.
 - Each of its redirects ends at a page.
 
 So the origin's index stays free of broken links, mismatched revisions and dead redirects, if it was before. A change that has no redirect and meets the first three is proved to pass. That sound redirects pass is only tested.
 
-| Also proved | Where the proof stops, and tests take over |
+| Also proved | Only tested |
 |-|-|
-| Each page has the revision, the listed links and all the required translations that release.json gives it, and is paired with its own file's name. A missing or mismatched translation is a defect. | Reading release.json, refusing an address that's listed twice or a circle of redirects, copying its redirects, making each draft from the named file, and finding the links in HTML, CSS and SVG. |
-| A group is sent only if it has no defect, every server has shown an intact copy of each of its drafts (for a rollback, those that lay beneath when it began), and the groups that the plan puts before it are done. | The plan: which pages form a group, and what each waits for. Passing each group's outcome between tasks. |
-| What's sent is the whole group, as the release has it, with other releases' editions kept beneath. A page that's published stays tied to any partner that the release doesn't list. It doesn't go below the revision of another's page directly beneath it, or touch an address where a later release has replaced it. | That a rollback covers no other addresses than the release's, and the JSON that's sent. |
-| A server is noted as serving something only after it has answered with those bytes, that redirect or a missing page, at a late enough version. | The URL that it's asked for, and keeping the run's copy of the index up to date. |
-| A group that goes last is sent only if all the pages that the run publishes are in the index that it's checked against, and were noted as served by every server. If it covers a live page, the same goes for those that `--only` leaves out. | Which redirects go last, and the exception in NOTES.md. |
-| `--only` narrows a release to just the named addresses, with their own contents and defects. A publish sends no change to any other, since the plan's addresses are checked on every run. | Passing the option on from the command line, uploading no other draft, and that parts and then the whole give the same site as one go. |
-| A group ends as done only if the run's latest index has what the release wants there, and every server was noted as serving that. | Reading the index again before the report, the report's text, the failure that it names, and the exit code. |
-| A rollback counts as complete only if the origin's index named the release, and the run's latest index has no edition from it at any address. | The wait for servers to catch up at addresses that other releases have reused. |
-| A rehearsal writes no file, and its only call is the one that reads the index. A strict run starts only if a rehearsal of the same work, on the same index, had no problem. Until then it only reads the index, apart from a rollback's empty change. | That the real run does what the rehearsal said, and that a rehearsal holds something back only if it lists a problem. |
-| A rehearsal lists every defect that was found. Given the run as one change, its searches find every link straight to an empty address, from the run's pages or to one that it removes, and every tied pair that would differ, unless the run publishes both. | Making that change, links by way of redirects, circles, clashes with later releases and revisions, and gathering these into the report. |
-| A group isn't sent if the plan found that one of its redirects would close a circle. | Finding those redirects. |
+| Each page gets the revision, the listed links, the required translations and the file name that release.json gives it. A required translation that's missing, or at another revision, is a defect of its original. | Making the draft from that file, copying the redirects, and refusing an address that's listed twice or a circle of redirects. |
+| A group is sent only if it has no defect, the groups that it waits for are done, and every server has shown an intact copy of each of its drafts. For a rollback, those are the drafts that it set out to bring back. | Which pages form a group, and which groups it waits for. |
+| A group is sent whole, as the release has it, and what other releases put at its addresses is kept for a rollback. A page stays tied to any page that the release doesn't list. | That a rollback touches no other addresses than the release's. |
+| A run changes no address where a later release has replaced it. A page never gets a lower revision than the other release's page that it directly covers. | |
+| An address is confirmed on a server only after that server has answered with the right bytes, the right redirect or a missing page, at a late enough version. | |
+| A redirect that goes last is sent only once all the run's pages are in the index and confirmed on every server. If it covers a live page, the same goes for the pages that `--only` leaves out. | Which redirects go last. NOTES.md has the exceptions. |
+| A redirect isn't sent if the plan found that it would close a circle. | Finding those redirects. |
+| A run with `--only` changes no address that isn't named. This is checked on every run, before anything is sent. | That it uploads no other draft, and that parts and then the whole give the same site as one go. |
+| A group counts as done only if the run's latest index has what the release wants there, and that's confirmed on every server. | Reading the index again just before the report. |
+| A rollback counts as complete only if the origin knew the release, and the run's latest index has nothing left from it. | Waiting for the servers to catch up at addresses that other releases have reused. |
+| A rehearsal writes no file, and its only call is the one that reads the index. | That the real run does what the rehearsal said. |
+| A strict run starts only if a rehearsal of the same work, on the same index, listed no problem. Until then it only reads the index, apart from a rollback's empty change. | That a rehearsal lists every problem, and holds something back only if it lists one. |
+| A rehearsal's searches miss none of these: a known defect, a direct link from the run's pages to an empty address, a direct link to a page that it removes, and a tied pair whose revisions would differ. If the run publishes both of the pair, that counts as a defect. | That the searches are given the whole run, and that all they find reaches the rehearsal's list. Finding links by way of redirects, circles, and clashes with later releases or higher revisions. |
 
-**Only tested:** that a sound release gets published or rolled back in the end, and that the next run finishes one that was cut short. The tests run the whole command against lagging stand-ins, which check the spec's three rules at every change, from the pages' own text. They have lost and late replies, kills, missing or damaged drafts, pages that one server lacks, stalled servers, and up to three runs at once. Generated histories are compared with a plain model, and have redirects, moved translations in three languages, corrections in just one, changed releases and rollbacks in any order. Each of their steps is rehearsed first, and the rehearsal is compared with the run and the model. Generated releases are published in random parts in the same way, and compared with publishing them in one go. Rehearsals are also compared with a plan's groups taken in random orders, on small indexes of every kind.
+**It isn't proved that a run gets its work done.** That a sound release gets published or rolled back in the end is only tested, as is that the next run finishes one that was cut short. [REVIEWS.md](REVIEWS.md) has a case where no rollback can finish, after another release went up between a release's parts.
+
+The tests run the whole command against lagging stand-ins, which check the spec's three rules at every change, from the pages' own text. They have lost and late replies, kills, missing or damaged drafts, pages that one server lacks, stalled servers, and up to three runs at once. Generated histories are compared with a plain model, and have redirects, moved translations in three languages, corrections in just one, changed releases and rollbacks in any order. Each of their steps is rehearsed first, and the rehearsal is compared with the run and the model. Generated releases are published in random parts in the same way, and compared with publishing them in one go. Rehearsals are also compared with a plan's groups taken in random orders, on small indexes of every kind.
 
 test/publish.py runs the built program over real sockets. With 10,000 pages and three local servers, it published in 22 s and 400 MB. On a site of that size, rehearsing a publish took 2 s, and a rollback 8 s. Retiring 1,000 pages with `--only`, which first checks the 10,000 on every server, took about 20 s and 160 MB. A release's files are all held in memory.
