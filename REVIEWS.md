@@ -48,3 +48,41 @@ Each of these does what README.md or NOTES.md says, or isn't ruled out, but coul
 - **Two folders with one `name` are one release.** The second passed `--strict`, and rolling it back removed the first's page too. A page that's dropped from release.json likewise stays live, with no mention in the report.
 - **A link to another port of the site's host is checked as the site's.** `https://guidance.example:8443/app` holds its page back for lack of /app.
 - **`--only` won't retire a page while an unnamed one isn't live.** That's the open question in NOTES.md, and it behaves as described there.
+
+## 2027-01-08, second review, at ccd37fa
+The code is the same as above, so those five bugs stand. I looked where that review didn't, with the built program and the demo's stand-ins:
+- About 6,400 random histories (36,000 runs) in which four releases take turns, go up in parts, are edited under the same name and are rolled back. Every run held back what its rehearsal said, and left nothing more for a repeat to do. No change broke a link or a tie, or touched an unnamed address. I didn't ask there whether every history could be rolled back to the start.
+- Two runs at once against lagging servers, and an origin that fails only on `POST /changes`, in eight ways.
+- 855 generated addresses, about 60 odd links, 45 more HTML, CSS and SVG files, URLs with a path, extreme option values, damaged `--index` files, and moving 10,000 pages.
+
+### Bugs, worst first
+None loses data or sends a reader to a missing page. They're numbered on from the list above.
+
+**6. A run stalls for the whole of `--wait` if someone else republishes a page that it links to.** Use three healthy servers that lag by 0, 0.5 and 1 s, with /home live.
+1. Start publishing `grant`, which has /form, and an /apply that links to /form and /home.
+2. 1.5 s later, publish `banner`, which has only a new /home. It's done in 3 s.
+
+`grant` should finish in about the 5 s that it takes alone, since every server has the origin's /home within a second, and two runs at once are allowed. Instead it's silent for 65 s, or 185 s with `--wait 3m`, and only then puts /apply up and exits with 0.
+
+**7. An origin that can't take changes keeps a run silent for many minutes.** Publish 73 unlinked pages, each with a translation, with `--wait 5s`. The servers are healthy, and the origin serves its index and takes drafts. The report should come after one change's retries or so, and name the origin's failure. Unlike in bug 2, every upload and check succeeds.
+
+| `POST /changes` | What the run did |
+|-|-|
+| responds 503 with `Retry-After: 5`, as during maintenance | I stopped it at 540 s, after 143 calls. At four for each group, it needed about 18 minutes. |
+| doesn't answer | I stopped it at 540 s, after 54 calls. It needed about 49 minutes. |
+| responds 503 alone | It reported after 40 s and 292 calls. |
+
+**8. A server whose URL has a path can be published to, but not rolled back.** Give `--server http://HOST/eu`, for a server that serves the site under /eu/ and responds 404 outside it. Publishing /a exits with 0. The rollback should remove /a, but it's held back with exit code 1: "old pages may still be live on …/eu: it responds 404, with no site-version". A page at / is never confirmed either. In both cases the program asks for /eu, and not /eu/. With `--server http://HOST/eu/`, the rollback works.
+
+**9. Moving a large site takes minutes.** This is a publish, where bug 5 is a rollback. Publish a menu of 60 pages, and N pages that each link to all 60. Then publish a release of N new pages like those, with a redirect from each old one to its new one, to one server that doesn't lag. At N = 10,000 that took 262 s. It should take about 48 s, as the same pages and then the same redirects do in two releases. It took 3 s at N = 1,000, and 23 s at 3,000.
+
+**10. An address such as `/a;.` goes live, but can never be confirmed.** So do `/a;..` and `/a;./b`. Either release.json should be refused with exit code 2, as it is for `/..;a`, or the page should be confirmed. Instead the origin takes it, and `publish` exits with 1: "it can't be asked for that address". Pages that link to it are held back. A rollback removes it, and exits with 1 for the same reason.
+
+### For the owner to decide
+Each of these does what README.md or NOTES.md says, but could hurt.
+- **Leaving out `required_languages` unties translations, with no warning.** /a and its required Welsh page were live at revision 1. The next release.json omitted the field, and had /a at 2 and the Welsh at 1. Both went live under `--strict`, and the rehearsal listed no problem.
+- **A fix to the first part of a release blocks the rest.** After `--only /rates`, another release corrected /rates. The full `publish` then held back /rates, the page that links to it and the redirect. The way out in NOTES.md is to roll the fix back, which shows readers the wrong rates again.
+- **One rollback can make another impossible, even under `--strict`.** A adds /x, B adds a /home that links to it, and C replaces /home. Rolling back A exits with 0 and says nothing of B. Then neither C nor B can be rolled back until /x is published again.
+- **An SVG file's links can go unread, since it's read as HTML.** After a self-closed XHTML `<script/>`, `<iframe/>` or `<textarea/>` in a `<foreignObject>`, no later link is found. One such file, with `<a href="/gone">`, went live under `--strict`. A `url()` in `<svg:style>` is missed too.
+- **Common kinds of file are served as downloads, and nothing can override that.** .xhtml, .shtml, .mjs, .xml, .vtt and .wasm all went up as application/octet-stream, under `--strict`. The .xhtml and .shtml pages' broken links weren't noticed.
+- **A page can't point to anything on the site's host that isn't in the index.** A search box, `<form action="/search">`, holds its page back, as does `<template><a href="/item/{{id}}">`.
