@@ -1,8 +1,5 @@
 # Notes
 
-## Open questions about the spec
-- Should `--only` be able to retire a page while others of its release aren't live? The ticket says that the run publishes the named addresses, but rule 4 says that an old address keeps its page until the new pages are all live. Rule 4 is kept, so that redirect is held back.
-
 ## Rules that must always hold
 1. No link sends me to a missing page: a page goes live only when everything it links to, in HTML, CSS or SVG, is confirmed live on every delivery server, or goes live with it.
 2. A required translation always has the same revision as its original.
