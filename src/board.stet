@@ -87,6 +87,11 @@ pub fn State.decide(self, release: Release, group: Group) -> Decision {
     }
   }
 
+  // It removes nothing that a page links to which the release's rollback has yet to bring back.
+  claim if result is :approved(approved) {
+    rules.spares_covered_links(@known.site, release.name, approved.change)
+  }
+
   // It has none of the redirects that the plan found would close a circle.
   claim if result is :approved(_) { group.circular.is_empty() }
 

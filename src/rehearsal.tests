@@ -97,6 +97,11 @@ fn expect_faithful(site: Site, release: Release, groups: [Group], edit rng: rand
   }
 
   expect held.is_empty() or not rehearsed.problems.is_empty()
+
+  // Only an address that's already empty is said not to be on the site.
+  for problem in rehearsed.problems {
+    if problem is :objection(:missing_target(_, target)) { expect site.content(target) is none }
+  }
 }
 
 test "in any order, a run holds back what its rehearsal said, and only for a problem" (seed: u64) {
@@ -126,5 +131,72 @@ test "in any order, part of a release holds back what its rehearsal said too" (s
     groups = plan.with_redirects_last(site, release.change_to(site))
     expect groups.flat_map(group => group.addresses).sorted() == release.contents.keys().sorted()
     expect_faithful(site, release, groups, edit rng)
+  }
+}
+
+// ## Releases that take turns
+
+// Does what the rehearsal says, which the tests above compare with a run.
+fn carry_out(edit site: Site, release: Release, groups: [Group]) {
+  rehearsed = of(site, release, groups)
+  var change = Map<Address, Record>()
+  for address, effect in rehearsed.effects {
+    if effect is :hold | :keep { continue }
+    change[address] = site.rewritten(address, release.name, release.content_for(site, address))
+  }
+
+  site.apply(change)
+}
+
+// Some pages and redirects, of which /a and /b may be an original and its translation.
+fn any_draft(edit rng: random.Rng, name: Str, revision: Int) -> Release {
+  var release = Release { name }
+  is_tied = rng.below(2) == 0
+  for (address, partner) in [("/a", "/b"), ("/b", "/a"), ("/c", ""), ("/d", ""), ("/e", "")] {
+    links = List.filled_by(rng.below(3), _ => any_address(edit rng))
+    content = match rng.below(6) {
+      _ if is_tied and partner != "" => page(links, revision, [partner])
+      0 | 1 => continue
+      2 => redirect(any_address(edit rng))
+      else => page(links, revision)
+    }
+
+    release.contents[address] = content else panic("it's a page or a redirect")
+  }
+
+  release
+}
+
+fn is_down_after(site: Site, order: [Str]) -> Bool {
+  var after = copy site
+  for _ in 0..4 {
+    for name in order {
+      carry_out(edit after, Release { name }, plan.for_rollback(after, name))
+    }
+  }
+
+  order.all(name => addresses.all(at => after.editions(at).all(edition => edition.release != name)))
+}
+
+test "however two releases' parts take turns, some order of rollbacks takes both down" (seed: u64) {
+  set_time_limit(120s)
+  var rng = random.new(seed)
+  for _ in 0..100 {
+    var site = Site.empty()
+    (base, big, banner) = (
+      any_draft(edit rng, "base", 1),
+      any_draft(edit rng, "big", 1 + rng.below(2)),
+      any_draft(edit rng, "banner", 1 + rng.below(2)),
+    )
+    for whole in [base, big, banner, big] {
+      var part = copy whole
+      if rng.below(2) == 0 {
+        part.narrow_to(Set.of(addresses.filter(_ => rng.below(2) == 0)))
+      }
+
+      carry_out(edit site, part, plan.with_redirects_last(site, part.change_to(site)))
+    }
+
+    expect is_down_after(site, ["big", "banner"]) or is_down_after(site, ["banner", "big"])
   }
 }

@@ -90,6 +90,22 @@ spec fn spares_linked_pages(site: Site, change: Change) -> Bool {
   }
 }
 
+// Nor one that's linked from just below the release's edition, which its rollback will uncover.
+pub spec fn spares_covered_links(site: Site, release: Str, change: Change) -> Bool {
+  every _, record in site.records {
+    every at in 1..record.editions.size {
+      every target: Address {
+        if record.editions[at].release == release
+            and links_to(record.editions[at - 1].content, target)
+            and change.has(target)
+            and site.content(target) is not none {
+          outcome(site, change, target) is not none
+        }
+      }
+    }
+  }
+}
+
 spec fn servers_have_dropped_links(known: Knowledge, change: Change) -> Bool {
   every target, record in change {
     if record.editions.is_empty() {
