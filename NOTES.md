@@ -3,7 +3,7 @@
 ## Rules that must always hold
 1. No link sends me to a missing page: a page goes live only when everything it links to, in HTML, CSS or SVG, is confirmed live on every delivery server, or goes live with it.
 2. A required translation always has the same revision as its original.
-3. A rollback never removes a page that a live page, style sheet or picture still links to, on any server.
+3. A rollback never removes a page that a live page, style sheet or picture still links to, on any server, nor one that a page or redirect which it's due to restore links to.
 4. An old address keeps its page until the new pages are all live, unless that would break rule 2, and its redirect then leads to a page.
 5. What the report calls live is live on every server, and it names the failure behind all that isn't.
 6. A rollback exits with 0 only if the origin knows the release, and all of it is undone.
@@ -46,7 +46,8 @@
 - A rollback waits for every server, as a publish does. One that's down holds it up until it's back or is left out of `--server`.
 - A rollback isn't done until every server has all that was on the site when it began. If another run publishes more of the release meanwhile, those addresses are reported as held back.
 - A rollback removes a page that only another release's replaced page links to. That replaced page then can't be restored until the removed one is published again.
-- A rollback follows rules 1 and 2 too, so it doesn't restore a page whose links are no longer live.
+- A rollback follows rules 1 and 2 too, so it doesn't restore a page that links to an address which is already empty. Only such an address "isn't on the site".
+- A page or redirect is due to be restored if it's just below the release's edition, even while it's held back or a later release covers both. A rollback keeps what it links to, any partner that it would lose for good, and all that those link to or are tied to. Restored pages don't wait for what's kept.
 - Once the origin's index can't be read again, the run sends no more changes.
 - `plan` takes the site to be empty, so pages that are already live can make the real groups differ.
 - A rehearsal's problems are judged as if the whole release, or all that `--only` names, went up at once, or were undone at once except where a later release has replaced it. Waiting for something that's held isn't a problem.

@@ -71,7 +71,7 @@ tmp/main rehearse FOLDER --origin URL --only /rates --only /cy/cyfraddau
 tmp/main publish FOLDER $at --only /rates --only /cy/cyfraddau
 ```
 
-Each is a page's or a translation's `address`, or a redirect's `from`, spelled as in release.json. Any other exits with 2 before a server is called, as a mistake anywhere in release.json does. The run changes no other address and uploads no other draft, and its report, its exit code and `--strict` cover just those that are named. It's still the same release, so a later `publish` carries on from there, and one rollback undoes it all.
+Each is a page's or a translation's `address`, or a redirect's `from`, spelled as in release.json. Any other exits with 2 before a server is called, as a mistake anywhere in release.json does. The run changes no other address and uploads no other draft, and its report, its exit code and `--strict` cover just those that are named. It's still the same release, so a later `publish` carries on from there, and one rollback undoes it all. If another release has linked to an early part meanwhile, the rollback keeps that part: roll the other back, and then this one again.
 
 - **Links.** If a named page links to one that isn't named, the version that's live will do. If there's none, it's held back.
 - **Translations.** Naming an original doesn't name its translations. To change the revision, name it and all its required ones.
@@ -132,6 +132,7 @@ So the origin's index stays free of broken links, mismatched revisions and dead 
 | Each page gets the revision, the listed links, the required translations and the file name that release.json gives it. A required translation that's missing, or at another revision, is a defect of its original. | Making the draft from that file, copying the redirects, and refusing an address that's listed twice or a circle of redirects. |
 | A group is sent only if it has no defect, the groups that it waits for are done, and every server has shown an intact copy of each of its drafts. For a rollback, those are the drafts that it set out to bring back. | Which pages form a group, and which groups it waits for. |
 | A group is sent whole, as the release has it, and what other releases put at its addresses is kept for a rollback. A page stays tied to any page that the release doesn't list. | That a rollback touches no other addresses than the release's. |
+| A rollback removes no address that a page or redirect just below one of the release's editions links to. | That it keeps what those lead to in turn, and undoes the rest. |
 | A run changes no address where a later release has replaced it. A page never gets a lower revision than the other release's page that it directly covers. | |
 | An address is confirmed on a server only after that server has answered with the right bytes, the right redirect or a missing page, at a late enough version. | |
 | A redirect that goes last is sent only once all the run's pages are in the index and confirmed on every server. If it covers a live page, the same goes for the pages that `--only` leaves out. | Which redirects go last. NOTES.md has the exceptions. |
@@ -143,8 +144,8 @@ So the origin's index stays free of broken links, mismatched revisions and dead 
 | A strict run starts only if a rehearsal of the same work, on the same index, listed no problem. Until then it only reads the index, apart from a rollback's empty change. | That a rehearsal lists every problem, and holds something back only if it lists one. |
 | A rehearsal's searches miss none of these: a known defect, a direct link from the run's pages to an empty address, a direct link to a page that it removes, and a tied pair whose revisions would differ. If the run publishes both of the pair, that counts as a defect. | That the searches are given the whole run, and that all they find reaches the rehearsal's list. Finding links by way of redirects, circles, and clashes with later releases or higher revisions. |
 
-**It isn't proved that a run gets its work done.** That a sound release gets published or rolled back in the end is only tested, as is that the next run finishes one that was cut short. [REVIEWS.md](REVIEWS.md) has a case where no rollback can finish, after another release went up between a release's parts.
+**It isn't proved that a run gets its work done.** That a sound release gets published or rolled back in the end is only tested, as is that the next run finishes one that was cut short.
 
-The tests run the whole command against lagging stand-ins, which check the spec's three rules at every change, from the pages' own text. They have lost and late replies, kills, missing or damaged drafts, pages that one server lacks, stalled servers, and up to three runs at once. Generated histories are compared with a plain model, and have redirects, moved translations in three languages, corrections in just one, changed releases and rollbacks in any order. Each of their steps is rehearsed first, and the rehearsal is compared with the run and the model. Generated releases are published in random parts in the same way, and compared with publishing them in one go. Rehearsals are also compared with a plan's groups taken in random orders, on small indexes of every kind.
+The tests run the whole command against lagging stand-ins, which check the spec's three rules at every change, from the pages' own text. They have lost and late replies, kills, missing or damaged drafts, pages that one server lacks, stalled servers, and up to three runs at once. Generated histories are compared with a plain model, and have redirects, moved translations in three languages, corrections in just one, changed releases and rollbacks in any order. Each of their steps is rehearsed first, and the rehearsal is compared with the run and the model. Generated releases are published in random parts in the same way, and compared with publishing them in one go. Others go up with a second release between their parts, and both are then rolled back. Rehearsals are also compared with a plan's groups taken in random orders, on small indexes of every kind.
 
 test/publish.py runs the built program over real sockets. With 10,000 pages and three local servers, it published in 22 s and 400 MB. On a site of that size, rehearsing a publish took 2 s, and a rollback 8 s. Retiring 1,000 pages with `--only`, which first checks the 10,000 on every server, took about 20 s and 160 MB. A release's files are all held in memory.

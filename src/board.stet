@@ -130,6 +130,10 @@ pub fn State.decide(self, release: Release, group: Group) -> Decision {
     return :refused(objection)
   }
 
+  if rules.strands_covered(site, release.name, change) is some(objection) {
+    return :refused(objection)
+  }
+
   approved = rules.approve(@known, change) catch objection { return :refused(objection) }
   if group.circular.first() is some(from) { return :refused(:endless_redirect(from)) }
   :approved(approved)

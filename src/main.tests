@@ -1803,6 +1803,25 @@ test "a rehearsal holds back what a restored redirect leads to" {
   })
 }
 
+test "a restored redirect doesn't wait for one that's kept, further on its way" {
+  with_tool(() => {
+    save_index([
+      ("/home", [page_from("base", "Home")]),
+      ("/last", [redirect_from("grant", "/home")]),
+      ("/next", [redirect_from("short", "/last")]),
+      ("/first", [redirect_from("short", "/next"), page_from("grant", "First")]),
+    ])
+    expect_rollback_rehearsal("""
+      Would roll back 1 of 2 addresses
+        restore /first (short)
+        hold /last
+      Problems:
+        /next is live and still links to /last
+
+      """)
+  })
+}
+
 test "a page isn't restored if it links to an address that's already empty" {
   with_tool(() => {
     save_index([
@@ -1836,6 +1855,23 @@ test "a restored page doesn't wait for one that's tied to what it keeps" {
       "  /home\nHeld back:\n  /cy/rates, /rates\n    /home is live and still links to /cy/rates\n"
     )
     for name in ["banner", "big"] { expect_done("rollback {name}") }
+  })
+}
+
+test "a rollback keeps a restored page's partner, unless an older one can come back for it" {
+  with_tool(() => {
+    older = page_from("base", "Hen", each(1, 2))
+    save_index([
+      ("/a", [page_from("fix", "Fixed", 2, [], ["/cy/a"]), page_from("grant", "A", 2)]),
+      ("/home", [page_from("base", "Home")]),
+      ("/cy/a", [older, redirect_from("fix", "/home"), page_from("grant", "Newydd", 2)]),
+    ])
+    expect rehearsal_of(`"pages":[]`, options: "--rollback").stdout.lines()[1..3]
+      == if older.content.revision() == 1 {
+        ["  restore /a (fix)", "  hold /cy/a"]
+      } else {
+        ["  hold /a", "  restore /cy/a (fix)"]
+      }
   })
 }
 

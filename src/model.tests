@@ -124,7 +124,7 @@ pub fn Model.problems(self, release: Str, addresses: [Text], wanted: Texts) -> L
 
   (before, site) = (@texts(), after.tied_texts())
   for address, text in site {
-    for link in links_in(text).filter(link => not site.has(link) and not own.has(address)) {
+    for link in links_in(text).filter(link => not site.has(link) and before.has(link)) {
       found.add("{address} is live and still links to {link}")
     }
 
@@ -136,6 +136,8 @@ pub fn Model.problems(self, release: Str, addresses: [Text], wanted: Texts) -> L
     if not own.has(address) { continue }
     for link in links_in(text) {
       gap = gap_on_way(link, site) else continue
+      if before.has(gap) { continue }  // It's kept, for the link that's listed above.
+
       source = if is_page(text) and gap != link { link } else { address }
       found.add("{source} leads to {gap}, which isn't on the site")
     }

@@ -31,7 +31,13 @@ pub fn for_rollback(site: Site, release: Str) -> List<Group> {
   unchanged = change.keys().filter(address => change[address].editions == site.editions(address))
   for address in unchanged { _ = change.swap_remove(address) }
 
-  var needs = dependencies(site, change)
+  // The rest is planned for a site on which these stay, so no restored page waits for them.
+  kept = kept_for_restoring(site, release, change)
+  var undone = copy change
+  undone.retain((address, _) => not kept.has(address))
+
+  var needs = dependencies(site, undone)
+  for address, reasons in kept { needs[address] = reasons }
   for address in unchanged.sorted() {
     needs[address] = []
     editions = site.editions(address)
@@ -39,7 +45,50 @@ pub fn for_rollback(site: Site, release: Str) -> List<Group> {
     for support in withdrawn_from(replaced.content, change) { needs[support].push(address) }
   }
 
-  grouped(needs, closing_circles(site, change), _ => false)
+  grouped(needs, closing_circles(site, undone), _ => false)
+}
+
+// The addresses that a rollback has to leave, each with those that it's left for. Undoing it
+// would strand a page that's due to be restored, or else another that's left relies on it.
+fn kept_for_restoring(site: Site, release: Str, change: Change) -> Map<Address, List<Address>> {
+  var kept = Map<Address, List<Address>>()
+  for address in site.records.keys().sorted() {
+    editions = site.records[address].editions
+    own = editions.find_where(edition => edition.release == release) else continue
+    due = editions.get(own - 1)?.content else continue
+    for support in needed_to_restore(site, change, due) {
+      kept.get_or_insert(support, []).push(address)
+    }
+  }
+
+  for address in graph.reachable(kept.keys(), start => kept_with(site, change, start)) {
+    for other in kept_with(site, change, address) { kept.get_or_insert(other, []).push(address) }
+  }
+
+  kept
+}
+
+// The addresses that `due` leads to and that the change empties, and the partners that it leaves
+// with no edition at the right revision, which another rollback could have uncovered.
+fn needed_to_restore(site: Site, change: Change, due: Content) -> List<Address> {
+  reached = graph.reachable(due.targets(), from => next_hop(site, change, from)).keys()
+  reached.filter(target => change.get(target) is some(new) and new.content() is none)
+    + due.partners().filter(partner => {
+      change.get(partner) is some(new)
+        and new.editions.all(edition => edition.content.revision() != due.revision())
+    })
+}
+
+// What the change can't alter while `address` stays as it is: all that its live page relies on, and
+// any page that would come back tied to it at another revision.
+fn kept_with(site: Site, change: Change, address: Address) -> List<Address> {
+  live = site.content(address) else return []
+  partners = change[address].content()?.partners() else []
+  withdrawn_from(live, change) + partners.filter(partner => {
+    change.get(partner)?.content() is some(:page(page))
+      and page.partners.has(address)
+      and page.revision != live.revision()
+  })
 }
 
 // For each changed address, the others that have to change before it or with it.

@@ -69,37 +69,53 @@ fn awaited_pages(site: Site, release: Release, groups: [Group]) -> List<Objectio
   release.pages_to_come(site).map(page => Objection.page_left_out(page))
 }
 
-// The change's links and redirects that lead straight to an empty address.
+// The change's links and redirects that lead straight to an address which is empty, and stays so.
 fn missing_targets(site: Site, change: Change) -> List<Objection> {
   claim every source: Address, target: Address {
     result.has(:missing_target(source, target))
-      == (change.has(source) and is_broken(site, change, source, target))
+      == (change.has(source)
+        and site.content(target) is none
+        and is_broken(site, change, source, target))
   }
 
-  change.keys().flat_map(source => {
-    empty_targets(site, change, source).map(target => Objection.missing_target(source, target))
-  })
+  var found = List<Objection>()
+  for at, _ in change {
+    invariant every source: Address, target: Address {
+      found.has(:missing_target(source, target))
+        == (change.has(source)
+          and not _rest.has(source)
+          and site.content(target) is none
+          and is_broken(site, change, source, target))
+    }
+
+    empty = empty_targets(site, change, at).filter(target => site.content(target) is none)
+    found.append(empty.map(target => Objection.missing_target(at, target)))
+  }
+
+  found
 }
 
-// Other pages' links and redirects that lead to an address which the change empties.
+// The links and redirects that lead to an address which the change empties, from what it leaves or
+// restores.
 fn linked_removals(site: Site, change: Change) -> List<Objection> {
   claim every source: Address, target: Address {
     result.has(:still_linked(target, source))
-      == (not change.has(source) and change.has(target) and is_broken(site, change, source, target))
+      == (site.records.has(source)
+        and site.content(target) is not none
+        and is_broken(site, change, source, target))
   }
 
   var found = List<Objection>()
   for at, _ in site.records {
     invariant every source: Address, target: Address {
       found.has(:still_linked(target, source))
-        == (not _rest.has(source)
-          and not change.has(source)
-          and change.has(target)
+        == (site.records.has(source)
+          and not _rest.has(source)
+          and site.content(target) is not none
           and is_broken(site, change, source, target))
     }
 
-    if change.has(at) { continue }
-    removed = empty_targets(site, change, at).filter(target => change.has(target))
+    removed = empty_targets(site, change, at).filter(target => site.content(target) is not none)
     found.append(removed.map(target => Objection.still_linked(target, at)))
   }
 
@@ -135,7 +151,8 @@ fn dead_ends(site: Site, change: Change, circular: Set<Address>) -> List<Objecti
   starts.filter_map(start => dead_end(site, change, circular, start))
 }
 
-// Returns none for a way that leads to one of `circular`, since that one will be held back.
+// Returns none for a way that leads to one of `circular`, or to an address that the change empties,
+// since that one will be held back.
 fn dead_end(site: Site, change: Change, circular: Set<Address>, start: Address) -> Objection? {
   var at = copy start, visited = Set<Address>()
   while site.content_after(change, at) is some(:redirect(redirect)) {
@@ -143,7 +160,9 @@ fn dead_end(site: Site, change: Change, circular: Set<Address>, start: Address) 
     if not visited.add(at) { return :endless_redirect(start) }
 
     at = redirect.to
-    if site.content_after(change, at) is none { return :missing_target(start, at) }
+    if site.content_after(change, at) is none and site.content(at) is none {
+      return :missing_target(start, at)
+    }
   }
 
   none

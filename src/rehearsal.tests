@@ -148,23 +148,24 @@ fn carry_out(edit site: Site, release: Release, groups: [Group]) {
   site.apply(change)
 }
 
-// Some pages and redirects, of which /a and /b may be an original and its translation.
-fn any_draft(edit rng: random.Rng, name: Str, revision: Int) -> Release {
+// Some pages, and perhaps redirects, at these addresses.
+fn any_draft(edit rng: random.Rng, name: Str, at: [Address], has_redirects: Bool) -> Release {
   var release = Release { name }
-  is_tied = rng.below(2) == 0
-  for (address, partner) in [("/a", "/b"), ("/b", "/a"), ("/c", ""), ("/d", ""), ("/e", "")] {
-    links = List.filled_by(rng.below(3), _ => any_address(edit rng))
+  for address in at {
     content = match rng.below(6) {
-      _ if is_tied and partner != "" => page(links, revision, [partner])
       0 | 1 => continue
-      2 => redirect(any_address(edit rng))
-      else => page(links, revision)
+      2 if has_redirects => redirect(any_address(edit rng))
+      else => page(any_links(edit rng))
     }
 
     release.contents[address] = content else panic("it's a page or a redirect")
   }
 
   release
+}
+
+fn any_links(edit rng: random.Rng) -> List<Address> {
+  List.filled_by(rng.below(3), _ => any_address(edit rng))
 }
 
 fn is_down_after(site: Site, order: [Str]) -> Bool {
@@ -178,17 +179,27 @@ fn is_down_after(site: Site, order: [Str]) -> Bool {
   order.all(name => addresses.all(at => after.editions(at).all(edition => edition.release != name)))
 }
 
+// Old redirects that would make a circle can hold a rollback back for good, and so can ties that
+// both releases have a hand in. So base has no redirect, and if big has a translation, banner only
+// replaces base's other pages.
 test "however two releases' parts take turns, some order of rollbacks takes both down" (seed: u64) {
   set_time_limit(120s)
   var rng = random.new(seed)
   for _ in 0..100 {
     var site = Site.empty()
-    (base, big, banner) = (
-      any_draft(edit rng, "base", 1),
-      any_draft(edit rng, "big", 1 + rng.below(2)),
-      any_draft(edit rng, "banner", 1 + rng.below(2)),
-    )
-    for whole in [base, big, banner, big] {
+    base = any_draft(edit rng, "base", addresses, has_redirects: false)
+    carry_out(edit site, base, plan.with_redirects_last(site, base.change_to(site)))
+
+    var big = any_draft(edit rng, "big", addresses, has_redirects: true), open = copy addresses
+    if rng.below(2) == 0 {
+      for (address, partner) in [("/a", "/b"), ("/b", "/a")] {
+        big.contents[address] = page(any_links(edit rng), 2, [partner]) else panic("it's a page")
+      }
+
+      open = addresses[2..].filter(address => site.content(address) is not none)
+    }
+
+    for whole in [big, any_draft(edit rng, "banner", open, has_redirects: true), big] {
       var part = copy whole
       if rng.below(2) == 0 {
         part.narrow_to(Set.of(addresses.filter(_ => rng.below(2) == 0)))

@@ -97,6 +97,28 @@ pub fn overwrites_newer(
   if revision < covered { :older_revision(address, revision, covered) } else { none }
 }
 
+// Keeps a rollback from removing what it needs in order to restore a page or a redirect.
+pub fn strands_covered(site: Site, release: Str, change: Change) -> Objection? {
+  claim (result is none) == spares_covered_links(site, release, change)
+
+  if change.all((_, record) => record.content() is not none) { return none }
+
+  for source, record in site.records {
+    for at in 1..record.editions.size {
+      if record.editions[at].release != release { continue }
+      for target in record.editions[at - 1].content.targets() {
+        if change.get(target) is some(new)
+            and new.content() is none
+            and site.content(target) is not none {
+          return :still_linked(target, source)
+        }
+      }
+    }
+  }
+
+  none
+}
+
 fn missing_target(site: Site, change: Change) -> Objection? {
   claim (result is none) == targets_exist(site, change)
 
