@@ -1,7 +1,7 @@
 // A real run's groups race each other. These tests take them in any order that the plan allows, on
 // small indexes of every kind, even ones that the tool would never have made.
 import random
-import ./samples { page, redirect }
+import ./samples { page, redirect, site_of }
 import ./site { Content, Edition, Record }
 
 const addresses: List<Address> = ["/a", "/b", "/c", "/d", "/e"]
@@ -57,6 +57,10 @@ fn any_release(edit rng: random.Rng, site: Site) -> Release {
   release
 }
 
+fn groups_for(site: Site, release: Release) -> List<Group> {
+  plan.with_redirects_last(site, release.change_to(site))
+}
+
 // Returns the addresses that are held back.
 fn run_in_any_order(
   site: Site,
@@ -110,12 +114,7 @@ test "in any order, a run holds back what its rehearsal said, and only for a pro
   for _ in 0..200 {
     site = any_site(edit rng)
     release = any_release(edit rng, site)
-    expect_faithful(
-      site,
-      release,
-      plan.with_redirects_last(site, release.change_to(site)),
-      edit rng,
-    )
+    expect_faithful(site, release, groups_for(site, release), edit rng)
     expect_faithful(site, Release { name: "r" }, plan.for_rollback(site, "r"), edit rng)
   }
 }
@@ -128,13 +127,13 @@ test "in any order, part of a release holds back what its rehearsal said too" (s
     var release = any_release(edit rng, site)
     release.narrow_to(Set.of(addresses.filter(_ => rng.below(3) > 0)))
 
-    groups = plan.with_redirects_last(site, release.change_to(site))
+    groups = groups_for(site, release)
     expect groups.flat_map(group => group.addresses).sorted() == release.contents.keys().sorted()
     expect_faithful(site, release, groups, edit rng)
   }
 }
 
-// ## Releases that take turns
+// ## Releases that go up in parts
 
 // Does what the rehearsal says, which the tests above compare with a run.
 fn carry_out(edit site: Site, release: Release, groups: [Group]) {
@@ -188,7 +187,7 @@ test "however two releases' parts take turns, some order of rollbacks takes both
   for _ in 0..100 {
     var site = Site.empty()
     base = any_draft(edit rng, "base", addresses, has_redirects: false)
-    carry_out(edit site, base, plan.with_redirects_last(site, base.change_to(site)))
+    carry_out(edit site, base, groups_for(site, base))
 
     var big = any_draft(edit rng, "big", addresses, has_redirects: true), open = copy addresses
     if rng.below(2) == 0 {
@@ -205,9 +204,48 @@ test "however two releases' parts take turns, some order of rollbacks takes both
         part.narrow_to(Set.of(addresses.filter(_ => rng.below(2) == 0)))
       }
 
-      carry_out(edit site, part, plan.with_redirects_last(site, part.change_to(site)))
+      carry_out(edit site, part, groups_for(site, part))
     }
 
     expect is_down_after(site, ["big", "banner"]) or is_down_after(site, ["banner", "big"])
+  }
+}
+
+test "a fault holds back just what leads to it through pages that aren't live yet" (seed: u64) {
+  set_time_limit(120s)
+  var rng = random.new(seed)
+  for _ in 0..200 {
+    var site = site_of(addresses.map(address => (address[..], page(["/a"]))))
+    var release = Release { name: "new" }
+    is_tied = rng.below(2) == 0
+    for (address, partner) in [("/a", "/b"), ("/b", "/a"), ("/c", ""), ("/d", ""), ("/e", "")] {
+      partners: List<Address> = if is_tied and partner != "" { [partner] } else { [] }
+      release.contents[address] = page(any_links(edit rng), 1, partners) else panic("it's a page")
+    }
+
+    var part = copy release
+    part.narrow_to(Set.of(addresses.filter(_ => rng.below(2) == 0)))
+    carry_out(edit site, part, groups_for(site, part))
+
+    // A defect needn't change the page, but a new link does.
+    faulty = any_address(edit rng)
+    if rng.below(2) == 0 {
+      release.defects[faulty] = [:missing_translation("pl")]
+    } else if edit release.contents[faulty] is :page(edited) {
+      edited.links.push("/none")
+    }
+
+    var held: List<Address> = [copy faulty]
+    for _ in addresses {
+      for address, content in release.contents {
+        needed = content.targets() + content.partners()
+        if not part.contents.has(address) and needed.any(other => held.has(other)) {
+          held.push_unique(address)
+        }
+      }
+    }
+
+    effects = of(site, release, groups_for(site, release)).effects
+    expect addresses.filter(address => effects[address] is :hold) == held.sorted()
   }
 }
