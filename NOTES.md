@@ -21,6 +21,7 @@
 - A redirect is confirmed by a 301, 302, 307 or 308 that leads to the right address.
 - A group goes live only once every server has an intact copy of each of its drafts. The same goes for the pages that a rollback brings back.
 - A page waits for the new version of a page that it links to, even if an old version is live, unless `--only` leaves that page out. A link to a live redirect counts as a link to the page behind it too.
+- A page or redirect that's already live as the release has it, with no defect or broken link of its own, leaves a group that has anything else in it. So it's reported apart, and holds back nothing that links to it. A group that's all live stays one, and is confirmed as one.
 - A link to an address that the release retires is allowed. A redirect from an address that was empty isn't kept for last if a page in the release links to it.
 - If the revision changes, and only some of an original and its translations move, their redirects go up with their group and not last, to keep the revisions together.
 - A redirect that leads to another which the release replaces waits for that one, so the two never make a circle on the way.

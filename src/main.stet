@@ -172,7 +172,7 @@ fn publish_groups(index: Site, wanted: Release) -> List<Group> {
     every address in group.addresses { wanted.contents.has(address) }
   }
 
-  groups = plan.with_redirects_last(index, wanted.change_to(index))
+  groups = plan.with_redirects_last(index, wanted.change_to(index), wanted.defects.keys())
 
   // A run would roll back any other address.
   if not groups.all(group => group.addresses.all(address => wanted.contents.has(address))) {

@@ -15,12 +15,31 @@ pub fn Group.retires_a_page(self, site: Site) -> Bool {
   @is_last and @addresses.any(address => site.content(address) is some(:page(_)))
 }
 
-// Redirects go last, apart from any that a page can't go live without.
-pub fn with_redirects_last(site: Site, change: Change) -> List<Group> {
-  needs = dependencies(site, change)
+// Redirects go last, apart from any that a page can't go live without. `defective` are the
+// addresses that have a defect.
+pub fn with_redirects_last(site: Site, change: Change, defective: [Address] = []) -> List<Group> {
+  var needs = dependencies(site, change)
+
+  // What's live already has no part in the rest of its circle, which could hold it back.
+  live = already_live(site, change).difference(Set.of(defective))
+  for circle in circles_in(needs) {
+    apart = circle.filter(address => live.has(address))
+    if apart.size == circle.size { continue }
+    for address in apart { needs[address].retain(other => live.has(other)) }
+  }
+
   pages = change.keys().filter(address => change[address].content() is not some(:redirect(_)))
   early = graph.reachable(pages, address => needs[address])
   grouped(needs, closing_circles(site, change), address => not early.has(address))
+}
+
+// The addresses that the change leaves as they are, apart from any that has a broken link.
+fn already_live(site: Site, change: Change) -> Set<Address> {
+  Set.of(change.keys().filter(address => {
+    content = site.content(address) else return false
+    change[address].editions == site.records[address].editions
+      and content.targets().all(target => site.content_after(change, target) is not none)
+  }))
 }
 
 // An address that the rollback leaves as it is gets a group of its own. If that's because a later
@@ -197,16 +216,20 @@ fn next_hop(site: Site, change: Change, from: Address) -> List<Address> {
   if site.content_after(change, from) is some(:redirect(redirect)) { [redirect.to] } else { [] }
 }
 
+// Each comes after those that it needs. An address that's in no circle is one by itself.
+fn circles_in(needs: Map<Address, List<Address>>) -> List<List<Address>> {
+  var edges = List<(Address, Address)>()
+  for address, needed in needs { edges.append(needed.map(other => (address, other))) }
+  graph.strongly_connected_components(needs.keys(), edges)
+}
+
 // No address that isn't last may need one that is.
 fn grouped(
   needs: Map<Address, List<Address>>,
   circular: Set<Address>,
   is_last: fn(Address) -> Bool,
 ) -> List<Group> {
-  var edges = List<(Address, Address)>()
-  for address, needed in needs { edges.append(needed.map(other => (address, other))) }
-
-  var circles = graph.strongly_connected_components(needs.keys(), edges)
+  var circles = circles_in(needs)
   circles.sort_by(circle => is_last(circle[0]))
 
   var groups = List<Group>(), position = Map<Address, Size>()

@@ -58,7 +58,7 @@ fn any_release(edit rng: random.Rng, site: Site) -> Release {
 }
 
 fn groups_for(site: Site, release: Release) -> List<Group> {
-  plan.with_redirects_last(site, release.change_to(site))
+  plan.with_redirects_last(site, release.change_to(site), release.defects.keys())
 }
 
 // Returns the addresses that are held back.
