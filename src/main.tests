@@ -226,6 +226,19 @@ test "a temporary redirect is confirmed, if it leads to the right page on every 
   })
 }
 
+test "a redirect that's a full URL is confirmed, for publishing and rolling back" {
+  with_tool(() => {
+    Peers.redirect_status = 302
+    Peers.location = each("https://guidance.examplePATH", "http://OWNPATH")
+    write_release("r", [Draft { address: "/new" }], [("/old", "/new")])
+    expect tool("publish r") == CommandResult { stdout: "Live: 2 of 2 groups\n  /new\n  /old\n" }
+
+    write_release("linker", [Draft { address: "/a", links: ["/old"] }])
+    write_release("cover", [Draft { address: "/old" }])
+    for command in ["publish linker", "publish cover", "rollback cover"] { expect_done(command) }
+  })
+}
+
 test "drafts go up at the same time, as far as --jobs allows" {
   with_tool(() => {
     write_release("r", List.filled_by(8, at => Draft { address: "/{at}" }))

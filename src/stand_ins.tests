@@ -29,6 +29,7 @@ pub shared type StandIns {
   // How many milliseconds a server takes, the next time that it sends a page with this text.
   pub slow_pages: Map<(Text, Text), Int> = Map(),
   pub redirect_status: u16 = 301,
+  pub location: Text = "PATH",       // how a redirect is written. OWN is the server's host and port
   pub wrong_location: Text? = none,  // where server three's redirects all lead
 }
 
@@ -128,7 +129,8 @@ fn StandIns.deliver(edit self, request: PeerRequest) -> FakeResponse {
   body = @text_on(request.peer, "/{request.route[1..].join("/")}")
   if body.strip_prefix("-> ") is some(target) {
     wrong = if request.peer == "three" { @wrong_location } else { none }
-    headers.push(("location", wrong else target))
+    right = @location.replace("OWN", request.header("host") else "").replace("PATH", target)
+    headers.push(("location", wrong else right))
     return FakeResponse { status: @redirect_status, headers }
   }
 
