@@ -239,6 +239,39 @@ test "a redirect that's a full URL is confirmed, for publishing and rolling back
   })
 }
 
+// Ways to write what comes before a path, and whether they name this site.
+table Prefix   | url: Str                                 | is_right: Bool {
+  bare         | ""                                       | true
+  secure       | "https://guidance.example"               | true
+  spelled      | "HTTP://Guidance.Example.:8080"          | true
+  own          | "http://OWN"                             | true
+  own_secure   | "https://127.0.0.1"                      | true
+  other_server | "http://127.0.0.1:1"                     | false
+  other_host   | "https://other.example"                  | false
+  longer       | "https://guidance.example.other.example" | false
+  below        | "https://www.guidance.example"           | false
+  user         | "https://guidance.example@other.example" | false
+  in_query     | "https://other.example?guidance.example" | false
+  other_scheme | "ftp://guidance.example"                 | false
+  folder       | "https://guidance.example/in"            | false
+}
+
+test "a redirect is confirmed just if it names the right address on this site" {
+  with_tool(() => {
+    (prefix, path) =
+      (each(Prefix.all), each("/a/t%C5%B7", "/a/t%c5%b7", "/a/t%C5%B7/", "/A/t%C5%B7"))
+    Peers.location = prefix.url + path
+    write_release("r", [Draft { address: "/a/tŷ" }], [("/old", "/a/tŷ")])
+
+    run = run_command(with_target("publish r", 1s))
+    if prefix.is_right and path.percent_decode() == "/a/tŷ" {
+      expect run.exit_code == 0
+    } else {
+      expect run.exit_code == 1 and run.stdout.ends_with(": it redirects somewhere else\n")
+    }
+  })
+}
+
 test "drafts go up at the same time, as far as --jobs allows" {
   with_tool(() => {
     write_release("r", List.filled_by(8, at => Draft { address: "/{at}" }))
