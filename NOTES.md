@@ -18,7 +18,7 @@
 - There's one origin, which takes drafts and changes. Each delivery server copies each change whole and in order, some time later. README.md has the API.
 - Readers have to stay on one server. Each server switches a whole group at once, but until the last has, a link inside that group can be missing on another server. Links that leave a group are safe on every server.
 - Only links to this site are checked, and no other host is called.
-- A redirect is confirmed by a 301, 302, 307 or 308 that leads to the right address.
+- A redirect is confirmed by a 301, 302, 307 or 308 that leads to the right address. A full URL is read as a link would be, so its query is ignored. At the server's own host, it can't name another port than the server's, 80 or 443, since that may be another server.
 - A group goes live only once every server has an intact copy of each of its drafts. The same goes for the pages that a rollback brings back.
 - A page waits for the new version of a page that it links to, even if an old version is live, unless `--only` leaves that page out. A link to a live redirect counts as a link to the page behind it too.
 - A page or redirect that's already live as the release has it, with no defect or broken link of its own, leaves a group that has anything else in it. So it's reported apart, and holds back nothing that links to it. A group that's all live stays one, and is confirmed as one.

@@ -108,7 +108,7 @@ The **origin** takes a bearer token. [src/site.stet](src/site.stet) defines its 
 
 A **delivery server** copies each change whole and in order. It serves drafts at `/_drafts/SHA256`, and each address's last edition with 200 or a redirect, or else 404. Every response has its version in a `Site-Version` header.
 
-A redirect may be a 301, 302, 307 or 308. Prefer 302, as the demo's servers do, or 307. Browsers remember the other two, so after a rollback a returning reader could be sent to the removed page.
+A redirect may be a 301, 302, 307 or 308. Its `Location` is the bare address, or an http or https URL for it whose host is in the release's `hosts` or is that server's own. Prefer 302, as the demo's servers do, or 307. Browsers remember a 301 or a 308, so after a rollback a returning reader could be sent to the removed page.
 
 ## What's proved, and what's tested
 The proofs take it that the servers behave as above, that `--server` names all of them, and that only this tool changes the origin's index.
@@ -134,7 +134,7 @@ So the origin's index stays free of broken links, mismatched revisions and dead 
 | A group is sent whole, as the release has it, and what other releases put at its addresses is kept for a rollback. A page stays tied to any page that the release doesn't list. | That a rollback touches no other addresses than the release's. |
 | A rollback removes no address that a page or redirect just below one of the release's editions links to. | That it keeps what those lead to in turn, and undoes the rest. |
 | A run changes no address where a later release has replaced it. A page never gets a lower revision than the other release's page that it directly covers. | |
-| An address is confirmed on a server only after that server has answered with the right bytes, the right redirect or a missing page, at a late enough version. | |
+| An address is confirmed on a server only after that server has answered with the right bytes, the right redirect or a missing page, at a late enough version. | Which address a full URL in `Location` stands for. |
 | A redirect that goes last is sent only once all the run's pages are in the index and confirmed on every server. If it covers a live page, the same goes for the pages that `--only` leaves out. | Which redirects go last. NOTES.md has the exceptions. |
 | A redirect isn't sent if the plan found that it would close a circle. | Finding those redirects. |
 | A run with `--only` changes no address that isn't named. This is checked on every run, before anything is sent. | That it uploads no other draft, and that parts and then the whole give the same site as one go. |

@@ -1,10 +1,12 @@
 // A delivery server, which is only ever read, and in the way that a reader would.
 import system
 import web
+import ./links
 import ./release { draft_id }
 import ./site { Address, Content }
 
-pub type Server { pub readonly name: Text, api: web.Client }
+// `hosts` are the names that the site is served under.
+pub type Server { pub readonly name: Text, api: web.Client, hosts: List<Text> }
 
 // Why a server doesn't show what it should, so far.
 pub data Lag {
@@ -18,8 +20,8 @@ pub Lag is Shown {
 }
 
 // Calls aren't retried here, since the caller polls.
-pub fn at(url: Url, timeout: Duration) -> Server {
-  Server { name: Str(url), api: web.Client { site: web.site(url), timeout } }
+pub fn at(url: Url, timeout: Duration, hosts: [Text]) -> Server {
+  Server { name: Str(url), api: web.Client { site: web.site(url), timeout }, hosts }
 }
 
 // Fails unless the server has an intact copy of the draft.
@@ -53,13 +55,13 @@ pub fn Server.check_served(self, address: Address, content: Content?, version: I
   claim if succeeds {
     result >= version
       and any Server.get(server, _) returned response {
-        server.name == @name and is_at_version(response, result) and shows(response, content)
+        server.name == @name and is_at_version(response, result) and @shows(response, content)
       }
   }
 
   response = @get(path_to(address) else fail @lag("it can't be asked for that address"))
   reached = @reached(response, version)
-  if mismatch(response, content) is some(reason) {
+  if @mismatch(response, content) is some(reason) {
     fail Lag { server: @name, reason, version: reached }
   }
 
@@ -70,16 +72,17 @@ spec fn is_at_version(response: web.Response, version: Int) -> Bool {
   response.header("site-version") is some(header) and header.to_int() == version
 }
 
-spec fn shows(response: web.Response, content: Content?) -> Bool {
+spec fn Server.shows(self, response: web.Response, content: Content?) -> Bool {
   match content {
     none => response.status is 404 | 410
     some(:page(page)) => response.status == 200 and draft_id(response.body) == page.draft
     some(:redirect(redirect)) => response.status is 301 | 302 | 307 | 308
-      and response.header("location")?.percent_decode() == redirect.to
+      and response.header("location") is some(location)
+      and (location.percent_decode() == redirect.to or @is_url_for(location, redirect.to))
   }
 }
 
-fn mismatch(response: web.Response, content: Content?) -> Text? {
+fn Server.mismatch(self, response: web.Response, content: Content?) -> Text? {
   match (content, response.status) {
     (none, 404 | 410) => none
     (some(:page(page)), 200) => if draft_id(response.body) == page.draft {
@@ -88,11 +91,26 @@ fn mismatch(response: web.Response, content: Content?) -> Text? {
       "it serves other bytes"
     }
     (some(:redirect(redirect)), 301 | 302 | 307 | 308) => {
-      location = response.header("location")?.percent_decode()
-      if location == redirect.to { none } else { "it redirects somewhere else" }
+      is_right = response.header("location") is some(location)
+        and (location.percent_decode() == redirect.to or @is_url_for(location, redirect.to))
+      if is_right { none } else { "it redirects somewhere else" }
     }
     (_, status) => "it responds {status}"
   }
+}
+
+// Whether it's a full URL for the address, at one of the site's hosts or at this server's own.
+fn Server.is_url_for(self, location: Str, address: Address) -> Bool {
+  if links.address_in_url(location, @hosts) == address { return true }
+
+  // Another port of the same machine may be another server.
+  (some(own), some(given)) = (Url.raw_parts(@name), Url.raw_parts(location)) else return false
+  if given.port is not none | some(80 | 443) and given.port != own.port { return false }
+
+  host = own.host else return false
+  path = links.address_in_url(location, [host]) else return false
+  path == address
+    or own.path.trim_suffix("/").percent_decode() is some(root) and path == root + address
 }
 
 fn Server.reached(self, response: web.Response, version: Int) -> Int {

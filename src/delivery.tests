@@ -7,7 +7,7 @@ fn reply(status: u16, body: Str = "", version: Str = "3", location: Str = "") ->
 // Returns why the server's answer doesn't confirm `content` at version 3.
 fn lag_of(answer: web.SendResult, content: Content?) -> Text? {
   var http = web.FakeHttp { replies: [answer] }
-  server = at("https://one.example", 10s)
+  server = at("https://one.example/eu/", 10s, ["g.example"])
   with Http = edit http {
     _ = server.check_served("/a", content, 3) catch lag { return lag.reason }
   }
@@ -17,7 +17,7 @@ fn lag_of(answer: web.SendResult, content: Content?) -> Text? {
 
 fn draft_lag_of(answer: web.SendResult) -> Text? {
   var http = web.FakeHttp { replies: [answer] }
-  server = at("https://one.example", 10s)
+  server = at("https://one.example/eu/", 10s, ["g.example"])
   with Http = edit http {
     server.check_draft(draft_id("whole")) catch lag { return lag.reason }
   }
@@ -49,6 +49,13 @@ test "a redirect is confirmed by where it leads" {
 
   other: u16 = each(300, 303, 304)
   expect lag_of(reply(other, location: "/t%C5%B7"), redirect) == "it responds {other}"
+}
+
+test "a server whose URL has a path may put that before the address" {
+  redirect = Content.redirect(Redirect { to: "/b" })
+  expect lag_of(reply(302, location: "https://one.example/eu/b"), redirect) is none
+  location = each("https://one.example/us/b", "https://g.example/eu/b", "https://g.example", "")
+  expect lag_of(reply(302, location: location), redirect) == "it redirects somewhere else"
 }
 
 test "a server that's broken doesn't confirm a removal" {

@@ -169,8 +169,14 @@ fn refresh_target(content: Str) -> Str? {
   link
 }
 
+// Returns none unless it's a full http or https URL, at one of `hosts`.
+pub fn address_in_url(link: Str, hosts: [Text]) -> Address? {
+  if scheme_of(link) is none { return none }
+  address_of(link, cleaned(link), hosts) catch _ { none }
+}
+
 // Returns none for a link that leaves the site.
-fn address_of(link: Str, base: Str, hosts: Hosts) -> Address? {
+fn address_of(link: Str, base: Str, hosts: [Text]) -> Address? {
   if scheme_of(link) is some(scheme) and scheme is not "http" | "https" { return none }
 
   absolute = resolve(base, link)

@@ -128,10 +128,10 @@ fn origin_at(url: Url, timeout: Duration) -> Origin {
   origin.at(url, web.bearer_from_env("PUBLISH_TOKEN", url), timeout)
 }
 
-fn connect(target: Target) -> (Origin, Watch) {
+fn connect(target: Target, hosts: [Text]) -> (Origin, Watch) {
   {
     url = url_of(target.origin)
-    servers = target.servers.map(server => delivery.at(url_of(server), target.timeout))
+    servers = target.servers.map(server => delivery.at(url_of(server), target.timeout, hosts))
     (origin_at(url, target.timeout), Watch { servers, patience: target.wait })
   } catch error.Error(e) {
     fail CannotBegin { message: e.operator_message() }
@@ -158,7 +158,7 @@ fn publish(take wanted: Release, target: Target) -> Ending {
   // Until then, it only reads the index.
   claim never uses Http except [Origin.read_index, Rollout.run]
 
-  (service, watcher) = connect(target)
+  (service, watcher) = connect(target, wanted.hosts)
   index = read_index(service)
   groups = publish_groups(index, wanted)
   work = Rollout { origin: service, watch: watcher, release: wanted, groups }
@@ -182,7 +182,7 @@ fn publish_groups(index: Site, wanted: Release) -> List<Group> {
   groups
 }
 
-fn roll_back(name: Str, target: Target) -> Ending {
+fn roll_back(name: Str, hosts: [Text], target: Target) -> Ending {
   // There's a report only if the origin knows the release.
   claim if succeeds {
     any fenced_index(_) returned index { index.has_record_of(name) }
@@ -203,7 +203,7 @@ fn roll_back(name: Str, target: Target) -> Ending {
   // Until then, it only reads the index and makes its empty change.
   claim never uses Http except [fenced_index, Rollout.run]
 
-  (service, watcher) = connect(target)
+  (service, watcher) = connect(target, hosts)
   index = fenced_index(service)
   groups = rollback_groups(index, name)
 
@@ -337,7 +337,10 @@ fn run(command: Command) -> Ending {
       :plan(folder) => show_plan(read_release(folder.path()))
       :publish(folder, target, selection) =>
         publish(read_release(folder.path(), selection.only), target)
-      :rollback(folder, target) => roll_back(open_release(folder.path()).1.name, target)
+      :rollback(folder, target) => {
+        (_, listed) = open_release(folder.path())
+        roll_back(listed.name, listed.hosts, target)
+      }
       :rehearse(folder, trial) => rehearse(folder.path(), trial)
     }
   }

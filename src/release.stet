@@ -34,6 +34,7 @@ type Defects = List<Defect> where it.size > 0
 
 pub data Release {
   name: Text,
+  hosts: List<Text> = [],
   contents: Map<Address, Content> = Map(),
   drafts: Map<Text, List<u8>> = Map(),  // by their hashes
   defects: Map<Address, Defects> = Map(),
@@ -145,7 +146,7 @@ pub fn assemble(listed: Manifest, read_file: fn(Str) -> List<u8> fails io.Error)
       or result.defects.has(original.address)
   }
 
-  var release = Release { name: listed.name }
+  var release = Release { name: listed.name, hosts: listed.hosts }
   for at, original in listed.pages {
     invariant release.pages_are_as_listed(listed)
     invariant every done in listed.pages[..at] { release.has_pages_of(done) }
