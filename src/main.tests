@@ -950,6 +950,38 @@ test "an SVG file has the links that it would have inside a page" {
   })
 }
 
+fn expect_picture_needs(picture: Str, addresses: Str) {
+  write_files("r", [("/flow.svg", "flow.svg", picture)])
+  expect run_command("plan r") == CommandResult {
+    stdout: "Release r, in 1 group:\n  1. /flow.svg\nThese have to be live already: {addresses}\n",
+  }
+}
+
+test "an SVG file's links count under whichever prefix is bound to SVG or XLink" {
+  with_tool(
+    () => expect_picture_needs(
+      `<svg:svg xmlns:svg="http://www.w3.org/2000/svg" xmlns:ns1="http://www.w3.org/1999/xlink"`
+        + ` xmlns:note="urn:example:notes"><svg:style>rect { fill: url(/paint.svg#p) }</svg:style>`
+        + `<svg:a ns1:href="/apply" note:href="/draft"><svg:image ns1:href="tick.png"/></svg:a>`
+        + "</svg:svg>\n",
+      "/apply, /paint.svg, /tick.png",
+    )
+  )
+}
+
+test "a self-closed element in an SVG file ends there" {
+  with_tool(
+    () => expect_picture_needs(
+      `<svg xmlns="http://www.w3.org/2000/svg">`
+        + `<foreignObject><script xmlns="http://www.w3.org/1999/xhtml"/></foreignObject><a href="/a"/>`
+        + `<foreignObject><iframe xmlns="http://www.w3.org/1999/xhtml"/></foreignObject><a href="/b"/>`
+        + `<foreignObject><textarea xmlns="http://www.w3.org/1999/xhtml"/></foreignObject>`
+        + "<a href=\"/c\"/></svg>\n",
+      "/a, /b, /c",
+    )
+  )
+}
+
 test "a style sheet with a link that can't be resolved has a defect" {
   with_tool(() => {
     write_files("r", [("/s.css", "s.css", "p \{ background: url(/100%) }\n")])
