@@ -225,3 +225,78 @@ test "any file that links are read from has to be UTF-8, and they have to be res
   text = holder.text.replace("RAW", "url(/100%)").replace("ESCAPED", "url(/100%)")
   expect release_of(holder.file, text).defects.get("/in/a") == [:unreadable_link("/100%")]
 }
+
+// ## SVG, written in every way
+
+// Below, S, H and X are the prefixes for SVG, XHTML and XLink, and O is for none of those.
+table Prefixes | svg: Str | xhtml: Str | xlink: Str | other: Str {
+  usual        | ""       | "html:"    | "xlink:"   | "note:"
+  generated    | "ns0:"   | "ns1:"     | "ns2:"     | "ns3:"
+  in_xhtml     | "svg:"   | ""         | "l:"       | "xlink:"
+  swapped      | "xlink:" | "svg:"     | "html:"    | "o:"
+  by_case      | "ab:"    | "Ab:"      | "AB:"      | "aB:"
+  unusual      | "_s:"    | "é:"       | "x.l-1:"   | "ŷ:"
+}
+
+table Element | markup: Str {
+  anchor      | `<S:a href="LINK"/>`
+  old_anchor  | `<S:a X:href = 'LINK' ></S:a >`
+  own_prefix  | `<S:image mine:href="LINK" xmlns:mine="http://www.w3.org/1999/xlink"/>`
+  by_entity   | `<S:use xmlns:mine="&ns_xlink;" mine:href="LINK"/>`
+  on_other    | `<O:a X:href="LINK"/>`
+  after_angle | `<S:a title="a > b/>" href="LINK"/>`
+  attribute   | `<S:g style="fill:url(&quot;LINK&quot;)"/>`
+  style       | `<S:style>a{fill:url(&#39;LINK&#39;)}</S:style>`
+  style_data  | `<S:style><S:g/><![CDATA[a>b{fill:url(LINK)}]]></S:style>`
+  picture     | `<S:foreignObject><H:p><H:img src="LINK"/></H:p></S:foreignObject>`
+  object      | `<S:foreignObject><H:object data="LINK"/></S:foreignObject>`
+  xhtml_style | `<S:foreignObject><H:style>@import &quot;LINK&quot;;</H:style></S:foreignObject>`
+  frame       | `<S:foreignObject><H:iframe srcdoc="&lt;a href=LINK>"/></S:foreignObject>`
+}
+
+// None of these has a link, or hides the next.
+table Aside   | markup: Str {
+  nothing     | ""
+  other_href  | `<S:a O:href="/no" S:href="/no"/>`
+  other_tag   | `<O:a href="/no"/><O:style>url(/no)</O:style><a xmlns="urn:other" href="/no"/>`
+  rebound     | `<S:g xmlns:X:="urn:other"><S:g/><S:a X:href="/no"/></S:g>`
+  rebound_end | `<S:a xmlns:X:="urn:other" X:href="/no"/>`
+  closed      | `<S:foreignObject><H:script/><H:iframe/><H:textarea/><H:title/></S:foreignObject>`
+  rare_closed | `<S:foreignObject><H:xmp/><H:noframes/><H:plaintext/><H:style/>url(/no)</S:foreignObject>`
+  broken_out  | `<S:foreignObject><H:p/></S:foreignObject><p/><S:script/><S:style/>url(/no)`
+  comment     | `<!-- > <a href="/no"/> -->`
+  data        | `<S:script><![CDATA[> <a href="/no"/> <!-- ]]></S:script>`
+  instruction | `<?note > <a href="/no"/> <!-- ?>`
+  base        | `<S:base href="//other.example/"/>`
+}
+
+test "an SVG file's links are just those that a browser would follow from it" (
+  prefixes: Prefixes,
+  parts: List<(Aside, Element)>,
+) {
+  var body = ""
+  for at, (aside, element) in parts {
+    body.add(aside.markup + element.markup.replace("LINK", "/{at}"))
+  }
+
+  picture = `<?xml version="1.0"?><!DOCTYPE svg PUBLIC "a>b" "c" [`
+    + `<!ENTITY ns_xlink "http://www.w3.org/1999/xlink"><!ENTITY unused '<a href="/no"/>'>]>`
+    + `<S:svg xmlns:S:="http://www.w3.org/2000/svg" xmlns:H:="http://www.w3.org/1999/xhtml"`
+    + " xmlns:X:=\"http://www.w3.org/1999/xlink\" xmlns:O:=\"urn:other\">{body}</S:svg>"
+  written = picture
+    .replace("S:", prefixes.svg)
+    .replace("H:", prefixes.xhtml)
+    .replace("X:", prefixes.xlink)
+    .replace("O:", prefixes.other)
+    .replace(":=", "=")
+
+  release = release_of("a.svg", written)
+  expect release.defects.is_empty()
+  expect release.page("/in/a").links == List.filled_by(parts.size, at => "/{at}")
+}
+
+test "no SVG file can crash the reader" (pieces: List<(Aside, u8)>, noise: Text) {
+  cut_short = pieces.map(((aside, size)) => copy aside.markup.first_bytes(Int(size) % 50))
+  _ = release_of("a.svg", "<!DOCTYPE [<!ENTITY {noise}" + cut_short.join(noise))
+  _ = release_of("a.svg", cut_short.join(noise))
+}
