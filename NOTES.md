@@ -38,6 +38,7 @@
 - A `<base>` that browsers ignore is ignored. One inside `<noscript>`, which only some obey, counts as an unresolvable link.
 - A file's extension gives its media type, and an unknown one is served as a download. Links are read only from .html, .htm, .css and .svg files.
 - A relative link in CSS or SVG is resolved against its own file's address, or its page's base. A comment isn't a link, nor is other quoted text, a `data:` URL, `url(#part)` or an empty `url()`.
+- In an .svg file, an element that isn't SVG's, XHTML's or MathML's has no link but XLink's `href`. One with no namespace counts as SVG's, and an `xlink:` that isn't bound as XLink's. A namespace may be an entity from the file's doctype. A file that isn't well-formed XML still has its links read.
 - A `url()` without quotes ends at its first `)`. It counts as a link even if browsers would drop it, as they do one with a space inside.
 - Revisions are the editor's word. A page's text may change while its revision stays the same.
 - A release can't lower the revision of another's page, even one that it has already replaced, nor publish or roll back an address where a later release has replaced it. Roll the later one back first. Until then, a rollback keeps whatever the replaced page links to or is paired with, so that the page can come back.

@@ -91,7 +91,7 @@ A release is a folder of files with a release.json, such as [the demo's](demo/gr
 Links are read from three kinds of file, which have to be UTF-8:
 - **HTML:** anchors, forms, pictures, scripts, style sheets, frames and refreshes.
 - **CSS:** every `url()` and `@import`, also in a style element or a style attribute.
-- **SVG:** the links that the same picture would have inside a page.
+- **SVG:** the links that the same picture would have inside a page. The file is read as XML, so XLink's `href` and SVG's elements count under whichever prefix is bound to them, and a self-closed element ends there. An `href` in any other namespace isn't a link.
 
 For any others, give the page or translation a list of `links`. That goes for links in a PDF or a script, a plain string in CSS's `image-set()`, a `url()` in another attribute such as SVG's `fill`, an `<?xml-stylesheet?>`, an SVG animation that sets an `href`, and a link to a shortened IP address such as 127.1.
 

@@ -4,6 +4,7 @@ import unicode
 import url
 import ./css
 import ./site { Address }
+import ./svg
 
 // The names that the site is served under. A wrong one would make every link look external.
 type Host = Text
@@ -22,15 +23,15 @@ data Found { addresses: Set<Address> = Set(), unresolved: Set<Text> = Set() }
 const byte_order_mark = "\u{feff}"
 const kept_in_path = ascii_set_where(c => c.is_letter() or c.is_digit() or "/-._~".has(c))
 
-// An SVG file is markup, and is read as it would be inside an HTML page.
-pub type Syntax = markup | style_sheet
+pub type Syntax = markup | drawing | style_sheet  // HTML, SVG and CSS
 
 // `address` is where the file will be.
 pub fn find(text: Str, syntax: Syntax, address: Str, hosts: Hosts) -> Links {
   base = "https://{hosts[0]}{address.percent_encode(kept_in_path)}"
   var found = Found {}
   match syntax {
-    :markup => found.add_document(text, base, hosts)
+    :markup => found.add_document(html.tokens(text), base, hosts)
+    :drawing => found.add_document(svg.tokens(text), base, hosts)
     :style_sheet => found.add_links(css.links_in(text.trim_prefix(byte_order_mark)), base, hosts)
   }
 
@@ -49,8 +50,7 @@ fn Found.add_links(edit self, links: [Text], base: Str, hosts: Hosts) {
 }
 
 // A frame's srcdoc is a document too, and inherits the base of the one that it's in.
-fn Found.add_document(edit self, document: Str, inherited_base: Str, hosts: Hosts) {
-  tokens = html.tokens(document)
+fn Found.add_document(edit self, tokens: [html.Token], inherited_base: Str, hosts: Hosts) {
   base = match base_link(tokens, edit @unresolved) {
     some(link) if scheme_of(link) is not some("data" | "javascript") => resolve(
       inherited_base, link,
@@ -69,7 +69,7 @@ fn Found.add_document(edit self, document: Str, inherited_base: Str, hosts: Host
     }
 
     @add_links(links, base, hosts)
-    if tag.get("srcdoc") is some(inner) { @add_document(inner, base, hosts) }
+    if tag.get("srcdoc") is some(inner) { @add_document(html.tokens(inner), base, hosts) }
   }
 }
 

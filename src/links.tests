@@ -162,3 +162,17 @@ test "a link is found however it's written, in frames or not" (
 fn framed(page: Str) -> Text {
   "<iframe srcdoc=\"{page.replace("&", "&amp;").replace("\"", "&quot;")}\"></iframe>"
 }
+
+test "a mistake in an SVG file hides no link" {
+  picture = each(
+    `<svg><a xlink:href="/a"/></svg>`,
+    `<svg xmlns="&outside;" xmlns:xlink="&outside;"><a xlink:href="/a"/></svg>`,
+    `</g><svg>1 < 2 <g <a download / ="" HREF=/a></svg>`,
+  )
+  expect find(picture, :drawing, "/p.svg", hosts).addresses == ["/a"]
+}
+
+test "an HTML page has no namespaces, and its scripts don't close themselves" {
+  expect found(`<svg xmlns:l="http://www.w3.org/1999/xlink"><a l:href="/a"/></svg>`) == []
+  expect found(`<script/><a href="/a">`) == []
+}

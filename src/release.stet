@@ -307,9 +307,10 @@ const svg_type = "image/svg+xml"
 
 // Returns none for a file whose links have to be listed in the manifest.
 table syntax_of(media_type: Str) -> links.Syntax? {
-  release.html_type or release.svg_type => :markup
-  release.css_type                      => :style_sheet
-  else                                  => none
+  release.html_type => :markup
+  release.svg_type  => :drawing
+  release.css_type  => :style_sheet
+  else              => none
 }
 
 table media_type_for(extension: Str) -> Str {

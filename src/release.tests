@@ -257,7 +257,7 @@ table Element | markup: Str {
 // None of these has a link, or hides the next.
 table Aside   | markup: Str {
   nothing     | ""
-  other_href  | `<S:a O:href="/no" S:href="/no"/>`
+  other_href  | `<S:a O:href="/no" s:href="/no" xmlns:s="http://www.w3.org/2000/svg"/>`
   other_tag   | `<O:a href="/no"/><O:style>url(/no)</O:style><a xmlns="urn:other" href="/no"/>`
   rebound     | `<S:g xmlns:X:="urn:other"><S:g/><S:a X:href="/no"/></S:g>`
   rebound_end | `<S:a xmlns:X:="urn:other" X:href="/no"/>`
