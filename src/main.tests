@@ -11,7 +11,7 @@ import ./editor { Editor }
 import ./model { Model, Texts }
 import ./releases { Draft, Form, Pdf, write_release }
 import ./site { Edition, Page, Record, Redirect }
-import ./stand_ins { Snapshot, StandIns, servers }
+import ./stand_ins { Outage, Snapshot, StandIns, servers }
 
 with scenarios
 with Peers = StandIns {}
@@ -2050,6 +2050,67 @@ test "what every server has shown is called live, even if the origin has gone do
     set_peer("origin", :down)
     Peers.stuck_at = none
     expect process.wait_for_exit(1m) == 0 and process.stdout() == "Live: 1 of 1 group\n  /a\n"
+  })
+}
+
+// ## A server that has stopped working
+
+// None links to another.
+fn write_bilingual_pages(name: Str, count: Size) {
+  write_release(name, List.filled_by(count, at => Draft { address: "/{at}", welsh_revision: 1 }))
+}
+
+// Expects the command to give up in time, and to name the outage for each group that isn't done.
+fn expect_prompt_report(command: Str, outage: Outage) {
+  Peers.outage = outage
+  process = start_command(with_target(command))
+  expect process.wait_for_exit(90s) == 1
+
+  names = if outage.peer != "origin" {
+    peer_address(outage.peer)
+  } else if outage.part.starts_with("PUT") {
+    " wasn't uploaded: "
+  } else {
+    "the origin didn't "
+  }
+
+  failures = process.stdout().lines().filter(line => line.starts_with("    "))
+  expect not failures.is_empty() and failures.all(line => line.contains(names))
+}
+
+test "a publish reports a failing server within 90 s" {
+  set_time_limit(120s)
+  with_tool(() => {
+    write_bilingual_pages("r", 73)
+    expect_prompt_report(
+      "publish r",
+      each(
+        Outage { peer: "two" },
+        Outage { peer: "origin", part: "PUT" },
+        Outage { peer: "origin", part: "POST" },
+        Outage { peer: "origin", part: "POST", symptom: :maintenance },
+      ),
+    )
+  })
+}
+
+test "so does a rollback, whether or not the origin takes its empty change" {
+  set_time_limit(120s)
+  with_tool(() => {
+    write_bilingual_pages("r", 73)
+    expect_done("publish r")
+    before = site_texts()
+    expect_prompt_report(
+      "rollback r",
+      each(
+        Outage { peer: "two" },
+        Outage { peer: "origin", part: "POST", spared: 1 },
+        Outage { peer: "origin", part: "POST", spared: 1, symptom: :maintenance },
+        Outage { peer: "origin", part: "POST" },
+        Outage { peer: "origin", part: "POST", symptom: :maintenance },
+      ),
+    )
+    expect site_texts() == before
   })
 }
 

@@ -16,6 +16,25 @@ pub data Snapshot {
   slowest: Int = 0,           // the version that the slowest server was at when this one was made
 }
 
+// What a server does in place of its work. A status of 0 is no response.
+pub table Symptom | status: Int | delay: Duration | retry_after: Str {
+  hang            | 0           | 1h              | ""
+  hang_up         | 0           | 0s              | ""
+  maintenance     | 503         | 0s              | "5"
+  overload        | 503         | 0s              | ""
+  slow_gateway    | 504         | 9s              | ""
+}
+
+// The calls to `peer` that go wrong: those whose method, path and body contain `part`.
+pub data Outage {
+  peer: Text,
+  part: Text = "",
+  symptom: Symptom = :hang,
+  spared: Int = 0,  // how many of them it answers first
+  length: Duration = 24h,
+  began: MonotonicTime? = none,
+}
+
 pub shared type StandIns {
   pub history: List<Snapshot> = [Snapshot {}],
   pub drafts: Map<Text, (Text, MonotonicTime)> = Map(),
@@ -31,10 +50,31 @@ pub shared type StandIns {
   pub redirect_status: u16 = 301,
   pub location: Text = "PATH",       // how a redirect is written. OWN is the server's host and port
   pub wrong_location: Text? = none,  // where server three's redirects all lead
+  pub outage: Outage? = none,
+  pub change_delay: Duration = 0s,  // how long the origin takes to answer a change
+}
+
+fn StandIns.symptom_for(edit self, request: PeerRequest) -> Symptom? {
+  edit outage = @outage else return none
+  call = "{request.route.join("/")} {request.body}"
+  if request.peer != outage.peer or not call.contains(outage.part) { return none }
+
+  outage.spared -= 1
+  if outage.spared >= 0 { return none }
+
+  began = outage.began else Clock.monotonic()
+  outage.began = began
+  if Clock.monotonic() - began < outage.length { outage.symptom } else { none }
 }
 
 pub StandIns is Peers {
   fn respond(edit self, request: PeerRequest) -> FakeResponse {
+    if @symptom_for(request) is some(symptom) {
+      var response = FakeResponse { status: symptom.status, delay_ms: symptom.delay.ms() }
+      if symptom.retry_after != "" { response.headers.push(("retry-after", symptom.retry_after)) }
+      return response
+    }
+
     if request.peer != "origin" {
       expect request.header("authorization") is none and request.route[0] == "GET"
       return @deliver(request)
@@ -155,7 +195,7 @@ fn StandIns.commit(edit self, request: PeerRequest) -> FakeResponse {
   })
 
   @check_rules()
-  FakeResponse {}
+  FakeResponse { delay_ms: @change_delay.ms() }
 }
 
 pub fn links_in(text: Str) -> List<Text> {
