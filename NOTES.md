@@ -13,6 +13,7 @@
 10. A rehearsal lists every problem, and holds something back only if it lists one.
 11. A run with `--only` changes no address that I didn't name.
 12. Publishing part of a sound release, and then all of it, gives readers the same site as publishing it in one go.
+13. The time to report a server that has stopped working doesn't grow with the number of pages. It counts from the first call that fails.
 
 ## Other rules
 - There's one origin, which takes drafts and changes. Each delivery server copies each change whole and in order, some time later. README.md has the API.
@@ -51,6 +52,11 @@
 - A rollback follows rules 1 and 2 too, so it doesn't restore a page that links to an address which is already empty. Only such an address "isn't on the site".
 - A page or redirect is due to be restored if it's just below the release's edition, even while it's held back or a later release covers both. A rollback keeps what it links to, any partner that it would lose for good, and all that those link to or are tied to. Restored pages don't wait for what's kept.
 - Once the origin's index can't be read again, the run sends no more changes.
+- A call fails if it gets no response, a 5xx or a 429. Any other response, even a refusal or a 404, shows that the server is working, and starts README.md's count again. Failures for just one draft, address or change never count as a stopped server, but those for several can.
+- Once the origin has stopped, no more changes are sent, even if only uploads were failing. Once a delivery server has, nothing more is checked on any server.
+- Pages with the same draft, or waits for the same address, share a failure that comes while they're queued.
+- If a rollback's empty change fails, every group is reported as held back, with exit code 1. If the origin refuses it, or doesn't know the release, the exit code is 2.
+- A rollback's removal names a server that's behind before it names a page that still links there.
 - `plan` takes the site to be empty, so pages that are already live can make the real groups differ.
 - A rehearsal's problems are judged as if the whole release, or all that `--only` names, went up at once, or were undone at once except where a later release has replaced it. Waiting for something that's held isn't a problem.
 - A rehearsal says `replace` or `retire`, and not `keep`, where another release has put the very same thing, since the run adds its own edition.

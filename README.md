@@ -35,6 +35,8 @@ A group under "Sent, but not confirmed" may be on some servers. The tool keeps n
 
 The exit code is 0 if every group is done, 1 if some aren't (for `plan`, if a page has a defect), 2 if the work couldn't begin, and 3 if the report couldn't be written. Rolling back a release that the origin has no record of exits with 2.
 
+**A server that has stopped working is given up on once,** however many pages are left. That's when every call to a delivery server has failed for `--wait` and two `--timeout`s, or every upload and change has failed for six `--timeout`s, which is a minute by default. The run then sends no more changes, names the failure for each group that isn't done, and exits with 1. One failing draft or page holds back only its own group, and what waits for that.
+
 ## Rehearsing
 `rehearse FOLDER --origin URL` says what `publish` would do with healthy servers, and lists every problem at once. With `--rollback` it does so for `rollback`, and needs none of the pages' files. It only reads the origin's index. In place of `--origin`, `--index FILE` takes a saved answer to `GET /site`, and needs no token.
 
@@ -144,8 +146,8 @@ So the origin's index stays free of broken links, mismatched revisions and dead 
 | A strict run starts only if a rehearsal of the same work, on the same index, listed no problem. Until then it only reads the index, apart from a rollback's empty change. | That a rehearsal lists every problem, and holds something back only if it lists one. |
 | A rehearsal's searches miss none of these: a known defect, a direct link from the run's pages to an empty address, a direct link to a page that it removes, and a tied pair whose revisions would differ. If the run publishes both of the pair, that counts as a defect. | That the searches are given the whole run, and that all they find reaches the rehearsal's list. Finding links by way of redirects, circles, and clashes with later releases or higher revisions. |
 
-**It isn't proved that a run gets its work done.** That a sound release gets published or rolled back in the end is only tested, as is that the next run finishes one that was cut short.
+**It isn't proved that a run gets its work done.** That a sound release gets published or rolled back in the end is only tested, as is that the next run finishes one that was cut short, and that a failing server is reported in time.
 
-The tests run the whole command against lagging stand-ins, which check the spec's three rules at every change, from the pages' own text. They have lost and late replies, kills, missing or damaged drafts, pages that one server lacks, stalled servers, and up to three runs at once. Generated histories are compared with a plain model, and have redirects, moved translations in three languages, corrections in just one, changed releases and rollbacks in any order. Each of their steps is rehearsed first, and the rehearsal is compared with the run and the model. Generated releases are published in random parts in the same way, and compared with publishing them in one go. Others go up with a second release between their parts, and both are then rolled back. Rehearsals are also compared with a plan's groups taken in random orders, on small indexes of every kind.
+The tests run the whole command against lagging stand-ins, which check the spec's three rules at every change, from the pages' own text. They have lost and late replies, kills, missing or damaged drafts, pages that one server lacks, stalled servers, servers that hang or are overloaded at each stage of a run, and up to three runs at once. Generated histories are compared with a plain model, and have redirects, moved translations in three languages, corrections in just one, changed releases and rollbacks in any order. Each of their steps is rehearsed first, and the rehearsal is compared with the run and the model. Generated releases are published in random parts in the same way, and compared with publishing them in one go. Others go up with a second release between their parts, and both are then rolled back. Rehearsals are also compared with a plan's groups taken in random orders, on small indexes of every kind.
 
 test/publish.py runs the built program over real sockets. With 10,000 pages and three local servers, it published in 22 s and 400 MB. On a site of that size, rehearsing a publish took 2 s, and a rollback 8 s. Retiring 1,000 pages with `--only`, which first checks the 10,000 on every server, took about 20 s and 160 MB. A release's files are all held in memory.

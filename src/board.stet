@@ -12,6 +12,7 @@ import ./site { Address, Content, Record, Site }
 
 pub shared port Board = State {
   decide,
+  is_made,
   accept,
   refresh,
   version,
@@ -137,6 +138,16 @@ pub fn State.decide(self, release: Release, group: Group) -> Decision {
   approved = rules.approve(@known, change) catch objection { return :refused(objection) }
   if group.circular.first() is some(from) { return :refused(:endless_redirect(from)) }
   :approved(approved)
+}
+
+// Whether `decide` would find the group already made, without its search of the whole site.
+fn State.is_made(self, release: Release, group: Group) -> Bool {
+  site = @known.site
+  group.addresses.all(address => {
+    wanted = release.content_for(site, address)
+    site.rewritten(address, release.name, wanted).editions == site.editions(address)
+      and rules.overwrites_newer(site, release.name, address, wanted) is none
+  })
 }
 
 fn State.undone_page(self, release: Release) -> Address? {

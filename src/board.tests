@@ -18,6 +18,19 @@ test "a change is approved once its link is confirmed, and is made only once" {
   expect linking_to_b() is :already_made
 }
 
+test "a group counts as made just if there's nothing to send or to object to" {
+  var site = site_of([("/a", page())])
+  if each(true, false) {
+    site.apply(Map.of_pairs([(copy "/a", site.rewritten("/a", "later", page()))]))
+  }
+
+  var release = Release { name: each("r", "later", "other") }
+  if each(none, page(), page(revision: 2)) is some(content) { release.contents["/a"] = content }
+
+  (state, group) = (State(site, 0), Group { addresses: ["/a"] })
+  expect state.is_made(release, group) == (state.decide(release, group) is :already_made)
+}
+
 test "a page is removed only once each server has itself reported the version" {
   fast = each(0, 1)
   Board.saw_version(fast, 1)

@@ -2,6 +2,7 @@
 import system
 import web
 import ./links
+import ./outage
 import ./release { draft_id }
 import ./site { Address, Content }
 
@@ -27,12 +28,12 @@ pub fn at(url: Url, timeout: Duration, hosts: [Text]) -> Server {
 // Fails unless the server has an intact copy of the draft.
 pub fn Server.check_draft(self, draft: Str) {
   claim if succeeds {
-    any Server.get(server, _) returned response {
+    any Server.get(server, _, _) returned response {
       server.name == @name and response.status == 200 and draft_id(response.body) == draft
     }
   }
 
-  response = @get("/_drafts/{draft}")
+  response = @get(draft, "/_drafts/{draft}")
   if response.status != 200 { fail @lag("it responds {response.status}") }
   if draft_id(response.body) != draft { fail @lag("its copy is damaged") }
 }
@@ -41,12 +42,12 @@ pub fn Server.check_draft(self, draft: Str) {
 pub fn Server.check_version(self, version: Int) -> Int {
   claim if succeeds {
     result >= version
-      and any Server.get(server, _) returned response {
+      and any Server.get(server, _, _) returned response {
         server.name == @name and is_at_version(response, result)
       }
   }
 
-  @reached(@get("/"), version)
+  @reached(@get("/", "/"), version)
 }
 
 // Fails unless the server has reached `version` and serves `content` at the address. The content
@@ -54,12 +55,12 @@ pub fn Server.check_version(self, version: Int) -> Int {
 pub fn Server.check_served(self, address: Address, content: Content?, version: Int) -> Int {
   claim if succeeds {
     result >= version
-      and any Server.get(server, _) returned response {
+      and any Server.get(server, _, _) returned response {
         server.name == @name and is_at_version(response, result) and @shows(response, content)
       }
   }
 
-  response = @get(path_to(address) else fail @lag("it can't be asked for that address"))
+  response = @get(address, path_to(address) else fail @lag("it can't be asked for that address"))
   reached = @reached(response, version)
   if @mismatch(response, content) is some(reason) {
     fail Lag { server: @name, reason, version: reached }
@@ -120,8 +121,9 @@ fn Server.reached(self, response: web.Response, version: Int) -> Int {
   reached
 }
 
-fn Server.get(self, path: Url) -> web.Response {
-  match @api.send(path, web.Request { max_body: system.no_limit }) {
+// `subject` is the draft or the address that's asked for.
+fn Server.get(self, subject: Str, path: Url) -> web.Response {
+  match outage.send(@name, subject, @api, path, web.Request { max_body: system.no_limit }) {
     :response(response) => response
     other => fail @lag(other.describe())
   }

@@ -1,4 +1,7 @@
+import ./outage { Outages }
 import ./site { Page, Redirect }
+
+with Outages = outage.Ledger()
 
 fn reply(status: u16, body: Str = "", version: Str = "3", location: Str = "") -> web.SendResult {
   web.reply(status, body, headers: [("site-version", version), ("location", location)])

@@ -13,6 +13,7 @@ import ./delivery
 import ./knowledge { Knowledge }
 import ./manifest { Manifest }
 import ./origin { Origin }
+import ./outage { Outages }
 import ./outcome { Outcome }
 import ./plan { Group }
 import ./rehearsal { Rehearsal }
@@ -132,7 +133,10 @@ fn connect(target: Target, hosts: [Text]) -> (Origin, Watch) {
   {
     url = url_of(target.origin)
     servers = target.servers.map(server => delivery.at(url_of(server), target.timeout, hosts))
-    (origin_at(url, target.timeout), Watch { servers, patience: target.wait })
+    (
+      origin_at(url, target.timeout),
+      Watch { servers, patience: target.wait, timeout: target.timeout },
+    )
   } catch error.Error(e) {
     fail CannotBegin { message: e.operator_message() }
   }
@@ -185,7 +189,12 @@ fn publish_groups(index: Site, wanted: Release) -> List<Group> {
 fn roll_back(name: Str, hosts: [Text], target: Target) -> Ending {
   // There's a report only if the origin knows the release.
   claim if succeeds {
-    any fenced_index(_) returned index { index.has_record_of(name) }
+    any fenced_index(_, _) returned start { start.index.has_record_of(name) }
+  }
+
+  // Nothing is undone until the origin has shut out any change that was on its way.
+  claim before Rollout.run(_, _, _) {
+    any fenced_index(_, _) returned start { start.outage is none }
   }
 
   // It's complete only if the run's latest index has nothing from the release, at any address.
@@ -204,8 +213,13 @@ fn roll_back(name: Str, hosts: [Text], target: Target) -> Ending {
   claim never uses Http except [fenced_index, Rollout.run]
 
   (service, watcher) = connect(target, hosts)
-  index = fenced_index(service)
+  start = fenced_index(service, name)
+  index = start.index
   groups = rollback_groups(index, name)
+  if start.outage is some(e) {
+    outcomes = groups.map(_ => Outcome.held(:change_not_made(e)))
+    return Ending { report: report.of_rollout("Rolled back", groups, outcomes), is_complete: false }
+  }
 
   // The index forgets an earlier rollback of an address once another release changes it. So a
   // server that lacks any record may still have one of this release's pages there.
@@ -248,21 +262,31 @@ fn rollback_ending(name: Str, groups: [Group], conclusion: board.Conclusion) -> 
   )
 }
 
+// `outage` is set if the origin has stopped taking changes, so that none of the rollback can be
+// made.
+data RollbackStart { index: Site, outage: origin.Error? = none }
+
 // A publish that was killed may have a change still on its way. Moving the site to its next version
 // makes the origin refuse that, so it can't put a page up after the rollback has finished.
-fn fenced_index(service: Origin) -> Site {
+fn fenced_index(service: Origin, name: Str) -> RollbackStart {
   claim before Origin.commit(_, sent) { sent.change.is_empty() }
 
   before = read_index(service)
   empty = rules.approve(Knowledge(before, 0), Map()) catch _ { panic("it changes nothing") }
   answer = service.commit(empty)
   index = read_index(service)
-  if index.version <= before.version {
-    why = if answer is :refused(e) | :in_doubt(e) { e.message } else { "its version didn't change" }
-    fail CannotBegin { message: "the origin isn't taking changes: {why}" }
+  if index.version > before.version { return RollbackStart { index } }
+
+  why = match answer {
+    :refused(e) | :in_doubt(e) => e
+    :accepted | :overtaken => origin.Error { message: "its version didn't change" }
   }
 
-  index
+  if not why.is_outage or index.rollback_of(name).is_empty() {
+    fail CannotBegin { message: "the origin isn't taking changes: {why.message}" }
+  }
+
+  RollbackStart { index, outage: why }
 }
 
 fn ending_of(done: Str, groups: [Group], outcomes: [Outcome]) -> Ending {
@@ -332,7 +356,7 @@ fn refusal(verb: Str, work: Rollout, index: Site) -> Ending? {
 
 fn run(command: Command) -> Ending {
   // The report names each failure that matters, so the client needn't log every attempt.
-  with Http = client.new_pool(quiet: true) {
+  with Http = client.new_pool(quiet: true), Outages = outage.Ledger() {
     match command {
       :plan(folder) => show_plan(read_release(folder.path()))
       :publish(folder, target, selection) =>

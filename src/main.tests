@@ -2069,7 +2069,6 @@ fn expect_prompt_report(command: Str, outage: Outage) {
   expect process.wait_for_exit(89s) == 1
 
   names: List<Text> = match (outage.peer, outage.part) {
-    ("origin", "PUT") => [" wasn't uploaded: "]
     ("origin", "POST") => ["the origin didn't "]
     ("origin", _) => [" wasn't uploaded: ", "the origin didn't "]
     (server, _) => [peer_address(server)]
@@ -2112,6 +2111,18 @@ test "so does a rollback, whether or not the origin takes its empty change" {
       ),
     )
     expect site_texts() == before
+  })
+}
+
+test "a rollback can't begin if the origin refuses changes, or doesn't know the release" {
+  with_tool(() => {
+    for name in ["r", "other"] { write_release(name, [Draft { address: "/a" }]) }
+    expect_done("publish r")
+    (name, status) = each(("r", 403), ("other", 503))
+    set_peer_behavior("origin", Behavior { path: "/changes", response: :status(status) })
+    run = tool("rollback {name}")
+    expect run == CommandResult { exit_code: 2, stderr: run.stderr }
+      and run.stderr.starts_with("publisher: the origin isn't taking changes: ")
   })
 }
 

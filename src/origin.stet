@@ -2,24 +2,45 @@
 import json { Json }
 import system
 import web
+import ./outage { Outages }
 import ./rules { Approved }
 import ./site { Change, Site }
 
-pub type Origin { api: web.Client }
+pub type Origin { api: web.Client, timeout: Duration }
+
+const name = "origin"  // No delivery server has this one, since theirs are URLs.
 
 const max_version = 1 << 53  // JSON's numbers aren't exact for every reader beyond this.
 
-pub data Error { message: Text }
+pub data Error {
+  message: Text,
+  is_outage: Bool = false,  // it failed or didn't answer, as opposed to refusing
+}
 
 // Every call is safe to repeat. A draft's name is its hash, and a change names the one version that
 // it may follow.
 pub fn at(url: Url, auth: web.Auth?, timeout: Duration) -> Origin {
-  retry = web.Retry { statuses: [429, 500, 502, 503, 504], budget: false }
-  Origin { api: web.Client { site: web.site(url), auth, timeout, retry } }
+  Origin { api: web.Client { site: web.site(url), auth, timeout }, timeout }
+}
+
+// How long it may fail every write. One call's attempts take four timeouts, so this leaves time to
+// try another.
+fn Origin.patience(self) -> Duration { @timeout * 6 }
+
+// While writes are failing, a call's retries get just the patience that's left.
+fn Origin.client(self) -> web.Client {
+  time_limit = Outages.time_lost(name).map(lost => max(@patience() - lost, @timeout))
+  retry = web.Retry { statuses: [429, 500, 502, 503, 504], budget: false, time_limit }
+  web.Client { ..copy @api, retry }
+}
+
+// Returns none unless it has stopped working, after which it's sent no more drafts or changes.
+pub fn Origin.stoppage(self) -> Error? {
+  Error { message: try Outages.stoppage(name, @patience()), is_outage: true }
 }
 
 pub fn Origin.read_index(self) -> Site {
-  answer = @api.send("/site", web.Request { max_body: system.no_limit })
+  answer = @client().send("/site", web.Request { max_body: system.no_limit })
   :response(response) = answer else fail error_of(answer)
   if not response.ok() { fail error_of(answer) }
   parse_index(response.body)
@@ -36,9 +57,15 @@ pub fn parse_index(body: [u8]) -> Site {
   index
 }
 
-pub fn Origin.upload(self, draft: Str, bytes: [u8]) {
+// `asked` is when the upload began to wait for its turn.
+pub fn Origin.upload(self, draft: Str, bytes: [u8], asked: MonotonicTime) {
+  if @stoppage() is some(e) { fail e }
+  if Outages.failure_since(name, draft, asked) is some(message) {
+    fail Error { message, is_outage: true }
+  }
+
   call = web.Request { method: "PUT", body: :bytes("application/octet-stream", bytes) }
-  answer = @api.send("/drafts/{draft}", call)
+  answer = outage.send(name, draft, @client(), "/drafts/{draft}", call)
   if not is_success(answer) { fail error_of(answer) }
 }
 
@@ -51,9 +78,11 @@ pub type Answer =
   | in_doubt(Error)  // it may have been made, or may yet be
 
 pub fn Origin.commit(self, approved: Approved) -> Answer {
+  if @stoppage() is some(e) { return :refused(e) }
+
   body = json.encode(Proposal { after: approved.after, records: approved.change })
-  answer =
-    @api.send("/changes", web.Request { method: "POST", body: :json(body), effect: :repeatable })
+  call = web.Request { method: "POST", body: :json(body), effect: :repeatable }
+  answer = outage.send(name, approved.change.keys().join(" "), @client(), "/changes", call)
   if is_success(answer) { return :accepted }
   if not answer.shows_not_done() { return :in_doubt(error_of(answer)) }
   if answer.status() == 409 { :overtaken } else { :refused(error_of(answer)) }
@@ -61,4 +90,6 @@ pub fn Origin.commit(self, approved: Approved) -> Answer {
 
 fn is_success(answer: web.SendResult) -> Bool { answer is :response(response) and response.ok() }
 
-fn error_of(answer: web.SendResult) -> Error { Error { message: answer.describe() } }
+fn error_of(answer: web.SendResult) -> Error {
+  Error { message: answer.describe(), is_outage: not outage.is_answer(answer) }
+}

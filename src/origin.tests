@@ -1,5 +1,7 @@
 import ./knowledge { Knowledge }
 
+with Outages = outage.Ledger()
+
 fn commit_answered(replies: List<web.SendResult>) -> Answer {
   var http = web.FakeHttp { replies }
   approved = rules.approve(Knowledge(Site.empty(), 1), Map())

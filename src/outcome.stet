@@ -12,6 +12,7 @@ pub type Failure =
   | draft_not_delivered(Address, Lag)
   | not_served(Address, Lag)
   | server_behind(Lag)
+  | server_stopped(Lag)
   | change_not_made(origin.Error)
   | change_in_doubt(origin.Error)
   | changed_meanwhile
@@ -26,6 +27,7 @@ pub Failure is Shown {
       :draft_not_delivered(address, lag) => "the draft of {address} didn't appear on {lag}"
       :not_served(address, lag) => "{address} isn't confirmed on {lag}"
       :server_behind(lag) => "old pages may still be live on {lag}"
+      :server_stopped(lag) => "it couldn't be confirmed on {lag}"
       :change_not_made(e) => "the origin didn't make the change: {e.message}"
       :change_in_doubt(e) => "the origin didn't say whether it made the change: {e.message}"
       :changed_meanwhile => "another run changed it meanwhile"

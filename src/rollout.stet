@@ -78,14 +78,13 @@ fn Rollout.advance(self, site: Site, group: Group) -> Outcome {
     if @release.defects.get(address) is some(defects) { return :held(:defect(address, defects[0])) }
   }
 
-  // A group that an earlier run sent only has to be confirmed. An objection can be large, so it
-  // isn't kept during the waits.
-  was_sent = Board.decide(@release, group) is :already_made
-  if not was_sent {
+  // A group that an earlier run sent only has to be confirmed.
+  if not Board.is_made(@release, group) {
     {
       @deliver_drafts(site, group.addresses)
       if @wait_for_earlier(group) is some(cause) { return :blocked(cause) }
       if group.retires_a_page(site) { @wait_for_left_out() }
+      @wait_to_remove(site, group)
       @make_change(group)
     } catch failure {
       return if failure is :change_in_doubt(_) { :unconfirmed(failure) } else { :held(failure) }
@@ -126,7 +125,8 @@ fn Rollout.deliver_drafts(self, site: Site, addresses: [Address]) {
 }
 
 fn Rollout.upload(self, address: Address, draft: Str) {
-  semaphore.with_permit(Jobs, () => @origin.upload(draft, @release.drafts[draft])) catch e {
+  asked = Clock.monotonic()
+  semaphore.with_permit(Jobs, () => @origin.upload(draft, @release.drafts[draft], asked)) catch e {
     fail match e {
       origin.Error(why) if not tasks.is_canceled() => Failure.not_uploaded(address, why)
       else => Failure.interrupted
@@ -151,6 +151,15 @@ fn Rollout.wait_for_earlier(self, group: Group) -> Cause? {
   }
 
   none
+}
+
+// The rules would ask for this wait too, but only after a search of the whole site for each group.
+fn Rollout.wait_to_remove(self, site: Site, group: Group) {
+  removes = group.addresses.any(address => {
+    site.rewritten(address, @release.name, @release.contents.get(address)).content() is none
+  })
+
+  if removes and not Board.have_all_reached(site.version) { @watch.for_version(site.version) }
 }
 
 // Each wait is outside the turn, so that other groups can go ahead meanwhile.
@@ -214,6 +223,10 @@ fn Rollout.commit(self, group: Group) -> Objection? {
     last Origin.commit(_, sent) returned :accepted and identical(sent, noted)
   }
 
+  // These come first, since deciding takes a while on a large site.
+  if (Board.outage() else @origin.stoppage()) is some(e) { fail Failure.change_not_made(e) }
+  if @watch.stoppage() is some(lag) { fail Failure.server_stopped(lag) }
+
   loop {
     approved = match Board.decide(@release, group) {
       :already_made => return none
@@ -221,7 +234,6 @@ fn Rollout.commit(self, group: Group) -> Objection? {
       :approved(approved) => approved
     }
 
-    if Board.outage() is some(e) { fail Failure.change_not_made(e) }
     failure: Failure = match @origin.commit(approved) {
       :accepted => {
         Board.accept(approved)

@@ -4,6 +4,7 @@ import semaphore
 import tasks
 import ./board { Board }
 import ./delivery { Lag, Server }
+import ./outage { Outages }
 import ./outcome { Failure }
 import ./site { Address }
 
@@ -14,6 +15,19 @@ pub shared port Jobs = semaphore.Semaphore
 pub data Watch {
   servers: List<Server>,
   patience: Duration,  // how long a server has to show each thing
+  timeout: Duration,   // how long one call may take
+}
+
+// Returns a server that has stopped working, if there is one. Nothing more can be confirmed then.
+// The limit is as long as the wait for one thing can take, with its first and last calls.
+pub fn Watch.stoppage(self) -> Lag? {
+  for server in @servers {
+    if Outages.stoppage(server.name, @patience + @timeout * 2) is some(reason) {
+      return Lag { server: server.name, reason }
+    }
+  }
+
+  none
 }
 
 pub fn Watch.for_draft(self, address: Address, draft: Str) {
@@ -22,7 +36,7 @@ pub fn Watch.for_draft(self, address: Address, draft: Str) {
   }
 
   tasks.each_index(@servers.size, server => {
-    @poll(() => @servers[server].check_draft(draft)) catch Lag(lag) {
+    @poll(@servers[server].name, draft, () => @servers[server].check_draft(draft)) catch Lag(lag) {
       fail Failure.draft_not_delivered(address, lag)
     }
   })
@@ -31,7 +45,11 @@ pub fn Watch.for_draft(self, address: Address, draft: Str) {
 // Waits until every server has what the origin has at each of these addresses.
 pub fn Watch.for_addresses(self, addresses: [Address]) {
   tasks.each_index(addresses.size, at => tasks.each_index(@servers.size, server => {
-    @poll(() => @check_address(server, addresses[at])) catch Lag(lag) {
+    @poll(
+      @servers[server].name,
+      addresses[at],
+      () => @check_address(server, addresses[at]),
+    ) catch Lag(lag) {
       fail Failure.not_served(addresses[at], lag)
     }
   }))
@@ -62,7 +80,9 @@ fn Watch.check_address(self, server: Size, address: Address) {
 
 pub fn Watch.for_version(self, version: Int) {
   tasks.each_index(@servers.size, server => {
-    @poll(() => @check_version(server, version)) catch Lag(lag) { fail Failure.server_behind(lag) }
+    @poll(@servers[server].name, "/", () => @check_version(server, version)) catch Lag(lag) {
+      fail Failure.server_behind(lag)
+    }
   })
 }
 
@@ -75,11 +95,20 @@ fn Watch.check_version(self, server: Size, version: Int) {
 }
 
 // Patience runs from the first answer, so that a long queue for a permit doesn't use it up.
-fn Watch.poll(self, check: fn() fails Lag) {
+fn Watch.poll(self, server: Str, subject: Str, check: fn() fails Lag) {
   var first_lag: MonotonicTime? = none, failures = 0
   loop {
+    asked = Clock.monotonic()
     lag = {
-      semaphore.with_permit(Jobs, check)
+      semaphore.with_permit(Jobs, () => {
+        if @stoppage() is some(stopped) { fail stopped }
+        if Outages.failure_since(server, subject, asked) is some(reason) {
+          fail Lag { server, reason }
+        }
+
+        check()
+      })
+
       return
     } catch e {
       match e {
@@ -94,7 +123,8 @@ fn Watch.poll(self, check: fn() fails Lag) {
     failures += 1
     time_left = @patience - (now - since)
     if tasks.is_canceled() { fail Failure.interrupted }
+    if @stoppage() is some(stopped) { fail stopped }
     if time_left <= 0s { fail lag }
-    _ = tasks.sleep(min(backoff.delay_after(failures, 50ms, 2s), time_left))
+    _ = tasks.sleep(min(backoff.delay_after(failures, 50ms, outage.longest_pause), time_left))
   }
 }

@@ -1,11 +1,11 @@
 import sim
 
-with Jobs = semaphore.Semaphore.new(1)
+with Jobs = semaphore.Semaphore.new(1), Outages = outage.Ledger()
 
 // Polls for something that appears after `delay`, and returns how long that took.
 fn wait_for_something(delay: Duration) -> Duration {
   start = Clock.monotonic()
-  Watch { servers: [], patience: 10s }.poll(() => {
+  Watch { servers: [], patience: 10s, timeout: 1s }.poll("one", "/a", () => {
     if Clock.monotonic() - start < delay { fail Lag { server: "one", reason: "not yet" } }
   })
 

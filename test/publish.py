@@ -7,9 +7,11 @@ import os
 import pathlib
 import random
 import re
+import socket
 import subprocess
 import sys
 import threading
+import time
 import urllib.parse
 
 demo = pathlib.Path(__file__).resolve().parent.parent / "demo"
@@ -78,6 +80,16 @@ def try_demo():
         assert get(url, "/heating")[0] == 404
 
 
+def try_silent_server(folder):
+    """Adds a server that accepts connections and never answers. Waiting out each page takes minutes."""
+    with socket.create_server(("127.0.0.1", 0)) as silent:
+        url = f"http://127.0.0.1:{silent.getsockname()[1]}"
+        for command in ("publish", "rollback"):
+            began = time.monotonic()
+            report = run(command, folder, "--server", url, "--wait", "2s", "--timeout", "2s", exit_code=1)
+            assert f"{url}: " in report and time.monotonic() - began < 60
+
+
 def try_large(count):
     """Publishes `count` bilingual pages that each link to some earlier ones, and a 40 MB form."""
     folder = pathlib.Path("large")
@@ -107,6 +119,7 @@ def try_large(count):
     assert get(servers[-1], "/cy/tŷ 0")[0] == 200 and get(servers[0], "/page/1/")[0] == 404
     assert run("publish", folder).startswith(f"Live: {groups:,} of {groups:,} groups\n")
     assert get(servers[-1], "/form.pdf")[2] == form
+    try_silent_server(folder)
     assert run("rehearse", folder, "--rollback").count("\n  remove /") == addresses
     assert run("rollback", folder).startswith(f"Rolled back: {groups:,} of {groups:,} groups\n")
     assert get(servers[-1], "/form.pdf")[0] == 404
