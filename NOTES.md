@@ -48,9 +48,10 @@
 - The origin knows a release while some address has an edition from it, or was last changed by it. So a rollback can be repeated until other releases have changed all its addresses. For an unknown name, it still makes its empty change, and then exits with 2.
 - A rollback waits for every server, as a publish does. One that's down holds it up until it's back or is left out of `--server`.
 - A rollback isn't done until every server has all that was on the site when it began. If another run publishes more of the release meanwhile, those addresses are reported as held back.
-- A rollback removes a page that only another release's replaced page links to. That replaced page then can't be restored until the removed one is published again.
+- A rollback removes a page that only another release's replaced page links to, unless it's due to restore that one. That replaced page then can't be restored until the removed one is published again.
 - A rollback follows rules 1 and 2 too, so it doesn't restore a page that links to an address which is already empty. Only such an address "isn't on the site".
 - A page or redirect is due to be restored if it's just below the release's edition, even while it's held back or a later release covers both. A rollback keeps what it links to, any partner that it would lose for good, and all that those link to or are tied to. Restored pages don't wait for what's kept.
+- A restored page does wait for an older page that it links to, even while another release's live page holds that one back through a tie. So two releases whose parts took turns can block each other's rollbacks, as they can with redirects that would make a circle.
 - Once the origin's index can't be read again, the run sends no more changes.
 - A call fails if it gets no response, a 5xx or a 429. Any other response, even a refusal or a 404, shows that the server is working, and starts README.md's count again. Failures for just one draft, address or change never count as a stopped server, but those for several can.
 - Once the origin has stopped, no more changes are sent, even if only uploads were failing. Once a delivery server has, nothing more is checked on any server.

@@ -134,7 +134,7 @@ So the origin's index stays free of broken links, mismatched revisions and dead 
 | Each page gets the revision, the listed links, the required translations and the file name that release.json gives it. A required translation that's missing, or at another revision, is a defect of its original. | Making the draft from that file, copying the redirects, and refusing an address that's listed twice or a circle of redirects. |
 | A group is sent only if it has no defect, the groups that it waits for are done, and every server has shown an intact copy of each of its drafts. For a rollback, those are the drafts that it set out to bring back. | Which pages form a group, and which groups it waits for. |
 | A group is sent whole, as the release has it, and what other releases put at its addresses is kept for a rollback. A page stays tied to any page that the release doesn't list. | That a rollback touches no other addresses than the release's. |
-| A rollback removes no address that a page or redirect just below one of the release's editions links to. | That it keeps what those lead to in turn, and undoes the rest. |
+| A rollback removes no address that a page or redirect just below one of the release's editions links to. This is checked before every change. | That it keeps what those lead to in turn, and undoes the rest. |
 | A run changes no address where a later release has replaced it. A page never gets a lower revision than the other release's page that it directly covers. | |
 | An address is confirmed on a server only after that server has answered with the right bytes, the right redirect or a missing page, at a late enough version. | Which address a full URL in `Location` stands for. |
 | A redirect that goes last is sent only once all the run's pages are in the index and confirmed on every server. If it covers a live page, the same goes for the pages that `--only` leaves out. | Which redirects go last. NOTES.md has the exceptions. |

@@ -1,4 +1,5 @@
 # Reviews
+Since these were written, bugs 1, 2, 3 and 7 have been fixed, as have the SVG files' unread links, and the owner has settled the question about `--only`. The rest stand.
 
 ## 2027-01-08, at 6a78141
 I ran the built program against the demo's stand-ins, and tried:
