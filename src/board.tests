@@ -1,9 +1,9 @@
-import ./samples { page, redirect, site_of }
+import ./samples { change_of, page, redirect, site_of }
 
 with Board = State(site_of([("/b", page())]), 2)
 
 fn linking_to_b() -> Decision {
-  contents = Map.of_pairs([(copy "/a", page(["/b"]) else panic("it's a page"))])
+  contents = Map.of_pairs([(copy "/a", page(["/b"]))])
   Board.decide(Release { name: "new", contents }, Group { addresses: ["/a"] })
 }
 
@@ -20,9 +20,7 @@ test "a change is approved once its link is confirmed, and is made only once" {
 
 test "a group counts as made just if there's nothing to send or to object to" {
   var site = site_of([("/a", page())])
-  if each(true, false) {
-    site.apply(Map.of_pairs([(copy "/a", site.rewritten("/a", "later", page()))]))
-  }
+  if each(true, false) { site.apply(change_of(site, [("/a", page())], "later")) }
 
   var release = Release { name: each("r", "later", "other") }
   if each(none, page(), page(revision: 2)) is some(content) { release.contents["/a"] = content }
@@ -46,13 +44,13 @@ test "a page is retired only once every server has the pages that are left out" 
   state.saw_served(0, "/b", 1)
 
   var release = Release { name: "r" }
-  release.contents["/old"] = redirect("/b") else panic("it's a redirect")
+  release.contents["/old"] = redirect("/b")
   retirement = Group { addresses: ["/old"], is_last: true }
 
-  release.left_out["/new"] = page(revision: 2) else panic("it's a page")
+  release.left_out["/new"] = page(revision: 2)
   expect state.decide(release, retirement) is :refused(:page_left_out("/new"))
 
-  release.left_out["/new"] = page() else panic("it's a page")
+  release.left_out["/new"] = page()
   expect state.decide(release, retirement) is :refused(:unconfirmed(["/new"]))
 
   state.saw_served(0, "/new", 1)

@@ -1,8 +1,7 @@
-import ./site { Page }
+import ./samples { change_of, page }
 
 fn Knowledge.put(edit self, address: Str, links: List<Address>) {
-  page = Page { draft: "d", revision: 1, links }
-  @apply(Map.of_pairs([(copy address, @site.rewritten(address, "r", :page(page)))]))
+  @apply(change_of(@site, [(address, page(links))]))
 }
 
 test "a page is confirmed by every server, and only until it changes" {

@@ -122,7 +122,7 @@ test "two pages share a group just when each leads to the other" (edges: List<(N
   }
 
   names = List.filled_by(6, node => "/{node}")
-  contents = List.filled_by(6, from => {
+  contents: List<(Str, Content?)> = List.filled_by(6, from => {
     (names[from][..], page(edges.filter(edge => edge.0 == from).map(edge => names[edge.1])))
   })
 

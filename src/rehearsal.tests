@@ -9,13 +9,11 @@ const addresses: List<Address> = ["/a", "/b", "/c", "/d", "/e"]
 fn any_address(edit rng: random.Rng) -> Address { addresses[rng.below(addresses.size)] }
 
 fn any_content(edit rng: random.Rng, partners: List<Address>) -> Content {
-  content = if partners.is_empty() and rng.below(2) == 0 {
+  if partners.is_empty() and rng.below(2) == 0 {
     redirect(any_address(edit rng))
   } else {
     page(List.filled_by(rng.below(2), _ => any_address(edit rng)), 1 + rng.below(2), partners)
   }
-
-  content else panic("it's a page or a redirect")
 }
 
 fn any_site(edit rng: random.Rng) -> Site {
@@ -50,7 +48,7 @@ fn any_release(edit rng: random.Rng, site: Site) -> Release {
   if rng.below(8) == 0 {
     revision = 1 + rng.below(2)
     for (address, partner) in [("/a", "/b"), ("/b", "/a")] {
-      release.contents[address] = page([], revision, [partner]) else panic("it's a page")
+      release.contents[address] = page([], revision, [partner])
     }
   }
 
@@ -151,13 +149,11 @@ fn carry_out(edit site: Site, release: Release, groups: [Group]) {
 fn any_draft(edit rng: random.Rng, name: Str, at: [Address], has_redirects: Bool) -> Release {
   var release = Release { name }
   for address in at {
-    content = match rng.below(6) {
-      0 | 1 => continue
-      2 if has_redirects => redirect(any_address(edit rng))
-      else => page(any_links(edit rng))
+    match rng.below(6) {
+      0 | 1 => {}
+      2 if has_redirects => release.contents[address] = redirect(any_address(edit rng))
+      else => release.contents[address] = page(any_links(edit rng))
     }
-
-    release.contents[address] = content else panic("it's a page or a redirect")
   }
 
   release
@@ -192,7 +188,7 @@ test "however two releases' parts take turns, some order of rollbacks takes both
     var big = any_draft(edit rng, "big", addresses, has_redirects: true), open = copy addresses
     if rng.below(2) == 0 {
       for (address, partner) in [("/a", "/b"), ("/b", "/a")] {
-        big.contents[address] = page(any_links(edit rng), 2, [partner]) else panic("it's a page")
+        big.contents[address] = page(any_links(edit rng), 2, [partner])
       }
 
       open = addresses[2..].filter(address => site.content(address) is not none)
@@ -220,7 +216,7 @@ test "a fault holds back just what leads to it through pages that aren't live ye
     is_tied = rng.below(2) == 0
     for (address, partner) in [("/a", "/b"), ("/b", "/a"), ("/c", ""), ("/d", ""), ("/e", "")] {
       partners: List<Address> = if is_tied and partner != "" { [partner] } else { [] }
-      release.contents[address] = page(any_links(edit rng), 1, partners) else panic("it's a page")
+      release.contents[address] = page(any_links(edit rng), 1, partners)
     }
 
     var part = copy release
