@@ -9,7 +9,7 @@ import server/scenarios {
 }
 import ./editor { Editor }
 import ./model { Model, Texts }
-import ./releases { Draft, Form, Pdf, write_release }
+import ./releases { Draft, Form, Pdf, page_in, write_json_release, write_release }
 import ./site { Edition, Page, Record, Redirect }
 import ./stand_ins { Outage, Snapshot, StandIns, Symptom, servers }
 
@@ -96,16 +96,10 @@ test "the plan shows each defect" {
   })
 }
 
-// Plans a release that has these files, and these fields in its release.json.
-fn plan_of(fields: Str, files: [(Str, Str)] = []) -> CommandResult {
-  write_file("r/release.json", `{"name":"r","hosts":["g.example"],` + fields + "}")
-  for (file, text) in files { write_file("r/{file}", text) }
-  run_command("plan r")
-}
-
 test "an optional translation is read from its own file" {
   with_tool(() => {
-    expect plan_of(
+    write_json_release(
+      "r",
       `"pages":[{"address":"/a","file":"a.html","revision":1,`
         + `"translations":{"pl":{"address":"/pl/a","file":"a.pl.html","revision":1}}}]`,
       [
@@ -113,23 +107,22 @@ test "an optional translation is read from its own file" {
         ("a.pl.html", `<a href="/pl/kontakt">Kontakt</a>`),
       ],
     )
-      == CommandResult {
-        stdout: """
-          Release r, in 2 groups:
-            1. /pl/a
-            2. /a (after 1)
-          These have to be live already: /pl/kontakt
+    expect run_command("plan r") == CommandResult {
+      stdout: """
+        Release r, in 2 groups:
+          1. /pl/a
+          2. /a (after 1)
+        These have to be live already: /pl/kontakt
 
-          """,
-      }
+        """,
+    }
   })
 }
 
 test "a release can't name a file outside its folder" {
   with_tool(() => {
     write_file("secret.html", "")
-    page = `{"address":"/a","file":"../secret.html","revision":1}`
-    write_file("r/release.json", `{"name":"r","hosts":["g.example"],"pages":[` + page + "]}")
+    write_json_release("r", `"pages":[{"address":"/a","file":"../secret.html","revision":1}]`)
     run = run_command("plan r")
     expect run.exit_code == 1 and run.stdout.contains("! /a can't be read")
   })
@@ -156,14 +149,17 @@ fn expect_circle(run: CommandResult, circle: [Text]) {
 
 test "a circle of redirects is a mistake in the manifest" {
   with_tool(() => {
-    run = plan_of(
+    write_json_release(
+      "r",
       `"pages":[{"address":"/new","file":"new.html","revision":1}],"redirects":[`
         + `{"from":"/old","to":"/new"},`
         + `{"from":"/a","to":"/b"},{"from":"/b","to":"/c"},{"from":"/c","to":"/a"}]`,
       [("new.html", "New")],
     )
-    expect_circle(run, ["/a", "/b", "/c"])
-    expect_circle(plan_of(`"pages":[],"redirects":[{"from":"/a","to":"/a"}]`), ["/a"])
+    expect_circle(run_command("plan r"), ["/a", "/b", "/c"])
+
+    write_json_release("r", `"pages":[],"redirects":[{"from":"/a","to":"/a"}]`)
+    expect_circle(run_command("plan r"), ["/a"])
   })
 }
 
@@ -859,20 +855,6 @@ test "a change that arrives after the rollback isn't made" {
 
 // ## Links in CSS and SVG
 
-// Writes a release from each page's address, file and text.
-fn write_files(name: Str, pages: [(Str, Str, Str)]) {
-  var entries = List<Text>()
-  for (address, file, text) in pages {
-    write_file("{name}/{file}", text)
-    entries.push("\{\"address\":\"{address}\",\"file\":\"{file}\",\"revision\":1}")
-  }
-
-  write_file(
-    "{name}/release.json",
-    "\{\"name\":\"{name}\",\"hosts\":[\"g.example\"],\"pages\":[{entries.join(",")}]}",
-  )
-}
-
 test "a style sheet's links are resolved against its own address" {
   with_tool(() => {
     sheet = """
@@ -880,9 +862,9 @@ test "a style sheet's links are resolved against its own address" {
       body \{ background: URL( '../img/crest.png?v=2' ) }
 
       """
-    write_files("r", [
-      ("/a", "a.html", `<link rel="stylesheet" href="/css/site.css">`),
-      ("/css/site.css", "site.css", sheet),
+    write_release("r", [
+      page_in("/a", "a.html", `<link rel="stylesheet" href="/css/site.css">`),
+      page_in("/css/site.css", "site.css", sheet),
     ])
     expect run_command("plan r") == CommandResult {
       stdout: """
@@ -900,7 +882,7 @@ test "a page's own styles are resolved against its base" {
   with_tool(() => {
     page = `<base href="/assets/"><style>h1{background:url(h.png);clip-path:url(#c)}</style>`
       + `<p style="background:url(&quot;/logo.png&quot;)">url(/text.png)</p>`
-    write_files("r", [("/a", "a.html", page)])
+    write_release("r", [page_in("/a", "a.html", page)])
     expect run_command("plan r") == CommandResult {
       stdout: """
         Release r, in 1 group:
@@ -918,10 +900,11 @@ test "a style sheet's comments, quoted text and data aren't links" {
       /* url(/old.png) */
       a::after \{ content: "url(/said.png) /*" }
       b \{ background: url("data:image/svg+xml,<svg fill='url(/in.png)'/>") }
-      i \{ background: url(https://other.example/x.png), url("https://g.example/map(1).png") }
+      i \{ background: url(https://other.example/x.png),
+        url("https://guidance.example/map(1).png") }
 
       """
-    write_files("r", [("/s.css", "s.css", sheet)])
+    write_release("r", [page_in("/s.css", "s.css", sheet)])
     expect run_command("plan r") == CommandResult {
       stdout: "Release r, in 1 group:\n  1. /s.css\nThese have to be live already: /map(1).png\n",
     }
@@ -935,9 +918,9 @@ test "an SVG file has the links that it would have inside a page" {
       + `<style>@import url(/chart.css);</style><!-- <a href="/gone"/> -->`
       + `<a href="/a"><text>Back</text></a><a href="/apply"><image xlink:href="tick.png"/></a>`
       + "</svg>\n"
-    write_files("r", [
-      ("/a", "a.html", `<object data="/img/flow.svg"></object>`),
-      ("/img/flow.svg", "flow.svg", picture),
+    write_release("r", [
+      page_in("/a", "a.html", `<object data="/img/flow.svg"></object>`),
+      page_in("/img/flow.svg", "flow.svg", picture),
     ])
     expect run_command("plan r") == CommandResult {
       stdout: """
@@ -951,7 +934,7 @@ test "an SVG file has the links that it would have inside a page" {
 }
 
 fn expect_picture_needs(picture: Str, addresses: Str) {
-  write_files("r", [("/flow.svg", "flow.svg", picture)])
+  write_release("r", [page_in("/flow.svg", "flow.svg", picture)])
   expect run_command("plan r") == CommandResult {
     stdout: "Release r, in 1 group:\n  1. /flow.svg\nThese have to be live already: {addresses}\n",
   }
@@ -984,7 +967,7 @@ test "a self-closed element in an SVG file ends there" {
 
 test "a style sheet with a link that can't be resolved has a defect" {
   with_tool(() => {
-    write_files("r", [("/s.css", "s.css", "p \{ background: url(/100%) }\n")])
+    write_release("r", [page_in("/s.css", "s.css", "p \{ background: url(/100%) }\n")])
     expect run_command("plan r") == CommandResult {
       exit_code: 1,
       stdout: """
@@ -999,9 +982,9 @@ test "a style sheet with a link that can't be resolved has a defect" {
 
 test "a style sheet that lacks its picture is held back, and so is the page that uses it" {
   with_tool(() => {
-    write_files("r", [
-      ("/p", "p.html", `<link rel="stylesheet" href="/s.css">`),
-      ("/s.css", "s.css", `body{background:url(/crest.png)}`),
+    write_release("r", [
+      page_in("/p", "p.html", `<link rel="stylesheet" href="/s.css">`),
+      page_in("/s.css", "s.css", `body{background:url(/crest.png)}`),
     ])
     expect tool("publish r") == CommandResult {
       exit_code: 1,
@@ -1019,8 +1002,8 @@ test "a style sheet that lacks its picture is held back, and so is the page that
 }
 
 fn publish_page_with_logo() {
-  write_files("img", [("/logo.png", "logo.png", "A logo")])
-  write_files("pg", [("/q", "q.html", `<p style="background:url(/logo.png)">`)])
+  write_release("img", [page_in("/logo.png", "logo.png", "A logo")])
+  write_release("pg", [page_in("/q", "q.html", `<p style="background:url(/logo.png)">`)])
   for name in ["img", "pg"] { expect_done("publish {name}") }
 }
 
@@ -1081,11 +1064,8 @@ fn save_index(histories: [(Str, List<Edition>)]) {
   write_file("site.json", json.encode(index))
 }
 
-// Rehearses the grant, which has these files and fields, on the saved index.
-fn rehearsal_of(fields: Str, files: [(Str, Str)] = [], options: Str = "") -> CommandResult {
-  write_file("r/release.json", `{"name":"grant","hosts":["g.example"],` + fields + "}")
-  for (file, text) in files { write_file("r/{file}", text) }
-  run_command("rehearse r --index site.json {options}")
+fn rehearsal_on_index(arguments: Str) -> CommandResult {
+  run_command("rehearse {arguments} --index site.json")
 }
 
 test "a rehearsal says what publishing would add, cover and keep" {
@@ -1097,7 +1077,8 @@ test "a rehearsal says what publishing would add, cover and keep" {
       ("/form.txt", [page_from("grant", "Form", media_type: "text/plain; charset=utf-8")]),
       ("/help", [page_from("grant", "Old help")]),
     ])
-    run = rehearsal_of(
+    write_json_release(
+      "grant",
       `"pages":[{"address":"/rates","file":"rates.html","revision":2},`
         + `{"address":"/heating","file":"heating.html","revision":1},`
         + `{"address":"/form.txt","file":"form.txt","revision":1},`
@@ -1110,7 +1091,7 @@ test "a rehearsal says what publishing would add, cover and keep" {
         ("help.html", "Help"),
       ],
     )
-    expect run == CommandResult {
+    expect rehearsal_on_index("r") == CommandResult {
       stdout: """
         Would publish 6 of 6 addresses
           retire /boiler (base)
@@ -1134,13 +1115,13 @@ test "a rehearsal says what a rollback would remove and restore, without the pag
       ("/form.txt", []),
       ("/heating", [page_from("grant", "Heating", 1, ["/rates"])]),
     ])
-    run = rehearsal_of(
+    write_json_release(
+      "grant",
       `"pages":[{"address":"/rates","file":"rates.html","revision":2},`
         + `{"address":"/heating","file":"heating.html","revision":1}],`
         + `"redirects":[{"from":"/boiler","to":"/heating"}]`,
-      options: "--rollback",
     )
-    expect run == CommandResult {
+    expect rehearsal_on_index("r --rollback") == CommandResult {
       stdout: """
         Would roll back 4 of 4 addresses
           restore /boiler (base)
@@ -1160,7 +1141,8 @@ test "a rehearsal lists every defect and broken link, but not what only waits" {
       ("/rates", [page_from("base", "Old rates")]),
       ("/boiler", [page_from("base", "Boiler")]),
     ])
-    run = rehearsal_of(
+    write_json_release(
+      "grant",
       `"pages":[{"address":"/a","file":"a.html","revision":2,"required_languages":["cy","pl"],`
         + `"translations":{"cy":{"address":"/cy/a","file":"cy-a.html","revision":1}}},`
         + `{"address":"/b","file":"b.html","revision":1},`
@@ -1181,7 +1163,7 @@ test "a rehearsal lists every defect and broken link, but not what only waits" {
         ("rates.html", "New rates"),
       ],
     )
-    expect run == CommandResult {
+    expect rehearsal_on_index("r") == CommandResult {
       exit_code: 1,
       stdout: """
         Would publish 1 of 7 addresses
@@ -1221,7 +1203,8 @@ test "a rehearsal lists each clash with the revisions and releases that are live
       ("/rates", [page_from("base", "Rates", 3)]),
       ("/news", [page_from("grant", "News"), page_from("fix", "Fixed news", 2)]),
     ])
-    run = rehearsal_of(
+    write_json_release(
+      "grant",
       `"pages":[{"address":"/pay","file":"pay.html","revision":2},`
         + `{"address":"/rates","file":"rates.html","revision":2},`
         + `{"address":"/news","file":"news.html","revision":1},`
@@ -1233,7 +1216,7 @@ test "a rehearsal lists each clash with the revisions and releases that are live
         ("new.html", "New"),
       ],
     )
-    expect run == CommandResult {
+    expect rehearsal_on_index("r") == CommandResult {
       exit_code: 1,
       stdout: """
         Would publish 1 of 4 addresses
@@ -1278,12 +1261,14 @@ test "a rehearsal follows links through redirects, and names the first on the wa
       ("/dead", [redirect_from("base", "/nowhere")]),
       ("/round", [redirect_from("base", "/round")]),
     ])
-    run = rehearsal_of(
+    write_json_release(
+      "grant",
       `"pages":[{"address":"/a","file":"a.html","revision":1},`
         + `{"address":"/lost","file":"lost.pdf","revision":1,"links":["/x"]}],`
         + `"redirects":[{"from":"/1","to":"/2"},{"from":"/2","to":"/x"}]`,
       [("a.html", `<a href="/dead"><a href="/round"><a href="/2"><a href="/lost">`)],
     )
+    run = rehearsal_on_index("r")
     expect run.stdout.cut_text("Problems:\n").1 == """
         /1 leads to /x, which isn't on the site
         /2 leads to /x, which isn't on the site
@@ -1307,7 +1292,8 @@ test "a rehearsal lists all that keeps a rollback from being finished" {
       ("/n", [page_from("news", "N", 1, ["/a"])]),
       ("/short", [redirect_from("news", "/a")]),
     ])
-    expect rehearsal_of(`"pages":[]`, options: "--rollback") == CommandResult {
+    write_json_release("grant", `"pages":[]`)
+    expect rehearsal_on_index("r --rollback") == CommandResult {
       exit_code: 1,
       stdout: """
         Would roll back 1 of 5 addresses
@@ -1334,7 +1320,8 @@ test "a rehearsal counts with commas" {
   with_tool(() => {
     save_index([("/a", [page_from("base", "A")])])
     redirects = List.filled_by(1001, at => "\{\"from\":\"/{at}\",\"to\":\"/a\"}")
-    expect rehearsal_of("\"redirects\":[{redirects.join(",")}]").stdout
+    write_json_release("grant", "\"redirects\":[{redirects.join(",")}]")
+    expect rehearsal_on_index("r").stdout
       .starts_with("Would publish 1,001 of 1,001 addresses\n  add /0\n  add /1\n  add /10\n")
   })
 }
@@ -1393,7 +1380,7 @@ test "a rehearsal stops where the real command would, with its message" {
 
     write_release("grnat", [Draft { address: "/a" }])
     save_index([("/a", [page_from("grant", "A")])])
-    expect run_command("rehearse grnat --index site.json --rollback") == no_record_of("grnat")
+    expect rehearsal_on_index("grnat --rollback") == no_record_of("grnat")
   })
 }
 
@@ -1479,16 +1466,16 @@ test "the other pages' defects and broken links aren't listed" {
   with_tool(() => {
     save_base_index()
     apply = `{"address":"/apply","file":"apply.html","revision":1,"required_languages":["cy"]}`
-    run = rehearsal_of(
+    write_json_release(
+      "grant",
       pages_field([new_rates, new_heating, apply])
         + `,"redirects":[{"from":"/boiler","to":"/heating"}]`,
       [
         ("rates.html", `New rates<a href="/contact">x</a>`),
         ("heating.html", `<a href="/contcat">x</a>`),
       ],
-      "--only /rates",
     )
-    expect run
+    expect rehearsal_on_index("r --only /rates")
       == CommandResult { stdout: "Would publish 1 of 1 address\n  replace /rates (base)\n" }
   })
 }
@@ -1496,7 +1483,8 @@ test "the other pages' defects and broken links aren't listed" {
 test "a live page that isn't named will do, even if the two link to each other" {
   with_tool(() => {
     save_base_index()
-    run = rehearsal_of(
+    write_json_release(
+      "grant",
       pages_field([new_rates, `{"address":"/contact","file":"contact.html","revision":2}`]),
       [
         ("rates.html", `New rates<a href="/contact">x</a>`),
@@ -1505,9 +1493,8 @@ test "a live page that isn't named will do, even if the two link to each other" 
           each(`<a href="/rates">x</a>`, `<a href="/rates">x</a><a href="/100%">x</a>`),
         ),
       ],
-      "--only /rates",
     )
-    expect run
+    expect rehearsal_on_index("r --only /rates")
       == CommandResult { stdout: "Would publish 1 of 1 address\n  replace /rates (base)\n" }
   })
 }
@@ -1518,7 +1505,8 @@ test "addresses can be named in any order, and more than once" {
     heating =
       `{"address":"/heating","file":"heating.html","revision":1,"required_languages":["cy"],`
         + `"translations":{"cy":{"address":"/cy/heating","file":"cy-heating.html","revision":1}}}`
-    run = rehearsal_of(
+    write_json_release(
+      "grant",
       pages_field([new_rates, heating, `{"address":"/form.txt","file":"form.txt","revision":1}`])
         + `,"redirects":[{"from":"/boiler","to":"/heating"}]`,
       [
@@ -1527,24 +1515,27 @@ test "addresses can be named in any order, and more than once" {
         ("cy-heating.html", `<a href="/form.txt">x</a>`),
         ("form.txt", "Form"),
       ],
-      "--only /heating --only /form.txt --only /cy/heating --only /form.txt",
     )
-    expect run == CommandResult {
-      stdout: "Would publish 3 of 3 addresses\n  add /cy/heating\n  add /form.txt\n  add /heating\n",
-    }
+    expect rehearsal_on_index(
+      "r --only /heating --only /form.txt --only /cy/heating --only /form.txt"
+    )
+      == CommandResult {
+        stdout: "Would publish 3 of 3 addresses\n  add /cy/heating\n  add /form.txt\n  add /heating\n",
+      }
   })
 }
 
 test "an optional translation can be named alone" {
   with_tool(() => {
     save_base_index()
-    run = rehearsal_of(
+    write_json_release(
+      "grant",
       `"pages":[{"address":"/rates","file":"rates.html","revision":2,`
         + `"translations":{"pl":{"address":"/pl/rates","file":"pl-rates.html","revision":1}}}]`,
       [("rates.html", "New rates"), ("pl-rates.html", `Stawki<a href="/rates">x</a>`)],
-      "--only /pl/rates",
     )
-    expect run == CommandResult { stdout: "Would publish 1 of 1 address\n  add /pl/rates\n" }
+    expect rehearsal_on_index("r --only /pl/rates")
+      == CommandResult { stdout: "Would publish 1 of 1 address\n  add /pl/rates\n" }
   })
 }
 
@@ -1552,7 +1543,8 @@ test "a named page is held back for its own defects and broken links" {
   with_tool(() => {
     save_base_index()
     broken = each("/contcat", "/apply")  // The second is in the release, but isn't named or live.
-    run = rehearsal_of(
+    write_json_release(
+      "grant",
       pages_field([
         new_rates,
         new_heating,
@@ -1563,9 +1555,8 @@ test "a named page is held back for its own defects and broken links" {
         ("heating.html", "<a href=\"{broken}\">x</a><a href=\"/100%\">x</a>"),
         ("apply.html", `<a href="/nowhere">x</a>`),
       ],
-      "--only /rates --only /heating",
     )
-    expect run == CommandResult {
+    expect rehearsal_on_index("r --only /rates --only /heating") == CommandResult {
       exit_code: 1,
       stdout: """
         Would publish 1 of 2 addresses
@@ -1587,13 +1578,13 @@ test "a named redirect retires a page once the release's pages are live" {
       ("/rates", [page_from("base", "Old rates"), page_from("grant", "New rates", 2)]),
       ("/heating", [page_from("grant", heating, links: ["/rates"])]),
     ])
-    run = rehearsal_of(
+    write_json_release(
+      "grant",
       pages_field([new_rates, new_heating])
         + `,"redirects":[{"from":"/boiler","to":"/heating"},{"from":"/warm","to":"/heating"}]`,
       [("rates.html", "New rates"), ("heating.html", heating)],
-      "--only /boiler --only /heating",
     )
-    expect run == CommandResult {
+    expect rehearsal_on_index("r --only /boiler --only /heating") == CommandResult {
       stdout: "Would publish 2 of 2 addresses\n  retire /boiler (base)\n  keep /heating\n",
     }
   })
@@ -1864,7 +1855,8 @@ test "a rollback that's tried too soon keeps what the page that it will restore 
 }
 
 fn expect_rollback_rehearsal(stdout: Str) {
-  expect rehearsal_of(`"pages":[]`, options: "--rollback") == CommandResult { exit_code: 1, stdout }
+  write_json_release("grant", `"pages":[]`)
+  expect rehearsal_on_index("r --rollback") == CommandResult { exit_code: 1, stdout }
 }
 
 fn home_under_grant(links: List<Text>) -> List<Edition> {
@@ -1996,7 +1988,8 @@ test "a rollback keeps a restored page's partner, unless an older one can come b
       ("/home", [page_from("base", "Home")]),
       ("/cy/a", [older, redirect_from("fix", "/home"), page_from("grant", "Newydd", 2)]),
     ])
-    expect rehearsal_of(`"pages":[]`, options: "--rollback").stdout.lines()[1..3]
+    write_json_release("grant", `"pages":[]`)
+    expect rehearsal_on_index("r --rollback").stdout.lines()[1..3]
       == if older.content.revision() == 1 {
         ["  restore /a (fix)", "  hold /cy/a"]
       } else {

@@ -9,6 +9,14 @@ pub data Draft {
   welsh_revision: Int? = none,  // if it's set, there's a required translation at /cy + address
   pdfs: List<Pdf> = [],
   form: Form = :anchor,
+  own_file: File? = none,  // in place of the one that would be made from the fields above
+}
+
+pub data File { name: Text, text: Text }
+
+// A page whose file the test spells out.
+pub fn page_in(address: Str, name: Str, text: Str) -> Draft {
+  Draft { address, own_file: File { name, text } }
 }
 
 // A kind of file, and how a link is written in it.
@@ -35,7 +43,8 @@ pub fn written_release(name: Str, drafts: [Draft], redirects: [(Str, Str)]) -> M
     var translations = json.object(), languages = List<Text>(), partners = List<Text>()
     if draft.welsh_revision is some(revision) {
       (address, file) = ("/cy{draft.address}", "{at}.cy.html")
-      texts[address] = write_page(name, file, revision, [draft.address], [draft.address])
+      texts[address] = text_of(name, file, revision, [draft.address], [draft.address])
+      write_file("{name}/{file}", texts[address])
       translations = translations.raw("cy", entry(address, file, revision).finish())
       languages.push("cy")
       partners.push(address)
@@ -43,15 +52,19 @@ pub fn written_release(name: Str, drafts: [Draft], redirects: [(Str, Str)]) -> M
 
     for pdf in draft.pdfs {
       file = "{at}.{pdf.language}.pdf"
-      texts[pdf.address] = write_page(name, file, draft.revision, pdf.links, [draft.address])
+      texts[pdf.address] = text_of(name, file, draft.revision, pdf.links, [draft.address])
+      write_file("{name}/{file}", texts[pdf.address])
       listed = entry(pdf.address, file, draft.revision).raw_list("links", quoted(pdf.links))
       translations = translations.raw(pdf.language, listed.finish())
       languages.push(pdf.language)
       partners.push(pdf.address)
     }
 
-    file = "{at}.{draft.form.extension}"
-    texts[draft.address] = write_page(name, file, draft.revision, draft.links, partners, draft.form)
+    file = draft.own_file?.name else "{at}.{draft.form.extension}"
+    texts[draft.address] = draft.own_file?.text
+      else text_of(name, file, draft.revision, draft.links, partners, draft.form)
+    write_file("{name}/{file}", texts[draft.address])
+
     var page = entry(draft.address, file, draft.revision)
     if languages != ["cy"] {
       page = page.raw_list("required_languages", quoted(languages))
@@ -75,6 +88,14 @@ pub fn written_release(name: Str, drafts: [Draft], redirects: [(Str, Str)]) -> M
   texts
 }
 
+// For a test that spells out release.json. `fields` are those after its name and its hosts. It goes
+// in the folder r, since a release's name needn't be its folder's.
+pub fn write_json_release(name: Str, fields: Str, files: [(Str, Str)] = []) {
+  start = `{"name":"` + name + `","hosts":["guidance.example"],`
+  write_file("r/release.json", start + fields + "}")
+  for (file, text) in files { write_file("r/{file}", text) }
+}
+
 fn quoted(words: [Text]) -> List<Text> { words.map(word => json.quote(word)) }
 
 fn entry(address: Str, file: Str, revision: Int) -> json.Writer {
@@ -82,7 +103,7 @@ fn entry(address: Str, file: Str, revision: Int) -> json.Writer {
 }
 
 // The text begins with the revision, and names the pages that have to share it.
-fn write_page(
+fn text_of(
   release: Str,
   file: Str,
   revision: Int,
@@ -92,7 +113,5 @@ fn write_page(
 ) -> Text {
   anchors = links.map(link => form.markup.replace("LINK", link)).join("")
   pairs = partners.map(partner => "<p partner=\"{partner}\">").join("")
-  text = "{revision} from {release}/{file} {anchors}{pairs}"
-  write_file("{release}/{file}", text)
-  text
+  "{revision} from {release}/{file} {anchors}{pairs}"
 }
