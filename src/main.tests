@@ -1,6 +1,5 @@
 // These tests run the real main on a simulated machine. The stand-ins check the spec's rules at
 // every change, in every test.
-import json
 import random
 import tasks
 import server/scenarios {
@@ -9,50 +8,25 @@ import server/scenarios {
 }
 import ./editor { Editor }
 import ./model { Model, Texts }
+import ./release
 import ./releases { Draft, Form, Pdf, page_in, write_json_release, write_release }
-import ./site { Edition, Page, Record, Redirect }
+import ./site { Edition }
 import ./stand_ins { Outage, Snapshot, StandIns, Symptom, servers }
+import ./end_to_end/fixtures {
+  grant_is_live, page_from, prepare_circle, prepare_grant, prepare_retirement, redirect_from,
+  save_index, write_grant,
+}
+import ./end_to_end/runs {
+  expect_circle, expect_done, expect_truthful, finished_in, no_record_of, rehearsal_at_origin,
+  rehearsal_on_index, site_texts, tool, with_target,
+}
 
 with scenarios
 with Peers = StandIns {}
 
-fn with_tool(story: fn()) {
+pub fn with_tool(story: fn()) {
   for peer in servers + ["origin"] { _ = peer_address(peer) }
   scenarios.run(main, autostart: false, settings: ["PUBLISH_TOKEN=placeholder"], story)
-}
-
-fn with_target(command: Str, patience: Duration = 5s) -> Text {
-  "{command} --wait {patience} --origin {peer_address("origin")}"
-    + servers.map(server => " --server {peer_address(server)}").join("")
-}
-
-fn tool(command: Str) -> CommandResult { run_command(with_target(command)) }
-
-fn expect_done(command: Str) {
-  run = tool(command)
-  expect run == CommandResult { stdout: run.stdout }
-}
-
-// Publishes the site as it was before the grant, and writes the grant's release.
-fn prepare_grant() {
-  write_release("base", [Draft { address: "/contact" }, Draft { address: "/old" }])
-  expect_done("publish base")
-  write_grant()
-}
-
-// A bilingual start page, a circle of two, a form, a page that stands alone and a retired address.
-fn write_grant() {
-  write_release(
-    "grant",
-    [
-      Draft { address: "/grant", links: ["/apply", "/contact"], welsh_revision: 1 },
-      Draft { address: "/apply", links: ["/check", "/form"] },
-      Draft { address: "/check", links: ["/apply"] },
-      Draft { address: "/form" },
-      Draft { address: "/news" },
-    ],
-    [("/old", "/grant")],
-  )
 }
 
 // ## Planning
@@ -139,14 +113,6 @@ test "nothing begins without a sound manifest" {
   })
 }
 
-// Expects the command to have been refused for a circle of redirects through these addresses.
-fn expect_circle(run: CommandResult, circle: [Text]) {
-  expect run == CommandResult { exit_code: 2, stderr: run.stderr }
-  expect circle.any(address => {
-    run.stderr == "publisher: release.json: the redirect from {address} goes round in a circle\n"
-  })
-}
-
 test "a circle of redirects is a mistake in the manifest" {
   with_tool(() => {
     write_json_release(
@@ -164,16 +130,6 @@ test "a circle of redirects is a mistake in the manifest" {
 }
 
 // ## Publishing
-
-const grant_is_live = """
-  Live: 5 of 5 groups
-    /form
-    /apply, /check
-    /cy/grant, /grant
-    /news
-    /old
-
-  """
 
 test "a release goes live on every server, and publishing it again sends nothing" {
   with_tool(() => {
@@ -531,15 +487,6 @@ test "no part of a circle of redirects is published" {
   })
 }
 
-// Publishes pages at /a, /b and /c, and writes a release that would make a circle with the live
-// redirects from /x and /y.
-fn prepare_circle() {
-  pages = [Draft { address: "/a" }, Draft { address: "/b" }, Draft { address: "/c" }]
-  write_release("base", pages, [("/x", "/b"), ("/y", "/a")])
-  expect_done("publish base")
-  write_release("tidy", [Draft { address: "/d" }], [("/a", "/x"), ("/b", "/y"), ("/c", "/d")])
-}
-
 test "every redirect that would close a circle through live ones is held back" {
   with_tool(() => {
     prepare_circle()
@@ -588,9 +535,6 @@ test "publishing can't begin without the origin, the token or a server" {
 }
 
 // ## Rolling back
-
-// What the origin has, leaving out the addresses that are empty.
-fn site_texts() -> Texts { Peers.texts_at(Peers.version()) }
 
 test "a rollback restores the site, and the release can then be published again" {
   with_tool(() => {
@@ -807,13 +751,6 @@ test "a rollback brings back none of the redirects that would make a circle" {
         """,
     }
   })
-}
-
-fn no_record_of(name: Str) -> CommandResult {
-  CommandResult {
-    exit_code: 2,
-    stderr: "publisher: the origin has no record of release {name}, so nothing was rolled back\n",
-  }
 }
 
 test "a rollback that finds nothing is an error, but one that's repeated isn't" {
@@ -1036,37 +973,6 @@ test "a page that went live without its style's links gains them when it's publi
 }
 
 // ## Rehearsing
-
-fn page_from(
-  name: Str,
-  text: Str,
-  revision: Int = 1,
-  links: List<Text> = [],
-  partners: List<Text> = [],
-  media_type: Str = "text/html; charset=utf-8",
-) -> Edition {
-  page = Page { draft: release.draft_id(text), revision, media_type, links, partners }
-  Edition { release: name, content: :page(page) }
-}
-
-fn redirect_from(name: Str, to: Str) -> Edition {
-  Edition { release: name, content: :redirect(Redirect { to }) }
-}
-
-// Saves an index with these editions, oldest first. The grant emptied any address that has none.
-fn save_index(histories: [(Str, List<Edition>)]) {
-  var index = Site { version: histories.size, records: Map() }
-  for at, (address, editions) in histories {
-    changed_by = editions.last()?.release else "grant"
-    index.records[address] = Record { editions, since: at + 1, changed_by }
-  }
-
-  write_file("site.json", json.encode(index))
-}
-
-fn rehearsal_on_index(arguments: Str) -> CommandResult {
-  run_command("rehearse {arguments} --index site.json")
-}
 
 test "a rehearsal says what publishing would add, cover and keep" {
   with_tool(() => {
@@ -1312,10 +1218,6 @@ test "a rehearsal lists all that keeps a rollback from being finished" {
   })
 }
 
-fn rehearsal_at_origin(arguments: Str) -> CommandResult {
-  run_command("rehearse {arguments} --origin {peer_address("origin")}")
-}
-
 test "a rehearsal counts with commas" {
   with_tool(() => {
     save_index([("/a", [page_from("base", "A")])])
@@ -1458,6 +1360,7 @@ fn save_base_index(more: [(Str, List<Edition>)] = []) {
 }
 
 const new_rates = `{"address":"/rates","file":"rates.html","revision":2}`
+
 const new_heating = `{"address":"/heating","file":"heating.html","revision":1}`
 
 fn pages_field(pages: [Str]) -> Text { "\"pages\":[{pages.join(",")}]" }
@@ -1687,17 +1590,6 @@ test "a release can end a tie one page at a time" {
     for address in ["/cy/a", "/a"] { expect_done("publish r --only {address}") }
     expect rehearsal_at_origin("r").stdout.ends_with("\n  keep /a\n  keep /cy/a\n")
   })
-}
-
-// /old is a page, /via is a redirect and /short is empty.
-fn prepare_retirement() {
-  write_release("base", [Draft { address: "/old" }], [("/via", "/old")])
-  expect_done("publish base")
-  write_release(
-    "r",
-    [Draft { address: "/a" }, Draft { address: "/b" }, Draft { address: "/c" }],
-    [("/old", "/a"), ("/via", "/a"), ("/short", "/a")],
-  )
 }
 
 const is_awaited = "has to be live before any page is retired, and --only doesn't name it"
@@ -2204,24 +2096,6 @@ test "one failing draft, page or change holds back only its group and what waits
 
 // ## Faults and races
 
-// The addresses in a report's first section.
-fn finished_in(report: Str) -> List<Text> {
-  report
-    .cut_text("\nSent, but").0
-    .cut_text("\nHeld back").0
-    .words()
-    .filter(word => word.starts_with("/"))
-    .map(word => copy word.trim_suffix(","))
-}
-
-fn expect_truthful(run: CommandResult) {
-  for address in finished_in(run.stdout) {
-    for server in servers {
-      expect Peers.text_on(server, address) == Peers.text_at(address)
-    }
-  }
-}
-
 // A smaller release than the grant, with one group of each kind.
 fn prepare_small() {
   write_release("base", [Draft { address: "/old" }])
@@ -2518,6 +2392,7 @@ test "a page goes live although another run has revised one that it links to" {
 // ## Generated sites
 
 type Node = Int where 0 <= it < 5
+
 type Links = List<(Node, Node)> where it.size <= 10
 
 fn drafts_of(
