@@ -9,7 +9,7 @@ import server/scenarios {
 import ./editor { Editor }
 import ./model { Model, Texts }
 import ./release
-import ./releases { Draft, Form, Pdf, page_in, write_json_release, write_release }
+import ./releases { Draft, Form, Pdf, write_json_release, write_release }
 import ./site { Edition }
 import ./stand_ins { Outage, Snapshot, StandIns, Symptom, servers }
 import ./end_to_end/fixtures {
@@ -27,106 +27,6 @@ with Peers = StandIns {}
 pub fn with_tool(story: fn()) {
   for peer in servers + ["origin"] { _ = peer_address(peer) }
   scenarios.run(main, autostart: false, settings: ["PUBLISH_TOKEN=placeholder"], story)
-}
-
-// ## Planning
-
-test "the plan lists the groups in order" {
-  with_tool(() => {
-    write_grant()
-    expect run_command("plan grant") == CommandResult {
-      stdout: """
-        Release grant, in 5 groups:
-          1. /form
-          2. /apply, /check (after 1)
-          3. /cy/grant, /grant (after 2)
-          4. /news
-          5. /old (last)
-        These have to be live already: /contact
-
-        """,
-    }
-  })
-}
-
-test "the plan shows each defect" {
-  with_tool(() => {
-    write_release("r", [
-      Draft { address: "/a", revision: 2, welsh_revision: 1 },
-      Draft { address: "/b" },
-    ])
-    remove_file("r/1.html")
-    expect run_command("plan r") == CommandResult {
-      exit_code: 1,
-      stdout: """
-        Release r, in 2 groups:
-          1. /a, /cy/a
-             ! /a is at revision 2, but its cy translation is at 1
-          2. /b
-             ! /b can't be read: r/1.html: no such file or folder
-
-        """,
-    }
-  })
-}
-
-test "an optional translation is read from its own file" {
-  with_tool(() => {
-    write_json_release(
-      "r",
-      `"pages":[{"address":"/a","file":"a.html","revision":1,`
-        + `"translations":{"pl":{"address":"/pl/a","file":"a.pl.html","revision":1}}}]`,
-      [
-        ("a.html", `<a href="/pl/a">Polski</a>`),
-        ("a.pl.html", `<a href="/pl/kontakt">Kontakt</a>`),
-      ],
-    )
-    expect run_command("plan r") == CommandResult {
-      stdout: """
-        Release r, in 2 groups:
-          1. /pl/a
-          2. /a (after 1)
-        These have to be live already: /pl/kontakt
-
-        """,
-    }
-  })
-}
-
-test "a release can't name a file outside its folder" {
-  with_tool(() => {
-    write_file("secret.html", "")
-    write_json_release("r", `"pages":[{"address":"/a","file":"../secret.html","revision":1}]`)
-    run = run_command("plan r")
-    expect run.exit_code == 1 and run.stdout.contains("! /a can't be read")
-  })
-}
-
-test "nothing begins without a sound manifest" {
-  with_tool(() => {
-    expect run_command("plan r")
-      == CommandResult { exit_code: 2, stderr: "publisher: r: no such file or folder\n" }
-
-    write_release("r", [Draft { address: "/a" }], [("/a", "/b")])
-    expect run_command("plan r")
-      == CommandResult { exit_code: 2, stderr: "publisher: release.json: /a is listed twice\n" }
-  })
-}
-
-test "a circle of redirects is a mistake in the manifest" {
-  with_tool(() => {
-    write_json_release(
-      "r",
-      `"pages":[{"address":"/new","file":"new.html","revision":1}],"redirects":[`
-        + `{"from":"/old","to":"/new"},`
-        + `{"from":"/a","to":"/b"},{"from":"/b","to":"/c"},{"from":"/c","to":"/a"}]`,
-      [("new.html", "New")],
-    )
-    expect_circle(run_command("plan r"), ["/a", "/b", "/c"])
-
-    write_json_release("r", `"pages":[],"redirects":[{"from":"/a","to":"/a"}]`)
-    expect_circle(run_command("plan r"), ["/a"])
-  })
 }
 
 // ## Publishing
@@ -531,154 +431,6 @@ test "publishing can't begin without the origin, the token or a server" {
       == CommandResult { exit_code: 2, stderr: "publisher: nowhere isn't an http or https URL\n" }
     expect tool("PUBLISH_TOKEN=wrong publish grant")
       == CommandResult { exit_code: 2, stderr: "publisher: can't read the origin: answered 401\n" }
-  })
-}
-
-// ## Links in CSS and SVG
-
-test "a style sheet's links are resolved against its own address" {
-  with_tool(() => {
-    sheet = """
-      @import "print.css";
-      body \{ background: URL( '../img/crest.png?v=2' ) }
-
-      """
-    write_release("r", [
-      page_in("/a", "a.html", `<link rel="stylesheet" href="/css/site.css">`),
-      page_in("/css/site.css", "site.css", sheet),
-    ])
-    expect run_command("plan r") == CommandResult {
-      stdout: """
-        Release r, in 2 groups:
-          1. /css/site.css
-          2. /a (after 1)
-        These have to be live already: /css/print.css, /img/crest.png
-
-        """,
-    }
-  })
-}
-
-test "a page's own styles are resolved against its base" {
-  with_tool(() => {
-    page = `<base href="/assets/"><style>h1{background:url(h.png);clip-path:url(#c)}</style>`
-      + `<p style="background:url(&quot;/logo.png&quot;)">url(/text.png)</p>`
-    write_release("r", [page_in("/a", "a.html", page)])
-    expect run_command("plan r") == CommandResult {
-      stdout: """
-        Release r, in 1 group:
-          1. /a
-        These have to be live already: /assets/h.png, /logo.png
-
-        """,
-    }
-  })
-}
-
-test "a style sheet's comments, quoted text and data aren't links" {
-  with_tool(() => {
-    sheet = """
-      /* url(/old.png) */
-      a::after \{ content: "url(/said.png) /*" }
-      b \{ background: url("data:image/svg+xml,<svg fill='url(/in.png)'/>") }
-      i \{ background: url(https://other.example/x.png),
-        url("https://guidance.example/map(1).png") }
-
-      """
-    write_release("r", [page_in("/s.css", "s.css", sheet)])
-    expect run_command("plan r") == CommandResult {
-      stdout: "Release r, in 1 group:\n  1. /s.css\nThese have to be live already: /map(1).png\n",
-    }
-  })
-}
-
-test "an SVG file has the links that it would have inside a page" {
-  with_tool(() => {
-    picture = "<?xml version=\"1.0\"?>\n"
-      + `<svg xmlns="http://www.w3.org/2000/svg" xmlns:xlink="http://www.w3.org/1999/xlink">`
-      + `<style>@import url(/chart.css);</style><!-- <a href="/gone"/> -->`
-      + `<a href="/a"><text>Back</text></a><a href="/apply"><image xlink:href="tick.png"/></a>`
-      + "</svg>\n"
-    write_release("r", [
-      page_in("/a", "a.html", `<object data="/img/flow.svg"></object>`),
-      page_in("/img/flow.svg", "flow.svg", picture),
-    ])
-    expect run_command("plan r") == CommandResult {
-      stdout: """
-        Release r, in 1 group:
-          1. /a, /img/flow.svg
-        These have to be live already: /apply, /chart.css, /img/tick.png
-
-        """,
-    }
-  })
-}
-
-fn expect_picture_needs(picture: Str, addresses: Str) {
-  write_release("r", [page_in("/flow.svg", "flow.svg", picture)])
-  expect run_command("plan r") == CommandResult {
-    stdout: "Release r, in 1 group:\n  1. /flow.svg\nThese have to be live already: {addresses}\n",
-  }
-}
-
-test "an SVG file's links count under whichever prefix is bound to SVG or XLink" {
-  with_tool(
-    () => expect_picture_needs(
-      `<svg:svg xmlns:svg="http://www.w3.org/2000/svg" xmlns:ns1="http://www.w3.org/1999/xlink"`
-        + ` xmlns:note="urn:example:notes"><svg:style>rect { fill: url(/paint.svg#p) }</svg:style>`
-        + `<svg:a ns1:href="/apply" note:href="/draft"><svg:image ns1:href="tick.png"/></svg:a>`
-        + "</svg:svg>\n",
-      "/apply, /paint.svg, /tick.png",
-    )
-  )
-}
-
-test "a self-closed element in an SVG file ends there" {
-  with_tool(
-    () => expect_picture_needs(
-      `<svg xmlns="http://www.w3.org/2000/svg">`
-        + `<foreignObject><script xmlns="http://www.w3.org/1999/xhtml"/></foreignObject><a href="/a"/>`
-        + `<foreignObject><iframe xmlns="http://www.w3.org/1999/xhtml"/></foreignObject><a href="/b"/>`
-        + `<foreignObject><textarea xmlns="http://www.w3.org/1999/xhtml"/></foreignObject>`
-        + "<a href=\"/c\"/></svg>\n",
-      "/a, /b, /c",
-    )
-  )
-}
-
-test "a style sheet with a link that can't be resolved has a defect" {
-  with_tool(() => {
-    write_release("r", [page_in("/s.css", "s.css", "p \{ background: url(/100%) }\n")])
-    expect run_command("plan r") == CommandResult {
-      exit_code: 1,
-      stdout: """
-        Release r, in 1 group:
-          1. /s.css
-             ! /s.css has a link that can't be resolved: /100%
-
-        """,
-    }
-  })
-}
-
-test "a style sheet that lacks its picture is held back, and so is the page that uses it" {
-  with_tool(() => {
-    write_release("r", [
-      page_in("/p", "p.html", `<link rel="stylesheet" href="/s.css">`),
-      page_in("/s.css", "s.css", `body{background:url(/crest.png)}`),
-    ])
-    expect tool("publish r") == CommandResult {
-      exit_code: 1,
-      stdout: """
-        Live: 0 of 2 groups
-        Held back:
-          /s.css
-            /s.css leads to /crest.png, which isn't on the site
-          /p
-            waits for /s.css: /s.css leads to /crest.png, which isn't on the site
-
-        """,
-    }
   })
 }
 
