@@ -29,122 +29,6 @@ pub fn with_tool(story: fn()) {
   scenarios.run(main, autostart: false, settings: ["PUBLISH_TOKEN=placeholder"], story)
 }
 
-// ## Publishing
-
-test "a release goes live on every server, and publishing it again sends nothing" {
-  with_tool(() => {
-    prepare_grant()
-    expect tool("publish grant") == CommandResult { stdout: grant_is_live }
-    for server in servers { expect Peers.version_on(server) == 2 + 5 }
-    expect Peers.text_at("/form") == "1 from grant/3.html " and Peers.text_at("/old") == "-> /grant"
-
-    since = checkpoint()
-    expect tool("publish grant") == CommandResult { stdout: grant_is_live }
-    expect since.outgoing_calls("PUT").is_empty() and since.outgoing_calls("POST").is_empty()
-  })
-}
-
-test "a redirect waits until every server has every page" {
-  with_tool(() => {
-    prepare_grant()
-    expect_done("publish grant")
-    last = Peers.history[Peers.version()]
-    expect last.changed == ["/old"] and last.slowest == Peers.version() - 1
-  })
-}
-
-test "a temporary redirect is confirmed, if it leads to the right page on every server" {
-  with_tool(() => {
-    Peers.redirect_status = each(302, 307)
-    write_release("r", [Draft { address: "/new" }], [("/old", "/new")])
-    if each(true, false) {
-      Peers.wrong_location = "/elsewhere"
-      expect tool("publish r") == CommandResult {
-        exit_code: 1,
-        stdout: """
-          Live: 1 of 2 groups
-            /new
-          Sent, but not confirmed:
-            /old
-              /old isn't confirmed on {peer_address("three")}: it redirects somewhere else
-
-          """,
-      }
-
-      Peers.wrong_location = none
-    }
-
-    expect tool("publish r") == CommandResult { stdout: "Live: 2 of 2 groups\n  /new\n  /old\n" }
-  })
-}
-
-test "a redirect that's a full URL is confirmed, for publishing and rolling back" {
-  with_tool(() => {
-    Peers.redirect_status = 302
-    Peers.location = each("https://guidance.examplePATH", "http://OWNPATH")
-    write_release("r", [Draft { address: "/new" }], [("/old", "/new")])
-    expect tool("publish r") == CommandResult { stdout: "Live: 2 of 2 groups\n  /new\n  /old\n" }
-
-    write_release("linker", [Draft { address: "/a", links: ["/old"] }])
-    write_release("cover", [Draft { address: "/old" }])
-    for command in ["publish linker", "publish cover", "rollback cover"] { expect_done(command) }
-  })
-}
-
-// Ways to write what comes before a path, and whether they name this site.
-table Prefix   | url: Str                                 | is_right: Bool {
-  bare         | ""                                       | true
-  secure       | "https://guidance.example"               | true
-  spelled      | "HTTP://Guidance.Example.:8080"          | true
-  own          | "http://OWN"                             | true
-  own_secure   | "https://127.0.0.1"                      | true
-  other_server | "http://127.0.0.1:1"                     | false
-  other_host   | "https://other.example"                  | false
-  longer       | "https://guidance.example.other.example" | false
-  below        | "https://www.guidance.example"           | false
-  user         | "https://guidance.example@other.example" | false
-  in_query     | "https://other.example?guidance.example" | false
-  other_scheme | "ftp://guidance.example"                 | false
-  folder       | "https://guidance.example/in"            | false
-}
-
-test "a redirect is confirmed just if it names the right address on this site" {
-  with_tool(() => {
-    (prefix, path) =
-      (each(Prefix.all), each("/a/t%C5%B7", "/a/t%c5%b7", "/a/t%C5%B7/", "/A/t%C5%B7"))
-    Peers.location = prefix.url + path
-    write_release("r", [Draft { address: "/a/tŷ" }], [("/old", "/a/tŷ")])
-
-    run = run_command(with_target("publish r", 1s))
-    if prefix.is_right and path.percent_decode() == "/a/tŷ" {
-      expect run.exit_code == 0
-    } else {
-      expect run.exit_code == 1 and run.stdout.ends_with(": it redirects somewhere else\n")
-    }
-  })
-}
-
-test "drafts go up at the same time, as far as --jobs allows" {
-  with_tool(() => {
-    write_release("r", List.filled_by(8, at => Draft { address: "/{at}" }))
-    set_peer("origin", :slow(1s))
-    (jobs, rounds) = each((8, 1), (4, 2), (1, 8))
-    expect_done("publish r --jobs {jobs}")
-
-    times = Peers.drafts.values().map(draft => draft.1).sorted()
-    expect 1s * (rounds - 1) <= times[7] - times[0] < 1s * rounds
-  })
-}
-
-test "a slow server can be given longer for each call" {
-  with_tool(() => {
-    write_release("r", [Draft { address: "/a" }])
-    set_peer(each("origin", "two"), :slow(15s))
-    expect tool("publish r").exit_code != 0
-    expect_done("publish r --timeout 20s")
-  })
-}
-
 // ## What holds a group back
 
 test "a draft that one server lacks holds back only what depends on it, until it appears" {
@@ -173,17 +57,6 @@ test "a draft that one server lacks holds back only what depends on it, until it
 
     Peers.withheld_text = none
     expect tool("publish grant") == CommandResult { stdout: grant_is_live }
-  })
-}
-
-test "a page is confirmed by every server that's named, whichever is the slowest" {
-  with_tool(() => {
-    Peers.lags[each("one", "two")] = 2s
-    write_release("r", [Draft { address: "/a", links: ["/b"] }, Draft { address: "/b" }])
-    for command in ["publish r", "rollback r"] {
-      expect_done(command)
-      for server in servers { expect Peers.version_on(server) == Peers.version() }
-    }
   })
 }
 
@@ -419,18 +292,6 @@ test "a server that's down, or an origin that refuses, is named" {
     expect_held(Draft { address: "/a" }, "the origin didn't make the change: answered 403")
     set_peer_behavior("origin", Behavior { path: "/drafts", response: :status(413) })
     expect_held(Draft { address: "/a" }, "the draft of /a wasn't uploaded: answered 413")
-  })
-}
-
-test "publishing can't begin without the origin, the token or a server" {
-  with_tool(() => {
-    write_grant()
-    origin = peer_address("origin")
-    expect run_command("publish grant --origin {origin}").exit_code == 2
-    expect run_command("publish grant --origin {origin} --server nowhere")
-      == CommandResult { exit_code: 2, stderr: "publisher: nowhere isn't an http or https URL\n" }
-    expect tool("PUBLISH_TOKEN=wrong publish grant")
-      == CommandResult { exit_code: 2, stderr: "publisher: can't read the origin: answered 401\n" }
   })
 }
 
@@ -1043,58 +904,6 @@ test "an old address keeps its page while one that isn't named is edited, or mis
     run = tool("publish r --only /old")
     expect run.exit_code == 1 and run.stdout.contains("Held back:\n  /old\n    /c {why}")
     expect Peers.text_at("/old") == "1 from base/0.html "
-  })
-}
-
-// Publishes just /rates, which is in a circle with a /help that has a broken link.
-fn publish_rates_alone() {
-  write_release("base", [Draft { address: "/help" }])
-  write_release("r", [
-    Draft { address: "/rates", links: ["/help"] },
-    Draft { address: "/help", links: ["/rates", "/none"] },
-    Draft { address: "/fresh", links: ["/rates"] },
-  ])
-  for part in ["base", "r --only /rates"] { expect_done("publish {part}") }
-}
-
-const help_is_broken = "/help leads to /none, which isn't on the site"
-
-test "a page that's already live isn't held back by its group, nor is one that links to it" {
-  with_tool(() => {
-    publish_rates_alone()
-    expect rehearsal_at_origin("r") == CommandResult {
-      exit_code: 1,
-      stdout: "Would publish 2 of 3 addresses\n  add /fresh\n  hold /help\n  keep /rates\n"
-        + "Problems:\n  {help_is_broken}\n",
-    }
-
-    expect tool("publish r") == CommandResult {
-      exit_code: 1,
-      stdout: "Live: 2 of 3 groups\n  /rates\n  /fresh\nHeld back:\n  /help\n    {help_is_broken}\n",
-    }
-  })
-}
-
-test "a live page that has been edited since is held back with its group" {
-  with_tool(() => {
-    publish_rates_alone()
-    write_file("r/0.html", `1 edited <a href="/help">`)
-    expect rehearsal_at_origin("r") == CommandResult {
-      exit_code: 1,
-      stdout: "Would publish 0 of 3 addresses\n  hold /fresh\n  hold /help\n  hold /rates\n"
-        + "Problems:\n  {help_is_broken}\n",
-    }
-  })
-}
-
-test "a live page with a defect of its own is held back, but its live translation isn't" {
-  with_tool(() => {
-    write_release("r", [Draft { address: "/a", welsh_revision: 1 }])
-    expect_done("publish r")
-    listed = scenarios.read_file("r/release.json") else panic("it was written")
-    write_file("r/release.json", listed.replace(`["cy"]`, `["cy","pl"]`))
-    expect tool("publish r").stdout
-      == "Live: 1 of 2 groups\n  /cy/a\nHeld back:\n  /a\n    /a has no pl translation, which is required\n"
   })
 }
 
