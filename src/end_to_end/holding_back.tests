@@ -6,8 +6,8 @@ import server/scenarios {
 import ../main { with_tool }
 import ../releases { Draft, Pdf, write_release }
 import ../stand_ins { StandIns }
-import ./fixtures { grant_is_live, prepare_circle, prepare_grant }
-import ./runs { expect_circle, expect_done, site_texts, tool }
+import ./fixtures { grant_is_live, page_from, prepare_circle, prepare_grant, save_index }
+import ./runs { expect_circle, expect_done, rehearsal_on_index, site_texts, tool }
 
 with scenarios
 with Peers = StandIns {}
@@ -249,6 +249,39 @@ test "a page that's unrelated to a redirect still holds it back" {
     expect tool("publish grant").stdout.ends_with(
       "  /old\n    waits for /news: /news can't be read: grant/4.html: no such file or folder\n"
     )
+  })
+}
+
+test "a moved translation's redirect goes with its group, while another redirect is held back" {
+  with_tool(() => {
+    save_index([
+      ("/cy/rates", [page_from("base", "Cyfraddau", partners: ["/rates"])]),
+      ("/rates", [page_from("base", "Rates", partners: ["/cy/rates"])]),
+      ("/old", [page_from("base", "Old")]),
+    ])
+    moved = Pdf { language: "cy", address: "/cy/cyfraddau" }
+    write_release(
+      "new",
+      [
+        Draft { address: "/rates", revision: 2, pdfs: [moved] },
+        Draft { address: "/news", revision: 2, links: ["/typo"] },
+      ],
+      [("/cy/rates", "/cy/cyfraddau"), ("/old", "/rates")],
+    )
+    expect rehearsal_on_index("new") == CommandResult {
+      exit_code: 1,
+      stdout: """
+        Would publish 3 of 5 addresses
+          add /cy/cyfraddau
+          retire /cy/rates (base)
+          hold /news
+          hold /old
+          replace /rates (base)
+        Problems:
+          /news leads to /typo, which isn't on the site
+
+        """,
+    }
   })
 }
 

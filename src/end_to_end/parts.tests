@@ -267,6 +267,29 @@ test "a release can end a tie one page at a time" {
 
 const is_awaited = "has to be live before any page is retired, and --only doesn't name it"
 
+test "a named redirect waits for a page that isn't named only if it retires a page" {
+  with_tool(() => {
+    save_index([("/old", [page_from("base", "Old")])])
+    write_release(
+      "new",
+      [Draft { address: "/a" }, Draft { address: "/b" }],
+      [("/old", "/a"), ("/short", "/a")],
+    )
+    expect rehearsal_on_index("new --only /a --only /old --only /short") == CommandResult {
+      exit_code: 1,
+      stdout: """
+        Would publish 2 of 3 addresses
+          add /a
+          hold /old
+          add /short
+        Problems:
+          /b {is_awaited}
+
+        """,
+    }
+  })
+}
+
 test "an old address keeps its page until those that aren't named are live too" {
   with_tool(() => {
     prepare_retirement()

@@ -71,6 +71,32 @@ test "an optional translation is read from its own file" {
   })
 }
 
+test "the plan follows listed links and a frame's, and a redirect that's linked to isn't last" {
+  with_tool(() => {
+    write_json_release(
+      "r",
+      `"pages":[{"address":"/a","file":"a.html","revision":1},`
+        + `{"address":"/form.pdf","file":"form.pdf","revision":1,"links":["/contact"]}],`
+        + `"redirects":[{"from":"/short","to":"/form.pdf"},{"from":"/old","to":"/a"}]`,
+      [
+        ("a.html", `<img srcset="/s.png 1x, /l.png 2x"><iframe srcdoc="<a href=/short>"></iframe>`),
+        ("form.pdf", `<a href="/unread">x</a>`),
+      ],
+    )
+    expect run_command("plan r") == CommandResult {
+      stdout: """
+        Release r, in 4 groups:
+          1. /form.pdf
+          2. /short (after 1)
+          3. /a (after 2)
+          4. /old (last)
+        These have to be live already: /contact, /l.png, /s.png
+
+        """,
+    }
+  })
+}
+
 test "a release can't name a file outside its folder" {
   with_tool(() => {
     write_file("secret.html", "")

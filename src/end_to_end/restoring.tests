@@ -136,6 +136,25 @@ test "a rehearsal holds back what a kept page links to in turn" {
   })
 }
 
+test "a rehearsal holds back what a page links to that can't be restored yet" {
+  with_tool(() => {
+    save_index([
+      ("/home", home_under_grant([]) + [page_from("later", "Later home")]),
+      ("/rates", [page_from("grant", "Rates")]),
+      ("/apply", [page_from("grant", "Apply")]),
+    ])
+    expect_rollback_rehearsal("""
+      Would roll back 1 of 3 addresses
+        remove /apply
+        hold /home
+        hold /rates
+      Problems:
+        the later release later has replaced /home
+
+      """)
+  })
+}
+
 test "a rehearsal holds back what a restored redirect leads to" {
   with_tool(() => {
     save_index([
