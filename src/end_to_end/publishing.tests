@@ -4,7 +4,7 @@ import ../main { with_tool }
 import ../releases { Draft, write_release }
 import ../stand_ins { StandIns, servers }
 import ./fixtures { grant_is_live, prepare_grant, write_grant }
-import ./runs { expect_done, tool, with_target }
+import ./runs { expect_done, rehearsal_at_origin, tool, with_target }
 
 with scenarios
 with Peers = StandIns {}
@@ -19,6 +19,18 @@ test "a release goes live on every server, and publishing it again sends nothing
     since = checkpoint()
     expect tool("publish grant") == CommandResult { stdout: grant_is_live }
     expect since.outgoing_calls("PUT").is_empty() and since.outgoing_calls("POST").is_empty()
+  })
+}
+
+test "a release that has nothing in it is still a publish, and not a rollback" {
+  with_tool(() => {
+    write_release("r", [Draft { address: "/a" }])
+    expect_done("publish r")
+
+    write_release("r", [])
+    expect rehearsal_at_origin("r") == CommandResult { stdout: "Would publish 0 of 0 addresses\n" }
+    expect tool("publish r") == CommandResult { stdout: "Live: 0 of 0 groups\n" }
+    expect Peers.text_at("/a") == "1 from r/0.html "
   })
 }
 

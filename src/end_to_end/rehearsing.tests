@@ -251,6 +251,21 @@ test "a rehearsal needs just one index, and one that can be read" {
   })
 }
 
+test "a rehearsal says why it can't read the index" {
+  with_tool(() => {
+    write_release("r", [Draft { address: "/a" }])
+    write_file("huge.json", `{"version": 9007199254740993, "records": {}}`)
+    (command, why) = each(
+      ("rehearse r --index gone.json", "gone.json: no such file or folder"),
+      ("rehearse r --index huge.json", "its index has an impossible version"),
+      ("rehearse r --origin nowhere", "nowhere isn't an http or https URL"),
+      ("PUBLISH_TOKEN=wrong rehearse r --origin {peer_address("origin")}", "answered 401"),
+    )
+    expect run_command(command)
+      == CommandResult { exit_code: 2, stderr: "publisher: can't read the origin's index: {why}\n" }
+  })
+}
+
 test "a rehearsal stops where the real command would, with its message" {
   with_tool(() => {
     write_release("twice", [Draft { address: "/a" }], [("/a", "/b")])

@@ -1,9 +1,14 @@
 // Runs that end early, because they're interrupted or a server has stopped working.
-import server/scenarios { Peers, peer_address, set_peer, start_command, wait, write_file }
+import server/scenarios {
+  Behavior, Peers, checkpoint, peer_address, set_peer, set_peer_behavior, start_command, wait,
+  write_file,
+}
 import ../main { with_tool }
 import ../release
 import ../releases { Draft, write_release }
-import ../stand_ins { Outage, StandIns, Symptom }
+import ../site { Change, Record }
+import ../stand_ins { Outage, Snapshot, StandIns, Symptom }
+import ./fixtures { page_from }
 import ./runs { expect_done, finished_in, site_texts, with_target }
 
 with scenarios
@@ -137,6 +142,52 @@ test "however and whenever a server stops working, the report comes within 90 s"
 
     Peers.change_delay = 3s
     expect_prompt_report(command, Outage { ..outage, symptom: each(Symptom.all) })
+  })
+}
+
+test "once the origin has stopped, a change that's in doubt is looked for, but isn't sent again" {
+  with_tool(() => {
+    write_release("r", [Draft { address: "/a" }, Draft { address: "/b" }])
+    Peers.outage = Outage { peer: "origin", part: "POST" }
+    process = start_command(with_target("publish r --jobs 1"))
+
+    // By then one group's change has timed out, and the other's is on its way. The site moves on,
+    // by that change or by somebody else's.
+    wait(50s)
+    is_made = each(true, false)
+    var records = Change()
+    if is_made {
+      editions = [page_from("r", "1 from r/1.html ")]
+      records["/b"] = Record { editions, since: 1, changed_by: "r" }
+    }
+
+    Peers.history.push(Snapshot { records, at: Clock.monotonic() })
+    Peers.outage = Outage { peer: "origin", part: `"after":0` }
+
+    expect process.wait_for_exit(1m) == 1 and Peers.version() == 1
+    expect process.stdout().contains(
+      if is_made {
+        "Live: 1 of 2 groups\n  /b\n"
+      } else {
+        "  /b\n    the origin didn't make the change"
+      }
+    )
+  })
+}
+
+test "once the index can't be read again, no more changes are sent" {
+  with_tool(() => {
+    write_release("r", [Draft { address: "/a" }, Draft { address: "/b" }])
+    Peers.withheld_text = "r/1.html"
+    set_peer_behavior("origin", Behavior { path: "/changes", response: :status(409) })
+    Peers.outage = Outage { peer: "origin", part: "GET", symptom: :overload, spared: 1, length: 2s }
+    process = start_command(with_target("publish r", 30s))
+    wait(10s)
+
+    since = checkpoint()
+    Peers.withheld_text = none
+    expect process.wait_for_exit(1m) == 1 and since.outgoing_calls("POST").is_empty()
+    expect process.stdout().ends_with("  /b\n    the origin didn't make the change: answered 503\n")
   })
 }
 
