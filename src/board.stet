@@ -110,27 +110,16 @@ pub fn State.decide(self, release: Release, group: Group) -> Decision {
     }
   }
 
+  if @is_made(release, group) { return :already_made }
+  if @overwrite(release, group) is some(objection) { return :refused(objection) }
+
   site = @known.site
-  for address in group.addresses {
-    wanted = release.content_for(site, address)
-    if rules.overwrites_newer(site, release.name, address, wanted) is some(objection) {
-      return :refused(objection)
-    }
-  }
-
-  change = Map.of(group.addresses, address => {
-    (address, site.rewritten(address, release.name, release.content_for(site, address)))
-  })
-
-  if change.all((address, record) => record.editions == site.editions(address)) {
-    return :already_made
-  }
-
   if group.is_last and @undone_page(release) is some(page) { return :refused(:page_undone(page)) }
   if group.retires_a_page(site) and @left_out_page(release) is some(objection) {
     return :refused(objection)
   }
 
+  change = release.change_to(site, group.addresses)
   if rules.strands_covered(site, release.name, change) is some(objection) {
     return :refused(objection)
   }
@@ -140,14 +129,37 @@ pub fn State.decide(self, release: Release, group: Group) -> Decision {
   :approved(approved)
 }
 
-// Whether `decide` would find the group already made, without its search of the whole site.
+// Whether there's nothing to send, and nothing to object to. Unlike the rest of `decide`, it
+// doesn't search the whole site.
 fn State.is_made(self, release: Release, group: Group) -> Bool {
   site = @known.site
-  group.addresses.all(address => {
+  group.addresses.all(address => site.already_has(address, release.record_for(site, address)))
+    and @overwrite(release, group) is none
+}
+
+// The first place where the group would undo a newer release's work.
+fn State.overwrite(self, release: Release, group: Group) -> Objection? {
+  claim if result is none {
+    every address in group.addresses {
+      not rules.is_replaced(@known.site, release.name, address)
+        and not rules.lowers_revision(
+          @known.site,
+          release.name,
+          address,
+          release.content_for(@known.site, address),
+        )
+    }
+  }
+
+  site = @known.site
+  for address in group.addresses {
     wanted = release.content_for(site, address)
-    site.rewritten(address, release.name, wanted).editions == site.editions(address)
-      and rules.overwrites_newer(site, release.name, address, wanted) is none
-  })
+    if rules.overwrites_newer(site, release.name, address, wanted) is some(objection) {
+      return objection
+    }
+  }
+
+  none
 }
 
 fn State.undone_page(self, release: Release) -> Address? {

@@ -20,13 +20,21 @@ test "a change is approved once its link is confirmed, and is made only once" {
 
 test "a group counts as made just if there's nothing to send or to object to" {
   var site = site_of([("/a", page())])
-  if each(true, false) { site.apply(change_of(site, [("/a", page())], "later")) }
+  newest = each("r", "later")
+  site.apply(change_of(site, [("/a", page())], newest))
 
-  var release = Release { name: each("r", "later", "other") }
-  if each(none, page(), page(revision: 2)) is some(content) { release.contents["/a"] = content }
+  (name, wanted) = (each("r", "later", "other"), each(none, page(), page(revision: 2)))
+  var release = Release { name }
+  if wanted is some(content) { release.contents["/a"] = content }
+
+  is_made = match wanted {
+    some(content) => name == newest and content == page()
+    none => name != newest and name != "r"
+  }
 
   (state, group) = (State(site, 0), Group { addresses: ["/a"] })
-  expect state.is_made(release, group) == (state.decide(release, group) is :already_made)
+  expect state.is_made(release, group) == is_made
+  expect (state.decide(release, group) is :already_made) == is_made
 }
 
 test "a page is removed only once each server has itself reported the version" {

@@ -176,7 +176,8 @@ fn publish_groups(index: Site, wanted: Release) -> List<Group> {
     every address in group.addresses { wanted.contents.has(address) }
   }
 
-  groups = plan.with_redirects_last(index, wanted.change_to(index), wanted.defects.keys())
+  change = wanted.change_to(index, wanted.contents.keys())
+  groups = plan.with_redirects_last(index, change, wanted.defects.keys())
 
   // A run would roll back any other address.
   if not groups.all(group => group.addresses.all(address => wanted.contents.has(address))) {

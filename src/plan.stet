@@ -37,7 +37,7 @@ pub fn with_redirects_last(site: Site, change: Change, defective: [Address] = []
 fn already_live(site: Site, change: Change) -> Set<Address> {
   Set.of(change.keys().filter(address => {
     content = site.content(address) else return false
-    change[address].editions == site.records[address].editions
+    site.already_has(address, change[address])
       and content.targets().all(target => site.content_after(change, target) is not none)
   }))
 }
@@ -47,7 +47,7 @@ fn already_live(site: Site, change: Change) -> Set<Address> {
 // release couldn't be rolled back either, since that brings the edition out again.
 pub fn for_rollback(site: Site, release: Str) -> List<Group> {
   var change = site.rollback_of(release)
-  unchanged = change.keys().filter(address => change[address].editions == site.editions(address))
+  unchanged = change.keys().filter(address => site.already_has(address, change[address]))
   for address in unchanged { _ = change.swap_remove(address) }
 
   // The rest is planned for a site on which these stay, so no restored page waits for them.

@@ -37,13 +37,15 @@ pub fn of(site: Site, release: Release, groups: [Group]) -> List<Failure> {
 fn whole_change(site: Site, release: Release, addresses: [Address]) -> Change {
   var change = Change()
   for address in addresses {
-    var content = release.content_for(site, address)
-    if edit content is some(:page(page)) and release.other_links.get(address) is some(links) {
+    var record = release.record_for(site, address)
+    if release.other_links.get(address) is some(links)
+        and edit record.editions[record.editions.size - 1].content is :page(page) {
       page.links.extend(links)
     }
 
-    record = site.rewritten(address, release.name, content)
-    if content is not none or record.editions != site.editions(address) { change[address] = record }
+    if release.contents.has(address) or not site.already_has(address, record) {
+      change[address] = record
+    }
   }
 
   change

@@ -64,13 +64,12 @@ fn groups_done(site: Site, release: Release, groups: [Group]) -> List<Bool> {
 }
 
 fn effect_at(site: Site, release: Release, address: Address) -> Effect {
-  before = site.editions(address)
-  after = site.rewritten(address, release.name, release.content_for(site, address)).editions
-  if after == before { return :keep }
+  record = release.record_for(site, address)
+  if site.already_has(address, record) { return :keep }
 
-  new = after.last() else return :remove
+  new = record.editions.last() else return :remove
   if not release.contents.has(address) { return :restore(new.release) }
 
-  covered = before.last() else return :add
+  covered = site.records.get(address)?.editions.last() else return :add
   if new.content is :page(_) { :replace(covered.release) } else { :retire(covered.release) }
 }

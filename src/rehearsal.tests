@@ -56,7 +56,8 @@ fn any_release(edit rng: random.Rng, site: Site) -> Release {
 }
 
 fn groups_for(site: Site, release: Release) -> List<Group> {
-  plan.with_redirects_last(site, release.change_to(site), release.defects.keys())
+  change = release.change_to(site, release.contents.keys())
+  plan.with_redirects_last(site, change, release.defects.keys())
 }
 
 // Returns the addresses that are held back.
@@ -139,7 +140,7 @@ fn carry_out(edit site: Site, release: Release, groups: [Group]) {
   var change = Map<Address, Record>()
   for address, effect in rehearsed.effects {
     if effect is :hold | :keep { continue }
-    change[address] = site.rewritten(address, release.name, release.content_for(site, address))
+    change[address] = release.record_for(site, address)
   }
 
   site.apply(change)

@@ -6,7 +6,7 @@ import io
 import sha256
 import ./links
 import ./manifest { Manifest, Original }
-import ./site { Address, Change, Content, Page, Redirect, Site }
+import ./site { Address, Change, Content, Page, Record, Redirect, Site }
 
 // A fault in one page. It holds back that page's group, and not the whole release.
 pub type Defect =
@@ -94,6 +94,16 @@ pub fn Release.content_for(self, site: Site, address: Str) -> Content? {
   @with_kept_ties(site, address, page)
 }
 
+// What a run leaves at an address of this site.
+pub fn Release.record_for(self, site: Site, address: Str) -> Record {
+  site.rewritten(address, @name, @content_for(site, address))
+}
+
+// The same for several addresses, as one change.
+pub fn Release.change_to(self, site: Site, addresses: [Address]) -> Change {
+  Map.of(addresses, address => (address, @record_for(site, address)))
+}
+
 fn Release.with_kept_ties(self, site: Site, address: Str, page: Page) -> Content {
   kept = (site.content(address)?.partners() else []).filter(partner => not @lists(partner))
   :page(Page { ..page, partners: page.partners + kept })
@@ -115,13 +125,6 @@ pub fn Release.pages_to_come(self, site: Site) -> List<Address> {
       and live.release == @name
       and live.content == @with_kept_ties(site, address, page)
     if is_there { none } else { copy address }
-  })
-}
-
-// All that the run publishes, as one change to this site.
-pub fn Release.change_to(self, site: Site) -> Change {
-  Map.of(@contents.keys(), address => {
-    (address, site.rewritten(address, @name, @content_for(site, address)))
   })
 }
 

@@ -116,7 +116,7 @@ fn Rollout.deliver_drafts(self, site: Site, addresses: [Address]) {
 
   tasks.each_index(addresses.size, at => {
     address = addresses[at]
-    record = site.rewritten(address, @release.name, @release.contents.get(address))
+    record = @release.record_for(site, address)
     some(:page(page)) = record.content() else return
 
     if @release.contents.has(address) { @upload(address, page.draft) }
@@ -155,10 +155,7 @@ fn Rollout.wait_for_earlier(self, group: Group) -> Cause? {
 
 // The rules would ask for this wait too, but only after a search of the whole site for each group.
 fn Rollout.wait_to_remove(self, site: Site, group: Group) {
-  removes = group.addresses.any(address => {
-    site.rewritten(address, @release.name, @release.contents.get(address)).content() is none
-  })
-
+  removes = group.addresses.any(address => @release.record_for(site, address).content() is none)
   if removes and not Board.have_all_reached(site.version) { @watch.for_version(site.version) }
 }
 

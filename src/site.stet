@@ -67,6 +67,11 @@ pub fn Site.editions(self, address: Str) -> List<Edition> {
   if @records.get(address) is some(record) { record.editions } else { [] }
 }
 
+// Whether giving the address this record would leave its editions as they are.
+pub fn Site.already_has(self, address: Str, record: Record) -> Bool {
+  record.editions == @editions(address)
+}
+
 // Returns the address's record once `release` has put `content` there, or with none, once it has
 // been rolled back. A release that's published again replaces its own edition, so that one rollback
 // always undoes all of it.
