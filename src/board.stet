@@ -45,8 +45,7 @@ pub fn State.new(take site: Site, server_count: Size) -> State {
 
 pub type Decision = already_made | approved(Approved) | refused(Objection)
 
-// The change is worked out afresh each time, since another run may have changed the site. An
-// address that's in the group but not in `release.contents` is rolled back.
+// The change is worked out afresh each time, since another run may have changed the site.
 pub fn State.decide(self, release: Release, group: Group) -> Decision {
   // What's approved is the whole group, as the release has it, and has passed the spec's rules.
   claim if result is :approved(approved) {

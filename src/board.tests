@@ -41,10 +41,10 @@ test "a page is removed only once each server has itself reported the version" {
   fast = each(0, 1)
   Board.saw_version(fast, 1)
   removal = Group { addresses: ["/b"] }
-  expect Board.decide(Release { name: "r" }, removal) is :refused(:servers_below(1))
+  expect Board.decide(Release.rollback("r"), removal) is :refused(:servers_below(1))
 
   Board.saw_version(1 - fast, 1)
-  expect Board.decide(Release { name: "r" }, removal) is :approved(_)
+  expect Board.decide(Release.rollback("r"), removal) is :approved(_)
 }
 
 test "a page is retired only once every server has the pages that are left out" {

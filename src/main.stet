@@ -17,7 +17,7 @@ import ./outage { Outages }
 import ./outcome { Outcome }
 import ./plan { Group }
 import ./rehearsal { Rehearsal }
-import ./release { Release }
+import ./release { Release, RunKind }
 import ./report
 import ./rollout { Rollout }
 import ./rules
@@ -156,7 +156,7 @@ fn publish(take wanted: Release, target: Target) -> Ending {
 
   // A strict run starts only once that very work has been rehearsed, with no problem.
   claim before Rollout.run(work, start, _) {
-    not target.strict or refusal(_, work, start) returned none
+    not target.strict or refusal(work, start) returned none
   }
 
   // Until then, it only reads the index.
@@ -166,9 +166,9 @@ fn publish(take wanted: Release, target: Target) -> Ending {
   index = read_index(service)
   groups = publish_groups(index, wanted)
   work = Rollout { origin: service, watch: watcher, release: wanted, groups }
-  if target.strict and refusal("publish", work, index) is some(ending) { return ending }
+  if target.strict and refusal(work, index) is some(ending) { return ending }
 
-  ending_of("Live", work.groups, work.run(index, target.jobs).outcomes)
+  ending_of(:publish, work.groups, work.run(index, target.jobs).outcomes)
 }
 
 fn publish_groups(index: Site, wanted: Release) -> List<Group> {
@@ -207,7 +207,7 @@ fn roll_back(name: Str, hosts: [Text], target: Target) -> Ending {
 
   // A strict run starts only once that very work has been rehearsed, with no problem.
   claim before Rollout.run(work, start, _) {
-    not target.strict or refusal(_, work, start) returned none
+    not target.strict or refusal(work, start) returned none
   }
 
   // Until then, it only reads the index and makes its empty change.
@@ -219,14 +219,21 @@ fn roll_back(name: Str, hosts: [Text], target: Target) -> Ending {
   groups = rollback_groups(index, name)
   if start.outage is some(e) {
     outcomes = groups.map(_ => Outcome.held(:change_not_made(e)))
-    return Ending { report: report.of_rollout("Rolled back", groups, outcomes), is_complete: false }
+    return Ending { report: report.of_rollout(:rollback, groups, outcomes), is_complete: false }
   }
 
   // The index forgets an earlier rollback of an address once another release changes it. So a
   // server that lacks any record may still have one of this release's pages there.
   min_version = index.records.map((_, record) => record.since).max() else panic("it has a record")
-  work = Rollout { origin: service, watch: watcher, release: Release { name }, groups, min_version }
-  if target.strict and refusal("roll back", work, index) is some(ending) { return ending }
+  work = Rollout {
+    origin: service,
+    watch: watcher,
+    release: Release.rollback(name),
+    groups,
+    min_version,
+  }
+
+  if target.strict and refusal(work, index) is some(ending) { return ending }
 
   rollback_ending(name, work.groups, work.run(index, target.jobs))
 }
@@ -257,7 +264,7 @@ fn rollback_ending(name: Str, groups: [Group], conclusion: board.Conclusion) -> 
   planned = Set.of(groups.flat_map(group => group.addresses))
   missed = conclusion.site.rollback_of(name).keys().filter(address => not planned.has(address))
   ending_of(
-    "Rolled back",
+    :rollback,
     groups + missed.map(address => Group { addresses: [address] }),
     conclusion.outcomes + missed.map(_ => Outcome.held(:changed_meanwhile)),
   )
@@ -290,11 +297,11 @@ fn fenced_index(service: Origin, name: Str) -> RollbackStart {
   RollbackStart { index, outage: why }
 }
 
-fn ending_of(done: Str, groups: [Group], outcomes: [Outcome]) -> Ending {
+fn ending_of(kind: RunKind, groups: [Group], outcomes: [Outcome]) -> Ending {
   claim result.is_complete == every ending in outcomes { ending is :done }
 
   Ending {
-    report: report.of_rollout(done, groups, outcomes),
+    report: report.of_rollout(kind, groups, outcomes),
     is_complete: outcomes.all(ending => ending is :done),
   }
 }
@@ -305,14 +312,14 @@ fn rehearse(folder: Path, trial: Trial) -> Ending {
   claim never uses files except [files.read]
 
   if trial.rollback {
-    undone = Release { name: open_release(folder).1.name }
+    undone = Release.rollback(open_release(folder).1.name)
     index = index_for(trial)
-    rehearsal_ending("roll back", rehearsal.of(index, undone, rollback_groups(index, undone.name)))
+    rehearsal_ending(rehearsal.of(index, undone, rollback_groups(index, undone.name)))
   } else {
     wanted = read_release(folder, trial.only)
     index = index_for(trial)
     groups = publish_groups(index, wanted)
-    rehearsal_ending("publish", rehearsal.of(index, wanted, groups))
+    rehearsal_ending(rehearsal.of(index, wanted, groups))
   }
 }
 
@@ -335,12 +342,12 @@ fn index_for(trial: Trial) -> Site {
   }
 }
 
-fn rehearsal_ending(verb: Str, rehearsed: Rehearsal) -> Ending {
-  Ending { report: report.of_rehearsal(verb, rehearsed), is_complete: rehearsed.held_count() == 0 }
+fn rehearsal_ending(rehearsed: Rehearsal) -> Ending {
+  Ending { report: report.of_rehearsal(rehearsed), is_complete: rehearsed.held_count() == 0 }
 }
 
 // Returns none if a strict run may start.
-fn refusal(verb: Str, work: Rollout, index: Site) -> Ending? {
+fn refusal(work: Rollout, index: Site) -> Ending? {
   claim any rehearsal.of(judged, tried, groups) returned rehearsed {
     identical(judged, index)
       and identical(tried, work.release)
@@ -352,7 +359,7 @@ fn refusal(verb: Str, work: Rollout, index: Site) -> Ending? {
 
   rehearsed = rehearsal.of(index, work.release, work.groups)
   if rehearsed.problems.is_empty() { return none }
-  Ending { report: report.of_rehearsal(verb, rehearsed), is_complete: false }
+  Ending { report: report.of_rehearsal(rehearsed), is_complete: false }
 }
 
 fn run(command: Command) -> Ending {

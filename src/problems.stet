@@ -43,7 +43,7 @@ fn whole_change(site: Site, release: Release, addresses: [Address]) -> Change {
       page.links.extend(links)
     }
 
-    if release.contents.has(address) or not site.already_has(address, record) {
+    if release.run_kind is :publish or not site.already_has(address, record) {
       change[address] = record
     }
   }

@@ -3,7 +3,7 @@ import ./board
 import ./outcome { Failure }
 import ./plan { Group }
 import ./problems
-import ./release { Release }
+import ./release { Release, RunKind }
 import ./site { Address, Site }
 
 // What a run would do at one address.
@@ -16,9 +16,8 @@ pub type Effect =
   | remove
   | restore(returning_release: Text)
 
-pub data Rehearsal { effects: Map<Address, Effect>, problems: List<Failure> }
+pub data Rehearsal { run_kind: RunKind, effects: Map<Address, Effect>, problems: List<Failure> }
 
-// As in a real run, an address that's in a group but not in `release.contents` is rolled back.
 pub fn of(site: Site, release: Release, groups: [Group]) -> Rehearsal uses nothing {
   is_done = groups_done(site, release, groups)
 
@@ -29,7 +28,7 @@ pub fn of(site: Site, release: Release, groups: [Group]) -> Rehearsal uses nothi
     }
   }
 
-  Rehearsal { effects, problems: problems.of(site, release, groups) }
+  Rehearsal { run_kind: release.run_kind, effects, problems: problems.of(site, release, groups) }
 }
 
 pub fn Rehearsal.held_count(self) -> Int { @effects.count((_, effect) => effect is :hold) }
@@ -68,7 +67,7 @@ fn effect_at(site: Site, release: Release, address: Address) -> Effect {
   if site.already_has(address, record) { return :keep }
 
   new = record.editions.last() else return :remove
-  if not release.contents.has(address) { return :restore(new.release) }
+  if release.run_kind is :rollback { return :restore(new.release) }
 
   covered = site.records.get(address)?.editions.last() else return :add
   if new.content is :page(_) { :replace(covered.release) } else { :retire(covered.release) }

@@ -114,7 +114,7 @@ test "in any order, a run holds back what its rehearsal said, and only for a pro
     site = any_site(edit rng)
     release = any_release(edit rng, site)
     expect_faithful(site, release, groups_for(site, release), edit rng)
-    expect_faithful(site, Release { name: "r" }, plan.for_rollback(site, "r"), edit rng)
+    expect_faithful(site, Release.rollback("r"), plan.for_rollback(site, "r"), edit rng)
   }
 }
 
@@ -168,7 +168,7 @@ fn is_down_after(site: Site, order: [Str]) -> Bool {
   var after = copy site
   for _ in 0..4 {
     for name in order {
-      carry_out(edit after, Release { name }, plan.for_rollback(after, name))
+      carry_out(edit after, Release.rollback(name), plan.for_rollback(after, name))
     }
   }
 

@@ -32,8 +32,12 @@ pub Defect is Shown {
 // Those of a page's file come first. `plan` and a real run name just the first.
 type Defects = List<Defect> where it.size > 0
 
+pub type RunKind = publish | rollback
+
+// A release as one run is to leave it on the site.
 pub data Release {
   name: Text,
+  run_kind: RunKind = :publish,
   hosts: List<Text> = [],
   contents: Map<Address, Content> = Map(),
   drafts: Map<Text, List<u8>> = Map(),  // by their hashes
@@ -43,6 +47,10 @@ pub data Release {
   other_links: Map<Address, List<Address>> = Map(),
   left_out: Map<Address, Content> = Map(),  // what it lists, but this run isn't to publish
 }
+
+// A run gives each address in its groups what `contents` has there, and where that's nothing, it
+// takes the release's edition away. So a rollback is a run of a release that has no contents.
+pub fn Release.rollback(name: Str) -> Release { Release { name, run_kind: :rollback } }
 
 pub fn Release.lists(self, address: Str) -> Bool {
   @contents.has(address) or @left_out.has(address)

@@ -3,7 +3,7 @@ import printf
 import ./outcome { Outcome }
 import ./plan { Group }
 import ./rehearsal { Effect, Rehearsal }
-import ./release { Release }
+import ./release { Release, RunKind }
 import ./site { Address }
 
 pub fn of_plan(release: Release, groups: [Group]) -> Text {
@@ -35,8 +35,7 @@ fn waits(group: Group) -> Text {
   " (after {group.needs.map(at => "{at + 1}").join(", ")})"
 }
 
-// `done` says what became of a group that finished, such as "Live".
-pub fn of_rollout(done: Str, groups: [Group], outcomes: [Outcome]) -> Text {
+pub fn of_rollout(kind: RunKind, groups: [Group], outcomes: [Outcome]) -> Text {
   var finished = List<Text>(), unconfirmed = List<Text>(), held = List<Text>()
   for at, group in groups {
     line = "  {group.addresses.join(", ")}"
@@ -49,6 +48,11 @@ pub fn of_rollout(done: Str, groups: [Group], outcomes: [Outcome]) -> Text {
     }
   }
 
+  done = match kind {
+    :publish => "Live"
+    :rollback => "Rolled back"
+  }
+
   count = "{done}: {finished.size.with_commas()} of {groups.size.with_noun("group", "groups")}"
   printable(
     [count]
@@ -58,8 +62,12 @@ pub fn of_rollout(done: Str, groups: [Group], outcomes: [Outcome]) -> Text {
   )
 }
 
-// `verb` says what the run would do, such as "publish".
-pub fn of_rehearsal(verb: Str, rehearsed: Rehearsal) -> Text {
+pub fn of_rehearsal(rehearsed: Rehearsal) -> Text {
+  verb = match rehearsed.run_kind {
+    :publish => "publish"
+    :rollback => "roll back"
+  }
+
   addresses = rehearsed.effects.keys().sorted()
   not_held = addresses.size - rehearsed.held_count()
   count =

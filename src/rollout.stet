@@ -14,7 +14,6 @@ import ./watch { Jobs, Watch }
 // overtake each other, and while the index is read again.
 shared port Turn = semaphore.Semaphore
 
-// An address that's in a group but not in `release.contents` is rolled back.
 pub data Rollout {
   origin: Origin,
   watch: Watch,
@@ -119,7 +118,7 @@ fn Rollout.deliver_drafts(self, site: Site, addresses: [Address]) {
     record = @release.record_for(site, address)
     some(:page(page)) = record.content() else return
 
-    if @release.contents.has(address) { @upload(address, page.draft) }
+    if @release.run_kind is :publish { @upload(address, page.draft) }
     @watch.for_draft(address, page.draft)
   })
 }
