@@ -230,31 +230,31 @@ fn State.is_done(self, release: Release, addresses: [Address]) -> Bool {
 
 const finished = tasks.Notify.new()
 
-fn State.finish(edit self, group: Size, take ending: Outcome) {
-  @outcomes[group] = ending
+fn State.finish(edit self, group: Size, take outcome: Outcome) {
+  @outcomes[group] = outcome
   finished.derive(group).wake_all()
 }
 
 fn State.outcome(self, group: Size) -> Outcome? { @outcomes.get(group) }
 
 // Each group's outcome, and the latest index that the run has.
-pub data Conclusion { outcomes: List<Outcome>, site: Site }
+pub data RunResult { outcomes: List<Outcome>, site: Site }
 
 // Another run may turn out to have changed a group after it finished.
-fn State.rechecked(self, release: Release, groups: [Group], endings: [Outcome]) -> Conclusion {
+fn State.rechecked(self, release: Release, groups: [Group], outcomes: [Outcome]) -> RunResult {
   claim identical(result.site, @known.site) and result.shows_undone(release, groups)
   claim result.outcomes.size == groups.size and every at, group in groups {
     (result.outcomes[at] is :done)
-      == (endings.get(at) is some(:done)
+      == (outcomes.get(at) is some(:done)
         and every address in group.addresses { is_on_every_server(@known, release, address) })
   }
 
-  outcomes = List.filled_by(groups.size, at => {
-    is_undone = endings[at] is :done and not @is_done(release, groups[at].addresses)
-    if is_undone { Outcome.unconfirmed(:changed_meanwhile) } else { copy endings[at] }
+  rechecked = List.filled_by(groups.size, at => {
+    is_undone = outcomes[at] is :done and not @is_done(release, groups[at].addresses)
+    if is_undone { Outcome.unconfirmed(:changed_meanwhile) } else { copy outcomes[at] }
   })
 
-  Conclusion { outcomes, site: @known.site }
+  RunResult { outcomes: rechecked, site: @known.site }
 }
 
 // Returns none if the task is canceled first.

@@ -77,5 +77,5 @@ test "every task that waits for a group hears how it ended" {
       },
     ),
   )
-  expect heard.all(ending => ending == :held(:interrupted))
+  expect heard.all(outcome => outcome == :held(:interrupted))
 }

@@ -23,16 +23,16 @@ data Found { addresses: Set<Address> = Set(), unresolved: Set<Text> = Set() }
 const byte_order_mark = "\u{feff}"
 const kept_in_path = ascii_set_where(c => c.is_letter() or c.is_digit() or "/-._~".has(c))
 
-pub type Syntax = markup | drawing | style_sheet  // HTML, SVG and CSS
+pub type Syntax = html | svg | css
 
 // `address` is where the file will be.
 pub fn find(text: Str, syntax: Syntax, address: Str, hosts: Hosts) -> Links {
   base = "https://{hosts[0]}{address.percent_encode(kept_in_path)}"
   var found = Found {}
   match syntax {
-    :markup => found.add_document(html.tokens(text), base, hosts)
-    :drawing => found.add_document(svg.tokens(text), base, hosts)
-    :style_sheet => found.add_links(css.links_in(text.trim_prefix(byte_order_mark)), base, hosts)
+    :html => found.add_document(html.tokens(text), base, hosts)
+    :svg => found.add_document(svg.tokens(text), base, hosts)
+    :css => found.add_links(css.links_in(text.trim_prefix(byte_order_mark)), base, hosts)
   }
 
   Links { addresses: found.addresses.keys(), unresolved: found.unresolved.keys() }

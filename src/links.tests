@@ -1,6 +1,6 @@
 const hosts: Hosts = ["guidance.example", "www.guidance.example"]
 
-fn links_of(page: Str) -> Links { find(page, :markup, "/grant/tŷ", hosts) }
+fn links_of(page: Str) -> Links { find(page, :html, "/grant/tŷ", hosts) }
 
 fn found(page: Str) -> List<Address> {
   links = links_of(page)
@@ -34,7 +34,7 @@ test "a link that can't be resolved hides no other" {
   expect links_of(
     `<a href=/1%><a href=/a><iframe srcdoc="<a href=/2%><a href=/b>"></iframe><a href=/1%>`
   ) == Links { addresses: ["/a", "/b"], unresolved: ["/1%", "/2%"] }
-  expect find("url(/1%) url(/a) url(/2%)", :style_sheet, "/s.css", hosts)
+  expect find("url(/1%) url(/a) url(/2%)", :css, "/s.css", hosts)
     == Links { addresses: ["/a"], unresolved: ["/1%", "/2%"] }
   expect links_of(`<a href=/1%><base href="https:///"><a href=a>`)
     == Links { addresses: ["/grant/a"], unresolved: ["https:///", "/1%"] }
@@ -169,7 +169,7 @@ test "a mistake in an SVG file hides no link" {
     `<svg xmlns="&outside;" xmlns:xlink="&outside;"><a xlink:href="/a"/></svg>`,
     `</g><svg>1 < 2 <g <a download / ="" HREF=/a></svg>`,
   )
-  expect find(picture, :drawing, "/p.svg", hosts).addresses == ["/a"]
+  expect find(picture, :svg, "/p.svg", hosts).addresses == ["/a"]
 }
 
 test "an HTML page has no namespaces, and its scripts don't close themselves" {

@@ -249,24 +249,24 @@ fn rollback_groups(index: Site, name: Str) -> List<Group> {
 }
 
 // A publish that's still running may have put up more of the release since the groups were planned.
-fn rollback_ending(name: Str, groups: [Group], conclusion: board.Conclusion) -> Ending {
+fn rollback_ending(name: Str, groups: [Group], run_result: board.RunResult) -> Ending {
   claim if result.is_complete {
-    every ending in conclusion.outcomes { ending is :done }
+    every outcome in run_result.outcomes { outcome is :done }
   }
 
   claim if result.is_complete {
     every address: Address {
-      conclusion.site.is_free_of(name, address)
+      run_result.site.is_free_of(name, address)
         or any group in groups { group.addresses.has(address) }
     }
   }
 
   planned = Set.of(groups.flat_map(group => group.addresses))
-  missed = conclusion.site.rollback_of(name).keys().filter(address => not planned.has(address))
+  missed = run_result.site.rollback_of(name).keys().filter(address => not planned.has(address))
   ending_of(
     :rollback,
     groups + missed.map(address => Group { addresses: [address] }),
-    conclusion.outcomes + missed.map(_ => Outcome.held(:changed_meanwhile)),
+    run_result.outcomes + missed.map(_ => Outcome.held(:changed_meanwhile)),
   )
 }
 
@@ -298,11 +298,11 @@ fn fenced_index(service: Origin, name: Str) -> RollbackStart {
 }
 
 fn ending_of(kind: RunKind, groups: [Group], outcomes: [Outcome]) -> Ending {
-  claim result.is_complete == every ending in outcomes { ending is :done }
+  claim result.is_complete == every outcome in outcomes { outcome is :done }
 
   Ending {
     report: report.of_rollout(kind, groups, outcomes),
-    is_complete: outcomes.all(ending => ending is :done),
+    is_complete: outcomes.all(outcome => outcome is :done),
   }
 }
 

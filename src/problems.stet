@@ -134,8 +134,8 @@ fn empty_targets(site: Site, change: Change, source: Address) -> List<Address> {
 }
 
 spec fn is_broken(site: Site, change: Change, source: Address, target: Address) -> Bool {
-  rules.links_to(rules.outcome(site, change, source), target)
-    and rules.outcome(site, change, target) is none
+  rules.links_to(rules.resulting_content(site, change, source), target)
+    and rules.resulting_content(site, change, target) is none
 }
 
 // The change's links and redirects that get to no page by way of other redirects. As in the rules,
@@ -215,7 +215,8 @@ spec fn is_unmatched(
   page: Address,
   partner: Address,
 ) -> Bool {
-  (one, other) = (rules.outcome(site, change, page), rules.outcome(site, change, partner))
+  (one, other) =
+    (rules.resulting_content(site, change, page), rules.resulting_content(site, change, partner))
   (change.has(page) or change.has(partner))
     and not (release.contents.has(page) and release.contents.has(partner))
     and rules.is_paired_with(one, partner)

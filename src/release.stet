@@ -318,9 +318,9 @@ const svg_type = "image/svg+xml"
 
 // Returns none for a file whose links have to be listed in the manifest.
 table syntax_of(media_type: Str) -> links.Syntax? {
-  release.html_type => :markup
-  release.svg_type  => :drawing
-  release.css_type  => :style_sheet
+  release.html_type => :html
+  release.svg_type  => :svg
+  release.css_type  => :css
   else              => none
 }
 

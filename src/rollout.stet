@@ -1,7 +1,7 @@
 // Takes every group as far as it can go, with a task for each.
 import semaphore
 import tasks
-import ./board { Board, Conclusion }
+import ./board { Board, RunResult }
 import ./origin { Origin }
 import ./outcome { Cause, Failure, Outcome }
 import ./plan { Group }
@@ -23,27 +23,27 @@ pub data Rollout {
 }
 
 // `site` is the origin's index, and `jobs` limits the uploads and checks that are made at once.
-pub fn Rollout.run(self, site: Site, jobs: Size) -> Conclusion {
+pub fn Rollout.run(self, site: Site, jobs: Size) -> RunResult {
   claim before board.State.new(_, server_count) { server_count == @watch.servers.size }
   claim result.shows_undone(@release, @groups)
-  claim any board.State.rechecked(_, release, groups, _) returned conclusion {
-    identical(release, @release) and groups == @groups and identical(result, conclusion)
+  claim any board.State.rechecked(_, release, groups, _) returned run_result {
+    identical(release, @release) and groups == @groups and identical(result, run_result)
   }
 
   with Board = board.State(site, @watch.servers.size),
       Jobs = semaphore.Semaphore.new(jobs),
       Turn = semaphore.Semaphore.new(1) {
-    (_, endings) = tasks.all(
+    (_, outcomes) = tasks.all(
       () => Board.finish(@groups.size, @confirm_left_out(site)),
       () => tasks.map_index(@groups.size, at => {
-        ending = @advance(site, @groups[at])
-        Board.finish(at, ending)
-        ending
+        outcome = @advance(site, @groups[at])
+        Board.finish(at, outcome)
+        outcome
       }),
     )
 
     @reread_index()
-    Board.rechecked(@release, @groups, endings)
+    Board.rechecked(@release, @groups, outcomes)
   }
 }
 
@@ -58,8 +58,8 @@ fn Rollout.confirm_left_out(self, site: Site) -> Outcome {
 }
 
 fn Rollout.wait_for_left_out(self) {
-  ending = board.wait_for(@groups.size) else fail Failure.interrupted
-  if ending is :unconfirmed(failure) { fail failure }
+  outcome = board.wait_for(@groups.size) else fail Failure.interrupted
+  if outcome is :unconfirmed(failure) { fail failure }
 }
 
 fn Rollout.advance(self, site: Site, group: Group) -> Outcome {
@@ -145,8 +145,8 @@ fn Rollout.wait_for_earlier(self, group: Group) -> Cause? {
   for at, other in @groups {
     if not (group.needs.has(at) or (group.is_last and not other.is_last)) { continue }
 
-    ending = board.wait_for(at) else fail Failure.interrupted
-    if ending.cause(at) is some(cause) { return cause }
+    outcome = board.wait_for(at) else fail Failure.interrupted
+    if outcome.cause(at) is some(cause) { return cause }
   }
 
   none

@@ -30,7 +30,7 @@ spec fn left_out_pages_are_live(known: Knowledge, release: Release) -> Bool {
 }
 
 // Each address that a finished group was to roll back has no edition from the release.
-pub spec fn Conclusion.shows_undone(self, release: Release, groups: [Group]) -> Bool {
+pub spec fn RunResult.shows_undone(self, release: Release, groups: [Group]) -> Bool {
   @outcomes.size == groups.size and every at, group in groups {
     every address in group.addresses {
       if @outcomes[at] is :done and not release.contents.has(address) {

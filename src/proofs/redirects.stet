@@ -7,7 +7,7 @@ spec data Hops { count: Int }
 spec fn reaches_page(site: Site, change: Change, address: Address, hops: Int) -> Bool {
   decreases max(hops, 0)
 
-  match outcome(site, change, address) {
+  match resulting_content(site, change, address) {
     some(:page(_)) => hops >= 0
     some(:redirect(redirect)) => hops > 0 and reaches_page(site, change, redirect.to, hops - 1)
     none => false
@@ -40,7 +40,7 @@ spec fn is_served(known: Knowledge, change: Change, address: Address) -> Bool {
 spec fn arrives(known: Knowledge, change: Change, address: Address, hops: Int) -> Bool {
   decreases max(hops, 0)
 
-  is_served(known, change, address) and match outcome(known.site, change, address) {
+  is_served(known, change, address) and match resulting_content(known.site, change, address) {
     some(:page(_)) => hops >= 0
     some(:redirect(redirect)) => hops > 0 and arrives(known, change, redirect.to, hops - 1)
     none => false
@@ -53,7 +53,7 @@ spec fn ends_at_live_page(known: Knowledge, change: Change, address: Address) ->
 
 spec fn links_end_at_live_pages(known: Knowledge, change: Change) -> Bool {
   every source: Address, target: Address {
-    if change.has(source) and links_to(outcome(known.site, change, source), target) {
+    if change.has(source) and links_to(resulting_content(known.site, change, source), target) {
       ends_at_live_page(known, change, target)
     }
   }
@@ -67,7 +67,7 @@ spec fn all_redirect_within(
   exit: Address,
 ) -> Bool {
   every address in addresses {
-    outcome(site, change, address) is some(:redirect(redirect))
+    resulting_content(site, change, address) is some(:redirect(redirect))
       and (addresses.has(redirect.to) or redirect.to == exit)
   }
 }
@@ -83,7 +83,7 @@ proof fn circle_has_no_page(
   claim not arrives(known, change, address, hops)
   decreases max(hops, 0)
 
-  if hops > 0 and outcome(known.site, change, address) is some(:redirect(redirect)) {
+  if hops > 0 and resulting_content(known.site, change, address) is some(:redirect(redirect)) {
     circle_has_no_page(known, change, circle, redirect.to, hops - 1)
   }
 }
@@ -111,7 +111,9 @@ spec fn has_no_dead_redirect(site: Site) -> Bool {
 }
 
 spec fn is_changed_by(site: Site, change: Change, after: Site) -> Bool {
-  every address: Address { after.content(address) == outcome(site, change, address) }
+  every address: Address {
+    after.content(address) == resulting_content(site, change, address)
+  }
 }
 
 proof fn same_route(site: Site, change: Change, after: Site, address: Address, hops: Int) {

@@ -2,7 +2,7 @@
 part of rules
 
 // What an address will hold once the change is made.
-pub spec fn outcome(site: Site, change: Change, address: Address) -> Content? {
+pub spec fn resulting_content(site: Site, change: Change, address: Address) -> Content? {
   record = try (change.get(address) else site.records.get(address))
   (try record.editions.last()).content
 }
@@ -33,8 +33,8 @@ spec fn links_are_live(known: Knowledge, change: Change) -> Bool {
 
 spec fn targets_exist(site: Site, change: Change) -> Bool {
   every source: Address, target: Address {
-    if change.has(source) and links_to(outcome(site, change, source), target) {
-      outcome(site, change, target) is not none
+    if change.has(source) and links_to(resulting_content(site, change, source), target) {
+      resulting_content(site, change, target) is not none
     }
   }
 }
@@ -42,7 +42,7 @@ spec fn targets_exist(site: Site, change: Change) -> Bool {
 spec fn targets_are_confirmed(known: Knowledge, change: Change) -> Bool {
   every source: Address, target: Address {
     if change.has(source)
-        and links_to(outcome(known.site, change, source), target)
+        and links_to(resulting_content(known.site, change, source), target)
         and not change.has(target) {
       known.site.records.get(target) is some(record)
         and every view in known.views { view.served.get(target) == record.since }
@@ -58,8 +58,11 @@ spec fn keeps_revisions_together(site: Site, change: Change) -> Bool {
 
 spec fn new_pages_match(site: Site, change: Change) -> Bool {
   every page: Address, partner: Address {
-    if change.has(page) and is_paired_with(outcome(site, change, page), partner) {
-      have_same_revision(outcome(site, change, page), outcome(site, change, partner))
+    if change.has(page) and is_paired_with(resulting_content(site, change, page), partner) {
+      have_same_revision(
+        resulting_content(site, change, page),
+        resulting_content(site, change, partner),
+      )
     }
   }
 }
@@ -68,8 +71,11 @@ spec fn remaining_pages_match(site: Site, change: Change) -> Bool {
   every page: Address, partner: Address {
     if not change.has(page)
         and change.has(partner)
-        and is_paired_with(outcome(site, change, page), partner) {
-      have_same_revision(outcome(site, change, page), outcome(site, change, partner))
+        and is_paired_with(resulting_content(site, change, page), partner) {
+      have_same_revision(
+        resulting_content(site, change, page),
+        resulting_content(site, change, partner),
+      )
     }
   }
 }
@@ -84,8 +90,8 @@ spec fn spares_linked_pages(site: Site, change: Change) -> Bool {
   every source: Address, target: Address {
     if not change.has(source)
         and change.has(target)
-        and links_to(outcome(site, change, source), target) {
-      outcome(site, change, target) is not none
+        and links_to(resulting_content(site, change, source), target) {
+      resulting_content(site, change, target) is not none
     }
   }
 }
@@ -99,7 +105,7 @@ pub spec fn spares_covered_links(site: Site, release: Str, change: Change) -> Bo
             and links_to(record.editions[at - 1].content, target)
             and change.has(target)
             and site.content(target) is not none {
-          outcome(site, change, target) is not none
+          resulting_content(site, change, target) is not none
         }
       }
     }
