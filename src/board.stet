@@ -4,7 +4,7 @@ part proofs/board
 import tasks
 import ./knowledge { Knowledge }
 import ./origin
-import ./outcome { Outcome }
+import ./outcome { Failure, Outcome }
 import ./plan { Group }
 import ./release { Release }
 import ./rules { Approved, Objection }
@@ -26,16 +26,22 @@ pub shared port Board = State {
   is_done,
   finish,
   outcome,
+  finish_left_out,
+  left_out_check,
   rechecked,
 }
 
 pub type State {
   known: Knowledge,
   outcomes: Map<Size, Outcome> = Map(),
+  left_out: LeftOutCheck = :under_way,
   // Set once the index can't be read again. Changes take turns, so otherwise each remaining group
   // would sit through the same timeouts, one after another.
   origin_error: origin.Error? = none,
 }
+
+// The run's one check that every server has the pages that `--only` leaves out.
+pub type LeftOutCheck = under_way | passed | failed(Failure)
 
 pub fn State.new(take site: Site, server_count: Size) -> State {
   claim result.known.views.size == server_count
@@ -237,6 +243,15 @@ fn State.finish(edit self, group: Size, take outcome: Outcome) {
 
 fn State.outcome(self, group: Size) -> Outcome? { @outcomes.get(group) }
 
+const left_out_checked = tasks.Notify.new()
+
+fn State.finish_left_out(edit self, take check: LeftOutCheck) {
+  @left_out = check
+  left_out_checked.wake_all()
+}
+
+fn State.left_out_check(self) -> LeftOutCheck { @left_out }
+
 // Each group's outcome, and the latest index that the run has.
 pub data RunResult { outcomes: List<Outcome>, site: Site }
 
@@ -261,4 +276,14 @@ fn State.rechecked(self, release: Release, groups: [Group], outcomes: [Outcome])
 pub fn wait_for(group: Size) -> Outcome? {
   _ = finished.derive(group).wait_until(forever, () => Board.outcome(group) is not none)
   Board.outcome(group)
+}
+
+// Fails with what the check found, or if the task is canceled first.
+pub fn wait_for_left_out() {
+  _ = left_out_checked.wait_until(forever, () => Board.left_out_check() is not :under_way)
+  match Board.left_out_check() {
+    :passed => {}
+    :failed(failure) => fail failure
+    :under_way => fail Failure.interrupted
+  }
 }

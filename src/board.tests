@@ -79,3 +79,13 @@ test "every task that waits for a group hears how it ended" {
   )
   expect heard.all(outcome => outcome == :held(:interrupted))
 }
+
+test "a task that waits for the pages that are left out hears of a failure, or is interrupted" {
+  expect tasks.limit_waits(1s, () => wait_for_left_out()) fails Failure.interrupted
+
+  Board.finish_left_out(:failed(:changed_meanwhile))
+  expect wait_for_left_out() fails Failure.changed_meanwhile
+
+  Board.finish_left_out(:passed)
+  expect wait_for_left_out() succeeds
+}

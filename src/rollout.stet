@@ -1,7 +1,7 @@
 // Takes every group as far as it can go, with a task for each.
 import semaphore
 import tasks
-import ./board { Board, RunResult }
+import ./board { Board, LeftOutCheck, RunResult }
 import ./origin { Origin }
 import ./outcome { Cause, Failure, Outcome }
 import ./plan { Group }
@@ -34,7 +34,7 @@ pub fn Rollout.run(self, site: Site, jobs: Size) -> RunResult {
       Jobs = semaphore.Semaphore.new(jobs),
       Turn = semaphore.Semaphore.new(1) {
     (_, outcomes) = tasks.all(
-      () => Board.finish(@groups.size, @confirm_left_out(site)),
+      () => Board.finish_left_out(@check_left_out(site)),
       () => tasks.map_index(@groups.size, at => {
         outcome = @advance(site, @groups[at])
         Board.finish(at, outcome)
@@ -47,19 +47,13 @@ pub fn Rollout.run(self, site: Site, jobs: Size) -> RunResult {
   }
 }
 
-// The pages that are left out are checked once, for all the groups that wait for them. On the
-// board, they count as one more group, after the plan's.
-fn Rollout.confirm_left_out(self, site: Site) -> Outcome {
+// The pages that are left out are checked once, for all the groups that wait for them.
+fn Rollout.check_left_out(self, site: Site) -> LeftOutCheck {
   if @groups.any(group => group.retires_a_page(site)) and @release.pages_to_come(site).is_empty() {
-    @confirm(@release.left_out_pages()) catch failure { return :unconfirmed(failure) }
+    @confirm(@release.left_out_pages()) catch failure { return :failed(failure) }
   }
 
-  :done
-}
-
-fn Rollout.wait_for_left_out(self) {
-  outcome = board.wait_for(@groups.size) else fail Failure.interrupted
-  if outcome is :unconfirmed(failure) { fail failure }
+  :passed
 }
 
 fn Rollout.advance(self, site: Site, group: Group) -> Outcome {
@@ -82,7 +76,7 @@ fn Rollout.advance(self, site: Site, group: Group) -> Outcome {
     {
       @deliver_drafts(site, group.addresses)
       if @wait_for_earlier(group) is some(cause) { return :blocked(cause) }
-      if group.retires_a_page(site) { @wait_for_left_out() }
+      if group.retires_a_page(site) { board.wait_for_left_out() }
       @wait_to_remove(site, group)
       @make_change(group)
     } catch failure {
