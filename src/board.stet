@@ -3,7 +3,6 @@ part proofs/board
 
 import tasks
 import ./knowledge { Knowledge }
-import ./origin
 import ./outcome { Failure, Outcome }
 import ./plan { Group }
 import ./release { Release }
@@ -16,8 +15,6 @@ pub shared port Board = State {
   accept,
   refresh,
   version,
-  outage,
-  note_outage,
   record,
   has_served,
   have_all_reached,
@@ -35,9 +32,6 @@ pub type State {
   known: Knowledge,
   outcomes: Map<Size, Outcome> = Map(),
   left_out: LeftOutCheck = :under_way,
-  // Set once the index can't be read again. Changes take turns, so otherwise each remaining group
-  // would sit through the same timeouts, one after another.
-  origin_error: origin.Error? = none,
 }
 
 // The run's one check that every server has the pages that `--only` leaves out.
@@ -198,10 +192,6 @@ pub fn State.accept(edit self, approved: Approved) {
 fn State.refresh(edit self, take site: Site) { @known.refresh(site) }
 
 fn State.version(self) -> Size { @known.site.version }
-
-fn State.outage(self) -> origin.Error? { @origin_error }
-
-fn State.note_outage(edit self, take e: origin.Error) { @origin_error = e }
 
 // An address that has never been used has been empty since version 0.
 fn State.record(self, address: Str) -> Record {

@@ -20,6 +20,8 @@ pub Lag is Shown {
   fn text(self) -> Text { "{@server}: {@reason}" }
 }
 
+pub fn lag_for(fault: outage.Fault) -> Lag { Lag { server: fault.server, reason: fault.reason } }
+
 // Calls aren't retried here, since the caller polls.
 pub fn at(url: Url, timeout: Duration, hosts: [Text]) -> Server {
   Server { name: Str(url), api: web.Client { site: web.site(url), timeout }, hosts }

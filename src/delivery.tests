@@ -1,7 +1,7 @@
 import ./outage { Outages }
 import ./site { Page, Redirect }
 
-with Outages = outage.Ledger()
+with Outages = outage.Ledger(timeout: 10s)
 
 fn reply(status: u16, body: Str = "", version: Str = "3", location: Str = "") -> web.SendResult {
   web.reply(status, body, headers: [("site-version", version), ("location", location)])

@@ -13,7 +13,7 @@ import ./delivery
 import ./knowledge { Knowledge }
 import ./manifest { Manifest }
 import ./origin { Origin }
-import ./outage { Outages }
+import ./outage { Ledger, Outages }
 import ./outcome { Outcome }
 import ./plan { Group }
 import ./rehearsal { Rehearsal }
@@ -129,14 +129,12 @@ fn origin_at(url: Url, timeout: Duration) -> Origin {
   origin.at(url, web.bearer_from_env("PUBLISH_TOKEN", url), timeout)
 }
 
-fn connect(target: Target, hosts: [Text]) -> (Origin, Watch) {
+fn connect(target: Target, hosts: [Text]) -> (Origin, Watch, Ledger) {
   {
     url = url_of(target.origin)
     servers = target.servers.map(server => delivery.at(url_of(server), target.timeout, hosts))
-    (
-      origin_at(url, target.timeout),
-      Watch { servers, patience: target.wait, timeout: target.timeout },
-    )
+    ledger = Ledger(target.timeout, target.wait, servers.map(server => copy server.name))
+    (origin_at(url, target.timeout), Watch { servers, wait: target.wait }, ledger)
   } catch error.Error(e) {
     fail CannotBegin { message: e.operator_message() }
   }
@@ -162,13 +160,15 @@ fn publish(take wanted: Release, target: Target) -> Ending {
   // Until then, it only reads the index.
   claim never uses Http except [Origin.read_index, Rollout.run]
 
-  (service, watcher) = connect(target, wanted.hosts)
-  index = read_index(service)
-  groups = publish_groups(index, wanted)
-  work = Rollout { origin: service, watch: watcher, release: wanted, groups }
-  if target.strict and refusal(work, index) is some(ending) { return ending }
+  (service, watcher, ledger) = connect(target, wanted.hosts)
+  with Outages = ledger {
+    index = read_index(service)
+    groups = publish_groups(index, wanted)
+    work = Rollout { origin: service, watch: watcher, release: wanted, groups }
+    if target.strict and refusal(work, index) is some(ending) { return ending }
 
-  ending_of(:publish, work.groups, work.run(index, target.jobs).outcomes)
+    ending_of(:publish, work.groups, work.run(index, target.jobs).outcomes)
+  }
 }
 
 fn publish_groups(index: Site, wanted: Release) -> List<Group> {
@@ -195,7 +195,7 @@ fn roll_back(name: Str, hosts: [Text], target: Target) -> Ending {
 
   // Nothing is undone until the origin has shut out any change that was on its way.
   claim before Rollout.run(_, _, _) {
-    any fenced_index(_, _) returned start { start.outage is none }
+    any fenced_index(_, _) returned start { start.failure is none }
   }
 
   // It's complete only if the run's latest index has nothing from the release, at any address.
@@ -213,29 +213,31 @@ fn roll_back(name: Str, hosts: [Text], target: Target) -> Ending {
   // Until then, it only reads the index and makes its empty change.
   claim never uses Http except [fenced_index, Rollout.run]
 
-  (service, watcher) = connect(target, hosts)
-  start = fenced_index(service, name)
-  index = start.index
-  groups = rollback_groups(index, name)
-  if start.outage is some(e) {
-    outcomes = groups.map(_ => Outcome.held(:change_not_made(e)))
-    return Ending { report: report.of_rollout(:rollback, groups, outcomes), is_complete: false }
+  (service, watcher, ledger) = connect(target, hosts)
+  with Outages = ledger {
+    start = fenced_index(service, name)
+    index = start.index
+    groups = rollback_groups(index, name)
+    if start.failure is some(reason) {
+      outcomes = groups.map(_ => Outcome.held(:change_not_made(reason)))
+      return Ending { report: report.of_rollout(:rollback, groups, outcomes), is_complete: false }
+    }
+
+    // The index forgets an earlier rollback of an address once another release changes it. So a
+    // server that lacks any record may still have one of this release's pages there.
+    min_version = index.records.map((_, record) => record.since).max() else panic("it has a record")
+    work = Rollout {
+      origin: service,
+      watch: watcher,
+      release: Release.rollback(name),
+      groups,
+      min_version,
+    }
+
+    if target.strict and refusal(work, index) is some(ending) { return ending }
+
+    rollback_ending(name, work.groups, work.run(index, target.jobs))
   }
-
-  // The index forgets an earlier rollback of an address once another release changes it. So a
-  // server that lacks any record may still have one of this release's pages there.
-  min_version = index.records.map((_, record) => record.since).max() else panic("it has a record")
-  work = Rollout {
-    origin: service,
-    watch: watcher,
-    release: Release.rollback(name),
-    groups,
-    min_version,
-  }
-
-  if target.strict and refusal(work, index) is some(ending) { return ending }
-
-  rollback_ending(name, work.groups, work.run(index, target.jobs))
 }
 
 fn rollback_groups(index: Site, name: Str) -> List<Group> {
@@ -270,9 +272,9 @@ fn rollback_ending(name: Str, groups: [Group], run_result: board.RunResult) -> E
   )
 }
 
-// `outage` is set if the origin has stopped taking changes, so that none of the rollback can be
+// `failure` is set if the origin has stopped taking changes, so that none of the rollback can be
 // made.
-data RollbackStart { index: Site, outage: origin.Error? = none }
+data RollbackStart { index: Site, failure: Text? = none }
 
 // A publish that was killed may have a change still on its way. Moving the site to its next version
 // makes the origin refuse that, so it can't put a page up after the rollback has finished.
@@ -290,11 +292,11 @@ fn fenced_index(service: Origin, name: Str) -> RollbackStart {
     :accepted | :overtaken => origin.Error { message: "its version didn't change" }
   }
 
-  if not why.is_outage or index.rollback_of(name).is_empty() {
+  if not why.is_unanswered or index.rollback_of(name).is_empty() {
     fail CannotBegin { message: "the origin isn't taking changes: {why.message}" }
   }
 
-  RollbackStart { index, outage: why }
+  RollbackStart { index, failure: why.message }
 }
 
 fn ending_of(kind: RunKind, groups: [Group], outcomes: [Outcome]) -> Ending {
@@ -326,7 +328,9 @@ fn rehearse(folder: Path, trial: Trial) -> Ending {
 fn index_for(trial: Trial) -> Site {
   {
     match (trial.origin, trial.index) {
-      (some(url), _) => origin_at(url_of(url), trial.timeout).read_index()
+      (some(url), _) => with Outages = Ledger(trial.timeout) {
+        origin_at(url_of(url), trial.timeout).read_index()
+      }
       (none, some(file)) => origin.parse_index(io.read(file.path()))
       (none, none) => panic("the command line has one of them")
     }
@@ -364,7 +368,7 @@ fn refusal(work: Rollout, index: Site) -> Ending? {
 
 fn run(command: Command) -> Ending {
   // The report names each failure that matters, so the client needn't log every attempt.
-  with Http = client.new_pool(quiet: true), Outages = outage.Ledger() {
+  with Http = client.new_pool(quiet: true) {
     match command {
       :plan(folder) => show_plan(read_release(folder.path()))
       :publish(folder, target, selection) =>

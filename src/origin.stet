@@ -2,19 +2,17 @@
 import json { Json }
 import system
 import web
-import ./outage { Outages }
+import ./outage { Outages, origin_name }
 import ./rules { Approved }
 import ./site { Change, Site }
 
 pub type Origin { api: web.Client, timeout: Duration }
 
-const name = "origin"  // No delivery server has this one, since theirs are URLs.
-
 const max_version = 1 << 53  // JSON's numbers aren't exact for every reader beyond this.
 
 pub data Error {
   message: Text,
-  is_outage: Bool = false,  // it failed or didn't answer, as opposed to refusing
+  is_unanswered: Bool = false,  // it got no response, a 5xx or a 429, as opposed to a refusal
 }
 
 // Every call is safe to repeat. A draft's name is its hash, and a change names the one version that
@@ -23,20 +21,11 @@ pub fn at(url: Url, auth: web.Auth?, timeout: Duration) -> Origin {
   Origin { api: web.Client { site: web.site(url), auth, timeout }, timeout }
 }
 
-// How long it may fail every write. One call's attempts take four timeouts, so this leaves time to
-// try another.
-fn Origin.patience(self) -> Duration { @timeout * 6 }
-
-// While writes are failing, a call's retries get just the patience that's left.
+// While writes are failing, a call's retries get just the time that's left before the run gives up.
 fn Origin.client(self) -> web.Client {
-  time_limit = Outages.time_lost(name).map(lost => max(@patience() - lost, @timeout))
+  time_limit = Outages.origin_time_left().map(left => max(left, @timeout))
   retry = web.Retry { statuses: [429, 500, 502, 503, 504], budget: false, time_limit }
   web.Client { ..copy @api, retry }
-}
-
-// Returns none unless it has stopped working, after which it's sent no more drafts or changes.
-pub fn Origin.stoppage(self) -> Error? {
-  Error { message: try Outages.stoppage(name, @patience()), is_outage: true }
 }
 
 pub fn Origin.read_index(self) -> Site {
@@ -57,15 +46,9 @@ pub fn parse_index(body: [u8]) -> Site {
   index
 }
 
-// `asked` is when the upload began to wait for its turn.
-pub fn Origin.upload(self, draft: Str, bytes: [u8], asked: MonotonicTime) {
-  if @stoppage() is some(e) { fail e }
-  if Outages.failure_since(name, draft, asked) is some(message) {
-    fail Error { message, is_outage: true }
-  }
-
+pub fn Origin.upload(self, draft: Str, bytes: [u8]) {
   call = web.Request { method: "PUT", body: :bytes("application/octet-stream", bytes) }
-  answer = outage.send(name, draft, @client(), "/drafts/{draft}", call)
+  answer = outage.send(origin_name, draft, @client(), "/drafts/{draft}", call)
   if not is_success(answer) { fail error_of(answer) }
 }
 
@@ -78,11 +61,9 @@ pub type Answer =
   | in_doubt(Error)  // it may have been made, or may yet be
 
 pub fn Origin.commit(self, approved: Approved) -> Answer {
-  if @stoppage() is some(e) { return :refused(e) }
-
   body = json.encode(Proposal { after: approved.after, records: approved.change })
   call = web.Request { method: "POST", body: :json(body), effect: :repeatable }
-  answer = outage.send(name, approved.change.keys().join(" "), @client(), "/changes", call)
+  answer = outage.send(origin_name, approved.change.keys().join(" "), @client(), "/changes", call)
   if is_success(answer) { return :accepted }
   if not answer.shows_not_done() { return :in_doubt(error_of(answer)) }
   if answer.status() == 409 { :overtaken } else { :refused(error_of(answer)) }
@@ -91,5 +72,5 @@ pub fn Origin.commit(self, approved: Approved) -> Answer {
 fn is_success(answer: web.SendResult) -> Bool { answer is :response(response) and response.ok() }
 
 fn error_of(answer: web.SendResult) -> Error {
-  Error { message: answer.describe(), is_outage: not outage.is_answer(answer) }
+  Error { message: answer.describe(), is_unanswered: not outage.is_answer(answer) }
 }

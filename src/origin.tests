@@ -1,6 +1,6 @@
 import ./knowledge { Knowledge }
 
-with Outages = outage.Ledger()
+with Outages = outage.Ledger(timeout: 10s)
 
 fn commit_answered(replies: List<web.SendResult>) -> Answer {
   var http = web.FakeHttp { replies }

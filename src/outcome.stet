@@ -1,6 +1,5 @@
 // How a group ended, and why.
 import ./delivery { Lag }
-import ./origin
 import ./release { Defect }
 import ./rules { Objection }
 import ./site { Address }
@@ -8,13 +7,13 @@ import ./site { Address }
 pub type Failure =
   | defect(Address, Defect)
   | objection(Objection)
-  | not_uploaded(Address, origin.Error)
+  | not_uploaded(Address, reason: Text)
   | draft_not_delivered(Address, Lag)
   | not_served(Address, Lag)
   | server_behind(Lag)
   | server_stopped(Lag)
-  | change_not_made(origin.Error)
-  | change_in_doubt(origin.Error)
+  | change_not_made(reason: Text)
+  | change_in_doubt(reason: Text)
   | changed_meanwhile
   | interrupted
 
@@ -23,13 +22,13 @@ pub Failure is Shown {
     match self {
       :defect(address, defect) => "{address} {defect}"
       :objection(objection) => "{objection}"
-      :not_uploaded(address, e) => "the draft of {address} wasn't uploaded: {e.message}"
+      :not_uploaded(address, reason) => "the draft of {address} wasn't uploaded: {reason}"
       :draft_not_delivered(address, lag) => "the draft of {address} didn't appear on {lag}"
       :not_served(address, lag) => "{address} isn't confirmed on {lag}"
       :server_behind(lag) => "old pages may still be live on {lag}"
       :server_stopped(lag) => "it couldn't be confirmed on {lag}"
-      :change_not_made(e) => "the origin didn't make the change: {e.message}"
-      :change_in_doubt(e) => "the origin didn't say whether it made the change: {e.message}"
+      :change_not_made(reason) => "the origin didn't make the change: {reason}"
+      :change_in_doubt(reason) => "the origin didn't say whether it made the change: {reason}"
       :changed_meanwhile => "another run changed it meanwhile"
       :interrupted => "the run was interrupted"
     }

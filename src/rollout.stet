@@ -2,13 +2,16 @@
 import semaphore
 import tasks
 import ./board { Board, LeftOutCheck, RunResult }
+import ./delivery
+import ./jobs { Jobs }
 import ./origin { Origin }
+import ./outage { Fault, Outages, origin_name }
 import ./outcome { Cause, Failure, Outcome }
 import ./plan { Group }
 import ./release { Release }
 import ./rules { Objection }
 import ./site { Address, Site }
-import ./watch { Jobs, Watch }
+import ./watch { Watch }
 
 // Held from a change's approval until the origin has answered, so that this run's changes don't
 // overtake each other, and while the index is read again.
@@ -22,8 +25,9 @@ pub data Rollout {
   min_version: Int = 0,  // no group is done until every server has reached this
 }
 
-// `site` is the origin's index, and `jobs` limits the uploads and checks that are made at once.
-pub fn Rollout.run(self, site: Site, jobs: Size) -> RunResult {
+// `site` is the origin's index, and `job_count` limits the uploads and checks that are made at
+// once.
+pub fn Rollout.run(self, site: Site, job_count: Size) -> RunResult {
   claim before board.State.new(_, server_count) { server_count == @watch.servers.size }
   claim result.shows_undone(@release, @groups)
   claim any board.State.rechecked(_, release, groups, _) returned run_result {
@@ -31,7 +35,7 @@ pub fn Rollout.run(self, site: Site, jobs: Size) -> RunResult {
   }
 
   with Board = board.State(site, @watch.servers.size),
-      Jobs = semaphore.Semaphore.new(jobs),
+      Jobs = semaphore.Semaphore.new(job_count),
       Turn = semaphore.Semaphore.new(1) {
     (_, outcomes) = tasks.all(
       () => Board.finish_left_out(@check_left_out(site)),
@@ -118,11 +122,13 @@ fn Rollout.deliver_drafts(self, site: Site, addresses: [Address]) {
 }
 
 fn Rollout.upload(self, address: Address, draft: Str) {
-  asked = Clock.monotonic()
-  semaphore.with_permit(Jobs, () => @origin.upload(draft, @release.drafts[draft], asked)) catch e {
+  bytes = @release.drafts[draft]
+  jobs.when_free(:upload, origin_name, draft, () => @origin.upload(draft, bytes)) catch e {
+    if tasks.is_canceled() { fail Failure.interrupted }
     fail match e {
-      origin.Error(why) if not tasks.is_canceled() => Failure.not_uploaded(address, why)
-      else => Failure.interrupted
+      origin.Error(why) => Failure.not_uploaded(address, why.message)
+      Fault(fault) => Failure.not_uploaded(address, fault.reason)
+      tasks.CancelReason(_) => Failure.interrupted
     }
   }
 }
@@ -190,11 +196,11 @@ fn Rollout.confirm(self, addresses: [Address]) {
 // interrupted or the origin is down, the run goes by what it has seen so far.
 fn Rollout.reread_index(self, unless_at: Int? = none) {
   semaphore.with_permit(Turn, () => {
-    if Board.outage() is not none { return }
+    if Outages.reason_to_stop(:reread_index) is not none { return }
     if unless_at is some(version) and Board.version() >= version { return }
 
     site = @origin.read_index() catch e {
-      Board.note_outage(e)
+      Outages.note_unreadable_index(e.message)
       return
     }
 
@@ -213,15 +219,20 @@ fn Rollout.commit(self, group: Group) -> Objection? {
     last Origin.commit(_, sent) returned :accepted and identical(sent, noted)
   }
 
-  // These come first, since deciding takes a while on a large site.
-  if (Board.outage() else @origin.stoppage()) is some(e) { fail Failure.change_not_made(e) }
-  if @watch.stoppage() is some(lag) { fail Failure.server_stopped(lag) }
+  // This comes first, since deciding takes a while on a large site.
+  if Outages.reason_to_stop(:change) is some(fault) { fail unsent_change(fault) }
 
+  var is_repeat = false
   loop {
     approved = match Board.decide(@release, group) {
       :already_made => return none
       :refused(objection) => return objection
       :approved(approved) => approved
+    }
+
+    // This comes after deciding, since the earlier attempt may have made the change.
+    if is_repeat and Outages.reason_to_stop(:repeat_change) is some(fault) {
+      fail unsent_change(fault)
     }
 
     failure: Failure = match @origin.commit(approved) {
@@ -230,19 +241,25 @@ fn Rollout.commit(self, group: Group) -> Objection? {
         return none
       }
       :refused(_) if tasks.is_canceled() => fail Failure.interrupted
-      :refused(e) => fail Failure.change_not_made(e)
-      :overtaken => :change_not_made(origin.Error { message: "it said that the site had changed" })
-      :in_doubt(e) => :change_in_doubt(e)
+      :refused(e) => fail Failure.change_not_made(e.message)
+      :overtaken => :change_not_made("it said that the site had changed")
+      :in_doubt(e) => :change_in_doubt(e.message)
     }
 
     // Once the site has moved on, that request can no longer take effect, and the index shows
     // whether it did. Until then, a doubt remains.
     site = @origin.read_index() catch e {
-      Board.note_outage(e)
+      Outages.note_unreadable_index(e.message)
       fail failure
     }
 
     if site.version <= approved.after { fail failure }
     Board.refresh(site)
+    is_repeat = true
   }
+}
+
+fn unsent_change(fault: Fault) -> Failure {
+  if fault.server == origin_name { return :change_not_made(fault.reason) }
+  :server_stopped(delivery.lag_for(fault))
 }

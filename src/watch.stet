@@ -1,33 +1,16 @@
 // Polls the delivery servers until all of them show something, and notes it on the board.
 import backoff
-import semaphore
 import tasks
 import ./board { Board }
-import ./delivery { Lag, Server }
-import ./outage { Outages }
+import ./delivery { Lag, Server, lag_for }
+import ./jobs
+import ./outage { Fault, Outages }
 import ./outcome { Failure }
 import ./site { Address }
 
-// Limits the uploads and checks that are under way. A task holds no permit between polls, so a slow
-// group doesn't keep the others waiting.
-pub shared port Jobs = semaphore.Semaphore
-
 pub data Watch {
   servers: List<Server>,
-  patience: Duration,  // how long a server has to show each thing
-  timeout: Duration,   // how long one call may take
-}
-
-// Returns a server that has stopped working, if there is one. Nothing more can be confirmed then.
-// The limit is as long as the wait for one thing can take, with its first and last calls.
-pub fn Watch.stoppage(self) -> Lag? {
-  for server in @servers {
-    if Outages.stoppage(server.name, @patience + @timeout * 2) is some(reason) {
-      return Lag { server: server.name, reason }
-    }
-  }
-
-  none
+  wait: Duration,  // how long a server has to show each thing
 }
 
 pub fn Watch.for_draft(self, address: Address, draft: Str) {
@@ -94,25 +77,18 @@ fn Watch.check_version(self, server: Size, version: Int) {
   Board.saw_version(server, @servers[server].check_version(version))
 }
 
-// Patience runs from the first answer, so that a long queue for a permit doesn't use it up.
+// The wait runs from the first answer, so that a long queue for a permit doesn't use it up. A task
+// holds no permit between polls, so a slow group doesn't keep the others waiting.
 fn Watch.poll(self, server: Str, subject: Str, check: fn() fails Lag) {
   var first_lag: MonotonicTime? = none, failures = 0
   loop {
-    asked = Clock.monotonic()
     lag = {
-      semaphore.with_permit(Jobs, () => {
-        if @stoppage() is some(stopped) { fail stopped }
-        if Outages.failure_since(server, subject, asked) is some(reason) {
-          fail Lag { server, reason }
-        }
-
-        check()
-      })
-
+      jobs.when_free(:check, server, subject, check)
       return
     } catch e {
       match e {
         Lag(lag) => lag
+        Fault(fault) => lag_for(fault)
         tasks.CancelReason(_) => fail Failure.interrupted
       }
     }
@@ -121,9 +97,9 @@ fn Watch.poll(self, server: Str, subject: Str, check: fn() fails Lag) {
     since = first_lag else now
     first_lag = since
     failures += 1
-    time_left = @patience - (now - since)
+    time_left = @wait - (now - since)
     if tasks.is_canceled() { fail Failure.interrupted }
-    if @stoppage() is some(stopped) { fail stopped }
+    if Outages.reason_to_stop(:check) is some(fault) { fail lag_for(fault) }
     if time_left <= 0s { fail lag }
     _ = tasks.sleep(min(backoff.delay_after(failures, 50ms, outage.longest_pause), time_left))
   }

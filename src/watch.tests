@@ -1,18 +1,20 @@
+import semaphore
 import sim
+import ./jobs { Jobs }
 
-with Jobs = semaphore.Semaphore.new(1), Outages = outage.Ledger()
+with Jobs = semaphore.Semaphore.new(1), Outages = outage.Ledger(timeout: 1s, wait: 10s)
 
 // Polls for something that appears after `delay`, and returns how long that took.
 fn wait_for_something(delay: Duration) -> Duration {
   start = Clock.monotonic()
-  Watch { servers: [], patience: 10s, timeout: 1s }.poll("one", "/a", () => {
+  Watch { servers: [], wait: 10s }.poll("one", "/a", () => {
     if Clock.monotonic() - start < delay { fail Lag { server: "one", reason: "not yet" } }
   })
 
   Clock.monotonic() - start
 }
 
-test "a server has until the last moment of the run's patience" {
+test "a server has until the last moment of the run's wait" {
   sim.set_max_delay(0ms)
   expect wait_for_something(0s) == 0s
   expect wait_for_something(10s) == 10s

@@ -8,8 +8,8 @@ with Peers = StandIns {}
 
 // ## Running a command
 
-pub fn with_target(command: Str, patience: Duration = 5s) -> Text {
-  "{command} --wait {patience} --origin {peer_address("origin")}"
+pub fn with_target(command: Str, wait: Duration = 5s) -> Text {
+  "{command} --wait {wait} --origin {peer_address("origin")}"
     + servers.map(server => " --server {peer_address(server)}").join("")
 }
 
