@@ -16,9 +16,9 @@ import ./origin { Origin }
 import ./outage { Ledger, Outages }
 import ./outcome { Outcome }
 import ./plan { Group }
-import ./rehearsal { Rehearsal }
-import ./release { Release, RunKind }
-import ./report
+import ./rehearsal
+import ./release { Release }
+import ./report { Report }
 import ./rollout { Rollout }
 import ./rules
 import ./site { Address, Site }
@@ -82,7 +82,6 @@ Trial is cli.Cli {
 }
 
 data CannotBegin { message: Text }
-data Ending { report: Text, is_complete: Bool }
 
 fn open_release(path: Path) -> (io.Folder, Manifest) {
   folder = io.Folder.open_to_read(path) catch e { fail CannotBegin { message: e.unquoted() } }
@@ -115,9 +114,9 @@ fn read_release(path: Path, only: [Address] = []) -> Release {
   wanted
 }
 
-fn show_plan(wanted: Release) -> Ending {
+fn show_plan(wanted: Release) -> Report {
   groups = publish_groups(Site.empty(), wanted)
-  Ending { report: report.of_plan(wanted, groups), is_complete: wanted.defects.is_empty() }
+  report.of_plan(wanted, groups)
 }
 
 fn url_of(option: cli.Setting) -> Url {
@@ -146,7 +145,7 @@ fn read_index(service: Origin) -> Site {
   }
 }
 
-fn publish(take wanted: Release, target: Target) -> Ending {
+fn publish(take wanted: Release, target: Target) -> Report {
   // It changes no other address.
   claim before Origin.commit(_, sent) {
     every address, _ in sent.change { (old wanted).contents.has(address) }
@@ -165,9 +164,9 @@ fn publish(take wanted: Release, target: Target) -> Ending {
     index = read_index(service)
     groups = publish_groups(index, wanted)
     work = Rollout { origin: service, watch: watcher, release: wanted, groups }
-    if target.strict and refusal(work, index) is some(ending) { return ending }
+    if target.strict and refusal(work, index) is some(refused) { return refused }
 
-    ending_of(:publish, work.groups, work.run(index, target.jobs).outcomes)
+    report.of_rollout(:publish, work.groups, work.run(index, target.jobs).outcomes)
   }
 }
 
@@ -187,7 +186,7 @@ fn publish_groups(index: Site, wanted: Release) -> List<Group> {
   groups
 }
 
-fn roll_back(name: Str, hosts: [Text], target: Target) -> Ending {
+fn roll_back(name: Str, hosts: [Text], target: Target) -> Report {
   // There's a report only if the origin knows the release.
   claim if succeeds {
     any fenced_index(_, _) returned start { start.index.has_record_of(name) }
@@ -220,7 +219,7 @@ fn roll_back(name: Str, hosts: [Text], target: Target) -> Ending {
     groups = rollback_groups(index, name)
     if start.failure is some(reason) {
       outcomes = groups.map(_ => Outcome.held(:change_not_made(reason)))
-      return Ending { report: report.of_rollout(:rollback, groups, outcomes), is_complete: false }
+      return Report { ..report.of_rollout(:rollback, groups, outcomes), is_complete: false }
     }
 
     // The index forgets an earlier rollback of an address once another release changes it. So a
@@ -234,9 +233,9 @@ fn roll_back(name: Str, hosts: [Text], target: Target) -> Ending {
       min_version,
     }
 
-    if target.strict and refusal(work, index) is some(ending) { return ending }
+    if target.strict and refusal(work, index) is some(refused) { return refused }
 
-    rollback_ending(name, work.groups, work.run(index, target.jobs))
+    rollback_report(name, work.groups, work.run(index, target.jobs))
   }
 }
 
@@ -251,7 +250,7 @@ fn rollback_groups(index: Site, name: Str) -> List<Group> {
 }
 
 // A publish that's still running may have put up more of the release since the groups were planned.
-fn rollback_ending(name: Str, groups: [Group], run_result: board.RunResult) -> Ending {
+fn rollback_report(name: Str, groups: [Group], run_result: board.RunResult) -> Report {
   claim if result.is_complete {
     every outcome in run_result.outcomes { outcome is :done }
   }
@@ -265,7 +264,7 @@ fn rollback_ending(name: Str, groups: [Group], run_result: board.RunResult) -> E
 
   planned = Set.of(groups.flat_map(group => group.addresses))
   missed = run_result.site.rollback_of(name).keys().filter(address => not planned.has(address))
-  ending_of(
+  report.of_rollout(
     :rollback,
     groups + missed.map(address => Group { addresses: [address] }),
     run_result.outcomes + missed.map(_ => Outcome.held(:changed_meanwhile)),
@@ -299,16 +298,7 @@ fn fenced_index(service: Origin, name: Str) -> RollbackStart {
   RollbackStart { index, failure: why.message }
 }
 
-fn ending_of(kind: RunKind, groups: [Group], outcomes: [Outcome]) -> Ending {
-  claim result.is_complete == every outcome in outcomes { outcome is :done }
-
-  Ending {
-    report: report.of_rollout(kind, groups, outcomes),
-    is_complete: outcomes.all(outcome => outcome is :done),
-  }
-}
-
-fn rehearse(folder: Path, trial: Trial) -> Ending {
+fn rehearse(folder: Path, trial: Trial) -> Report {
   // It changes nothing.
   claim never uses Http except [Origin.read_index]
   claim never uses files except [files.read]
@@ -316,12 +306,12 @@ fn rehearse(folder: Path, trial: Trial) -> Ending {
   if trial.rollback {
     undone = Release.rollback(open_release(folder).1.name)
     index = index_for(trial)
-    rehearsal_ending(rehearsal.of(index, undone, rollback_groups(index, undone.name)))
+    report.of_rehearsal(rehearsal.of(index, undone, rollback_groups(index, undone.name)))
   } else {
     wanted = read_release(folder, trial.only)
     index = index_for(trial)
     groups = publish_groups(index, wanted)
-    rehearsal_ending(rehearsal.of(index, wanted, groups))
+    report.of_rehearsal(rehearsal.of(index, wanted, groups))
   }
 }
 
@@ -346,12 +336,8 @@ fn index_for(trial: Trial) -> Site {
   }
 }
 
-fn rehearsal_ending(rehearsed: Rehearsal) -> Ending {
-  Ending { report: report.of_rehearsal(rehearsed), is_complete: rehearsed.held_count() == 0 }
-}
-
 // Returns none if a strict run may start.
-fn refusal(work: Rollout, index: Site) -> Ending? {
+fn refusal(work: Rollout, index: Site) -> Report? {
   claim any rehearsal.of(judged, tried, groups) returned rehearsed {
     identical(judged, index)
       and identical(tried, work.release)
@@ -359,14 +345,14 @@ fn refusal(work: Rollout, index: Site) -> Ending? {
       and (result is none) == rehearsed.problems.is_empty()
   }
 
-  claim if result is some(ending) { not ending.is_complete }
+  claim if result is some(refused) { not refused.is_complete }
 
   rehearsed = rehearsal.of(index, work.release, work.groups)
   if rehearsed.problems.is_empty() { return none }
-  Ending { report: report.of_rehearsal(rehearsed), is_complete: false }
+  Report { ..report.of_rehearsal(rehearsed), is_complete: false }
 }
 
-fn run(command: Command) -> Ending {
+fn run(command: Command) -> Report {
   // The report names each failure that matters, so the client needn't log every attempt.
   with Http = client.new_pool(quiet: true) {
     match command {
@@ -383,15 +369,15 @@ fn run(command: Command) -> Ending {
 }
 
 fn run_and_report(command: Command) -> u8 {
-  ending = run(command) catch e {
+  finished = run(command) catch e {
     return io.report(2, "publisher: {system.unquoted_line(e.message)}")
   }
 
-  as_cleanup(() => io.write_stdout(ending.report)) catch e {
+  as_cleanup(() => io.write_stdout(finished.text)) catch e {
     return io.report(3, "publisher: the report was lost: {e}")
   }
 
-  if ending.is_complete { 0 } else { 1 }
+  if finished.is_complete { 0 } else { 1 }
 }
 
 fn main() -> u8 {

@@ -1,4 +1,4 @@
-// The text that each command prints.
+// What each command prints, and whether that counts as success.
 import printf
 import ./outcome { Outcome }
 import ./plan { Group }
@@ -6,7 +6,10 @@ import ./rehearsal { Effect, Rehearsal }
 import ./release { Release, RunKind }
 import ./site { Address }
 
-pub fn of_plan(release: Release, groups: [Group]) -> Text {
+// The exit code is 0 if it's complete, and otherwise 1.
+pub data Report { text: Text, is_complete: Bool }
+
+pub fn of_plan(release: Release, groups: [Group]) -> Report {
   var lines: List<Text> = ["Release {release.name}, in {groups.size.with_noun("group", "groups")}:"]
   for at, group in groups {
     lines.push("  {at + 1}. {group.addresses.join(", ")}{waits(group)}")
@@ -26,7 +29,7 @@ pub fn of_plan(release: Release, groups: [Group]) -> Text {
     lines.push("These have to be live already: {outside.keys().sorted().join(", ")}")
   }
 
-  printable(lines)
+  Report { text: printable(lines), is_complete: release.defects.is_empty() }
 }
 
 fn waits(group: Group) -> Text {
@@ -35,7 +38,9 @@ fn waits(group: Group) -> Text {
   " (after {group.needs.map(at => "{at + 1}").join(", ")})"
 }
 
-pub fn of_rollout(kind: RunKind, groups: [Group], outcomes: [Outcome]) -> Text {
+pub fn of_rollout(kind: RunKind, groups: [Group], outcomes: [Outcome]) -> Report {
+  claim result.is_complete == every outcome in outcomes { outcome is :done }
+
   var finished = List<Text>(), unconfirmed = List<Text>(), held = List<Text>()
   for at, group in groups {
     line = "  {group.addresses.join(", ")}"
@@ -54,15 +59,14 @@ pub fn of_rollout(kind: RunKind, groups: [Group], outcomes: [Outcome]) -> Text {
   }
 
   count = "{done}: {finished.size.with_commas()} of {groups.size.with_noun("group", "groups")}"
-  printable(
-    [count]
-      + finished
-      + section("Sent, but not confirmed:", unconfirmed)
-      + section("Held back:", held)
-  )
+  lines = [count]
+    + finished
+    + section("Sent, but not confirmed:", unconfirmed)
+    + section("Held back:", held)
+  Report { text: printable(lines), is_complete: outcomes.all(outcome => outcome is :done) }
 }
 
-pub fn of_rehearsal(rehearsed: Rehearsal) -> Text {
+pub fn of_rehearsal(rehearsed: Rehearsal) -> Report {
   verb = match rehearsed.run_kind {
     :publish => "publish"
     :rollback => "roll back"
@@ -76,7 +80,8 @@ pub fn of_rehearsal(rehearsed: Rehearsal) -> Text {
 
   // They're put in order as they'll be printed.
   problems = Set.of(rehearsed.problems.map(problem => printf.replace_control_chars("  {problem}")))
-  printable([count] + effects + section("Problems:", problems.keys().sorted()))
+  lines = [count] + effects + section("Problems:", problems.keys().sorted())
+  Report { text: printable(lines), is_complete: not_held == addresses.size }
 }
 
 fn effect_line(effect: Effect, address: Address) -> Text {
