@@ -2,27 +2,25 @@
 // couldn't begin.
 import cli
 import client
-import error
 import io
-import settings
 import sockets
 import system
-import web
 import ./board
-import ./delivery
+import ./commands/connection { connect, index_at, index_for }
+import ./commands/options { Command, Options, Target, Trial }
+import ./commands/release_folder { read_manifest, read_release }
 import ./knowledge { Knowledge }
-import ./manifest { Manifest }
 import ./origin { Origin }
-import ./outage { Ledger, Outages }
+import ./outage { Outages }
 import ./outcome { Outcome }
 import ./plan { Group }
 import ./rehearsal
 import ./release { Release }
-import ./report { Report }
+import ./report { CannotBegin, Report }
 import ./rollout { Rollout }
 import ./rules
 import ./site { Address, Site }
-import ./watch { Watch }
+import ./watch
 
 // A change is sent only for a group that has come through `advance`, or to begin a rollback.
 claim never uses Origin.commit except [Rollout.commit, fenced_index]
@@ -37,112 +35,9 @@ claim never uses board.Board.saw_version except [
   watch.Watch.check_version,
 ]
 
-// Publishes interlinked pages in an order that never sends a reader to a missing page.
-data Options { command: Command }
-
-type Command =
-  | plan(folder: cli.File)  // show a release's groups and their order, without calling any server
-  | publish(folder: cli.File, Target, Selection)  // publish a release, or carry on with one
-  // put back what a release replaced, and remove what it added
-  | rollback(folder: cli.File, Target)
-  | rehearse(folder: cli.File, Trial)  // show what publishing would do, and change nothing
-
-data Target {
-  origin: cli.Setting,      // where drafts and changes are sent, with the token in PUBLISH_TOKEN
-  servers: ServerUrls,      // a delivery server. Name every one
-  wait: Duration = 1m,      // how long a server has to show each draft or change
-  timeout: Duration = 10s,  // how long one call may take
-  jobs: JobCount = 8,       // how many uploads and checks to make at once
-  strict: Bool,             // rehearse first, and don't start if there's any problem
-}
-
-data Selection {
-  only: List<Address>,  // publish just this address of the release
-}
-
-data Trial {
-  origin: cli.Setting?,     // whose index to read, with the token in PUBLISH_TOKEN
-  index: cli.File?,         // a saved answer to GET /site, in place of --origin
-  rollback: Bool,           // show what rolling back would do
-  only: List<Address>,      // show what publishing just this address would do
-  timeout: Duration = 10s,  // how long one call may take
-}
-  where only.is_empty() or not rollback, "--only can't be used with --rollback",
-    (origin is none) != (index is none), "give one of --origin and --index"
-
-type ServerUrls = List<cli.Setting> where it.size > 0, "is required"
-type JobCount = u32 where it >= 1
-
-Options is cli.Cli { command as "COMMAND" }
-Target is cli.Cli { origin as "--origin URL", servers as "--server URL" }
-Selection is cli.Cli { only as "--only ADDRESS" }
-
-Trial is cli.Cli {
-  origin as "--origin URL", index as "--index FILE", only as "--only ADDRESS"
-}
-
-data CannotBegin { message: Text }
-
-fn open_release(path: Path) -> (io.Folder, Manifest) {
-  folder = io.Folder.open_to_read(path) catch e { fail CannotBegin { message: e.unquoted() } }
-  source = folder.read("release.json") catch e { fail CannotBegin { message: e.unquoted() } }
-  listed = manifest.parse(source) catch e { fail CannotBegin { message: "release.json: {e}" } }
-  (folder, listed)
-}
-
-// If `only` is empty, it's the whole release.
-fn read_release(path: Path, only: [Address] = []) -> Release {
-  claim if succeeds and not only.is_empty() {
-    every address: Address { result.contents.has(address) == only.has(address) }
-  }
-
-  (folder, listed) = open_release(path)
-  if listed.redirect_in_circle() is some(from) {
-    fail CannotBegin { message: "release.json: the redirect from {from} goes round in a circle" }
-  }
-
-  var wanted = release.assemble(listed, file => folder.read(file))
-  if only.is_empty() { return wanted }
-
-  named = Set.of(only)
-  unlisted = named.keys().filter(address => not wanted.lists(address)).sorted()
-  if not unlisted.is_empty() {
-    fail CannotBegin { message: "--only: release.json doesn't list {unlisted.join(", ")}" }
-  }
-
-  wanted.narrow_to(named)
-  wanted
-}
-
 fn show_plan(wanted: Release) -> Report {
   groups = publish_groups(Site.empty(), wanted)
   report.of_plan(wanted, groups)
-}
-
-fn url_of(option: cli.Setting) -> Url {
-  settings.parse_url(option.setting())
-    else fail CannotBegin { message: "{option.text()} isn't an http or https URL" }
-}
-
-fn origin_at(url: Url, timeout: Duration) -> Origin {
-  origin.at(url, web.bearer_from_env("PUBLISH_TOKEN", url), timeout)
-}
-
-fn connect(target: Target, hosts: [Text]) -> (Origin, Watch, Ledger) {
-  {
-    url = url_of(target.origin)
-    servers = target.servers.map(server => delivery.at(url_of(server), target.timeout, hosts))
-    ledger = Ledger(target.timeout, target.wait, servers.map(server => copy server.name))
-    (origin_at(url, target.timeout), Watch { servers, wait: target.wait }, ledger)
-  } catch error.Error(e) {
-    fail CannotBegin { message: e.operator_message() }
-  }
-}
-
-fn read_index(service: Origin) -> Site {
-  service.read_index() catch e {
-    fail CannotBegin { message: "can't read the origin: {e.message}" }
-  }
 }
 
 fn publish(take wanted: Release, target: Target) -> Report {
@@ -161,7 +56,7 @@ fn publish(take wanted: Release, target: Target) -> Report {
 
   (service, watcher, ledger) = connect(target, wanted.hosts)
   with Outages = ledger {
-    index = read_index(service)
+    index = index_at(service)
     groups = publish_groups(index, wanted)
     work = Rollout { origin: service, watch: watcher, release: wanted, groups }
     if target.strict and refusal(work, index) is some(refused) { return refused }
@@ -280,10 +175,10 @@ data RollbackStart { index: Site, failure: Text? = none }
 fn fenced_index(service: Origin, name: Str) -> RollbackStart {
   claim before Origin.commit(_, sent) { sent.change.is_empty() }
 
-  before = read_index(service)
+  before = index_at(service)
   empty = rules.approve(Knowledge(before, 0), Map()) catch _ { panic("it changes nothing") }
   answer = service.commit(empty)
-  index = read_index(service)
+  index = index_at(service)
   if index.version > before.version { return RollbackStart { index } }
 
   why = match answer {
@@ -304,7 +199,7 @@ fn rehearse(folder: Path, trial: Trial) -> Report {
   claim never uses files except [files.read]
 
   if trial.rollback {
-    undone = Release.rollback(open_release(folder).1.name)
+    undone = Release.rollback(read_manifest(folder).name)
     index = index_for(trial)
     report.of_rehearsal(rehearsal.of(index, undone, rollback_groups(index, undone.name)))
   } else {
@@ -312,27 +207,6 @@ fn rehearse(folder: Path, trial: Trial) -> Report {
     index = index_for(trial)
     groups = publish_groups(index, wanted)
     report.of_rehearsal(rehearsal.of(index, wanted, groups))
-  }
-}
-
-fn index_for(trial: Trial) -> Site {
-  {
-    match (trial.origin, trial.index) {
-      (some(url), _) => with Outages = Ledger(trial.timeout) {
-        origin_at(url_of(url), trial.timeout).read_index()
-      }
-      (none, some(file)) => origin.parse_index(io.read(file.path()))
-      (none, none) => panic("the command line has one of them")
-    }
-  } catch e {
-    why: Text = match e {
-      CannotBegin(failure) => failure.message
-      error.Error(failure) => failure.operator_message()
-      origin.Error(failure) => failure.message
-      io.Error(failure) => failure.unquoted()
-    }
-
-    fail CannotBegin { message: "can't read the origin's index: {why}" }
   }
 }
 
@@ -360,7 +234,7 @@ fn run(command: Command) -> Report {
       :publish(folder, target, selection) =>
         publish(read_release(folder.path(), selection.only), target)
       :rollback(folder, target) => {
-        (_, listed) = open_release(folder.path())
+        listed = read_manifest(folder.path())
         roll_back(listed.name, listed.hosts, target)
       }
       :rehearse(folder, trial) => rehearse(folder.path(), trial)

@@ -9,6 +9,9 @@ import ./site { Address }
 // The exit code is 0 if it's complete, and otherwise 1.
 pub data Report { text: Text, is_complete: Bool }
 
+// What a command fails with if it has nothing to report. The exit code is then 2.
+pub data CannotBegin { message: Text }
+
 pub fn of_plan(release: Release, groups: [Group]) -> Report {
   var lines: List<Text> = ["Release {release.name}, in {groups.size.with_noun("group", "groups")}:"]
   for at, group in groups {
