@@ -1,5 +1,6 @@
 // Splits a change into the smallest groups that can each take effect alone, and orders them.
 import graph
+import ./dependencies { lost_supports }
 import ./site { Address, Change, Content, Site }
 
 pub data Group {
@@ -18,7 +19,7 @@ pub fn Group.retires_a_page(self, site: Site) -> Bool {
 // Redirects go last, apart from any that a page can't go live without. `defective` are the
 // addresses that have a defect.
 pub fn with_redirects_last(site: Site, change: Change, defective: [Address] = []) -> List<Group> {
-  var needs = dependencies(site, change)
+  var needs = dependencies.of(site, change)
 
   // What's live already has no part in the rest of its circle, which could hold it back.
   live = already_live(site, change).difference(Set.of(defective))
@@ -55,13 +56,13 @@ pub fn for_rollback(site: Site, release: Str) -> List<Group> {
   var undone = copy change
   undone.retain((address, _) => not kept.has(address))
 
-  var needs = dependencies(site, undone)
+  var needs = dependencies.of(site, undone)
   for address, reasons in kept { needs[address] = reasons }
   for address in unchanged.sorted() {
     needs[address] = []
     editions = site.editions(address)
     replaced = editions.first_where(edition => edition.release == release) else continue
-    for support in withdrawn_from(replaced.content, change) { needs[support].push(address) }
+    for support in lost_supports(replaced.content, change) { needs[support].push(address) }
   }
 
   grouped(needs, closing_circles(site, undone), _ => false)
@@ -103,101 +104,19 @@ fn needed_to_restore(site: Site, change: Change, due: Content) -> List<Address> 
 fn kept_with(site: Site, change: Change, address: Address) -> List<Address> {
   live = site.content(address) else return []
   partners = change[address].content()?.partners() else []
-  withdrawn_from(live, change) + partners.filter(partner => {
+  lost_supports(live, change) + partners.filter(partner => {
     change.get(partner)?.content() is some(:page(page))
       and page.partners.has(address)
       and page.revision != live.revision()
   })
 }
 
-// For each changed address, the others that have to change before it or with it.
-fn dependencies(site: Site, change: Change) -> Map<Address, List<Address>> {
-  var needs = Map.of(change.keys(), address => (address, List<Address>()))
-  for address, record in change {
-    if record.content() is some(new) {
-      needs[address].append(new.targets().filter(target => must_wait_for(site, change, target)))
-      needs[address].append(
-        new.targets().filter_map(target => new_page_behind(site, change, target))
-      )
-      needs[address].append(new.partners().filter(partner => change.has(partner)))
-      if new is :redirect(redirect) {
-        if next_to_be_rerouted(site, change, redirect.to) is some(next) {
-          needs[address].push(next)
-        }
-
-        if next_to_lead_back(site, change, redirect.to) is some(next) { needs[address].push(next) }
-      }
-
-      needs[address].append(
-        new.targets().filter_map(target => next_to_be_mended(site, change, target))
-      )
-    }
-
-    // The page that's live now has to go no later than anything that it relies on.
-    live = site.content(address) else continue
-    for support in withdrawn_from(live, change) { needs[support].push(address) }
-  }
-
-  needs
-}
-
-// The addresses that `content` relies on, and that the change empties or gives another revision.
-fn withdrawn_from(content: Content, change: Change) -> List<Address> {
-  content.targets().filter(target => change.get(target) is some(new) and new.content() is none)
-    + content.partners().filter(partner => {
-      change.get(partner) is some(new) and new.content()?.revision() != content.revision()
-    })
-}
-
-// A link waits for its target's new page. An address that's being retired is safe to link to both
-// before and after, and waiting for it would bring its redirect forward.
-fn must_wait_for(site: Site, change: Change, target: Address) -> Bool {
-  record = change.get(target) else return false
-  record.content() is not some(:redirect(_)) or site.content(target) is none
-}
-
-// The first redirect on the way from `start` that the change replaces. A redirect that leads there
-// waits for it, since the old one may lead back.
-fn next_to_be_rerouted(site: Site, change: Change, start: Address) -> Address? {
-  copy route(site, start)
-    .first_where(at => change.has(at) and site.content(at) is some(:redirect(_)))
-}
-
-// That one may be made already, and then it's done at once. So a redirect also waits for the first
-// on its way that readers will see change, if the old way goes on to another new redirect.
-fn next_to_lead_back(site: Site, change: Change, start: Address) -> Address? {
-  altered = route(site, start).filter(at => is_altered(site, change, at))
-  first = try altered.first()
-  if altered[1..].any(at => change[at].content() is some(:redirect(_))) { first } else { none }
-}
-
-// A link to a live redirect that gets to no page waits for the first change on its way. Otherwise
-// it would be refused or not, depending on which went first.
-fn next_to_be_mended(site: Site, change: Change, target: Address) -> Address? {
-  if site.content(target) is not some(:redirect(_)) { return none }
-
-  way = route(site, target)
-  if way.any(at => site.content(at) is some(:page(_))) { return none }
-  copy way.first_where(at => is_altered(site, change, at))
-}
-
-// A link waits for a new page that it reaches through live redirects, as it would for its target.
-fn new_page_behind(site: Site, change: Change, target: Address) -> Address? {
-  copy route(site, target).first_where(at => change.get(at)?.content() is some(:page(_)))
-}
-
-// The addresses that a reader is taken through on the live site, beginning with `start`.
-fn route(site: Site, start: Address) -> List<Address> {
-  var at = copy start, visited = Set<Address>()
-  while visited.add(at) and site.content(at) is some(:redirect(redirect)) { at = redirect.to }
-  visited.keys()
-}
-
 // The redirects that aren't live yet, and would be on a circle once the whole change was made. The
 // rules alone would refuse just the one that happened to go last.
 fn closing_circles(site: Site, change: Change) -> Set<Address> {
   new = change.keys().filter(address => {
-    change[address].content() is some(:redirect(_)) and is_altered(site, change, address)
+    content = change[address].content()
+    content is some(:redirect(_)) and content != site.content(address)
   })
 
   met = graph.reachable(new, address => next_hop(site, change, address)).keys()
@@ -205,11 +124,6 @@ fn closing_circles(site: Site, change: Change) -> Set<Address> {
   circles = graph.strongly_connected_components(met, hops)
     .filter(circle => circle.size > 1 or next_hop(site, change, circle[0]) == circle)
   Set.of(new).intersection(Set.of(circles.flat_map(circle => circle)))
-}
-
-// Whether readers get something else at the address once the change is made.
-fn is_altered(site: Site, change: Change, address: Address) -> Bool {
-  site.content_after(change, address) != site.content(address)
 }
 
 fn next_hop(site: Site, change: Change, from: Address) -> List<Address> {
