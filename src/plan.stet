@@ -16,22 +16,28 @@ pub fn Group.retires_a_page(self, site: Site) -> Bool {
   @is_last and @addresses.any(address => site.content(address) is some(:page(_)))
 }
 
-// Redirects go last, apart from any that a page can't go live without. `defective` are the
-// addresses that have a defect.
-pub fn with_redirects_last(site: Site, change: Change, defective: [Address] = []) -> List<Group> {
-  var needs = dependencies.of(site, change)
+// ## Publishing
 
-  // What's live already has no part in the rest of its circle, which could hold it back.
-  live = already_live(site, change).difference(Set.of(defective))
+// A page that's already live is taken out of a group that has more to send. Redirects go last,
+// apart from any that a page can't go live without. `defective` are the addresses that have a
+// defect.
+pub fn for_publish(site: Site, change: Change, defective: [Address] = []) -> List<Group> {
+  var needs = dependencies.of(site, change)
+  take_out_of_circles(edit needs, already_live(site, change).difference(Set.of(defective)))
+
+  pages = change.keys().filter(address => change[address].content() is not some(:redirect(_)))
+  early = graph.reachable(pages, address => needs[address])
+  grouped(needs, closing_circles(site, change), address => not early.has(address))
+}
+
+// What's live already has no part in the rest of its circle, which could hold it back. A circle
+// that's all live stays one.
+fn take_out_of_circles(edit needs: Map<Address, List<Address>>, live: Set<Address>) {
   for circle in circles_in(needs) {
     apart = circle.filter(address => live.has(address))
     if apart.size == circle.size { continue }
     for address in apart { needs[address].retain(other => live.has(other)) }
   }
-
-  pages = change.keys().filter(address => change[address].content() is not some(:redirect(_)))
-  early = graph.reachable(pages, address => needs[address])
-  grouped(needs, closing_circles(site, change), address => not early.has(address))
 }
 
 // The addresses that the change leaves as they are, apart from any that has a broken link.
@@ -43,54 +49,64 @@ fn already_live(site: Site, change: Change) -> Set<Address> {
   }))
 }
 
-// An address that the rollback leaves as it is gets a group of its own. If that's because a later
-// release has replaced it, it holds back what its own edition relies on. Otherwise the later
-// release couldn't be rolled back either, since that brings the edition out again.
-pub fn for_rollback(site: Site, release: Str) -> List<Group> {
-  var change = site.rollback_of(release)
-  unchanged = change.keys().filter(address => site.already_has(address, change[address]))
-  for address in unchanged { _ = change.swap_remove(address) }
+// ## Rolling back
 
-  // The rest is planned for a site on which these stay, so no restored page waits for them.
-  kept = kept_for_restoring(site, release, change)
-  var undone = copy change
-  undone.retain((address, _) => not kept.has(address))
+// Each of the release's addresses is one of these:
+// - Out of reach. The release's edition isn't the live one, because it's been undone already or a
+//   later release covers it. There's nothing to change, so it gets a group of its own.
+// - Spared. It could be undone, but a page that's due to be restored needs it as it is.
+// - Undone, unless the rules or a covered edition hold it back.
+pub fn for_rollback(site: Site, release: Str) -> List<Group> {
+  var in_reach = site.rollback_of(release)
+  out_of_reach = in_reach.keys().filter(address => site.already_has(address, in_reach[address]))
+  for address in out_of_reach { _ = in_reach.swap_remove(address) }
+
+  // The rest is planned for a site on which the spared ones stay, so no restored page waits for
+  // them.
+  spared = spared_addresses(site, release, in_reach)
+  undone = in_reach.filter((address, _) => not spared.has(address))
 
   var needs = dependencies.of(site, undone)
-  for address, reasons in kept { needs[address] = reasons }
-  for address in unchanged.sorted() {
+  for address, dependents in spared { needs[address] = dependents }
+
+  // A covered edition holds back what it relies on. Otherwise the later release couldn't be rolled
+  // back either, since that brings the edition out again.
+  for address in out_of_reach.sorted() {
     needs[address] = []
     editions = site.editions(address)
-    replaced = editions.first_where(edition => edition.release == release) else continue
-    for support in lost_supports(replaced.content, change) { needs[support].push(address) }
+    covered = editions.first_where(edition => edition.release == release) else continue
+    for support in lost_supports(covered.content, in_reach) { needs[support].push(address) }
   }
 
   grouped(needs, closing_circles(site, undone), _ => false)
 }
 
-// The addresses that a rollback has to leave, each with those that it's left for. Undoing it
-// would strand a page that's due to be restored, or else another that's left relies on it.
-fn kept_for_restoring(site: Site, release: Str, change: Change) -> Map<Address, List<Address>> {
-  var kept = Map<Address, List<Address>>()
+// The addresses that have to be spared, each with those that it's spared for. First come those that
+// a restored page needs, and then all that those need in turn.
+fn spared_addresses(site: Site, release: Str, change: Change) -> Map<Address, List<Address>> {
+  var spared = Map<Address, List<Address>>()
   for address in site.records.keys().sorted() {
     editions = site.records[address].editions
     own = editions.find_where(edition => edition.release == release) else continue
     due = editions.get(own - 1)?.content else continue
-    for support in needed_to_restore(site, change, due) {
-      kept.get_or_insert(support, []).push(address)
+    for support in needed_by_restored(site, change, due) {
+      spared.get_or_insert(support, []).push(address)
     }
   }
 
-  for address in graph.reachable(kept.keys(), start => kept_with(site, change, start)) {
-    for other in kept_with(site, change, address) { kept.get_or_insert(other, []).push(address) }
+  for address in graph.reachable(spared.keys(), start => needed_by_spared(site, change, start)) {
+    for support in needed_by_spared(site, change, address) {
+      spared.get_or_insert(support, []).push(address)
+    }
   }
 
-  kept
+  spared
 }
 
-// The addresses that `due` leads to and that the change empties, and the partners that it leaves
-// with no edition at the right revision, which another rollback could have uncovered.
-fn needed_to_restore(site: Site, change: Change, due: Content) -> List<Address> {
+// What an older edition needs in order to come back: the addresses that it leads to and that the
+// change empties, and the partners that the change leaves with no edition at the right revision,
+// which another rollback could have uncovered.
+fn needed_by_restored(site: Site, change: Change, due: Content) -> List<Address> {
   reached = graph.reachable(due.targets(), from => next_hop(site, change, from)).keys()
   reached.filter(target => change.get(target) is some(new) and new.content() is none)
     + due.partners().filter(partner => {
@@ -99,9 +115,9 @@ fn needed_to_restore(site: Site, change: Change, due: Content) -> List<Address> 
     })
 }
 
-// What the change can't alter while `address` stays as it is: all that its live page relies on, and
-// any page that would come back tied to it at another revision.
-fn kept_with(site: Site, change: Change, address: Address) -> List<Address> {
+// What the live edition at `address` needs in order to stay: all that it relies on, and any page
+// that would come back tied to it at another revision.
+fn needed_by_spared(site: Site, change: Change, address: Address) -> List<Address> {
   live = site.content(address) else return []
   partners = change[address].content()?.partners() else []
   lost_supports(live, change) + partners.filter(partner => {
@@ -110,6 +126,8 @@ fn kept_with(site: Site, change: Change, address: Address) -> List<Address> {
       and page.revision != live.revision()
   })
 }
+
+// ## Circles and groups
 
 // The redirects that aren't live yet, and would be on a circle once the whole change was made. The
 // rules alone would refuse just the one that happened to go last.

@@ -9,7 +9,7 @@ fn outline(groups: [Group]) -> List<Text> {
 }
 
 fn order(site: Site, contents: [(Str, Content?)]) -> List<Text> {
-  outline(with_redirects_last(site, change_of(site, contents)))
+  outline(for_publish(site, change_of(site, contents)))
 }
 
 test "a page follows what it links to, and a circle is one group" {
@@ -67,7 +67,7 @@ test "a link to a dead redirect waits for it to be mended" {
 }
 
 fn circular(site: Site, contents: [(Str, Content?)]) -> List<Address> {
-  with_redirects_last(site, change_of(site, contents)).flat_map(group => group.circular).sorted()
+  for_publish(site, change_of(site, contents)).flat_map(group => group.circular).sorted()
 }
 
 test "just the redirects that are on a circle, and aren't live yet, would close it" {
@@ -126,7 +126,7 @@ test "two pages share a group just when each leads to the other" (edges: List<(N
     (names[from][..], page(edges.filter(edge => edge.0 == from).map(edge => names[edge.1])))
   })
 
-  groups = with_redirects_last(Site.empty(), change_of(Site.empty(), contents))
+  groups = for_publish(Site.empty(), change_of(Site.empty(), contents))
   at = names.map(name => groups.find_where(group => group.addresses.has(name)) else panic("lost"))
 
   expect groups.sum(group => group.addresses.size) == 6

@@ -57,7 +57,7 @@ fn any_release(edit rng: random.Rng, site: Site) -> Release {
 
 fn groups_for(site: Site, release: Release) -> List<Group> {
   change = release.change_to(site, release.contents.keys())
-  plan.with_redirects_last(site, change, release.defects.keys())
+  plan.for_publish(site, change, release.defects.keys())
 }
 
 // Returns the addresses that are held back.

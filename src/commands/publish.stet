@@ -46,7 +46,7 @@ pub fn publish_groups(index: Site, wanted: Release) -> List<Group> {
   }
 
   change = wanted.change_to(index, wanted.contents.keys())
-  groups = plan.with_redirects_last(index, change, wanted.defects.keys())
+  groups = plan.for_publish(index, change, wanted.defects.keys())
 
   // A run would roll back any other address.
   if not groups.all(group => group.addresses.all(address => wanted.contents.has(address))) {
