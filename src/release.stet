@@ -109,6 +109,21 @@ pub fn Release.record_for(self, site: Site, address: Str) -> Record {
 
 // The same for several addresses, as one change.
 pub fn Release.change_to(self, site: Site, addresses: [Address]) -> Change {
+  claim every address: Address {
+    result.get(address)
+      == if addresses.has(address) {
+        site.rewritten(address, @name, @content_for(site, address))
+      } else {
+        none
+      }
+  }
+
+  claim every address in addresses {
+    if @contents.has(address) {
+      result.get(address)?.content() == @content_for(site, address)
+    }
+  }
+
   Map.of(addresses, address => (address, @record_for(site, address)))
 }
 
