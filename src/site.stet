@@ -75,12 +75,12 @@ pub fn Site.already_has(self, address: Str, record: Record) -> Bool {
 // Returns the address's record once `release` has put `content` there, or with none, once it has
 // been rolled back. A release that's published again replaces its own edition, so that one rollback
 // always undoes all of it.
-pub fn Site.rewritten(self, address: Str, release: Str, content: Content?) -> Record {
+pub fn Site.rewritten(self, address: Str, release: Str, take content: Content?) -> Record {
   claim result.since == @version + 1 and result.changed_by == release
 
   // The other releases' editions are all kept, in their order, for a rollback to uncover.
   claim result.editions
-    == @editions_below(address, release) + match content {
+    == @editions_below(address, release) + match old content {
       some(new) => [Edition { release, content: new }]
       none => []
     }
